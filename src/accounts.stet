@@ -1,0 +1,37 @@
+// Signing up and logging in. A new account has no part in any exam until staff give it one.
+import json { Json }
+import server/http { Anyone, NoLimit, Request, Response, SignedIn }
+import server/members
+import server/verbs { Verbs }
+import ./state { database, Person }
+
+pub fn add_routes(edit router: http.Router<Text>) {
+  router.read("GET /me", show_me)
+  router.write("POST /logout", log_out)
+
+  // These hash a password, so they get a longer time limit. server/members limits their rate.
+  router.with(members.slow, group => {
+    group.write("POST /join", join)
+    group.write("POST /login", log_in)
+  })
+}
+
+fn join(_: Anyone<NoLimit>, request: Request) -> Response {
+  login = members.login_in(request, "name")
+  members.sign_up_and_log_in(request, login, database, (draft, member) => {
+    draft.state.people.insert(draft.tx.user_id, Person { name: member.name })
+    member.to_member().to_response(201)
+  })
+}
+
+fn log_in(_: Anyone<NoLimit>, request: Request) -> Response {
+  members.log_in_by_name(request, database)
+}
+
+fn log_out(caller: SignedIn<Text>, request: Request) -> Response {
+  members.log_out(request, caller, database)
+}
+
+data Me is Json { name: Text }
+
+fn show_me(caller: SignedIn<Text>) -> Me { Me { name: database.state().person(caller.id).name } }
