@@ -3,7 +3,7 @@ import json { Json }
 import server/http { Anyone, NoLimit, Request, Response, SignedIn }
 import server/members
 import server/verbs { Verbs }
-import ./state { database, Person }
+import ./state { database, Person, Position, registrar_role }
 
 pub fn add_routes(edit router: http.Router<Text>) {
   router.read("GET /me", show_me)
@@ -14,6 +14,19 @@ pub fn add_routes(edit router: http.Router<Text>) {
     group.write("POST /join", join)
     group.write("POST /login", log_in)
   })
+}
+
+// Adds the registrar that the settings name, unless that name has been added before.
+pub fn add_registrar() {
+  members.add_admin_from_env_with(
+    "REGISTRAR_NAME",
+    "REGISTRAR_PASSWORD",
+    database,
+    registrar_role,
+    (draft, member) => {
+      draft.state.people.insert(member.id, Person { name: member.name })
+    },
+  )
 }
 
 fn join(_: Anyone<NoLimit>, request: Request) -> Response {
@@ -32,6 +45,10 @@ fn log_out(caller: SignedIn<Text>, request: Request) -> Response {
   members.log_out(request, caller, database)
 }
 
-data Me is Json { name: Text }
+data Me is Json { name: Text, position: Position, adviser: Text? }
 
-fn show_me(caller: SignedIn<Text>) -> Me { Me { name: database.state().person(caller.id).name } }
+fn show_me(caller: SignedIn<Text>) -> Me {
+  state = database.state()
+  Person { name, position, adviser } = state.person(caller.id)
+  Me { name, position, adviser: adviser.map(id => state.name_of(id)) }
+}

@@ -1,9 +1,7 @@
 import server/scenarios { anonymous, kill, start }
-import ./campus { log_in, sign_up }
+import ./campus { log_in, sign_up, with_server }
 
 with scenarios
-
-fn with_server(scene: fn()) { scenarios.run(main, scene) }
 
 test "an account survives a crash, and a session ends at logout" {
   with_server(() => {

@@ -1,8 +1,16 @@
 // The stored data, and the rules that every change to it has to follow.
+import json { Json }
 import server/saved_state { Tx }
 import server/store
 
-pub data Person { name: Text }
+// The account role of whoever runs the service for the school.
+pub const registrar_role = 1
+
+// Nobody is both an instructor and an adviser. Students and helpers need no position.
+pub type Position = member | instructor | adviser
+pub Position is Json
+
+pub data Person { name: Text, position: Position = :member, adviser: Text? = none }
 
 pub data PersonIndexes { name: store.Index<Text> }
 
@@ -29,9 +37,30 @@ pub State is saved_state.Stored {
     nobody_removed = people.all_changes(before.people, (_, _, person) => person is not none)
     kept_nobody_removed = tx.keeps_rule("nobody is removed", nobody_removed)
     proved require kept_nobody_removed
+
+    is_just_joining = people.all_changes(before.people, (_, earlier, later) => {
+      earlier is none
+        and later is some(person)
+        and person.position is :member
+        and person.adviser is none
+    })
+
+    kept_appointments = tx.keeps_rule(
+      "only the registrar gives out positions and advisers",
+      tx.role >= registrar_role or is_just_joining,
+    )
+    proved require kept_appointments
   }
 }
 
 pub fn State.person(self, id: Str) -> Person {
   @people.get(id) else panic("every account has a person, and nobody is removed")
+}
+
+pub fn State.name_of(self, id: Str) -> Text { @person(id).name }
+
+pub fn State.id_of(self, name: Str) -> Text? { @people.find(it => it.name, name)?.0 }
+
+pub fn State.holds(self, id: Str, position: Position) -> Bool {
+  @people.get(id) is some(person) and person.position == position
 }

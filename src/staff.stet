@@ -1,0 +1,47 @@
+// The registrar's routes, which appoint instructors and advisers.
+import error
+import json { Json }
+import server/http { Request, Response, SignedIn }
+import server/verbs { Verbs }
+import ./access
+import ./state { database, Position }
+
+pub fn add_routes(edit router: http.Router<Text>) {
+  router.write("PUT /people/:name/position", set_position)
+  router.write("PUT /students/:student/adviser", set_adviser)
+}
+
+data NewPosition is Json { position: Position }
+
+fn set_position(caller: SignedIn<Text>, request: Request, name: Str, new: NewPosition) -> Response {
+  database.write(request, caller, (state, tx) => {
+    access.writer_for(tx).require_registrar()
+    id = error.found(state.id_of(name))
+    _ = state.people.update(id, person => { person.position = new.position })
+    http.empty(204)
+  })
+}
+
+data NewAdviser is Json { adviser: Text }
+
+fn set_adviser(
+  caller: SignedIn<Text>,
+  request: Request,
+  student: Str,
+  new: NewAdviser,
+) -> Response {
+  database.write(request, caller, (state, tx) => {
+    access.writer_for(tx).require_registrar()
+    student_id = error.found(state.id_of(student))
+    adviser_id = error.check_field("adviser", state.id_of(new.adviser), "has no account")
+    if not state.holds(adviser_id, :adviser) or adviser_id == student_id {
+      fail error.conflict(
+        "Her adviser has to be another person, who is an adviser.",
+        code: "not_an_adviser",
+      )
+    }
+
+    _ = state.people.update(student_id, person => { person.adviser = adviser_id })
+    http.empty(204)
+  })
+}

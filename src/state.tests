@@ -1,0 +1,31 @@
+// These tests break each rule in `State.rules` on purpose. The routes never do, so nothing else
+// would notice if a rule were weakened.
+
+fn sample() -> State {
+  var state = State {}
+  state.people.insert("ada", Person { name: "ada", position: :adviser })
+  state.people.insert("maya", Person { name: "maya", adviser: "ada" })
+  state
+}
+
+// Returns whether the rules let `user_id` make this edit to the sample.
+fn is_allowed(user_id: Str, make_edit: fn(edit State)) -> Bool {
+  before = sample()
+  role = if user_id == "registrar" { registrar_role } else { 0 }
+  var after = copy before, tx = saved_state.fake_tx(user_id, Moment.epoch(), role)
+  make_edit(edit after)
+  saved_state.run_rules(before, after, edit tx)
+  tx.broken_rule is none
+}
+
+test "nobody is removed" {
+  expect not is_allowed("registrar", state => state.people.remove("maya"))
+}
+
+test "only the registrar gives out positions and advisers" {
+  expect is_allowed("bo", state => state.people.put("bo", Person { name: "bo" }))
+  expect is_allowed("registrar", state => state.people.put("maya", Person { name: "maya" }))
+  expect not is_allowed("maya", state => state.people.put("maya", Person { name: "maya" }))
+  instructor = Person { name: "bo", position: :instructor }
+  expect not is_allowed("bo", state => state.people.put("bo", instructor))
+}
