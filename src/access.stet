@@ -1,21 +1,61 @@
 // Who may do what. Handlers don't test the caller themselves.
 import error
 import server/http
+import server/private_rows { Private }
 import server/saved_state { Tx }
-import ./state { registrar_role }
+import ./state { Reasons, State, registrar_role }
 
 // Who is asking.
 pub check Viewer { pub readonly id: Text, is_registrar: Bool }
 
 pub fn viewer_for(caller: http.SignedIn<Text>) -> Viewer {
+  claim result.id == caller.id
+
   Viewer { id: caller.id, is_registrar: caller.role >= registrar_role }
 }
 
 // Who a change is for. Use this inside a change, so that a proof of the rules knows it too.
 pub fn writer_for(tx: Tx) -> Viewer {
+  claim result.id == tx.user_id
+
   Viewer { id: tx.user_id, is_registrar: tx.role >= registrar_role }
 }
 
 pub fn Viewer.require_registrar(self) {
   if not @is_registrar { fail error.forbidden("Only the registrar may do that.") }
+}
+
+// ## A student's file
+
+fn Viewer.may_see_file(self, state: State, student_id: Str) -> Bool {
+  @id == student_id or state.advises(@id, student_id)
+}
+
+// Returns the id of the student who has this name. Anyone but her and her adviser gets 404.
+pub fn student_to_view(state: State, viewer: Viewer, name: Str) -> Text {
+  student_id = error.found(state.id_of(name))
+  if not viewer.may_see_file(state, student_id) { fail error.not_found() }
+  student_id
+}
+
+pub fn student_to_advise(state: State, viewer: Viewer, name: Str) -> Text {
+  student_id = student_to_view(state, viewer, name)
+  if not state.advises(viewer.id, student_id) {
+    fail error.forbidden("Only her adviser may do that.")
+  }
+
+  student_id
+}
+
+pub fn read_reasons(state: State, viewer: Viewer, stored: Private<Reasons>) -> Reasons? {
+  claim (result is not none)
+    == (viewer.id == stored.owner or state.advises(viewer.id, stored.owner))
+
+  // An instructor never reads anyone's reasons but their own.
+  claim if state.people.row(viewer.id)?.position == :instructor and viewer.id != stored.owner {
+    result is none
+  }
+
+  if not viewer.may_see_file(state, stored.owner) { return none }
+  stored.read(private_rows.read_as(stored.owner))
 }

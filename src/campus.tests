@@ -1,4 +1,5 @@
 // Helpers for the scenes, which run the real server on a simulated network, disk and clock.
+import json
 import server/scenarios { TestClient, anonymous, as_user }
 import ./main as program
 
@@ -20,4 +21,50 @@ pub fn appoint(name: Str, position: Str) -> TestClient {
   reply = log_in("registrar").put("/people/{name}/position", "\{\"position\":\"{position}\"}")
   expect reply.status() == 204
   client
+}
+
+// Maya is the student, Ada her adviser and Ivan an instructor. Rita reads for her, Pat prepares her
+// diagrams and Tom tutors her. Ben is a classmate who has no grants.
+pub data Campus {
+  maya: TestClient,
+  ada: TestClient,
+  ivan: TestClient,
+  rita: TestClient,
+  pat: TestClient,
+  tom: TestClient,
+  ben: TestClient,
+}
+
+pub fn open_campus() -> Campus {
+  people = Campus {
+    maya: sign_up("maya"),
+    ada: appoint("ada", "adviser"),
+    ivan: appoint("ivan", "instructor"),
+    rita: sign_up("rita"),
+    pat: sign_up("pat"),
+    tom: sign_up("tom"),
+    ben: sign_up("ben"),
+  }
+
+  for student in ["maya", "ben"] {
+    expect log_in("registrar").put("/students/{student}/adviser", `{"adviser":"ada"}`).status()
+      == 204
+  }
+
+  expect people.ada.put("/students/maya/grants", mayas_grants()).status() == 200
+  people
+}
+
+// She has time and a half for writing, double time for diagrams and 20 minutes of rest. Her
+// preparer is let in a day ahead.
+pub fn mayas_grants(reader: Str = "rita", preparer: Str = "pat", tutor: Str = "tom") -> Text {
+  json
+    .object()
+    .object("extra_time", json.object().put("written", 50).put("diagram", 100))
+    .put("rest_seconds", 1_200)
+    .put("reader", reader)
+    .put("preparer", preparer)
+    .put("preparation_seconds", 86_400)
+    .put("tutor", tutor)
+    .finish()
 }

@@ -1,7 +1,9 @@
 // The stored data, and the rules that every change to it has to follow.
 import json { Json }
+import server/private_rows { Private }
 import server/saved_state { Tx }
 import server/store
+import ./grants { Grants }
 
 // The account role of whoever runs the service for the school.
 pub const registrar_role = 1
@@ -18,9 +20,18 @@ pub PersonIndexes is store.Indexes<Text, Person> {
   fn add_keys(edit self, _id: Text, person: Person) { @name.add_unique(person.name) }
 }
 
+pub type LongText = Text where 1 <= it.size <= 20_000
+
+// Why a student has her grants.
+pub data Reasons { text: LongText }
+
 pub type State {
   // By account id. Requests and replies name people, and every row refers to them by this id.
   pub people: store.Table<Text, Person, store.InMemory, PersonIndexes> = store.Table(),
+
+  // By student. A `Private` row can only be read through access.stet.
+  pub grants: store.Table<Text, Grants> = store.Table(),
+  pub reasons: store.Table<Text, Private<Reasons>> = store.Table(),
 }
 
 pub State is store.Tables
@@ -32,7 +43,7 @@ pub State is saved_state.Stored {
 
   fn rules(before: State, after: State, edit tx: Tx) {
     // A new table won't compile until it's listed here.
-    State { people } = after
+    State { people, grants, reasons } = after
 
     nobody_removed = people.all_changes(before.people, (_, _, person) => person is not none)
     kept_nobody_removed = tx.keeps_rule("nobody is removed", nobody_removed)
@@ -50,6 +61,18 @@ pub State is saved_state.Stored {
       tx.role >= registrar_role or is_just_joining,
     )
     proved require kept_appointments
+
+    only_her_adviser = grants.all_changes(
+      before.grants,
+      (student, _, _) => before.advises(tx.user_id, student),
+    )
+      and reasons.all_changes(before.reasons, (student, _, row) => {
+        before.advises(tx.user_id, student) and (row is none or row?.owner == student)
+      })
+
+    kept_only_her_adviser =
+      tx.keeps_rule("only her adviser changes her grants and their reasons", only_her_adviser)
+    proved require kept_only_her_adviser
   }
 }
 
@@ -64,3 +87,13 @@ pub fn State.id_of(self, name: Str) -> Text? { @people.find(it => it.name, name)
 pub fn State.holds(self, id: Str, position: Position) -> Bool {
   @people.get(id) is some(person) and person.position == position
 }
+
+pub fn State.advises(self, id: Str, student_id: Str) -> Bool {
+  // The rules and the routes both call this, so only this claim would notice a mistake in it.
+  claim result == (@people.row(student_id)?.adviser == id and @people.row(id)?.position == :adviser)
+
+  @people.get(student_id)?.adviser == id and @holds(id, :adviser)
+}
+
+// A student who has no row sits exams on the ordinary terms.
+pub fn State.grants_of(self, student_id: Str) -> Grants { @grants.get(student_id) else Grants {} }

@@ -29,3 +29,15 @@ test "only the registrar gives out positions and advisers" {
   instructor = Person { name: "bo", position: :instructor }
   expect not is_allowed("bo", state => state.people.put("bo", instructor))
 }
+
+test "only her adviser changes her grants and their reasons" {
+  reasons = Private("maya", Reasons { text: "Blind." })
+  for user in ["ada", "maya", "registrar"] {
+    expect is_allowed(user, state => state.grants.put("maya", Grants {})) == (user == "ada")
+    expect is_allowed(user, state => state.reasons.put("maya", reasons)) == (user == "ada")
+  }
+
+  expect not is_allowed("ada", state => state.reasons.put("maya", Private("bo", Reasons {
+    text: "Blind.",
+  })))
+}
