@@ -3,7 +3,7 @@ import error
 import server/http
 import server/private_rows { Private }
 import server/saved_state { Tx }
-import ./state { Reasons, State, registrar_role }
+import ./state { Exam, Reasons, State, registrar_role }
 
 // Who is asking.
 pub check Viewer { pub readonly id: Text, is_registrar: Bool }
@@ -23,6 +23,10 @@ pub fn writer_for(tx: Tx) -> Viewer {
 
 pub fn Viewer.require_registrar(self) {
   if not @is_registrar { fail error.forbidden("Only the registrar may do that.") }
+}
+
+pub fn Viewer.require_instructor(self, state: State) {
+  if not state.holds(@id, :instructor) { fail error.forbidden("Only an instructor may do that.") }
 }
 
 // ## A student's file
@@ -58,4 +62,17 @@ pub fn read_reasons(state: State, viewer: Viewer, stored: Private<Reasons>) -> R
 
   if not viewer.may_see_file(state, stored.owner) { return none }
   stored.read(private_rows.read_as(stored.owner))
+}
+
+// ## Exams
+
+// The registrar can stand in, so that an exam whose instructor has left can still end.
+fn Viewer.manages(self, state: State, exam: Exam) -> Bool {
+  @is_registrar or state.teaches(@id, exam)
+}
+
+pub fn exam_to_manage(state: State, viewer: Viewer, exam_id: Str) -> Exam {
+  exam = error.found(state.exams.get(exam_id))
+  if not viewer.manages(state, exam) { fail error.not_found() }
+  exam
 }

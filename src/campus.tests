@@ -68,3 +68,19 @@ pub fn mayas_grants(reader: Str = "rita", preparer: Str = "pat", tutor: Str = "t
     .put("tutor", tutor)
     .finish()
 }
+
+// An exam of one hour, at this time on the day that a scene begins. Maya's grants make it 85
+// minutes.
+pub fn chemistry(time: Str) -> Text {
+  `{"title":"Chemistry","starts_at":"2027-03-01T`
+    + time
+    + `Z","sections":[`
+    + `{"kind":"multiple_choice","seconds":1200,"questions":["Which gas is noble?"]},`
+    + `{"kind":"written","seconds":1800,"questions":["Explain a buffer."]},`
+    + `{"kind":"diagram","seconds":600,"questions":["Name this benzene ring."]}]}`
+}
+
+// Returns the new exam's path.
+pub fn enter_exam(instructor: TestClient, time: Str) -> Text {
+  "/exams/{instructor.post("/exams", chemistry(time)).text_at("id")}"
+}

@@ -12,6 +12,7 @@ import server/private_rows
 import server/saved_state
 import ./access
 import ./accounts
+import ./exams
 import ./staff
 import ./state { database }
 import ./students
@@ -23,6 +24,7 @@ fn add_routes(edit router: http.Router<Text>) {
   accounts.add_routes(edit router)
   staff.add_routes(edit router)
   students.add_routes(edit router)
+  exams.add_routes(edit router)
   router.health("/healthz", () => true)
 }
 

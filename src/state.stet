@@ -4,6 +4,7 @@ import server/private_rows { Private }
 import server/saved_state { Tx }
 import server/store
 import ./grants { Grants }
+import ./sections { Kind, Section }
 
 // The account role of whoever runs the service for the school.
 pub const registrar_role = 1
@@ -25,6 +26,24 @@ pub type LongText = Text where 1 <= it.size <= 20_000
 // Why a student has her grants.
 pub data Reasons { text: LongText }
 
+pub type Title = Text where not it.is_blank() and it.size <= 200
+
+// The bounds leave room for every window and deadline to be written with a year of four digits.
+pub type StartTime = Moment
+  where 0 <= it.seconds() < 221_845_392_000, "must be in the years 1970 to 8999"
+
+pub data Exam { instructor: Text, title: Title, starts_at: StartTime, sections: List<Section> }
+
+pub data ExamIndexes { instructor: store.Index<Text> }
+
+pub ExamIndexes is store.Indexes<Text, Exam> {
+  fn add_keys(edit self, _id: Text, exam: Exam) { @instructor.add(exam.instructor) }
+}
+
+// An exam's questions.
+pub data Paper { sections: List<PaperSection> }
+pub data PaperSection { kind: Kind, questions: List<LongText> }
+
 pub type State {
   // By account id. Requests and replies name people, and every row refers to them by this id.
   pub people: store.Table<Text, Person, store.InMemory, PersonIndexes> = store.Table(),
@@ -32,6 +51,10 @@ pub type State {
   // By student. A `Private` row can only be read through access.stet.
   pub grants: store.Table<Text, Grants> = store.Table(),
   pub reasons: store.Table<Text, Private<Reasons>> = store.Table(),
+
+  // By exam.
+  pub exams: store.Table<Text, Exam, store.InMemory, ExamIndexes> = store.Table(),
+  pub papers: store.Table<Text, Private<Paper>> = store.Table(),
 }
 
 pub State is store.Tables
@@ -43,7 +66,7 @@ pub State is saved_state.Stored {
 
   fn rules(before: State, after: State, edit tx: Tx) {
     // A new table won't compile until it's listed here.
-    State { people, grants, reasons } = after
+    State { people, grants, reasons, exams, papers } = after
 
     nobody_removed = people.all_changes(before.people, (_, _, person) => person is not none)
     kept_nobody_removed = tx.keeps_rule("nobody is removed", nobody_removed)
@@ -73,6 +96,11 @@ pub State is saved_state.Stored {
     kept_only_her_adviser =
       tx.keeps_rule("only her adviser changes her grants and their reasons", only_her_adviser)
     proved require kept_only_her_adviser
+
+    exams_are_fixed = exams.all_old_rows(before.exams, _ => false)
+      and papers.all_old_rows(before.papers, _ => false)
+    kept_exams_are_fixed = tx.keeps_rule("an exam isn't changed once it's entered", exams_are_fixed)
+    proved require kept_exams_are_fixed
   }
 }
 
@@ -97,3 +125,9 @@ pub fn State.advises(self, id: Str, student_id: Str) -> Bool {
 
 // A student who has no row sits exams on the ordinary terms.
 pub fn State.grants_of(self, student_id: Str) -> Grants { @grants.get(student_id) else Grants {} }
+
+pub fn State.exam(self, id: Str) -> Exam { @exams.get(id) else panic("an exam is never removed") }
+
+pub fn State.teaches(self, id: Str, exam: Exam) -> Bool {
+  exam.instructor == id and @holds(id, :instructor)
+}

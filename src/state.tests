@@ -5,6 +5,14 @@ fn sample() -> State {
   var state = State {}
   state.people.insert("ada", Person { name: "ada", position: :adviser })
   state.people.insert("maya", Person { name: "maya", adviser: "ada" })
+  state.exams.insert("exam", Exam {
+    instructor: "ivan",
+    title: "Chemistry",
+    starts_at: Moment.epoch(),
+    sections: [],
+  })
+
+  state.papers.insert("exam", Private("exam", Paper { sections: [] }))
   state
 }
 
@@ -40,4 +48,9 @@ test "only her adviser changes her grants and their reasons" {
   expect not is_allowed("ada", state => state.reasons.put("maya", Private("bo", Reasons {
     text: "Blind.",
   })))
+}
+
+test "an exam isn't changed once it's entered" {
+  expect not is_allowed("ivan", state => state.exams.remove("exam"))
+  expect not is_allowed("ivan", state => state.papers.remove("exam"))
 }

@@ -1,0 +1,75 @@
+// The routes by which an instructor enters exams. None of them sends the questions back.
+import json { Json }
+import server/http { Created, Reply, Request, Response, SignedIn }
+import server/private_rows { Private }
+import server/verbs { Verbs }
+import ./access
+import ./paging { Page, Wanted }
+import ./sections { Kind, Section, SectionSeconds }
+import ./state { database, Exam, LongText, Paper, PaperSection, StartTime, State, Title }
+
+pub fn add_routes(edit router: http.Router<Text>) {
+  router.read("GET /exams", list)
+  router.read("GET /exams/:exam", show)
+  router.with(http.Options { max_body: 1 << 20 }, group => group.write("POST /exams", create))
+}
+
+type Questions = List<LongText> where 1 <= it.size <= 1_000
+data NewSection is Json { kind: Kind, seconds: SectionSeconds, questions: Questions }
+
+type NewSections = List<NewSection> where 1 <= it.size <= 100
+data NewExam is Json { title: Title, starts_at: StartTime, sections: NewSections }
+
+data ExamView is Json {
+  id: Text,
+  title: Text,
+  instructor: Text,
+  starts_at: Moment,
+  sections: List<Section>,
+}
+
+fn view(state: State, id: Str, exam: Exam) -> ExamView {
+  Exam { title, starts_at, sections, .. } = exam
+  ExamView { id, title, instructor: state.name_of(exam.instructor), starts_at, sections }
+}
+
+fn create(caller: SignedIn<Text>, request: Request, new: NewExam) -> Response {
+  database.write(request, caller, (state, tx) => {
+    access.writer_for(tx).require_instructor(state)
+    id = tx.new_id()
+    exam = Exam {
+      instructor: tx.user_id,
+      title: new.title,
+      starts_at: new.starts_at,
+      sections: new.sections.map(section => Section {
+        kind: section.kind,
+        seconds: section.seconds,
+      }),
+    }
+
+    paper = Paper {
+      sections: new.sections.map(section => PaperSection {
+        kind: section.kind,
+        questions: section.questions,
+      }),
+    }
+
+    state.exams.insert(id, exam)
+    state.papers.insert(id, Private(id, paper))
+    Created(view(state, id, exam)).respond()
+  })
+}
+
+fn list(caller: SignedIn<Text>, request: Request, wanted: Wanted) -> Page<ExamView> {
+  database.read(request, state => {
+    viewer = access.viewer_for(caller)
+    viewer.require_instructor(state)
+    rows = state.exams.all_with_key(it => it.instructor, viewer.id)
+    paging.of(rows.page(wanted.from, wanted.limit, (id, exam) => view(state, id, exam)))
+  })
+}
+
+fn show(caller: SignedIn<Text>, exam: Str) -> ExamView {
+  state = database.state()
+  view(state, exam, access.exam_to_manage(state, access.viewer_for(caller), exam))
+}

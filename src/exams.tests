@@ -1,0 +1,39 @@
+import server/scenarios
+import ./campus { appoint, chemistry, enter_exam, log_in, open_campus, with_server }
+
+with scenarios
+
+test "an instructor enters an exam, and only they and the registrar see its outline" {
+  with_server(() => {
+    (people, other) = (open_campus(), appoint("other", "instructor"))
+    expect people.ada.post("/exams", chemistry("10:00:00")).status() == 403
+    exam = enter_exam(people.ivan, "10:00:00")
+    for manager in [people.ivan, log_in("registrar")] {
+      outline = manager.get(exam)
+      expect outline.json_at("sections.2") == `{"kind":"diagram","seconds":600}`
+      expect not outline.contains("benzene")
+    }
+
+    for outsider in [people.maya, people.tom, other] { expect outsider.get(exam).status() == 404 }
+    expect people.ivan.get("/exams").int_at("items.size") == 1
+    expect other.get("/exams").int_at("items.size") == 0
+  })
+}
+
+test "an exam needs sections that have a known kind, a length and questions" {
+  with_server(() => {
+    ivan = appoint("ivan", "instructor")
+    for (good, bad) in [
+      (`"diagram"`, `"dance"`),
+      (`600`, `0`),
+      (`["Name this benzene ring."]`, `[]`),
+      (`2027-03-01`, `9999-12-31`),
+    ] {
+      expect ivan.post("/exams", chemistry("10:00:00").replace(good, bad)).status() == 400
+    }
+
+    expect ivan.post("/exams", `{"title":"a","starts_at":"2027-03-01T10:00:00Z","sections":[]}`)
+        .status()
+      == 400
+  })
+}
