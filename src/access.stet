@@ -3,7 +3,7 @@ import error
 import server/http
 import server/private_rows { Private }
 import server/saved_state { Tx }
-import ./state { Exam, Reasons, State, registrar_role }
+import ./state { Exam, Reasons, SittingKey, State, registrar_role }
 
 // Who is asking.
 pub check Viewer { pub readonly id: Text, is_registrar: Bool }
@@ -75,4 +75,49 @@ pub fn exam_to_manage(state: State, viewer: Viewer, exam_id: Str) -> Exam {
   exam = error.found(state.exams.get(exam_id))
   if not viewer.manages(state, exam) { fail error.not_found() }
   exam
+}
+
+// ## Sittings
+
+// What someone is to a sitting. A manager is its instructor or the registrar.
+type Relation = student | reader | adviser | manager
+
+pub type Action = view | withdraw
+
+table may(relation: Relation, action: Action) -> Bool {
+  _        | :view     => true
+  :manager | :withdraw => true
+  _        | _         => false
+}
+
+fn Viewer.relations(self, state: State, key: SittingKey) -> List<Relation> {
+  (exam_id, student_id) = key
+
+  // Nobody supervises their own sitting, whatever else they are.
+  if @id == student_id { return [:student] }
+
+  var relations = List<Relation>()
+  if state.grants_of(student_id).reader == @id { relations.push(:reader) }
+  if state.advises(@id, student_id) { relations.push(:adviser) }
+  if @manages(state, state.exam(exam_id)) { relations.push(:manager) }
+  relations
+}
+
+// Returns the key of a sitting that the viewer may act on. One that they may not see gets 404.
+pub fn sitting_for(
+  state: State,
+  viewer: Viewer,
+  exam_id: Str,
+  student: Str,
+  action: Action,
+) -> SittingKey {
+  key: SittingKey = (exam_id, error.found(state.id_of(student)))
+  if not state.sittings.has(key) { fail error.not_found() }
+  relations = viewer.relations(state, key)
+  if relations.is_empty() { fail error.not_found() }
+  if not relations.any(relation => may(relation, action)) {
+    fail error.forbidden("That isn't yours to do in this sitting.")
+  }
+
+  key
 }

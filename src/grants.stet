@@ -1,6 +1,7 @@
 // What a student has been granted. These are the arrangements, which her instructors may see, so no
 // field here holds free text. The reasons for them are stored apart.
 import json { Json }
+import ./sections { Kind, Section }
 
 pub type Percent = Int where 0 <= it <= 1_000
 pub type RestSeconds = Int where 0 <= it <= 86_400
@@ -29,4 +30,31 @@ pub data Grants {
 
 pub fn Grants.helpers(self) -> List<Text> {
   [@reader, @preparer, @tutor].filter_map(helper => helper)
+}
+
+fn ExtraTime.for_kind(self, kind: Kind) -> Percent {
+  match kind {
+    :multiple_choice => @multiple_choice
+    :written => @written
+    :calculation => @calculation
+    :diagram => @diagram
+    :practical => @practical
+  }
+}
+
+// A section's length with her extra time, rounded up to a whole second.
+fn extended_seconds(section: Section, extra: ExtraTime) -> Int {
+  claim 0 <= result * 100 - section.seconds * (100 + extra.for_kind(section.kind)) < 100
+
+  (section.seconds * (100 + extra.for_kind(section.kind))).ceil_div(100)
+}
+
+// The time that she gets for a whole exam.
+pub fn working_seconds(sections: [Section], extra: ExtraTime) -> Int {
+  claim result == sections.sum(section => extended_seconds(section, extra))
+
+  // No grant leaves her with less than her classmates.
+  claim result >= sections.sum(section => section.seconds)
+
+  sections.sum(section => extended_seconds(section, extra))
 }

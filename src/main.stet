@@ -13,6 +13,7 @@ import server/saved_state
 import ./access
 import ./accounts
 import ./exams
+import ./sittings
 import ./staff
 import ./state { database }
 import ./students
@@ -25,6 +26,7 @@ fn add_routes(edit router: http.Router<Text>) {
   staff.add_routes(edit router)
   students.add_routes(edit router)
   exams.add_routes(edit router)
+  sittings.add_routes(edit router)
   router.health("/healthz", () => true)
 }
 

@@ -44,6 +44,18 @@ pub ExamIndexes is store.Indexes<Text, Exam> {
 pub data Paper { sections: List<PaperSection> }
 pub data PaperSection { kind: Kind, questions: List<LongText> }
 
+// The ids of an exam and of a student.
+pub type SittingKey = (Text, Text)
+
+// One student's entitlement to sit one exam.
+pub data Sitting { starts_at: StartTime }
+
+pub data SittingIndexes { student: store.Index<Text> }
+
+pub SittingIndexes is store.Indexes<SittingKey, Sitting> {
+  fn add_keys(edit self, key: SittingKey, _sitting: Sitting) { @student.add(key.1) }
+}
+
 pub type State {
   // By account id. Requests and replies name people, and every row refers to them by this id.
   pub people: store.Table<Text, Person, store.InMemory, PersonIndexes> = store.Table(),
@@ -55,6 +67,8 @@ pub type State {
   // By exam.
   pub exams: store.Table<Text, Exam, store.InMemory, ExamIndexes> = store.Table(),
   pub papers: store.Table<Text, Private<Paper>> = store.Table(),
+
+  pub sittings: store.Table<SittingKey, Sitting, store.InMemory, SittingIndexes> = store.Table(),
 }
 
 pub State is store.Tables
@@ -66,7 +80,7 @@ pub State is saved_state.Stored {
 
   fn rules(before: State, after: State, edit tx: Tx) {
     // A new table won't compile until it's listed here.
-    State { people, grants, reasons, exams, papers } = after
+    State { people, grants, reasons, exams, papers, sittings } = after
 
     nobody_removed = people.all_changes(before.people, (_, _, person) => person is not none)
     kept_nobody_removed = tx.keeps_rule("nobody is removed", nobody_removed)
@@ -101,6 +115,17 @@ pub State is saved_state.Stored {
       and papers.all_old_rows(before.papers, _ => false)
     kept_exams_are_fixed = tx.keeps_rule("an exam isn't changed once it's entered", exams_are_fixed)
     proved require kept_exams_are_fixed
+
+    // A request may go over a quota, so these have a message and aren't proved.
+    roster_fits = sittings.all_changes(
+      before.sittings,
+      ((exam, _), _, _) => sittings.count_under(exam) <= 5_000,
+    )
+    tx.guard_rule(
+      "the quota of students",
+      roster_fits,
+      message: "An exam has at most 5,000 students.",
+    )
   }
 }
 
@@ -127,6 +152,10 @@ pub fn State.advises(self, id: Str, student_id: Str) -> Bool {
 pub fn State.grants_of(self, student_id: Str) -> Grants { @grants.get(student_id) else Grants {} }
 
 pub fn State.exam(self, id: Str) -> Exam { @exams.get(id) else panic("an exam is never removed") }
+
+pub fn State.sitting(self, key: SittingKey) -> Sitting {
+  @sittings.get(key) else panic("the key was found in this state")
+}
 
 pub fn State.teaches(self, id: Str, exam: Exam) -> Bool {
   exam.instructor == id and @holds(id, :instructor)

@@ -54,3 +54,14 @@ test "an exam isn't changed once it's entered" {
   expect not is_allowed("ivan", state => state.exams.remove("exam"))
   expect not is_allowed("ivan", state => state.papers.remove("exam"))
 }
+
+fn enroll_many(edit state: State, count: Int) {
+  for i in 0..count {
+    state.sittings.put(("exam", "{i}"), Sitting { starts_at: Moment.epoch() })
+  }
+}
+
+test "an exam has at most 5,000 students" {
+  expect is_allowed("ivan", state => enroll_many(edit state, 5_000))
+  expect not is_allowed("ivan", state => enroll_many(edit state, 5_001))
+}

@@ -1,0 +1,78 @@
+// The routes that say who is entitled to sit an exam, and when.
+import error
+import json { Json }
+import server/http { Request, Response, SignedIn }
+import server/verbs { Verbs }
+import ./access
+import ./paging { Page, Wanted }
+import ./sitting_view { SittingView }
+import ./state { database, Sitting, SittingKey, StartTime }
+
+pub fn add_routes(edit router: http.Router<Text>) {
+  router.read("GET /exams/:exam/sittings", list_for_exam)
+  router.read("GET /students/:student/sittings", list_for_student)
+  router.read("GET /exams/:exam/sittings/:student", show)
+  router.write("PUT /exams/:exam/sittings/:student", enroll)
+  router.write("DELETE /exams/:exam/sittings/:student", withdraw)
+}
+
+fn list_for_exam(
+  caller: SignedIn<Text>,
+  request: Request,
+  exam: Str,
+  wanted: Wanted,
+) -> Page<SittingView> {
+  database.read(request, state => {
+    _ = access.exam_to_manage(state, access.viewer_for(caller), exam)
+    rows = state.sittings.all().under(exam)
+    paging.of(rows.page(wanted.from, wanted.limit, (key, _) => sitting_view.of(state, key)))
+  })
+}
+
+fn list_for_student(
+  caller: SignedIn<Text>,
+  request: Request,
+  student: Str,
+  wanted: Wanted,
+) -> Page<SittingView> {
+  database.read(request, state => {
+    student_id = access.student_to_view(state, access.viewer_for(caller), student)
+    rows = state.sittings.all_with_key(it => it.student, student_id)
+    paging.of(rows.page(wanted.from, wanted.limit, (key, _) => sitting_view.of(state, key)))
+  })
+}
+
+fn show(caller: SignedIn<Text>, request: Request, exam: Str, student: Str) -> SittingView {
+  database.read(request, state => {
+    key = access.sitting_for(state, access.viewer_for(caller), exam, student, :view)
+    sitting_view.of(state, key)
+  })
+}
+
+// With no `starts_at`, she starts when the exam does.
+data Enrollment is Json { starts_at: StartTime? = none }
+
+// Adds her to the exam, or moves her start if she's already in it.
+fn enroll(
+  caller: SignedIn<Text>,
+  request: Request,
+  exam: Str,
+  student: Str,
+  new: Enrollment,
+) -> Response {
+  database.write(request, caller, (state, tx) => {
+    usual_start = access.exam_to_manage(state, access.writer_for(tx), exam).starts_at
+    key: SittingKey = (exam, error.found(state.id_of(student)))
+    status: u16 = if state.sittings.has(key) { 200 } else { 201 }
+    state.sittings.put(key, Sitting { starts_at: new.starts_at else usual_start })
+    http.json_of(status, sitting_view.of(state, key))
+  })
+}
+
+fn withdraw(caller: SignedIn<Text>, request: Request, exam: Str, student: Str) -> Response {
+  database.write(request, caller, (state, tx) => {
+    key = access.sitting_for(state, access.writer_for(tx), exam, student, :withdraw)
+    state.sittings.remove(key)
+    http.empty(204)
+  })
+}

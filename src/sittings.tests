@@ -1,0 +1,43 @@
+import server/scenarios
+import ./campus { appoint, enter_exam, open_campus, with_server }
+
+with scenarios
+
+test "an instructor enrolls students, and sees the time that each one gets" {
+  with_server(() => {
+    people = open_campus()
+    exam = enter_exam(people.ivan, "10:00:00")
+    expect people.maya.put("{exam}/sittings/maya", `{}`).status() == 404
+    expect people.ivan.put("{exam}/sittings/nobody", `{}`).status() == 404
+    expect people.ivan.put("{exam}/sittings/maya", `{}`).status() == 201
+    expect people.ivan.put("{exam}/sittings/ben", `{}`).status() == 201
+
+    roster = people.ivan.get("{exam}/sittings?limit=1")
+    expect roster.int_at("items.0.working_seconds") == 1_200 + 2_700 + 1_200
+    expect roster.text_at("items.0.grants.reader") == "rita"
+    rest = people.ivan.get("{exam}/sittings?from={roster.text_at("next")}")
+    expect rest.int_at("items.0.working_seconds") == 3_600
+  })
+}
+
+test "a sitting can be moved or withdrawn, but only by the instructor" {
+  with_server(() => {
+    people = open_campus()
+    hers = "{enter_exam(people.ivan, "10:00:00")}/sittings/maya"
+    expect people.ivan.put(hers, `{}`).text_at("starts_at") == "2027-03-01T10:00:00.000Z"
+    expect people.ivan.put(hers, `{"starts_at":"2027-03-02T09:00:00+01:00"}`).status() == 200
+    expect people.ada.get("/students/maya/sittings").text_at("items.0.starts_at")
+      == "2027-03-02T08:00:00.000Z"
+
+    for insider in [people.maya, people.ada, people.rita] {
+      expect insider.get(hers).status() == 200 and insider.delete(hers).status() == 403
+    }
+
+    for outsider in [people.ben, people.pat, people.tom, appoint("other", "instructor")] {
+      expect outsider.get(hers).status() == 404 and outsider.delete(hers).status() == 404
+    }
+
+    expect people.ivan.delete(hers).status() == 204
+    expect people.maya.get("/students/maya/sittings").int_at("items.size") == 0
+  })
+}
