@@ -62,6 +62,14 @@ pub fn ran_out_at(stops: [Stop], from: Moment, allowed: Duration, now: Moment) -
   late
 }
 
+// Ends each stop that's under way at `now`, and leaves the past as it was.
+pub fn ended_at(stops: [Stop], now: Moment) -> List<Stop> {
+  claim not is_stopped(result, now.micros())
+  claim every tick: Int { if tick < now.micros() { is_stopped(result, tick) == is_stopped(stops, tick) } }
+
+  stops.map(stop => if stop.covers(now) { Stop { ..stop, until: now } } else { stop })
+}
+
 // ## What the claims mean
 // A tick is one microsecond, numbered from the start of 1970.
 
@@ -96,4 +104,20 @@ proof fn all_stopped(stops: [Stop], from: Int, start: Int, end: Int) {
   decreases end - start
 
   if start < end { all_stopped(stops, from, start, end - 1) }
+}
+
+pub proof fn more_stops_less_time(fewer: [Stop], more: [Stop], from: Int, until: Int) {
+  require every tick in from..until { if is_stopped(fewer, tick) { is_stopped(more, tick) } }
+  claim running_ticks(more, from, until) <= running_ticks(fewer, from, until)
+  decreases until - from
+
+  if from < until { more_stops_less_time(fewer, more, from, until - 1) }
+}
+
+pub proof fn same_stops_same_time(first: [Stop], second: [Stop], from: Int, until: Int) {
+  require every tick in from..until { is_stopped(first, tick) == is_stopped(second, tick) }
+  claim running_ticks(first, from, until) == running_ticks(second, from, until)
+
+  more_stops_less_time(first, second, from, until)
+  more_stops_less_time(second, first, from, until)
 }

@@ -1,0 +1,187 @@
+// The clock of one sitting, from the moment that she begins. It stores only what happened, and
+// works out the time left from that, so nothing has to tick and a restart changes nothing.
+import error
+import json { Json }
+import server/store
+import ./stops { Stop, is_stopped, running_ticks, running_time }
+
+pub data Allowance { working: Duration, rest: Duration } where working > 0s, rest >= 0s
+
+// Where a sitting stands. The first three come before it has a Timer.
+pub type Phase =
+  | scheduled
+  | ready
+  | missed
+  | working
+  | resting
+  | interrupted
+  | out_of_time
+  | finished
+
+pub Phase is Json
+
+pub type Timer {
+  pub readonly began_at: Moment,
+  pub readonly allowance: Allowance,
+  pub readonly stops: List<Stop> = [],
+  pub readonly finished_at: Moment? = none,
+}
+
+pub Timer is store.Row
+pub Timer is Equal
+
+pub fn Timer.new(now: Moment, allowance: Allowance) -> Timer { Timer { began_at: now, allowance } }
+
+// ## Reading it
+
+// The working time that she's still owed at `now`, in ticks. It's 0 or less once it has run out.
+pub spec fn Timer.ticks_owed(self, now: Moment) -> Int {
+  @allowance.working.micros() - running_ticks(@stops, @began_at.micros(), now.micros())
+}
+
+// Nothing is counted after she has finished.
+fn Timer.counted_until(self, now: Moment) -> Moment { @finished_at else now }
+
+pub fn Timer.time_left(self, now: Moment) -> Duration {
+  claim result.micros() == max(@ticks_owed(@finished_at else now), 0)
+
+  max(@allowance.working - running_time(@stops, @began_at, @counted_until(now)), 0s)
+}
+
+// A break costs her nothing while a failure covers it too. So if she takes a break because her
+// equipment has died, she gets that rest back when the failure is recorded.
+pub fn Timer.rest_left(self, now: Moment) -> Duration {
+  until = @counted_until(now)
+  without_breaks = running_time(@stops.filter(stop => stop.kind is not :rest), @began_at, until)
+  rested = without_breaks - running_time(@stops, @began_at, until)
+  max(@allowance.rest - rested, 0s)
+}
+
+// When her time ran out, or else when it will if she works from now on without a stop.
+pub fn Timer.deadline(self, now: Moment) -> Moment {
+  claim if @finished_at is none and @ticks_owed(now) > 0 { result == now + @time_left(now) }
+  claim if @finished_at is none and @ticks_owed(now) <= 0 {
+    result <= now and @ticks_owed(result) == 0
+  }
+
+  (left, until) = (@time_left(now), @counted_until(now))
+  if left > 0s {
+    until + left
+  } else {
+    stops.ran_out_at(@stops, @began_at, @allowance.working, until)
+  }
+}
+
+pub fn Timer.phase(self, now: Moment) -> Phase {
+  claim (result is :finished) == (@finished_at is not none)
+  claim (result is :out_of_time) == (@finished_at is none and @ticks_owed(now) <= 0)
+
+  // She's at work in just those ticks that are charged to her.
+  claim (result is :working)
+    == (@finished_at is none and @ticks_owed(now) > 0 and not is_stopped(@stops, now.micros()))
+
+  if @finished_at is not none { return :finished }
+  if @time_left(now) == 0s { return :out_of_time }
+  if @stops.any(stop => stop.covers(now) and stop.kind is not :rest) { return :interrupted }
+  if @stops.any(stop => stop.covers(now)) { :resting } else { :working }
+}
+
+// ## Changing it
+
+// The break ends when she resumes, or when it has used all of her rest.
+pub fn Timer.take_break(edit self, student_id: Str, now: Moment) {
+  claim if succeeds {
+    every tick in now.micros()..(now + (old self).rest_left(now)).micros() {
+      is_stopped(@stops, tick)
+    }
+  }
+
+  claim @ticks_owed(now) == (old self).ticks_owed(now)
+
+  phase = @phase(now)
+  if phase is not :working { fail wrong_phase(phase) }
+  rest = @rest_left(now)
+  if rest == 0s {
+    fail error.conflict("Her rest time is used up.", code: "no_rest_left")
+  }
+
+  @stops.push(Stop { kind: :rest, from: now, until: now + rest, recorded_by: student_id })
+  proof stops.same_stops_same_time(old @stops, @stops, @began_at.micros(), now.micros())
+}
+
+// Records that her equipment was out of action from `from`. With no `until`, it still is.
+pub fn Timer.record_failure(
+  edit self,
+  recorded_by: Str,
+  from: Moment,
+  until: Moment?,
+  now: Moment,
+) {
+  claim fails == (old @finished_at is not none or not is_in_the_past(@began_at, from, until, now))
+
+  // None of the failure is charged to her.
+  claim if succeeds {
+    every tick in from.micros()..(until else now).micros() { is_stopped(@stops, tick) }
+  }
+
+  // Nor is the time for which she was shut out before it was recorded.
+  claim if succeeds and (old self).ticks_owed(now) <= 0 {
+    every tick in (old self).deadline(now).micros()..=now.micros() { is_stopped(@stops, tick) }
+  }
+
+  // It never costs her time.
+  claim @ticks_owed(now) >= (old self).ticks_owed(now)
+
+  phase = @phase(now)
+  if phase is :finished { fail wrong_phase(phase) }
+  error.check(
+    @began_at <= from <= (until else now) <= now,
+    "A failure has to lie between the moment that she began and now.",
+  )
+
+  if phase is :out_of_time {
+    @stops.push(Stop { kind: :waiting, from: @deadline(now), until: none, recorded_by })
+  }
+
+  @stops.push(Stop { kind: :failure, from, until, recorded_by })
+  proof stops.more_stops_less_time(old @stops, @stops, @began_at.micros(), now.micros())
+}
+
+spec fn is_in_the_past(began_at: Moment, from: Moment, until: Moment?, now: Moment) -> Bool {
+  began_at <= from <= now and if until is some(end) { from <= end <= now } else { true }
+}
+
+pub fn Timer.resume(edit self, now: Moment) {
+  claim @ticks_owed(now) == (old self).ticks_owed(now)
+  claim if succeeds { not is_stopped(@stops, now.micros()) }
+
+  phase = @phase(now)
+  if phase is not :resting | :interrupted { fail wrong_phase(phase) }
+  @stops = stops.ended_at(@stops, now)
+  proof stops.same_stops_same_time(old @stops, @stops, @began_at.micros(), now.micros())
+}
+
+// She ends the sitting herself, and gives up any time that's left.
+pub fn Timer.hand_in(edit self, now: Moment) {
+  if @finished_at is not none { fail wrong_phase(:finished) }
+  @finish(now)
+}
+
+// Someone else ends it, which says that there's no failure left to record.
+pub fn Timer.close(edit self, now: Moment) {
+  // She has had all of her time.
+  claim succeeds == (old @finished_at is none and (old self).ticks_owed(now) <= 0)
+
+  phase = @phase(now)
+  if phase is not :out_of_time { fail wrong_phase(phase) }
+  @finish(now)
+}
+
+fn Timer.finish(edit self, now: Moment) {
+  @stops = stops.ended_at(@stops, now)
+  @finished_at = now
+}
+
+pub fn wrong_phase(phase: Phase) -> error.Error {
+  error.conflict("That can't be done while the sitting's phase is {phase}.", code: "{phase}")
+}
