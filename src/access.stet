@@ -82,12 +82,18 @@ pub fn exam_to_manage(state: State, viewer: Viewer, exam_id: Str) -> Exam {
 // What someone is to a sitting. A manager is its instructor or the registrar.
 type Relation = student | reader | adviser | manager
 
-pub type Action = view | withdraw
+pub type Action = view | sit | record_failure | resume | close | withdraw
 
 table may(relation: Relation, action: Action) -> Bool {
-  _        | :view     => true
-  :manager | :withdraw => true
-  _        | _         => false
+  _                   | :view           => true
+  :student            | :sit or :resume => true
+  :reader or :adviser | :record_failure => true
+  :manager            | :record_failure or :resume or :close or :withdraw => true
+  _                   | _               => false
+}
+
+pub fn Viewer.require_student(self, key: SittingKey) {
+  if @id != key.1 { fail error.forbidden("Only the student may do that.") }
 }
 
 fn Viewer.relations(self, state: State, key: SittingKey) -> List<Relation> {
@@ -111,6 +117,8 @@ pub fn sitting_for(
   student: Str,
   action: Action,
 ) -> SittingKey {
+  claim if succeeds and action is :sit { result.1 == viewer.id }
+
   key: SittingKey = (exam_id, error.found(state.id_of(student)))
   if not state.sittings.has(key) { fail error.not_found() }
   relations = viewer.relations(state, key)

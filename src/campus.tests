@@ -1,6 +1,7 @@
 // Helpers for the scenes, which run the real server on a simulated network, disk and clock.
 import json
-import server/scenarios { TestClient, anonymous, as_user }
+import time
+import server/scenarios { TestClient, anonymous, as_user, move_clock }
 import ./main as program
 
 pub fn with_server(scene: fn()) {
@@ -83,4 +84,28 @@ pub fn chemistry(time: Str) -> Text {
 // Returns the new exam's path.
 pub fn enter_exam(instructor: TestClient, time: Str) -> Text {
   "/exams/{instructor.post("/exams", chemistry(time)).text_at("id")}"
+}
+
+// Returns the new sitting's path.
+pub fn enroll(instructor: TestClient, exam: Str, student: Str) -> Text {
+  path = "{exam}/sittings/{student}"
+  expect instructor.put(path, `{}`).status() == 201
+  path
+}
+
+// Returns this time on the day that a scene begins.
+pub fn today_at(clock_time: Str) -> Moment {
+  time.parse("2027-03-01T{clock_time}Z") else panic("it isn't a time")
+}
+
+// The clock only moves by whole milliseconds, so this rounds up rather than stop just short.
+pub fn skip_to(clock_time: Str) {
+  move_clock((today_at(clock_time) - Clock.now()).round_up(1ms))
+}
+
+// Sends one of a sitting's steps, such as "begin", and returns the phase that it leads to or the
+// code of its refusal.
+pub fn step(client: TestClient, sitting: Str, name: Str, body: Str = `{}`) -> Text {
+  reply = client.post("{sitting}/{name}", body)
+  reply.text_at(if reply.status() == 200 { "phase" } else { "error" })
 }

@@ -12,6 +12,7 @@ import server/private_rows
 import server/saved_state
 import ./access
 import ./accounts
+import ./clock
 import ./exams
 import ./sittings
 import ./staff
@@ -27,6 +28,7 @@ fn add_routes(edit router: http.Router<Text>) {
   students.add_routes(edit router)
   exams.add_routes(edit router)
   sittings.add_routes(edit router)
+  clock.add_routes(edit router)
   router.health("/healthz", () => true)
 }
 

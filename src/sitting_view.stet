@@ -1,29 +1,52 @@
 // What is shown of a sitting. Everyone who may see it gets the same, including her instructor.
 import json { Json }
-import ./grants
 import ./state { SittingKey, State }
+import ./stops { Stop, StopKind }
 import ./students { NamedGrants }
+import ./timer { Phase }
 
 pub data SittingView {
   exam: Text,
   title: Text,
   student: Text,
+  phase: Phase,
   starts_at: Moment,
+  began_at: Moment?,
+  deadline: Moment,
+  finished_at: Moment?,
   working_seconds: Int,
+  seconds_left: Int,
+  rest_seconds_left: Int,
+  stops: List<StopView>,
   grants: NamedGrants,
 }
 
 pub SittingView is Json { writes_null = true }
 
-pub fn of(state: State, key: SittingKey) -> SittingView {
+pub data StopView { kind: StopKind, from: Moment, until: Moment?, recorded_by: Text }
+pub StopView is Json { writes_null = true }
+
+pub fn of(state: State, key: SittingKey, now: Moment) -> SittingView {
   (exam_id, student_id) = key
-  exam = state.exam(exam_id)
+  timing = state.timing(key)
   SittingView {
     exam: exam_id,
-    title: exam.title,
+    title: state.exam(exam_id).title,
     student: state.name_of(student_id),
-    starts_at: state.sitting(key).starts_at,
-    working_seconds: grants.working_seconds(exam.sections, state.grants_of(student_id).extra_time),
+    phase: timing.phase(now),
+    starts_at: timing.starts_at,
+    began_at: timing.timer?.began_at,
+    deadline: timing.deadline(now),
+    finished_at: timing.timer?.finished_at,
+    working_seconds: timing.allowance.working.seconds(),
+    seconds_left: timing.time_left(now).round_up(1s).seconds(),
+    rest_seconds_left: timing.rest_left(now).round_up(1s).seconds(),
+    stops: (timing.timer?.stops else []).map(stop => stop_view(state, stop)),
     grants: students.named_grants(state, student_id),
   }
+}
+
+fn stop_view(state: State, stop: Stop) -> StopView {
+  Stop { kind, from, until, recorded_by } = stop
+  StopView { kind, from, until, recorded_by: state.name_of(recorded_by) }
 }

@@ -6,7 +6,7 @@ import server/verbs { Verbs }
 import ./access
 import ./paging { Page, Wanted }
 import ./sitting_view { SittingView }
-import ./state { database, Sitting, SittingKey, StartTime }
+import ./state { database, read_time, Sitting, SittingKey, StartTime, State }
 
 pub fn add_routes(edit router: http.Router<Text>) {
   router.read("GET /exams/:exam/sittings", list_for_exam)
@@ -22,10 +22,11 @@ fn list_for_exam(
   exam: Str,
   wanted: Wanted,
 ) -> Page<SittingView> {
+  now = read_time()
   database.read(request, state => {
     _ = access.exam_to_manage(state, access.viewer_for(caller), exam)
     rows = state.sittings.all().under(exam)
-    paging.of(rows.page(wanted.from, wanted.limit, (key, _) => sitting_view.of(state, key)))
+    paging.of(rows.page(wanted.from, wanted.limit, (key, _) => sitting_view.of(state, key, now)))
   })
 }
 
@@ -35,17 +36,19 @@ fn list_for_student(
   student: Str,
   wanted: Wanted,
 ) -> Page<SittingView> {
+  now = read_time()
   database.read(request, state => {
     student_id = access.student_to_view(state, access.viewer_for(caller), student)
     rows = state.sittings.all_with_key(it => it.student, student_id)
-    paging.of(rows.page(wanted.from, wanted.limit, (key, _) => sitting_view.of(state, key)))
+    paging.of(rows.page(wanted.from, wanted.limit, (key, _) => sitting_view.of(state, key, now)))
   })
 }
 
 fn show(caller: SignedIn<Text>, request: Request, exam: Str, student: Str) -> SittingView {
+  now = read_time()
   database.read(request, state => {
     key = access.sitting_for(state, access.viewer_for(caller), exam, student, :view)
-    sitting_view.of(state, key)
+    sitting_view.of(state, key, now)
   })
 }
 
@@ -63,16 +66,24 @@ fn enroll(
   database.write(request, caller, (state, tx) => {
     usual_start = access.exam_to_manage(state, access.writer_for(tx), exam).starts_at
     key: SittingKey = (exam, error.found(state.id_of(student)))
+    require_not_begun(state, key)
     status: u16 = if state.sittings.has(key) { 200 } else { 201 }
     state.sittings.put(key, Sitting { starts_at: new.starts_at else usual_start })
-    http.json_of(status, sitting_view.of(state, key))
+    http.json_of(status, sitting_view.of(state, key, tx.now))
   })
 }
 
 fn withdraw(caller: SignedIn<Text>, request: Request, exam: Str, student: Str) -> Response {
   database.write(request, caller, (state, tx) => {
     key = access.sitting_for(state, access.writer_for(tx), exam, student, :withdraw)
+    require_not_begun(state, key)
     state.sittings.remove(key)
     http.empty(204)
   })
+}
+
+fn require_not_begun(state: State, key: SittingKey) {
+  if state.sittings.get(key)?.timer is not none {
+    fail error.conflict("She has already begun.", code: "already_begun")
+  }
 }

@@ -5,6 +5,9 @@ import server/saved_state { Tx }
 import server/store
 import ./grants { Grants }
 import ./sections { Kind, Section }
+import ./stops { StopKind }
+import ./timer { Allowance, Timer }
+import ./timing { Timing }
 
 // The account role of whoever runs the service for the school.
 pub const registrar_role = 1
@@ -33,6 +36,7 @@ pub type StartTime = Moment
   where 0 <= it.seconds() < 221_845_392_000, "must be in the years 1970 to 8999"
 
 pub data Exam { instructor: Text, title: Title, starts_at: StartTime, sections: List<Section> }
+  where not sections.is_empty()
 
 pub data ExamIndexes { instructor: store.Index<Text> }
 
@@ -48,12 +52,17 @@ pub data PaperSection { kind: Kind, questions: List<LongText> }
 pub type SittingKey = (Text, Text)
 
 // One student's entitlement to sit one exam.
-pub data Sitting { starts_at: StartTime }
+pub data Sitting { starts_at: StartTime, timer: Timer? = none }
 
-pub data SittingIndexes { student: store.Index<Text> }
+pub fn Sitting.is_finished(self) -> Bool { @timer is some(timer) and timer.finished_at is not none }
+
+pub data SittingIndexes { student: store.Index<Text>, unfinished_student: store.Index<Text> }
 
 pub SittingIndexes is store.Indexes<SittingKey, Sitting> {
-  fn add_keys(edit self, key: SittingKey, _sitting: Sitting) { @student.add(key.1) }
+  fn add_keys(edit self, key: SittingKey, sitting: Sitting) {
+    @student.add(key.1)
+    if not sitting.is_finished() { @unfinished_student.add(key.1) }
+  }
 }
 
 pub type State {
@@ -74,6 +83,9 @@ pub type State {
 pub State is store.Tables
 
 pub const database = saved_state.Database<State>.new()
+
+// The time for a read. It's in whole milliseconds, as a change's is.
+pub fn read_time() -> Moment { Clock.now().round_down(1ms) }
 
 pub State is saved_state.Stored {
   keeps_members = true
@@ -116,6 +128,13 @@ pub State is saved_state.Stored {
     kept_exams_are_fixed = tx.keeps_rule("an exam isn't changed once it's entered", exams_are_fixed)
     proved require kept_exams_are_fixed
 
+    time_is_kept = sittings.all_changes(before.sittings, ((_, student), earlier, later) => {
+      keeps_her_time(earlier?.timer, later?.timer, tx.user_id == student, tx.now)
+    })
+
+    kept_time = tx.keeps_rule("nobody else starts her clock or cuts her time short", time_is_kept)
+    proved require kept_time
+
     // A request may go over a quota, so these have a message and aren't proved.
     roster_fits = sittings.all_changes(
       before.sittings,
@@ -126,7 +145,39 @@ pub State is saved_state.Stored {
       roster_fits,
       message: "An exam has at most 5,000 students.",
     )
+
+    calendar_fits = sittings.all_changes(before.sittings, ((_, student), _, _) => {
+      sittings.count_by(it => it.unfinished_student, student) <= 200
+    })
+
+    tx.guard_rule(
+      "the quota of sittings",
+      calendar_fits,
+      message: "A student has at most 200 unfinished sittings.",
+    )
+
+    // Each kind has its own quota, so that her breaks can't crowd out a failure.
+    stops_fit = sittings.all_changes(before.sittings, (_, _, later) => {
+      timer = later?.timer else return true
+      StopKind.all.all(kind => timer.stops.count(stop => stop.kind == kind) <= 200)
+    })
+
+    tx.guard_rule(
+      "the quota of stops",
+      stops_fit,
+      message: "A sitting has at most 200 breaks and 200 failures.",
+    )
   }
+}
+
+// Whether a change may take a sitting's timer from `earlier` to `later`.
+fn keeps_her_time(earlier: Timer?, later: Timer?, is_by_her: Bool, now: Moment) -> Bool {
+  begun = earlier else return later is none or is_by_her
+  changed = later else return false
+  if begun.finished_at is not none { return changed == begun }
+  changed.began_at == begun.began_at
+    and changed.allowance == begun.allowance
+    and (is_by_her or changed.finished_at is none or begun.time_left(now) == 0s)
 }
 
 pub fn State.person(self, id: Str) -> Person {
@@ -155,6 +206,23 @@ pub fn State.exam(self, id: Str) -> Exam { @exams.get(id) else panic("an exam is
 
 pub fn State.sitting(self, key: SittingKey) -> Sitting {
   @sittings.get(key) else panic("the key was found in this state")
+}
+
+pub fn State.unfinished_sittings(self, student_id: Str) -> List<SittingKey> {
+  @sittings.all_with_key(it => it.unfinished_student, student_id).keys()
+}
+
+pub fn State.timing(self, key: SittingKey) -> Timing {
+  Sitting { starts_at, timer } = @sitting(key)
+  Timing { starts_at, allowance: timer?.allowance else @granted_allowance(key), timer }
+}
+
+fn State.granted_allowance(self, key: SittingKey) -> Allowance {
+  granted = @grants_of(key.1)
+  Allowance {
+    working: grants.working_seconds(@exam(key.0).sections, granted.extra_time) * 1s,
+    rest: granted.rest_seconds * 1s,
+  }
 }
 
 pub fn State.teaches(self, id: Str, exam: Exam) -> Bool {

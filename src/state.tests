@@ -9,10 +9,12 @@ fn sample() -> State {
     instructor: "ivan",
     title: "Chemistry",
     starts_at: Moment.epoch(),
-    sections: [],
+    sections: [Section { kind: :written, seconds: 3_600 }],
   })
 
   state.papers.insert("exam", Private("exam", Paper { sections: [] }))
+  set_timer(edit state, "maya", begun())
+  set_timer(edit state, "ben", handed_in())
   state
 }
 
@@ -62,6 +64,43 @@ fn enroll_many(edit state: State, count: Int) {
 }
 
 test "an exam has at most 5,000 students" {
-  expect is_allowed("ivan", state => enroll_many(edit state, 5_000))
-  expect not is_allowed("ivan", state => enroll_many(edit state, 5_001))
+  expect is_allowed("ivan", state => enroll_many(edit state, 4_998))
+  expect not is_allowed("ivan", state => enroll_many(edit state, 4_999))
+}
+
+fn set_timer(edit state: State, student: Str, take timer: Timer?) {
+  state.sittings.put(("exam", student), Sitting { starts_at: Moment.epoch(), timer })
+}
+
+fn begun(working: Duration = 1h) -> Timer { Timer(Moment.epoch(), Allowance { working, rest: 0s }) }
+
+fn handed_in() -> Timer {
+  var timer = begun()
+  timer.hand_in(Moment.epoch())
+  timer
+}
+
+test "nobody else starts her clock or cuts her time short" {
+  expect is_allowed("maya", state => set_timer(edit state, "maya", handed_in()))
+  expect not is_allowed("ivan", state => set_timer(edit state, "maya", handed_in()))
+  expect not is_allowed("ivan", state => set_timer(edit state, "maya", begun(60s)))
+  expect not is_allowed("ivan", state => set_timer(edit state, "maya", none))
+  expect not is_allowed("ivan", state => set_timer(edit state, "cy", begun()))
+  expect not is_allowed("ben", state => set_timer(edit state, "ben", begun()))
+}
+
+test "a student has at most 200 unfinished sittings, and a sitting at most 200 failures" {
+  count = each(200, 201)
+  sitting = Sitting { starts_at: Moment.epoch() }
+  expect is_allowed(
+    "ivan",
+    state => for i in 0..count { state.sittings.put(("{i}", "cy"), sitting) },
+  ) == (count == 200)
+
+  var timer = begun()
+  for _ in 0..count {
+    timer.record_failure("ivan", Moment.epoch(), none, Moment.epoch())
+  }
+
+  expect is_allowed("ivan", state => set_timer(edit state, "maya", timer)) == (count == 200)
 }

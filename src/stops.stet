@@ -65,7 +65,9 @@ pub fn ran_out_at(stops: [Stop], from: Moment, allowed: Duration, now: Moment) -
 // Ends each stop that's under way at `now`, and leaves the past as it was.
 pub fn ended_at(stops: [Stop], now: Moment) -> List<Stop> {
   claim not is_stopped(result, now.micros())
-  claim every tick: Int { if tick < now.micros() { is_stopped(result, tick) == is_stopped(stops, tick) } }
+  claim every tick: Int {
+    if tick < now.micros() { is_stopped(result, tick) == is_stopped(stops, tick) }
+  }
 
   stops.map(stop => if stop.covers(now) { Stop { ..stop, until: now } } else { stop })
 }
@@ -107,7 +109,10 @@ proof fn all_stopped(stops: [Stop], from: Int, start: Int, end: Int) {
 }
 
 pub proof fn more_stops_less_time(fewer: [Stop], more: [Stop], from: Int, until: Int) {
-  require every tick in from..until { if is_stopped(fewer, tick) { is_stopped(more, tick) } }
+  require every tick in from..until {
+    if is_stopped(fewer, tick) { is_stopped(more, tick) }
+  }
+
   claim running_ticks(more, from, until) <= running_ticks(fewer, from, until)
   decreases until - from
 

@@ -1,0 +1,108 @@
+// The routes that run a sitting's clock. Each replies with the sitting, and so with its deadline.
+import error
+import json { Json }
+import server/http { Request, Response, SignedIn }
+import server/saved_state { Tx }
+import server/verbs { Verbs }
+import ./access
+import ./sitting_view
+import ./state { database, Sitting, SittingKey, State }
+import ./timer { Timer, wrong_phase }
+
+pub fn add_routes(edit router: http.Router<Text>) {
+  router.write("POST /exams/:exam/sittings/:student/begin", begin)
+  router.write("POST /exams/:exam/sittings/:student/break", take_break)
+  router.write("POST /exams/:exam/sittings/:student/failures", record_failure)
+  router.write("POST /exams/:exam/sittings/:student/resume", resume)
+  router.write("POST /exams/:exam/sittings/:student/hand-in", hand_in)
+  router.write("POST /exams/:exam/sittings/:student/close", close)
+}
+
+fn begin(caller: SignedIn<Text>, request: Request, exam: Str, student: Str) -> Response {
+  database.write(request, caller, (state, tx) => {
+    key = access.sitting_for(state, access.writer_for(tx), exam, student, :sit)
+    timing = state.timing(key)
+    phase = timing.phase(tx.now)
+    if phase is not :ready { fail wrong_phase(phase) }
+    require_no_other_clock(state, key, tx.now)
+    save(edit state, edit tx, key, Timer(tx.now, timing.allowance))
+  })
+}
+
+fn take_break(caller: SignedIn<Text>, request: Request, exam: Str, student: Str) -> Response {
+  database.write(request, caller, (state, tx) => {
+    key = access.sitting_for(state, access.writer_for(tx), exam, student, :sit)
+    var timer = timer_of(state, key, tx.now)
+    timer.take_break(tx.user_id, tx.now)
+    save(edit state, edit tx, key, timer)
+  })
+}
+
+// With no `from` it has just happened, and with no `until` it's still going on.
+data Failure is Json { from: Moment? = none, until: Moment? = none }
+
+fn record_failure(
+  caller: SignedIn<Text>,
+  request: Request,
+  exam: Str,
+  student: Str,
+  failure: Failure,
+) -> Response {
+  database.write(request, caller, (state, tx) => {
+    key = access.sitting_for(state, access.writer_for(tx), exam, student, :record_failure)
+    var timer = timer_of(state, key, tx.now)
+    timer.record_failure(tx.user_id, failure.from else tx.now, failure.until, tx.now)
+    save(edit state, edit tx, key, timer)
+  })
+}
+
+// Only she can end her break. Her instructor can also end a failure, or a student who walked away
+// from one would keep the exam open for good.
+fn resume(caller: SignedIn<Text>, request: Request, exam: Str, student: Str) -> Response {
+  database.write(request, caller, (state, tx) => {
+    key = access.sitting_for(state, access.writer_for(tx), exam, student, :resume)
+    var timer = timer_of(state, key, tx.now)
+    if timer.phase(tx.now) is :resting { access.writer_for(tx).require_student(key) }
+    timer.resume(tx.now)
+    require_no_other_clock(state, key, tx.now)
+    save(edit state, edit tx, key, timer)
+  })
+}
+
+fn hand_in(caller: SignedIn<Text>, request: Request, exam: Str, student: Str) -> Response {
+  database.write(request, caller, (state, tx) => {
+    key = access.sitting_for(state, access.writer_for(tx), exam, student, :sit)
+    var timer = timer_of(state, key, tx.now)
+    timer.hand_in(tx.now)
+    save(edit state, edit tx, key, timer)
+  })
+}
+
+fn close(caller: SignedIn<Text>, request: Request, exam: Str, student: Str) -> Response {
+  database.write(request, caller, (state, tx) => {
+    key = access.sitting_for(state, access.writer_for(tx), exam, student, :close)
+    var timer = timer_of(state, key, tx.now)
+    timer.close(tx.now)
+    save(edit state, edit tx, key, timer)
+  })
+}
+
+fn timer_of(state: State, key: SittingKey, now: Moment) -> Timer {
+  state.sitting(key).timer else fail wrong_phase(state.timing(key).phase(now))
+}
+
+// She can't work on two exams at once, so one of them would lose time. A break counts as a running
+// clock, since it can end by itself.
+fn require_no_other_clock(state: State, key: SittingKey, now: Moment) {
+  for other in state.unfinished_sittings(key.1) {
+    if other != key and state.timing(other).phase(now) is :working | :resting {
+      fail error.conflict("She's in the middle of another exam.", code: "in_another_exam")
+    }
+  }
+}
+
+fn save(edit state: State, edit tx: Tx, key: SittingKey, take timer: Timer) -> Response {
+  tx.allow_when_full()  // A clock that couldn't be stopped would cost her time.
+  state.sittings.put(key, Sitting { ..state.sitting(key), timer })
+  http.json_of(200, sitting_view.of(state, key, tx.now))
+}

@@ -1,0 +1,121 @@
+import tasks
+import time
+import server/scenarios { Reply, power_loss, start }
+import ./campus { enroll, enter_exam, open_campus, skip_to, step, today_at, with_server }
+
+with scenarios
+
+fn time_at(reply: Reply, path: Str) -> Moment {
+  time.parse(reply.text_at(path)) else panic("it isn't a time")
+}
+
+test "her deadline moves by exactly her breaks and failures, even across a power loss" {
+  with_server(() => {
+    people = open_campus()
+    hers = enroll(people.ivan, enter_exam(people.ivan, "10:00:00"), "maya")
+    expect step(people.maya, hers, "begin") == "scheduled"
+    skip_to("10:02:00.700")
+    expect step(people.maya, hers, "begin") == "working"
+    skip_to("10:30:00")
+    expect step(people.maya, hers, "break") == "resting"
+    power_loss()
+    start([])
+    skip_to("10:35:00.250")
+    expect step(people.maya, hers, "resume") == "working"
+    skip_to("10:50:00")
+    expect step(people.rita, hers, "failures", `{"from":"2027-03-01T10:48:00Z"}`) == "interrupted"
+    skip_to("11:00:00")
+    expect step(people.ivan, hers, "resume") == "working"
+
+    sitting = people.maya.get(hers)
+    rested = time_at(sitting, "stops.0.until") - time_at(sitting, "stops.0.from")
+    failed = time_at(sitting, "stops.1.until") - today_at("10:48:00")
+    expect time_at(sitting, "deadline") == time_at(sitting, "began_at") + 5_100s + rested + failed
+    expect time_at(sitting, "deadline").round_down(1s) == today_at("11:44:00")
+    expect sitting.int_at("rest_seconds_left") == 900
+      and sitting.text_at("stops.1.recorded_by") == "rita"
+
+    skip_to("11:44:00")
+    expect step(people.ivan, hers, "close") == "working"
+    skip_to("11:44:01")
+    expect step(people.maya, hers, "break") == "out_of_time"
+    expect step(people.ivan, hers, "close") == "finished"
+    expect step(people.rita, hers, "failures") == "finished"
+  })
+}
+
+test "a failure that's reported after her deadline still gives her the time" {
+  with_server(() => {
+    people = open_campus()
+    hers = enroll(people.ivan, enter_exam(people.ivan, "09:00:00"), "maya")
+    expect step(people.maya, hers, "begin") == "working"
+    skip_to("12:00:00")
+    failure = `{"from":"2027-03-01T10:00:00Z","until":"2027-03-01T10:07:13Z"}`
+    expect step(people.ada, hers, "failures", failure) == "interrupted"
+    expect step(people.ivan, hers, "close") == "interrupted"
+    skip_to("14:00:00")
+    expect people.maya.post("{hers}/resume", "").int_at("seconds_left") == 433
+  })
+}
+
+test "each step is refused to those it isn't for" {
+  with_server(() => {
+    people = open_campus()
+    hers = enroll(people.ivan, enter_exam(people.ivan, "09:00:00"), "maya")
+    expect step(people.ivan, hers, "begin") == "forbidden"
+    expect step(people.maya, hers, "begin") == "working"
+    expect step(people.maya, hers, "failures") == "forbidden"
+    expect step(people.maya, hers, "break") == "resting"
+    for other in [people.ivan, people.ada, people.rita] {
+      for name in ["break", "resume", "hand-in"] { expect step(other, hers, name) == "forbidden" }
+    }
+
+    expect step(people.rita, hers, "close") == "forbidden"
+    expect step(people.tom, hers, "failures") == "not_found"
+    expect step(people.maya, hers, "hand-in") == "finished"
+  })
+}
+
+test "once she has begun, new grants and her instructor can't take time from her" {
+  with_server(() => {
+    people = open_campus()
+    hers = enroll(people.ivan, enter_exam(people.ivan, "09:00:00"), "maya")
+    later = enroll(people.ivan, enter_exam(people.ivan, "15:00:00"), "maya")
+    expect step(people.maya, hers, "begin") == "working"
+    expect people.ada.put("/students/maya/grants", `{}`).status() == 200
+    expect people.ivan.put(hers, `{}`).status() == 409 and people.ivan.delete(hers).status() == 409
+    expect people.maya.get(hers).int_at("working_seconds") == 5_100
+    expect people.maya.get(later).int_at("working_seconds") == 3_600
+  })
+}
+
+test "a missed sitting can be moved to another time" {
+  with_server(() => {
+    people = open_campus()
+    hers = enroll(people.ivan, enter_exam(people.ivan, "09:00:00"), "maya")
+    skip_to("10:44:59")
+    expect people.maya.get(hers).text_at("phase") == "ready"
+    skip_to("10:45:00")
+    expect step(people.maya, hers, "begin") == "missed"
+    expect people.ivan.put(hers, `{"starts_at":"2027-03-01T10:45:00Z"}`).status() == 200
+    expect people.maya.post("{hers}/begin", "").int_at("seconds_left") == 5_100
+  })
+}
+
+test "of two exams that she begins at once, only one clock runs" {
+  with_server(() => {
+    people = open_campus()
+    both = [0, 1].map(_ => enroll(people.ivan, enter_exam(people.ivan, "09:00:00"), "maya"))
+    phases = simulate(only: [], () => tasks.map_index(2, i => step(people.maya, both[i], "begin")))
+    expect phases.sorted() == ["in_another_exam", "working"]
+
+    // She may turn to the other while one is interrupted, and then has to finish it first.
+    (first, second) = if phases[0] == "working" { (both[0], both[1]) } else { (both[1], both[0]) }
+    expect step(people.rita, first, "failures") == "interrupted"
+    expect step(people.maya, second, "begin") == "working"
+    expect step(people.maya, second, "break") == "resting"
+    expect step(people.maya, first, "resume") == "in_another_exam"
+    expect step(people.maya, second, "hand-in") == "finished"
+    expect step(people.maya, first, "resume") == "working"
+  })
+}
