@@ -51,6 +51,16 @@ pub fn student_to_advise(state: State, viewer: Viewer, name: Str) -> Text {
   student_id
 }
 
+// The same as `student_to_view`, but for her and her helpers.
+pub fn student_to_help(state: State, viewer: Viewer, name: Str) -> Text {
+  student_id = error.found(state.id_of(name))
+  if viewer.id != student_id and not state.grants_of(student_id).helpers().has(viewer.id) {
+    fail error.not_found()
+  }
+
+  student_id
+}
+
 pub fn read_reasons(state: State, viewer: Viewer, stored: Private<Reasons>) -> Reasons? {
   claim (result is not none)
     == (viewer.id == stored.owner or state.advises(viewer.id, stored.owner))

@@ -45,10 +45,11 @@ fn log_out(caller: SignedIn<Text>, request: Request) -> Response {
   members.log_out(request, caller, database)
 }
 
-data Me is Json { name: Text, position: Position, adviser: Text? }
+data Me is Json { name: Text, position: Position, adviser: Text?, helps: List<Text> }
 
 fn show_me(caller: SignedIn<Text>) -> Me {
   state = database.state()
   Person { name, position, adviser } = state.person(caller.id)
-  Me { name, position, adviser: adviser.map(id => state.name_of(id)) }
+  helps = state.students_helped_by(caller.id).map(id => state.name_of(id))
+  Me { name, position, adviser: adviser.map(id => state.name_of(id)), helps }
 }

@@ -4,6 +4,7 @@ import ./state { SittingKey, State }
 import ./stops { Stop, StopKind }
 import ./students { NamedGrants }
 import ./timer { Phase }
+import ./windows { Role, Window }
 
 pub data SittingView {
   exam: Text,
@@ -18,6 +19,7 @@ pub data SittingView {
   seconds_left: Int,
   rest_seconds_left: Int,
   stops: List<StopView>,
+  windows: List<Window>,
   grants: NamedGrants,
 }
 
@@ -42,6 +44,7 @@ pub fn of(state: State, key: SittingKey, now: Moment) -> SittingView {
     seconds_left: timing.time_left(now).round_up(1s).seconds(),
     rest_seconds_left: timing.rest_left(now).round_up(1s).seconds(),
     stops: (timing.timer?.stops else []).map(stop => stop_view(state, stop)),
+    windows: Role.all.filter_map(role => windows.window(state, key, role, now)),
     grants: students.named_grants(state, student_id),
   }
 }

@@ -7,10 +7,12 @@ import ./access
 import ./paging { Page, Wanted }
 import ./sitting_view { SittingView }
 import ./state { database, read_time, Sitting, SittingKey, StartTime, State }
+import ./windows { Window }
 
 pub fn add_routes(edit router: http.Router<Text>) {
   router.read("GET /exams/:exam/sittings", list_for_exam)
   router.read("GET /students/:student/sittings", list_for_student)
+  router.read("GET /students/:student/windows", list_windows)
   router.read("GET /exams/:exam/sittings/:student", show)
   router.write("PUT /exams/:exam/sittings/:student", enroll)
   router.write("DELETE /exams/:exam/sittings/:student", withdraw)
@@ -41,6 +43,29 @@ fn list_for_student(
     student_id = access.student_to_view(state, access.viewer_for(caller), student)
     rows = state.sittings.all_with_key(it => it.student, student_id)
     paging.of(rows.page(wanted.from, wanted.limit, (key, _) => sitting_view.of(state, key, now)))
+  })
+}
+
+data ExamWindows is Json { exam: Text, title: Text, windows: List<Window> }
+
+// The caller's own windows in her exams, which is all that a preparer or a tutor is told of them.
+fn list_windows(
+  caller: SignedIn<Text>,
+  request: Request,
+  student: Str,
+  wanted: Wanted,
+) -> Page<ExamWindows> {
+  now = read_time()
+  database.read(request, state => {
+    viewer = access.viewer_for(caller)
+    student_id = access.student_to_help(state, viewer, student)
+    rows = state.sittings.all_with_key(it => it.student, student_id)
+    paging.of(rows.page(wanted.from, wanted.limit, (key, _) => {
+      own = windows.roles_of(state, key, viewer.id)
+        .filter_map(role => windows.window(state, key, role, now))
+      if own.is_empty() { return none }
+      ExamWindows { exam: key.0, title: state.exam(key.0).title, windows: own }
+    }))
   })
 }
 

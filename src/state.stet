@@ -24,6 +24,16 @@ pub PersonIndexes is store.Indexes<Text, Person> {
   fn add_keys(edit self, _id: Text, person: Person) { @name.add_unique(person.name) }
 }
 
+pub data GrantsIndexes { helper: store.Index<Text> }
+
+pub GrantsIndexes is store.Indexes<Text, Grants> {
+  fn add_keys(edit self, _student_id: Text, granted: Grants) {
+    if granted.reader is some(reader) { @helper.add(reader) }
+    if granted.preparer is some(preparer) { @helper.add(preparer) }
+    if granted.tutor is some(tutor) { @helper.add(tutor) }
+  }
+}
+
 pub type LongText = Text where 1 <= it.size <= 20_000
 
 // Why a student has her grants.
@@ -56,12 +66,22 @@ pub data Sitting { starts_at: StartTime, timer: Timer? = none }
 
 pub fn Sitting.is_finished(self) -> Bool { @timer is some(timer) and timer.finished_at is not none }
 
-pub data SittingIndexes { student: store.Index<Text>, unfinished_student: store.Index<Text> }
+pub data SittingIndexes {
+  student: store.Index<Text>,
+  unfinished_student: store.Index<Text>,
+  unfinished_exam: store.Index<Text>,
+  finish: store.Index<(Text, Moment)>,
+}
 
 pub SittingIndexes is store.Indexes<SittingKey, Sitting> {
   fn add_keys(edit self, key: SittingKey, sitting: Sitting) {
     @student.add(key.1)
-    if not sitting.is_finished() { @unfinished_student.add(key.1) }
+    if sitting.timer?.finished_at is some(finished_at) {
+      @finish.add((key.0, finished_at))
+    } else {
+      @unfinished_student.add(key.1)
+      @unfinished_exam.add(key.0)
+    }
   }
 }
 
@@ -70,7 +90,7 @@ pub type State {
   pub people: store.Table<Text, Person, store.InMemory, PersonIndexes> = store.Table(),
 
   // By student. A `Private` row can only be read through access.stet.
-  pub grants: store.Table<Text, Grants> = store.Table(),
+  pub grants: store.Table<Text, Grants, store.InMemory, GrantsIndexes> = store.Table(),
   pub reasons: store.Table<Text, Private<Reasons>> = store.Table(),
 
   // By exam.
@@ -210,6 +230,27 @@ pub fn State.sitting(self, key: SittingKey) -> Sitting {
 
 pub fn State.unfinished_sittings(self, student_id: Str) -> List<SittingKey> {
   @sittings.all_with_key(it => it.unfinished_student, student_id).keys()
+}
+
+// Whether everyone who is entitled to sit the exam has finished.
+pub fn State.is_over(self, exam_id: Str) -> Bool {
+  claim result == every student_id: Text {
+    if @sittings.row((exam_id, student_id)) is some(sitting) { sitting.is_finished() }
+  }
+
+  @sittings.count_by(it => it.unfinished_exam, exam_id) == 0
+}
+
+// When the last of them finished, if they all have.
+pub fn State.over_at(self, exam_id: Str) -> Moment? {
+  if not @is_over(exam_id) { return none }
+  last = @sittings.all_by(it => it.finish).under(exam_id).reversed().limit(1).values()
+  last.first()?.timer?.finished_at
+}
+
+// The students whose reader, preparer or tutor this person is.
+pub fn State.students_helped_by(self, id: Str) -> List<Text> {
+  @grants.all_with_key(it => it.helper, id).keys()
 }
 
 pub fn State.timing(self, key: SittingKey) -> Timing {

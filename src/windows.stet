@@ -1,0 +1,64 @@
+// When each person around a sitting may have the questions.
+import json { Json }
+import ./state { SittingKey, State }
+import ./timing { Timing }
+
+pub type Role = student | reader | preparer | tutor
+pub Role is Json
+
+// The times are for people to plan by, and move with her clock. A break or a failure shuts a window
+// between them, so only `is_open` decides anything.
+pub data Window { role: Role, person: Text, opens_at: Moment?, closes_at: Moment?, is_open: Bool }
+pub Window is Json { writes_null = true }
+
+// Returns the id of whoever has this role in the sitting.
+pub fn holder(state: State, key: SittingKey, role: Role) -> Text? {
+  (exam_id, student_id) = key
+  granted = state.grants_of(student_id)
+  match role {
+    :student => student_id
+    :reader => granted.reader
+    :preparer => if has_diagrams(state, exam_id) { granted.preparer } else { none }
+    :tutor => granted.tutor
+  }
+}
+
+pub fn roles_of(state: State, key: SittingKey, person_id: Str) -> List<Role> {
+  Role.all.filter(role => holder(state, key, role) == person_id)
+}
+
+fn has_diagrams(state: State, exam_id: Str) -> Bool {
+  state.exam(exam_id).sections.any(section => section.kind is :diagram)
+}
+
+pub fn is_open(state: State, key: SittingKey, role: Role, now: Moment) -> Bool {
+  timing = state.timing(key)
+  match role {
+    :student | :reader => timing.phase(now) is :working
+    :preparer => preparation_starts(state, key) <= now and timing.phase(now) is :scheduled | :ready
+    :tutor => state.is_over(key.0)
+  }
+}
+
+fn preparation_starts(state: State, key: SittingKey) -> Moment {
+  state.sitting(key).starts_at - state.grants_of(key.1).preparation_seconds * 1s
+}
+
+// Returns none if nobody has this role in the sitting.
+pub fn window(state: State, key: SittingKey, role: Role, now: Moment) -> Window? {
+  person = state.name_of(try holder(state, key, role))
+  timing = state.timing(key)
+  began_at = timing.timer?.began_at
+  (opens_at, closes_at): (Moment?, Moment?) = match role {
+    :student | :reader => (began_at else timing.starts_at, work_ends(timing, now))
+    :preparer => (preparation_starts(state, key), began_at else timing.missed_at())
+    :tutor => (state.over_at(key.0), none)
+  }
+
+  Window { role, person, opens_at, closes_at, is_open: is_open(state, key, role, now) }
+}
+
+fn work_ends(timing: Timing, now: Moment) -> Moment {
+  deadline = timing.deadline(now)
+  min(timing.timer?.finished_at else deadline, deadline)
+}
