@@ -3,7 +3,8 @@ import error
 import server/http
 import server/private_rows { Private }
 import server/saved_state { Tx }
-import ./state { Exam, Reasons, SittingKey, State, registrar_role }
+import ./state { Exam, PaperSection, Reasons, SittingKey, State, registrar_role }
+import ./windows { Role, serves, students_served }
 
 // Who is asking.
 pub check Viewer { pub readonly id: Text, is_registrar: Bool }
@@ -138,4 +139,109 @@ pub fn sitting_for(
   }
 
   key
+}
+
+// ## The questions
+
+// Returns the sections that the viewer may have now, and records that they've seen them.
+pub fn open_paper(
+  edit state: State,
+  viewer: Viewer,
+  exam_id: Str,
+  now: Moment,
+) -> List<PaperSection> {
+  claim if succeeds { state.sightings.row((exam_id, viewer.id)) is not none }
+
+  // A candidate's tutor gets nothing until every candidate has finished, whatever else they are.
+  claim if succeeds and has_role(old state, exam_id, viewer.id, :tutor) {
+    state.releases.row(exam_id) is not none and every student_id: Text {
+      if state.sittings.row((exam_id, student_id)) is some(sitting) { sitting.is_finished() }
+    }
+  }
+
+  // Apart from them and the instructor, it takes a running clock or a preparer's window.
+  claim if succeeds and not has_role(old state, exam_id, viewer.id, :tutor) {
+    (old state).exams.row(exam_id)?.instructor == viewer.id
+      or is_at_work(old state, exam_id, viewer.id, now)
+      or (is_preparing(old state, exam_id, viewer.id, now)
+        and result.all(section => section.kind is :diagram))
+  }
+
+  // She and her reader are never refused while her clock runs, unless they tutor a candidate.
+  claim if (old state).exams.row(exam_id) is not none
+      and is_at_work(old state, exam_id, viewer.id, now)
+      and not has_role(old state, exam_id, viewer.id, :tutor) {
+    succeeds
+  }
+
+  share = viewer.share_of(state, exam_id, now)
+  sighting: (Text, Text) = (exam_id, viewer.id)
+  if not state.sightings.has(sighting) { state.sightings.insert(sighting, now) }
+  if share is :release and not state.releases.has(exam_id) { state.releases.insert(exam_id, now) }
+
+  stored = state.papers.get(exam_id) else panic("every exam has a paper")
+  paper = stored.read(private_rows.read_as(exam_id)) else panic("a paper is owned by its exam")
+  paper.sections.filter(section => share is not :diagrams or section.kind is :diagram)
+}
+
+// How much of a paper someone gets. A `release` is all of it, for a tutor.
+type Share = everything | diagrams | release
+
+fn Viewer.share_of(self, state: State, exam_id: Str, now: Moment) -> Share {
+  exam = error.found(state.exams.get(exam_id))
+
+  // This comes first, so that no other role can let a tutor in early.
+  if @has(state, exam_id, :tutor) {
+    if state.is_over(exam_id) { return :release }
+    fail outside_window()
+  }
+
+  if state.teaches(@id, exam) { return :everything }
+  if @is_let_in(state, exam_id, :student, now) or @is_let_in(state, exam_id, :reader, now) {
+    return :everything
+  }
+
+  if @is_let_in(state, exam_id, :preparer, now) { return :diagrams }
+  if Role.all.any(role => @has(state, exam_id, role)) { fail outside_window() }
+  fail error.not_found()
+}
+
+fn Viewer.has(self, state: State, exam_id: Str, role: Role) -> Bool {
+  claim result == has_role(state, exam_id, @id, role)
+
+  not students_served(state, exam_id, @id, role).is_empty()
+}
+
+fn Viewer.is_let_in(self, state: State, exam_id: Str, role: Role, now: Moment) -> Bool {
+  students_served(state, exam_id, @id, role)
+    .any(student_id => windows.is_open(state, (exam_id, student_id), role, now))
+}
+
+fn outside_window() -> error.Error {
+  error.forbidden("Your window for this exam isn't open.", code: "outside_window")
+}
+
+spec fn has_role(state: State, exam_id: Str, person_id: Str, role: Role) -> Bool {
+  any student_id: Text { serves(state, (exam_id, student_id), person_id, role) }
+}
+
+// They're a candidate or a candidate's reader, and this very tick is charged to her clock.
+spec fn is_at_work(state: State, exam_id: Str, person_id: Str, now: Moment) -> Bool {
+  any student_id: Text {
+    (serves(state, (exam_id, student_id), person_id, :student)
+        or serves(state, (exam_id, student_id), person_id, :reader))
+      and state.sittings.row((exam_id, student_id))?.timer is some(timer)
+      and timer.is_charging(now)
+  }
+}
+
+// They prepare for a candidate who hasn't begun, and whose start is near enough.
+spec fn is_preparing(state: State, exam_id: Str, person_id: Str, now: Moment) -> Bool {
+  any student_id: Text {
+    serves(state, (exam_id, student_id), person_id, :preparer)
+      and state.sittings.row((exam_id, student_id)) is some(sitting)
+      and state.grants.row(student_id) is some(granted)
+      and sitting.timer is none
+      and sitting.starts_at.micros() - now.micros() <= granted.preparation_seconds * 1_000_000
+  }
 }

@@ -109,3 +109,11 @@ pub fn step(client: TestClient, sitting: Str, name: Str, body: Str = `{}`) -> Te
   reply = client.post("{sitting}/{name}", body)
   reply.text_at(if reply.status() == 200 { "phase" } else { "error" })
 }
+
+// Asks for the questions, and returns how many sections came, or 0 if the window is shut.
+pub fn sections_for(client: TestClient, exam: Str) -> Int {
+  reply = client.post("{exam}/questions", "")
+  if reply.status() == 200 { return reply.int_at("sections.size") }
+  expect reply.status() == 403 and reply.text_at("error") == "outside_window"
+  0
+}

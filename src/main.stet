@@ -14,13 +14,14 @@ import ./access
 import ./accounts
 import ./clock
 import ./exams
+import ./questions
 import ./sittings
 import ./staff
 import ./state { database }
 import ./students
 
 // These are the only ways into a private row, and each has claims about whom it lets in.
-claim never uses private_rows.read_as except [access.read_reasons]
+claim never uses private_rows.read_as except [access.read_reasons, access.open_paper]
 
 fn add_routes(edit router: http.Router<Text>) {
   accounts.add_routes(edit router)
@@ -29,6 +30,7 @@ fn add_routes(edit router: http.Router<Text>) {
   exams.add_routes(edit router)
   sittings.add_routes(edit router)
   clock.add_routes(edit router)
+  questions.add_routes(edit router)
   router.health("/healthz", () => true)
 }
 

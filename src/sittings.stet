@@ -92,6 +92,10 @@ fn enroll(
     usual_start = access.exam_to_manage(state, access.writer_for(tx), exam).starts_at
     key: SittingKey = (exam, error.found(state.id_of(student)))
     require_not_begun(state, key)
+    if state.releases.has(exam) {
+      fail error.conflict("A tutor has already had the questions.", code: "released")
+    }
+
     status: u16 = if state.sittings.has(key) { 200 } else { 201 }
     state.sittings.put(key, Sitting { starts_at: new.starts_at else usual_start })
     http.json_of(status, sitting_view.of(state, key, tx.now))

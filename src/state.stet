@@ -96,6 +96,10 @@ pub type State {
   // By exam.
   pub exams: store.Table<Text, Exam, store.InMemory, ExamIndexes> = store.Table(),
   pub papers: store.Table<Text, Private<Paper>> = store.Table(),
+  pub releases: store.Table<Text, Moment> = store.Table(),  // when a tutor first had the questions
+
+  // When each person first had any of an exam's questions, by exam and person.
+  pub sightings: store.Table<(Text, Text), Moment> = store.Table(),
 
   pub sittings: store.Table<SittingKey, Sitting, store.InMemory, SittingIndexes> = store.Table(),
 }
@@ -112,7 +116,7 @@ pub State is saved_state.Stored {
 
   fn rules(before: State, after: State, edit tx: Tx) {
     // A new table won't compile until it's listed here.
-    State { people, grants, reasons, exams, papers, sittings } = after
+    State { people, grants, reasons, exams, papers, releases, sightings, sittings } = after
 
     nobody_removed = people.all_changes(before.people, (_, _, person) => person is not none)
     kept_nobody_removed = tx.keeps_rule("nobody is removed", nobody_removed)
@@ -154,6 +158,24 @@ pub State is saved_state.Stored {
 
     kept_time = tx.keeps_rule("nobody else starts her clock or cuts her time short", time_is_kept)
     proved require kept_time
+
+    // With the rule above, which keeps a finished sitting as it is, this keeps a released exam
+    // over.
+    release_is_final = releases.all_changes(
+      before.releases,
+      (exam, earlier, _) => earlier is none and after.is_over(exam),
+    )
+      and sittings.all_changes(
+        before.sittings,
+        ((exam, _), earlier, _) => earlier is not none or not releases.has(exam),
+      )
+    kept_release =
+      tx.keeps_rule("nobody is left to sit an exam that a tutor has had", release_is_final)
+    proved require kept_release
+
+    sightings_stay = sightings.all_old_rows(before.sightings, _ => false)
+    kept_sightings = tx.keeps_rule("who has seen an exam is never forgotten", sightings_stay)
+    proved require kept_sightings
 
     // A request may go over a quota, so these have a message and aren't proved.
     roster_fits = sittings.all_changes(

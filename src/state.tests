@@ -15,6 +15,8 @@ fn sample() -> State {
   state.papers.insert("exam", Private("exam", Paper { sections: [] }))
   set_timer(edit state, "maya", begun())
   set_timer(edit state, "ben", handed_in())
+  state.sightings.insert(("exam", "pat"), Moment.epoch())
+  state.releases.insert("past", Moment.epoch())
   state
 }
 
@@ -103,4 +105,16 @@ test "a student has at most 200 unfinished sittings, and a sitting at most 200 f
   }
 
   expect is_allowed("ivan", state => set_timer(edit state, "maya", timer)) == (count == 200)
+}
+
+test "nobody is left to sit an exam that a tutor has had" {
+  expect is_allowed("tom", state => state.releases.insert("other", Moment.epoch()))
+  expect not is_allowed("tom", state => state.releases.insert("exam", Moment.epoch()))
+  expect not is_allowed("ivan", state => state.releases.remove("past"))
+  sitting = Sitting { starts_at: Moment.epoch() }
+  expect not is_allowed("ivan", state => state.sittings.insert(("past", "cy"), sitting))
+}
+
+test "who has seen an exam is never forgotten" {
+  expect not is_allowed("pat", state => state.sightings.remove(("exam", "pat")))
 }

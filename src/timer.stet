@@ -39,6 +39,11 @@ pub spec fn Timer.ticks_owed(self, now: Moment) -> Int {
   @allowance.working.micros() - running_ticks(@stops, @began_at.micros(), now.micros())
 }
 
+// Whether the tick at `now` comes out of her working time.
+pub spec fn Timer.is_charging(self, now: Moment) -> Bool {
+  @finished_at is none and @ticks_owed(now) > 0 and not is_stopped(@stops, now.micros())
+}
+
 // Nothing is counted after she has finished.
 fn Timer.counted_until(self, now: Moment) -> Moment { @finished_at else now }
 
@@ -75,10 +80,8 @@ pub fn Timer.deadline(self, now: Moment) -> Moment {
 pub fn Timer.phase(self, now: Moment) -> Phase {
   claim (result is :finished) == (@finished_at is not none)
   claim (result is :out_of_time) == (@finished_at is none and @ticks_owed(now) <= 0)
-
-  // She's at work in just those ticks that are charged to her.
-  claim (result is :working)
-    == (@finished_at is none and @ticks_owed(now) > 0 and not is_stopped(@stops, now.micros()))
+  claim (result is :working) == @is_charging(now)
+  claim result is not :scheduled | :ready | :missed
 
   if @finished_at is not none { return :finished }
   if @time_left(now) == 0s { return :out_of_time }

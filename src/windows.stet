@@ -31,6 +31,36 @@ fn has_diagrams(state: State, exam_id: Str) -> Bool {
   state.exam(exam_id).sections.any(section => section.kind is :diagram)
 }
 
+// The students in this exam for whom this person has this role.
+pub fn students_served(state: State, exam_id: Str, person_id: Str, role: Role) -> List<Text> {
+  claim every student_id: Text {
+    result.has(student_id) == serves(state, (exam_id, student_id), person_id, role)
+  }
+
+  candidates: List<Text> = if role is :student {
+    [person_id]
+  } else {
+    state.students_helped_by(person_id)
+  }
+
+  candidates.filter(student_id => {
+    state.sittings.has((exam_id, student_id))
+      and holder(state, (exam_id, student_id), role) == person_id
+  })
+}
+
+pub spec fn serves(state: State, key: SittingKey, person_id: Str, role: Role) -> Bool {
+  granted = state.grants.row(key.1)
+  state.sittings.row(key) is not none and match role {
+    :student => key.1 == person_id
+    :reader => granted?.reader == person_id
+    :preparer => granted?.preparer == person_id
+      and state.exams.row(key.0) is some(exam)
+      and exam.sections.any(section => section.kind is :diagram)
+    :tutor => granted?.tutor == person_id
+  }
+}
+
 pub fn is_open(state: State, key: SittingKey, role: Role, now: Moment) -> Bool {
   timing = state.timing(key)
   match role {

@@ -1,0 +1,111 @@
+import tasks
+import server/scenarios { move_clock }
+import ./campus {
+  enroll, enter_exam, log_in, mayas_grants, open_campus, sections_for, skip_to, step, with_server,
+}
+
+with scenarios
+
+test "she and her reader have the questions only while her clock runs" {
+  with_server(() => {
+    people = open_campus()
+    exam = enter_exam(people.ivan, "10:00:00")
+    hers = enroll(people.ivan, exam, "maya")
+
+    // The same idempotency key each time mustn't bring back an earlier answer.
+    pair = [people.maya, people.rita].map(client => client.with_header("idempotency-key", "k"))
+    skip_to("10:00:00")
+    expect pair.all(client => sections_for(client, exam) == 0)
+    for (client, name, count) in [
+      (people.maya, "begin", 3),
+      (people.maya, "break", 0),
+      (people.maya, "resume", 3),
+      (people.rita, "failures", 0),
+      (people.maya, "resume", 3),
+    ] {
+      _ = step(client, hers, name)
+      expect pair.all(one => sections_for(one, exam) == count)
+    }
+
+    skip_to("11:24:59")
+    expect pair.all(client => sections_for(client, exam) == 3)
+    skip_to("11:25:01")
+    expect pair.all(client => sections_for(client, exam) == 0)
+  })
+}
+
+test "her preparer has just the diagrams, from a day ahead until she begins" {
+  with_server(() => {
+    people = open_campus()
+    exam = enter_exam(people.ivan, "10:00:00")
+    hers = "{exam}/sittings/maya"
+    expect people.ivan.put(hers, `{"starts_at":"2027-03-02T10:00:00Z"}`).status() == 201
+    skip_to("09:59:59")
+    expect sections_for(people.pat, exam) == 0
+    skip_to("10:00:00")
+    expect people.pat.post("{exam}/questions", "").json_at("sections")
+      == `[{"kind":"diagram","questions":["Name this benzene ring."]}]`
+
+    move_clock(24h)
+    expect step(people.maya, hers, "begin") == "working"
+    expect sections_for(people.pat, exam) == 0
+  })
+}
+
+test "her tutor waits for everyone: those out of time, and those who never came" {
+  with_server(() => {
+    people = open_campus()
+    exam = enter_exam(people.ivan, "09:00:00")
+    (hers, his) = (enroll(people.ivan, exam, "maya"), enroll(people.ivan, exam, "ben"))
+    absent = enroll(people.ivan, exam, "ada")
+    expect step(people.maya, hers, "begin") == "working"
+      and step(people.ben, his, "begin") == "working"
+    expect step(people.maya, hers, "hand-in") == "finished"
+    expect sections_for(people.tom, exam) == 0
+
+    skip_to("20:00:00")
+    expect people.ivan.delete(absent).status() == 204
+    expect sections_for(people.tom, exam) == 0
+    expect step(people.ivan, his, "close") == "finished"
+
+    // Nobody has had the questions yet, so there can still be a make-up sitting.
+    _ = enroll(people.ivan, exam, "ada")
+    expect sections_for(people.tom, exam) == 0
+    expect people.ivan.delete(absent).status() == 204
+    expect sections_for(people.tom, exam) == 3
+    expect people.ivan.put(absent, `{}`).text_at("error") == "released"
+  })
+}
+
+test "when a late enrollment races her tutor, just one of them succeeds" {
+  with_server(() => {
+    people = open_campus()
+    exam = enter_exam(people.ivan, "09:00:00")
+    hers = enroll(people.ivan, exam, "maya")
+    expect step(people.maya, hers, "begin") == "working"
+      and step(people.maya, hers, "hand-in") == "finished"
+    calls = [
+      people.tom.new_request("POST", "{exam}/questions", ""),
+      people.ivan.new_request("PUT", "{exam}/sittings/ben", `{}`),
+    ]
+
+    statuses = simulate(only: [], () => tasks.map_index(2, i => calls[i].send().status()))
+    expect statuses == [200, 409] or statuses == [403, 201]
+  })
+}
+
+test "a helper who is replaced is out at once, and someone with no role gets nothing" {
+  with_server(() => {
+    people = open_campus()
+    exam = enter_exam(people.ivan, "09:00:00")
+    hers = enroll(people.ivan, exam, "maya")
+    expect sections_for(people.ivan, exam) == 3
+    expect people.ada.put("/students/maya/grants", mayas_grants(reader: "pat")).status() == 200
+    expect people.pat.get("/me").json_at("helps") == `["maya"]`
+    expect step(people.maya, hers, "begin") == "working"
+    expect sections_for(people.pat, exam) == 3
+    for outsider in [people.rita, people.ben, people.ada, log_in("registrar")] {
+      expect outsider.post("{exam}/questions", "").status() == 404
+    }
+  })
+}
