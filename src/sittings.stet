@@ -96,6 +96,10 @@ fn enroll(
       fail error.conflict("A tutor has already had the questions.", code: "released")
     }
 
+    if state.sightings.has(key) {
+      fail error.conflict("She has already seen the questions.", code: "has_seen_exam")
+    }
+
     status: u16 = if state.sittings.has(key) { 200 } else { 201 }
     state.sittings.put(key, Sitting { starts_at: new.starts_at else usual_start })
     http.json_of(status, sitting_view.of(state, key, tx.now))

@@ -3,6 +3,7 @@ import json { Json }
 import server/private_rows { Private }
 import server/saved_state { Tx }
 import server/store
+import ./conflicts
 import ./grants { Grants }
 import ./sections { Kind, Section }
 import ./stops { StopKind }
@@ -177,7 +178,24 @@ pub State is saved_state.Stored {
     kept_sightings = tx.keeps_rule("who has seen an exam is never forgotten", sightings_stay)
     proved require kept_sightings
 
-    // A request may go over a quota, so these have a message and aren't proved.
+    // An honest request may break the rules from here on, so they have a message and aren't proved.
+    roles_are_apart = sittings.all_changes(
+      before.sittings,
+      (key, earlier, _) => earlier is not none or not conflicts.exist_in(after, key),
+    )
+      and grants.all_changes(before.grants, (student, _, _) => {
+        sittings
+          .all_with_key(it => it.student, student)
+          .keys()
+          .all(key => not conflicts.exist_in(after, key))
+      })
+
+    tx.guard_rule(
+      "nobody has conflicting roles in an exam",
+      roles_are_apart,
+      message: "Until an exam is over, a person can do only one of these: sit it, tutor a candidate, or see it as its instructor, a reader or a preparer.",
+    )
+
     roster_fits = sittings.all_changes(
       before.sittings,
       ((exam, _), _, _) => sittings.count_under(exam) <= 5_000,

@@ -91,13 +91,16 @@ test "nobody else starts her clock or cuts her time short" {
   expect not is_allowed("ben", state => set_timer(edit state, "ben", begun()))
 }
 
+// Enters a copy of the sample's exam under a new id, and enrolls Cy in it.
+fn enroll_in_copy(edit state: State, exam_id: Str) {
+  state.exams.insert(exam_id, state.exam("exam"))
+  state.sittings.insert((exam_id, "cy"), Sitting { starts_at: Moment.epoch() })
+}
+
 test "a student has at most 200 unfinished sittings, and a sitting at most 200 failures" {
   count = each(200, 201)
-  sitting = Sitting { starts_at: Moment.epoch() }
-  expect is_allowed(
-    "ivan",
-    state => for i in 0..count { state.sittings.put(("{i}", "cy"), sitting) },
-  ) == (count == 200)
+  expect is_allowed("ivan", state => for i in 0..count { enroll_in_copy(edit state, "{i}") })
+    == (count == 200)
 
   var timer = begun()
   for _ in 0..count {
@@ -111,8 +114,8 @@ test "nobody is left to sit an exam that a tutor has had" {
   expect is_allowed("tom", state => state.releases.insert("other", Moment.epoch()))
   expect not is_allowed("tom", state => state.releases.insert("exam", Moment.epoch()))
   expect not is_allowed("ivan", state => state.releases.remove("past"))
-  sitting = Sitting { starts_at: Moment.epoch() }
-  expect not is_allowed("ivan", state => state.sittings.insert(("past", "cy"), sitting))
+  expect is_allowed("ivan", state => enroll_in_copy(edit state, "other"))
+  expect not is_allowed("ivan", state => enroll_in_copy(edit state, "past"))
 }
 
 test "who has seen an exam is never forgotten" {

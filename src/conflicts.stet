@@ -1,0 +1,27 @@
+// Roles that one person can't hold together in an exam that isn't over. access.stet would shut out
+// a tutor who had another role, so refusing these ahead of time is what makes sure that no
+// candidate is left without her questions or her reader on the day.
+import ./state { SittingKey, State }
+import ./windows { Role, students_served }
+
+// Whether anyone around this sitting has roles in its exam that don't go together.
+pub fn exist_in(state: State, key: SittingKey) -> Bool {
+  (exam_id, student_id) = key
+  people = state.grants_of(student_id).helpers() + [student_id, state.exam(exam_id).instructor]
+  not state.is_over(exam_id) and people.any(person_id => has_conflict(state, exam_id, person_id))
+}
+
+fn has_conflict(state: State, exam_id: Str, person_id: Str) -> Bool {
+  tutors = not students_served(state, exam_id, person_id, :tutor).is_empty()
+  sits = is_on_duty(state, exam_id, person_id, :student)
+  assists = state.exam(exam_id).instructor == person_id
+    or is_on_duty(state, exam_id, person_id, :reader)
+    or is_on_duty(state, exam_id, person_id, :preparer)
+
+  [tutors, sits, assists].count(holds => holds) > 1
+}
+
+fn is_on_duty(state: State, exam_id: Str, person_id: Str, role: Role) -> Bool {
+  students_served(state, exam_id, person_id, role)
+    .any(student_id => { not state.sitting((exam_id, student_id)).is_finished() })
+}

@@ -1,0 +1,54 @@
+import server/scenarios { Reply }
+import ./campus { enroll, enter_exam, mayas_grants, open_campus, sections_for, step, with_server }
+
+with scenarios
+
+fn is_conflict(reply: Reply) -> Bool { reply.status() == 409 and reply.contains("only one of") }
+
+test "a candidate's tutor can't also set, sit or help with the exam, whichever comes first" {
+  with_server(() => {
+    people = open_campus()
+    exam = enter_exam(people.ivan, "10:00:00")
+    _ = enroll(people.ivan, exam, "maya")
+    for tutor in ["ivan", "rita", "pat"] {
+      expect is_conflict(people.ada.put("/students/maya/grants", mayas_grants(tutor: tutor)))
+    }
+
+    expect is_conflict(people.ivan.put("{exam}/sittings/tom", `{}`))
+    expect people.ada.put("/students/ben/grants", `{"reader":"tom"}`).status() == 200
+    expect is_conflict(people.ivan.put("{exam}/sittings/ben", `{}`))
+
+    // They may share a tutor, and a preparer may read too.
+    expect people.ada.put("/students/ben/grants", mayas_grants(reader: "pat")).status() == 200
+    _ = enroll(people.ivan, exam, "ben")
+    expect is_conflict(people.ada.put("/students/maya/grants", mayas_grants(tutor: "ben")))
+  })
+}
+
+test "a candidate can't be a helper in the exam, or have seen it" {
+  with_server(() => {
+    people = open_campus()
+    exam = enter_exam(people.ivan, "10:00:00")
+    _ = enroll(people.ivan, exam, "maya")
+    expect is_conflict(people.ivan.put("{exam}/sittings/rita", `{}`))
+    expect people.ivan.put("{exam}/sittings/ivan", `{}`).text_at("error") == "has_seen_exam"
+
+    expect sections_for(people.pat, exam) == 1
+    expect people.ada.put("/students/maya/grants", mayas_grants(preparer: "rita")).status() == 200
+    expect people.ivan.put("{exam}/sittings/pat", `{}`).text_at("error") == "has_seen_exam"
+  })
+}
+
+test "a classmate who has finished may read for her" {
+  with_server(() => {
+    people = open_campus()
+    exam = enter_exam(people.ivan, "09:00:00")
+    (hers, his) = (enroll(people.ivan, exam, "maya"), enroll(people.ivan, exam, "ben"))
+    expect step(people.ben, his, "begin") == "working"
+    expect is_conflict(people.ada.put("/students/maya/grants", mayas_grants(reader: "ben")))
+    expect step(people.ben, his, "hand-in") == "finished"
+    expect people.ada.put("/students/maya/grants", mayas_grants(reader: "ben")).status() == 200
+    expect step(people.maya, hers, "begin") == "working"
+    expect sections_for(people.ben, exam) == 3
+  })
+}
