@@ -1,5 +1,6 @@
 // What is shown of a sitting. Everyone who may see it gets the same, including her instructor.
 import json { Json }
+import ./collisions { Collision }
 import ./state { SittingKey, State }
 import ./stops { Stop, StopKind }
 import ./students { NamedGrants }
@@ -20,6 +21,7 @@ pub data SittingView {
   rest_seconds_left: Int,
   stops: List<StopView>,
   windows: List<Window>,
+  collisions: List<Collision>,
   grants: NamedGrants,
 }
 
@@ -45,6 +47,7 @@ pub fn of(state: State, key: SittingKey, now: Moment) -> SittingView {
     rest_seconds_left: timing.rest_left(now).round_up(1s).seconds(),
     stops: (timing.timer?.stops else []).map(stop => stop_view(state, stop)),
     windows: Role.all.filter_map(role => windows.window(state, key, role, now)),
+    collisions: collisions.of(state, key, now),
     grants: students.named_grants(state, student_id),
   }
 }

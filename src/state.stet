@@ -216,6 +216,17 @@ pub State is saved_state.Stored {
       message: "A student has at most 200 unfinished sittings.",
     )
 
+    helpers_fit = grants.all_changes(before.grants, (_, _, later) => {
+      granted = later else return true
+      granted.helpers().all(helper => grants.count_by(it => it.helper, helper) <= 200)
+    })
+
+    tx.guard_rule(
+      "the quota of students helped",
+      helpers_fit,
+      message: "A person helps at most 200 students.",
+    )
+
     // Each kind has its own quota, so that her breaks can't crowd out a failure.
     stops_fit = sittings.all_changes(before.sittings, (_, _, later) => {
       timer = later?.timer else return true

@@ -121,3 +121,13 @@ test "nobody is left to sit an exam that a tutor has had" {
 test "who has seen an exam is never forgotten" {
   expect not is_allowed("pat", state => state.sightings.remove(("exam", "pat")))
 }
+
+test "a person helps at most 200 students" {
+  count = each(200, 201)
+  var before = sample()
+  for i in 1..count { before.grants.put("{i}", Grants { reader: "rita" }) }
+  var after = copy before, tx = saved_state.fake_tx("ada", Moment.epoch())
+  after.grants.put("maya", Grants { reader: "rita" })
+  saved_state.run_rules(before, after, edit tx)
+  expect (tx.broken_rule is none) == (count == 200)
+}

@@ -28,3 +28,30 @@ pub fn Timing.deadline(self, now: Moment) -> Moment {
   if @timer is some(timer) { return timer.deadline(now) }
   (if @phase(now) is :ready { now } else { @starts_at }) + @allowance.working
 }
+
+// The time that she may still need, if she takes all of her rest. It's none if she needs no more.
+pub fn Timing.time_needed(self, now: Moment) -> Span? {
+  from = match @phase(now) {
+    :scheduled => @starts_at
+    :ready | :working | :resting | :interrupted => now
+    :missed | :out_of_time | :finished => return none
+  }
+
+  Span { from, until: from + @time_left(now) + @rest_left(now) }
+}
+
+// `until` isn't part of it, so one exam may start as another ends.
+pub data Span { from: Moment, until: Moment }
+
+spec fn Span.has(self, moment: Moment) -> Bool { @from <= moment < @until }
+
+pub fn Span.overlap(self, other: Span) -> Span? {
+  claim every moment: Moment {
+    (@has(moment) and other.has(moment)) == (result is some(shared) and shared.has(moment))
+  }
+
+  claim if result is some(shared) { shared.from < shared.until }
+
+  (from, until) = (max(@from, other.from), min(@until, other.until))
+  if from < until { Span { from, until } } else { none }
+}
