@@ -1,9 +1,9 @@
 // Who may do what. Handlers don't test the caller themselves.
 import error
 import server/http
-import server/private_rows { Private }
+import server/private_rows { Private, Reader }
 import server/saved_state { Tx }
-import ./state { Exam, PaperSection, Reasons, SittingKey, State, registrar_role }
+import ./state { Exam, Note, PaperSection, Reasons, SittingKey, State, registrar_role }
 import ./windows { Role, serves, students_served }
 
 // Who is asking.
@@ -244,4 +244,62 @@ spec fn is_preparing(state: State, exam_id: Str, person_id: Str, now: Moment) ->
       and sitting.timer is none
       and sitting.starts_at.micros() - now.micros() <= granted.preparation_seconds * 1_000_000
   }
+}
+
+// ## Her tutoring notes
+
+// The right to read one student's notes. The Reader is private, since it would open her reasons
+// too.
+pub check Notebook { reader: Reader }
+
+pub fn Notebook.student_id(self) -> Str { @reader.owner }
+
+pub fn Notebook.read(self, stored: Private<Note>) -> Note? { stored.read(@reader) }
+
+pub fn open_notebook(state: State, viewer: Viewer, name: Str) -> Notebook {
+  claim if succeeds { not state.has_seen_her_exam(viewer.id, result.reader.owner) }
+  claim if succeeds {
+    viewer.id == result.reader.owner
+      or state.grants.row(result.reader.owner)?.tutor == viewer.id
+      or state.shares.row((result.reader.owner, viewer.id)) is not none
+  }
+
+  student_id = advised_student(state, name)
+  if not viewer.writes_notes(state, student_id) and not state.shares.has((student_id, viewer.id)) {
+    fail error.not_found()
+  }
+
+  if state.has_seen_her_exam(viewer.id, student_id) {
+    fail error.forbidden("You have seen an exam that she hasn't finished.", code: "saw_exam")
+  }
+
+  Notebook { reader: private_rows.read_as(student_id) }
+}
+
+// Returns the student's id, if the viewer may add to her notes now.
+pub fn notebook_to_write(state: State, viewer: Viewer, name: Str) -> Text {
+  notebook = open_notebook(state, viewer, name)
+  if not viewer.writes_notes(state, notebook.student_id()) {
+    fail error.forbidden("Only she and her tutor write her notes.")
+  }
+
+  notebook.student_id()
+}
+
+// Returns the student's id, if the viewer is that student.
+pub fn own_notebook(state: State, viewer: Viewer, name: Str) -> Text {
+  student_id = advised_student(state, name)
+  if student_id != viewer.id { fail error.not_found() }
+  student_id
+}
+
+fn Viewer.writes_notes(self, state: State, student_id: Str) -> Bool {
+  @id == student_id or state.grants_of(student_id).tutor == @id
+}
+
+// Only a student who has an adviser has notes, so that strangers who sign up can't fill the server.
+fn advised_student(state: State, name: Str) -> Text {
+  student_id = error.found(state.id_of(name))
+  if state.person(student_id).adviser is none { fail error.not_found() }
+  student_id
 }

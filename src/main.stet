@@ -14,6 +14,7 @@ import ./access
 import ./accounts
 import ./clock
 import ./exams
+import ./notes
 import ./questions
 import ./sittings
 import ./staff
@@ -21,7 +22,11 @@ import ./state { database }
 import ./students
 
 // These are the only ways into a private row, and each has claims about whom it lets in.
-claim never uses private_rows.read_as except [access.read_reasons, access.open_paper]
+claim never uses private_rows.read_as except [
+  access.read_reasons,
+  access.open_paper,
+  access.open_notebook,
+]
 
 fn add_routes(edit router: http.Router<Text>) {
   accounts.add_routes(edit router)
@@ -31,6 +36,7 @@ fn add_routes(edit router: http.Router<Text>) {
   sittings.add_routes(edit router)
   clock.add_routes(edit router)
   questions.add_routes(edit router)
+  notes.add_routes(edit router)
   router.health("/healthz", () => true)
 }
 

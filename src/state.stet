@@ -86,6 +86,9 @@ pub SittingIndexes is store.Indexes<SittingKey, Sitting> {
   }
 }
 
+// `author` is an account id.
+pub data Note { author: Text, written_at: Moment, text: LongText }
+
 pub type State {
   // By account id. Requests and replies name people, and every row refers to them by this id.
   pub people: store.Table<Text, Person, store.InMemory, PersonIndexes> = store.Table(),
@@ -103,6 +106,10 @@ pub type State {
   pub sightings: store.Table<(Text, Text), Moment> = store.Table(),
 
   pub sittings: store.Table<SittingKey, Sitting, store.InMemory, SittingIndexes> = store.Table(),
+
+  pub notes: store.Table<(Text, Text), Private<Note>> = store.Table(),  // by student and id
+  // by student and who may read her notes
+  pub shares: store.Table<(Text, Text), Moment> = store.Table(),
 }
 
 pub State is store.Tables
@@ -117,7 +124,8 @@ pub State is saved_state.Stored {
 
   fn rules(before: State, after: State, edit tx: Tx) {
     // A new table won't compile until it's listed here.
-    State { people, grants, reasons, exams, papers, releases, sightings, sittings } = after
+    State { people, grants, reasons, exams, papers, releases, sightings, sittings, notes, shares } =
+      after
 
     nobody_removed = people.all_changes(before.people, (_, _, person) => person is not none)
     kept_nobody_removed = tx.keeps_rule("nobody is removed", nobody_removed)
@@ -178,6 +186,18 @@ pub State is saved_state.Stored {
     kept_sightings = tx.keeps_rule("who has seen an exam is never forgotten", sightings_stay)
     proved require kept_sightings
 
+    no_hints = notes.all_changes(
+      before.notes,
+      ((student, _), _, _) => not before.has_seen_her_exam(tx.user_id, student),
+    )
+    kept_no_hints = tx.keeps_rule("nobody who has seen her exam writes in her notes", no_hints)
+    proved require kept_no_hints
+
+    only_she_shares =
+      shares.all_changes(before.shares, ((student, _), _, _) => student == tx.user_id)
+    kept_only_she_shares = tx.keeps_rule("only she shares her notes", only_she_shares)
+    proved require kept_only_she_shares
+
     // An honest request may break the rules from here on, so they have a message and aren't proved.
     roles_are_apart = sittings.all_changes(
       before.sittings,
@@ -226,6 +246,10 @@ pub State is saved_state.Stored {
       helpers_fit,
       message: "A person helps at most 200 students.",
     )
+
+    notes_fit =
+      notes.all_changes(before.notes, ((student, _), _, _) => notes.count_under(student) <= 10_000)
+    tx.guard_rule("the quota of notes", notes_fit, message: "A student has at most 10,000 notes.")
 
     // Each kind has its own quota, so that her breaks can't crowd out a failure.
     stops_fit = sittings.all_changes(before.sittings, (_, _, later) => {
@@ -297,6 +321,18 @@ pub fn State.over_at(self, exam_id: Str) -> Moment? {
   if not @is_over(exam_id) { return none }
   last = @sittings.all_by(it => it.finish).under(exam_id).reversed().limit(1).values()
   last.first()?.timer?.finished_at
+}
+
+// Whether someone other than her has seen an exam that she has yet to finish.
+pub fn State.has_seen_her_exam(self, id: Str, student_id: Str) -> Bool {
+  claim result
+    == (id != student_id and any exam_id: Text {
+      @sightings.row((exam_id, id)) is not none
+        and @sittings.row((exam_id, student_id)) is some(sitting)
+        and not sitting.is_finished()
+    })
+
+  id != student_id and @unfinished_sittings(student_id).any(key => @sightings.has((key.0, id)))
 }
 
 // The students whose reader, preparer or tutor this person is.

@@ -131,3 +131,24 @@ test "a person helps at most 200 students" {
   saved_state.run_rules(before, after, edit tx)
   expect (tx.broken_rule is none) == (count == 200)
 }
+
+fn add_notes(edit state: State, student: Str, count: Int) {
+  note = Private(student, Note { author: "tom", written_at: Moment.epoch(), text: "Revise." })
+  for i in 0..count { state.notes.insert((student, "{i}"), note) }
+}
+
+test "nobody who has seen her exam writes in her notes" {
+  expect not is_allowed("pat", state => add_notes(edit state, "maya", 1))
+  expect is_allowed("pat", state => add_notes(edit state, "ben", 1))
+}
+
+test "only she shares her notes" {
+  user = each("maya", "tom")
+  expect is_allowed(user, state => state.shares.insert(("maya", "pat"), Moment.epoch()))
+    == (user == "maya")
+}
+
+test "a student has at most 10,000 notes" {
+  expect is_allowed("tom", state => add_notes(edit state, "maya", 10_000))
+  expect not is_allowed("tom", state => add_notes(edit state, "maya", 10_001))
+}

@@ -1,0 +1,90 @@
+import server/scenarios { power_loss, start }
+import ./campus {
+  enroll, enter_exam, mayas_grants, open_campus, sections_for, skip_to, step, with_server,
+}
+
+with scenarios
+
+const notes = "/students/maya/notes"
+const note = `{"text":"Revise buffers."}`
+
+test "she and her tutor write her notes, and those she shares them with read them" {
+  with_server(() => {
+    people = open_campus()
+    expect people.tom.post(notes, note).status() == 201
+      and people.maya.post(notes, note).status() == 201
+    expect people.maya.get(notes).text_at("items.0.author") == "tom"
+    for outsider in [people.ada, people.ivan, people.rita, people.pat, people.ben] {
+      expect outsider.get(notes).status() == 404 and outsider.post(notes, note).status() == 404
+    }
+
+    expect people.tom.put("/students/maya/shares/pat", "").status() == 404
+    expect people.maya.put("/students/maya/shares/pat", "").status() == 204
+    expect people.maya.get("/students/maya/shares").text_at("items.0.name") == "pat"
+    expect people.pat.get(notes).int_at("items.size") == 2
+    expect people.pat.post(notes, note).status() == 403
+    expect people.maya.delete("/students/maya/shares/pat").status() == 204
+    expect people.pat.get(notes).status() == 404
+
+    // An account that no staff member has dealt with can't store anything.
+    expect people.pat.post("/students/pat/notes", note).status() == 404
+  })
+}
+
+test "whoever has seen her exam is out of her notes until she finishes" {
+  with_server(() => {
+    people = open_campus()
+    for name in ["pat", "ivan", "rita", "ben"] {
+      expect people.maya.put("/students/maya/shares/{name}", "").status() == 204
+    }
+
+    exam = enter_exam(people.ivan, "10:00:00")
+    hers = enroll(people.ivan, exam, "maya")
+    expect people.ivan.put("{exam}/sittings/ben", `{"starts_at":"2027-03-01T09:00:00Z"}`).status()
+      == 201
+    expect people.ivan.get(notes).text_at("error") == "saw_exam"
+
+    // Being allowed to look isn't the same as having looked.
+    expect people.pat.get(notes).status() == 200
+    expect sections_for(people.pat, exam) == 1
+    expect step(people.ben, "{exam}/sittings/ben", "begin") == "working"
+      and sections_for(people.ben, exam) == 3
+    power_loss()
+    start([])
+    skip_to("10:00:00")
+    expect step(people.maya, hers, "begin") == "working"
+    expect sections_for(people.maya, exam) == 3 and sections_for(people.rita, exam) == 3
+
+    // Running out of time isn't finishing, since a failure may still give her more.
+    skip_to("12:00:00")
+    insiders = [people.pat, people.ivan, people.rita, people.ben]
+    expect insiders.all(client => client.get(notes).status() == 403)
+    expect people.maya.get(notes).status() == 200 and people.tom.get(notes).status() == 200
+
+    // Ben hasn't finished, and that doesn't matter here.
+    expect step(people.maya, hers, "hand-in") == "finished"
+    expect insiders.all(client => client.get(notes).status() == 200)
+  })
+}
+
+test "a preparer who becomes her tutor stays out, even if she's withdrawn and enrolled again" {
+  with_server(() => {
+    people = open_campus()
+    exam = enter_exam(people.ivan, "09:30:00")
+    hers = enroll(people.ivan, exam, "maya")
+    expect sections_for(people.pat, exam) == 1
+    expect people.ada.put("/students/maya/grants", mayas_grants(preparer: "rita", tutor: "pat"))
+        .status()
+      == 200
+    expect people.ivan.delete(hers).status() == 204
+    _ = enroll(people.ivan, exam, "maya")
+    expect people.pat.get(notes).status() == 403 and people.pat.post(notes, note).status() == 403
+    expect sections_for(people.pat, exam) == 0
+    expect people.tom.get(notes).status() == 404
+
+    skip_to("09:30:00")
+    expect step(people.maya, hers, "begin") == "working"
+      and step(people.maya, hers, "hand-in") == "finished"
+    expect people.pat.post(notes, note).status() == 201
+  })
+}
