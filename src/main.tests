@@ -1,5 +1,14 @@
-import server/scenarios { anonymous, kill, start }
-import ./campus { log_in, sign_up, with_server }
+// Tests of the whole server: crashes, races, and searches that try every route.
+import json
+import tasks
+import server/access_test { Customer }
+import server/request_search
+import server/scenarios { TestClient, anonymous, kill, move_clock, start }
+import server/two_worlds
+import ./campus {
+  appoint, chemistry, enroll, enter_exam, log_in, mayas_grants, open_campus, sections_for, sign_up,
+  step, with_server,
+}
 
 with scenarios
 
@@ -14,4 +23,145 @@ test "an account survives a crash, and a session ends at logout" {
     expect anonymous().get("/me").status() == 401
     expect log_in("ann").get("/me").text_at("name") == "ann"
   })
+}
+
+test "whatever fails, questions are never sent to someone who can still read her notes" {
+  with_server(() => {
+    people = open_campus()
+    exam = enter_exam(people.ivan, "10:00:00")
+    _ = enroll(people.ivan, exam, "maya")
+    expect people.maya.put("/students/maya/shares/pat", "").status() == 204
+    reply = simulate(() => people.pat.post("{exam}/questions", ""))
+    if reply.body.contains("benzene") {
+      expect people.pat.get("/students/maya/notes").status() == 403
+    }
+  })
+}
+
+// A failure that was over as soon as she had begun.
+fn brief_failure(student: TestClient, sitting: Str) -> Text {
+  began_at = student.get(sitting).text_at("began_at")
+  json.object().put("from", began_at).put("until", began_at).finish()
+}
+
+test "whatever fails, a break and a failure that are sent together are each recorded once" {
+  with_server(() => {
+    people = open_campus()
+    hers = enroll(people.ivan, enter_exam(people.ivan, "09:00:00"), "maya")
+    expect step(people.maya, hers, "begin") == "working"
+    failure = brief_failure(people.maya, hers)
+    calls = [
+      people.maya.with_header("idempotency-key", "a").new_request("POST", "{hers}/break", ""),
+      people.rita.with_header("idempotency-key", "b")
+        .new_request("POST", "{hers}/failures", failure),
+    ]
+
+    replies = simulate(() => tasks.map_index(2, i => calls[i].send()))
+    acknowledged = replies.count(reply => reply.end is :status(200))
+    expect people.maya.get(hers).int_at("stops.size") >= acknowledged
+
+    // A client that got no reply can't tell what was saved, so it tries again.
+    expect calls.all(call => call.send().status() == 200)
+    expect people.maya.get(hers).int_at("stops.size") == 2
+  })
+}
+
+// She sits an exam of a few seconds until its time runs out, and the instructor closes it.
+fn sit_out_a_quiz(instructor: TestClient, student: TestClient, name: Str) {
+  quiz = chemistry("09:00:00").replace("1200", "1").replace("1800", "1").replace("600", "1")
+  hers = enroll(instructor, "/exams/{instructor.post("/exams", quiz).text_at("id")}", name)
+  expect step(student, hers, "begin") == "working"
+  move_clock(5s)
+  expect step(instructor, hers, "close") == "finished"
+}
+
+// This runs with her reasons and without them, and fails if any route answers an outsider
+// differently.
+test "nobody but her and her adviser can tell what her reasons are" {
+  set_time_limit(5m)
+  two_worlds.run(with_server, worlds => {
+    people = open_campus()
+    exam = enter_exam(people.ivan, "09:00:00")
+    expect people.ivan.delete(enroll(people.ivan, exam, "maya")).status() == 204
+    hers = enroll(people.ivan, exam, "maya")
+    sit_out_a_quiz(people.ivan, people.maya, "maya")
+    expect step(people.maya, hers, "begin") == "working"
+    _ = worlds.secretly(
+      owner: people.maya,
+      outsiders: [people.ivan, people.rita, people.tom, anonymous()],
+      () => people.ada.put("/students/maya/reasons", `{"text":"Blind since birth."}`),
+    )
+  })
+}
+
+// One student with everyone around her. She has finished one exam, is in the middle of a second and
+// has yet to begin a third.
+fn set_up_customer(name: Str) -> Customer {
+  (student, adviser, instructor) = (
+    sign_up(name),
+    appoint("{name}-adviser", "adviser"),
+    appoint("{name}-instructor", "instructor"),
+  )
+  (reader, preparer, tutor) =
+    (sign_up("{name}-reader"), sign_up("{name}-preparer"), sign_up("{name}-tutor"))
+  registrar = log_in("registrar")
+  file = "/students/{name}"
+  for reply in [
+    registrar.put("{file}/adviser", "\{\"adviser\":\"{name}-adviser\"}"),
+    adviser.put("{file}/grants", mayas_grants("{name}-reader", "{name}-preparer", "{name}-tutor")),
+    adviser.put("{file}/reasons", "\{\"text\":\"{name} is blind.\"}"),
+    tutor.post("{file}/notes", "\{\"text\":\"{name} should revise.\"}"),
+    student.put("{file}/shares/{name}-preparer", ""),
+  ] {
+    expect reply.status() < 300
+  }
+
+  sit_out_a_quiz(instructor, student, name)
+  exams = [0, 1, 2].map(_ => {
+    "/exams/{instructor.post("/exams", chemistry("09:00:00").replace("Chemistry", name)).text_at("id")}"
+  })
+
+  expect instructor.delete(enroll(instructor, exams[2], name)).status() == 204
+  sittings = exams.map(exam => enroll(instructor, exam, name))
+  for (client, which, action, phase) in [
+    (student, 0, "begin", "working"),
+    (student, 0, "hand-in", "finished"),
+    (student, 1, "begin", "working"),
+    (student, 1, "break", "resting"),
+    (reader, 1, "failures", "interrupted"),
+    (student, 1, "resume", "working"),
+  ] {
+    expect step(client, sittings[which], action) == phase
+  }
+
+  expect step(reader, sittings[1], "failures", brief_failure(student, sittings[1])) == "working"
+  expect sections_for(tutor, exams[0]) == 3 and sections_for(preparer, exams[2]) == 1
+  spare = log_in(name)
+  Customer {
+    people: [student, adviser, instructor, reader, preparer, tutor],
+    staff: [registrar],
+    staff_only: ["PUT /people/:name/position", "PUT /students/:student/adviser"],
+    refused: [(instructor, "/students/*"), (tutor, "/students/:student/reasons")],
+    leavers: [(spare, spare.new_request("POST", "/logout", ""))],
+  }
+}
+
+test "each route keeps one student's circle from another's" {
+  set_time_limit(5m)
+
+  // People are named across circles on purpose: she shares with anyone, any student may be
+  // enrolled, and anyone may be made a helper.
+  access_test.run(with_server, set_up_customer, [
+    :shared_input("PUT /students/:student/shares/:name", "name"),
+    :shared_input("DELETE /students/:student/shares/:name", "name"),
+    :shared_input("PUT /exams/:exam/sittings/:student", "student"),
+    :shared_input("PUT /students/:student/grants", "reader"),
+    :shared_input("PUT /students/:student/grants", "preparer"),
+    :shared_input("PUT /students/:student/grants", "tutor"),
+  ])
+}
+
+test "no sequence of requests breaks a rule or causes a panic" (seed: request_search.Seed) {
+  set_time_limit(5m)
+  request_search.run(with_server, seed, set_up_customer)
 }
