@@ -1,0 +1,131 @@
+"""Checks the built server with real sockets, files and time, and with the largest inputs.
+
+It runs in an empty folder, with the program's path in PROGRAM and a free port in PORT.
+"""
+import http.client
+import json
+import os
+import subprocess
+import time
+from datetime import datetime, timedelta, timezone
+
+PASSWORD = "a long password"
+tokens = {}
+
+
+def start():
+    env = dict(os.environ, REGISTRAR_NAME="registrar", REGISTRAR_PASSWORD=PASSWORD)
+    server = subprocess.Popen([env["PROGRAM"]], env=env, stdout=subprocess.PIPE)
+    assert server.stdout.readline(), "the server didn't start"
+    return server
+
+
+def call(who, method, path, body=None, status=200):
+    headers = {"content-type": "application/json"}
+    if who:
+        headers["authorization"] = "Bearer " + tokens[who]
+    connection = http.client.HTTPConnection("127.0.0.1", int(os.environ["PORT"]), timeout=60)
+    connection.request(method, path, json.dumps(body or {}) if method != "GET" else None, headers)
+    reply = connection.getresponse()
+    text = reply.read()
+    connection.close()
+    assert reply.status == status, (method, path, reply.status, text[:300])
+    return json.loads(text) if text else None
+
+
+def count(who, path):
+    """Counts a list's items. A page of large ones is cut short, so this follows `next`."""
+    total, cursor = 0, ""
+    while cursor is not None:
+        page = call(who, "GET", f"{path}?limit=200&from={cursor}")
+        total, cursor = total + len(page["items"]), page["next"]
+    return total
+
+
+def open_campus():
+    login = {"name": "registrar", "password": PASSWORD}
+    tokens["registrar"] = call(None, "POST", "/login", login)["token"]
+    for name in ["maya", "ada", "ivan", "rita", "tom"]:
+        tokens[name] = call(None, "POST", "/join", dict(login, name=name), 201)["token"]
+    call("registrar", "PUT", "/people/ada/position", {"position": "adviser"}, 204)
+    call("registrar", "PUT", "/people/ivan/position", {"position": "instructor"}, 204)
+    call("registrar", "PUT", "/students/maya/adviser", {"adviser": "ada"}, 204)
+
+
+def grant(percent):
+    grants = {"extra_time": {"written": percent}, "rest_seconds": 86400}
+    call("ada", "PUT", "/students/maya/grants", dict(grants, reader="rita", tutor="tom"))
+
+
+def enter_exam(seconds, section_count=1, question="Explain a buffer."):
+    """Enters an exam that starts now, enrolls Maya, and returns the paths of both."""
+    section = {"kind": "written", "seconds": seconds, "questions": [question]}
+    starts_at = datetime.now(timezone.utc).isoformat()
+    body = {"title": "Chemistry", "starts_at": starts_at, "sections": [section] * section_count}
+    exam = "/exams/" + call("ivan", "POST", "/exams", body, 201)["id"]
+    call("ivan", "PUT", exam + "/sittings/maya", status=201)
+    return exam, exam + "/sittings/maya"
+
+
+def moment(text):
+    return datetime.fromisoformat(text.replace("Z", "+00:00"))
+
+
+def check_a_sitting():
+    """Her break outlasts a kill, and her deadline moves by exactly its length."""
+    global server
+    grant(100)
+    exam, hers = enter_exam(3)
+    call("maya", "POST", hers + "/begin")
+    call("maya", "POST", hers + "/break")
+    server.kill()
+    server.wait()
+    server = start()
+
+    call("maya", "POST", exam + "/questions", status=403)
+    sitting = call("maya", "POST", hers + "/resume")
+    rested = moment(sitting["stops"][0]["until"]) - moment(sitting["stops"][0]["from"])
+    assert moment(sitting["deadline"]) == moment(sitting["began_at"]) + timedelta(seconds=6) + rested
+
+    time.sleep(sitting["seconds_left"] + 0.1)
+    call("maya", "POST", exam + "/questions", status=403)
+    call("tom", "POST", exam + "/questions", status=403)
+    assert call("ivan", "POST", hers + "/close")["deadline"] == sitting["deadline"]
+    assert len(call("tom", "POST", exam + "/questions")["sections"]) == 1
+
+
+def check_the_largest():
+    """The longest exam, with the most stops, colliding with as many others as she may have."""
+    grant(1000)
+    exam, hers = enter_exam(86400, 100, "q" * 10_000)
+    for _ in range(199):
+        enter_exam(86400, 100)
+    sitting = call("maya", "POST", hers + "/begin")
+    assert sitting["working_seconds"] == 100 * 86400 * 11 and len(sitting["collisions"]) == 199
+    assert len(call("rita", "POST", exam + "/questions")["sections"]) == 100
+
+    for who, step in [("maya", "/break"), ("rita", "/failures")]:
+        for _ in range(200):
+            call(who, "POST", hers + step)
+            call("maya", "POST", hers + "/resume")
+        call(who, "POST", hers + step, status=409)
+
+    # These also list the sitting that she finished earlier.
+    assert count("ada", "/students/maya/sittings") == 201
+    assert count("tom", "/students/maya/windows") == 201
+
+    call("ada", "PUT", "/students/maya/reasons", {"text": "r" * 20_000}, 204)
+    for _ in range(200):
+        call("tom", "POST", "/students/maya/notes", {"text": "n" * 20_000}, 201)
+    assert count("maya", "/students/maya/notes") == 200
+
+
+server = start()
+try:
+    open_campus()
+    check_a_sitting()
+    check_the_largest()
+    server.terminate()
+    assert server.wait(10) == 0, "the server didn't stop cleanly"
+finally:
+    server.kill()
