@@ -62,7 +62,7 @@ fn resume(caller: SignedIn<Text>, request: Request, exam: Str, student: Str) -> 
   database.write(request, caller, (state, tx) => {
     key = access.sitting_for(state, access.writer_for(tx), exam, student, :resume)
     var timer = timer_of(state, key, tx.now)
-    if timer.phase(tx.now) is :resting { access.writer_for(tx).require_student(key) }
+    if timer.is_on_break(tx.now) { access.writer_for(tx).require_student(key) }
     timer.resume(tx.now)
     require_no_other_clock(state, key, tx.now)
     save(edit state, edit tx, key, timer)

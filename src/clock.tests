@@ -76,6 +76,19 @@ test "each step is refused to those it isn't for" {
   })
 }
 
+test "a failure during her break doesn't let her instructor end the break" {
+  with_server(() => {
+    people = open_campus()
+    hers = enroll(people.ivan, enter_exam(people.ivan, "09:00:00"), "maya")
+    expect step(people.maya, hers, "begin") == "working"
+    expect step(people.maya, hers, "break") == "resting"
+    expect step(people.ivan, hers, "failures") == "interrupted"
+    expect step(people.ivan, hers, "resume") == "forbidden"
+    skip_to("09:21:00")
+    expect step(people.ivan, hers, "resume") == "working"
+  })
+}
+
 test "once she has begun, new grants and her instructor can't take time from her" {
   with_server(() => {
     people = open_campus()

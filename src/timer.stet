@@ -89,6 +89,11 @@ pub fn Timer.phase(self, now: Moment) -> Phase {
   if @stops.any(stop => stop.covers(now)) { :resting } else { :working }
 }
 
+// This can be true while the phase is `interrupted`, if a failure came during the break.
+pub fn Timer.is_on_break(self, now: Moment) -> Bool {
+  @stops.any(stop => stop.kind is :rest and stop.covers(now))
+}
+
 // ## Changing it
 
 // The break ends when she resumes, or when it has used all of her rest.
