@@ -1,3 +1,4 @@
+#!/usr/bin/env python3
 """Checks the built server with real sockets, files and time, and with the largest inputs.
 
 It runs in an empty folder, with the program's path in PROGRAM and a free port in PORT.
