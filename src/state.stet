@@ -107,8 +107,8 @@ pub type State {
 
   pub sittings: store.Table<SittingKey, Sitting, store.InMemory, SittingIndexes> = store.Table(),
 
-  pub notes: store.Table<(Text, Text), Private<Note>> = store.Table(),  // by student and id
-  // by student and who may read her notes
+  // By student, and then by the note's id or by the person who may read her notes.
+  pub notes: store.Table<(Text, Text), Private<Note>> = store.Table(),
   pub shares: store.Table<(Text, Text), Moment> = store.Table(),
 }
 
@@ -198,71 +198,78 @@ pub State is saved_state.Stored {
     kept_only_she_shares = tx.keeps_rule("only she shares her notes", only_she_shares)
     proved require kept_only_she_shares
 
-    // An honest request may break the rules from here on, so they have a message and aren't proved.
-    roles_are_apart = sittings.all_changes(
-      before.sittings,
-      (key, earlier, _) => earlier is not none or not conflicts.exist_in(after, key),
-    )
-      and grants.all_changes(before.grants, (student, _, _) => {
-        sittings
-          .all_with_key(it => it.student, student)
-          .keys()
-          .all(key => not conflicts.exist_in(after, key))
-      })
-
-    tx.guard_rule(
-      "nobody has conflicting roles in an exam",
-      roles_are_apart,
-      message: "Until an exam is over, a person can do only one of these: sit it, tutor a candidate, or see it as its instructor, a reader or a preparer.",
-    )
-
-    roster_fits = sittings.all_changes(
-      before.sittings,
-      ((exam, _), _, _) => sittings.count_under(exam) <= 5_000,
-    )
-    tx.guard_rule(
-      "the quota of students",
-      roster_fits,
-      message: "An exam has at most 5,000 students.",
-    )
-
-    calendar_fits = sittings.all_changes(before.sittings, ((_, student), _, _) => {
-      sittings.count_by(it => it.unfinished_student, student) <= 200
-    })
-
-    tx.guard_rule(
-      "the quota of sittings",
-      calendar_fits,
-      message: "A student has at most 200 unfinished sittings.",
-    )
-
-    helpers_fit = grants.all_changes(before.grants, (_, _, later) => {
-      granted = later else return true
-      granted.helpers().all(helper => grants.count_by(it => it.helper, helper) <= 200)
-    })
-
-    tx.guard_rule(
-      "the quota of students helped",
-      helpers_fit,
-      message: "A person helps at most 200 students.",
-    )
-
-    notes_fit =
-      notes.all_changes(before.notes, ((student, _), _, _) => notes.count_under(student) <= 10_000)
-    tx.guard_rule("the quota of notes", notes_fit, message: "A student has at most 10,000 notes.")
-
-    // Each kind has its own quota, so that her breaks can't crowd out a failure.
-    stops_fit = sittings.all_changes(before.sittings, (_, _, later) => {
-      timer = later?.timer else return true
-      StopKind.all.all(kind => timer.stops.count(stop => stop.kind == kind) <= 200)
-    })
-
-    tx.guard_rule(
-      "the quota of stops",
-      stops_fit,
-      message: "A sitting has at most 200 breaks and 200 failures.",
-    )
+    // An honest request may break these, so they have a message and aren't proved.
+    guard_roles(before, after, edit tx)
+    guard_quotas(before, after, edit tx)
   }
+}
+
+fn guard_roles(before: State, after: State, edit tx: Tx) {
+  State { grants, sittings, .. } = after
+  roles_are_apart = sittings.all_changes(
+    before.sittings,
+    (key, earlier, _) => earlier is not none or not conflicts.exist_in(after, key),
+  )
+    and grants.all_changes(before.grants, (student, _, _) => {
+      sittings
+        .all_with_key(it => it.student, student)
+        .keys()
+        .all(key => not conflicts.exist_in(after, key))
+    })
+
+  tx.guard_rule(
+    "nobody has conflicting roles in an exam",
+    roles_are_apart,
+    message: "Until an exam is over, a person can do only one of these: sit it, tutor a candidate, or see it as its instructor, a reader or a preparer.",
+  )
+}
+
+fn guard_quotas(before: State, after: State, edit tx: Tx) {
+  State { grants, sittings, notes, .. } = after
+  roster_fits =
+    sittings.all_changes(before.sittings, ((exam, _), _, _) => sittings.count_under(exam) <= 5_000)
+  tx.guard_rule(
+    "the quota of students",
+    roster_fits,
+    message: "An exam has at most 5,000 students.",
+  )
+
+  calendar_fits = sittings.all_changes(before.sittings, ((_, student), _, _) => {
+    sittings.count_by(it => it.unfinished_student, student) <= 200
+  })
+
+  tx.guard_rule(
+    "the quota of sittings",
+    calendar_fits,
+    message: "A student has at most 200 unfinished sittings.",
+  )
+
+  helpers_fit = grants.all_changes(before.grants, (_, _, later) => {
+    granted = later else return true
+    granted.helpers().all(helper => grants.count_by(it => it.helper, helper) <= 200)
+  })
+
+  tx.guard_rule(
+    "the quota of students helped",
+    helpers_fit,
+    message: "A person helps at most 200 students.",
+  )
+
+  notes_fit =
+    notes.all_changes(before.notes, ((student, _), _, _) => notes.count_under(student) <= 10_000)
+  tx.guard_rule("the quota of notes", notes_fit, message: "A student has at most 10,000 notes.")
+
+  // Each kind has its own quota, so that her breaks can't crowd out a failure.
+  stops_fit = sittings.all_changes(before.sittings, (_, _, later) => {
+    timer = later?.timer else return true
+    StopKind.all.all(kind => timer.stops.count(stop => stop.kind == kind) <= 200)
+  })
+
+  tx.guard_rule(
+    "the quota of stops",
+    stops_fit,
+    message: "A sitting has at most 200 breaks and 200 failures.",
+  )
 }
 
 // Whether a change may take a sitting's timer from `earlier` to `later`.
