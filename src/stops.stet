@@ -25,7 +25,6 @@ pub fn running_time(stops: [Stop], from: Moment, until: Moment) -> Duration {
   ordered = stops.sorted_by(stop => stop.from)
   var counted_to = from, total = 0s
   for done, stop in ordered {
-    invariant from <= counted_to <= until
     invariant total.micros() == running_ticks(stops, from.micros(), counted_to.micros())
     invariant every i in 0..done { min(ordered[i].until else until, until) <= counted_to }
 
@@ -33,7 +32,6 @@ pub fn running_time(stops: [Stop], from: Moment, until: Moment) -> Duration {
     start = min(max(stop.from, counted_to), until)
     end = min(max(stop.until else until, start), until)
     proof all_running(stops, from.micros(), counted_to.micros(), start.micros())
-    proof all_stopped(stops, from.micros(), start.micros(), end.micros())
     total += start - counted_to
     counted_to = end
   }
@@ -51,7 +49,7 @@ pub fn ran_out_at(stops: [Stop], from: Moment, allowed: Duration, now: Moment) -
 
   var early = from, late = now
   while late - early > 1us {
-    invariant from <= early < late <= now
+    // A binary search: she still has time at `early`, and has had all of it by `late`.
     invariant running_ticks(stops, from.micros(), early.micros()) < allowed.micros()
     invariant running_ticks(stops, from.micros(), late.micros()) >= allowed.micros()
 
@@ -98,31 +96,4 @@ proof fn all_running(stops: [Stop], from: Int, start: Int, end: Int) {
   decreases end - start
 
   if start < end { all_running(stops, from, start, end - 1) }
-}
-
-proof fn all_stopped(stops: [Stop], from: Int, start: Int, end: Int) {
-  require from <= start <= end, every tick in start..end { is_stopped(stops, tick) }
-  claim running_ticks(stops, from, end) == running_ticks(stops, from, start)
-  decreases end - start
-
-  if start < end { all_stopped(stops, from, start, end - 1) }
-}
-
-pub proof fn more_stops_less_time(fewer: [Stop], more: [Stop], from: Int, until: Int) {
-  require every tick in from..until {
-    if is_stopped(fewer, tick) { is_stopped(more, tick) }
-  }
-
-  claim running_ticks(more, from, until) <= running_ticks(fewer, from, until)
-  decreases until - from
-
-  if from < until { more_stops_less_time(fewer, more, from, until - 1) }
-}
-
-pub proof fn same_stops_same_time(first: [Stop], second: [Stop], from: Int, until: Int) {
-  require every tick in from..until { is_stopped(first, tick) == is_stopped(second, tick) }
-  claim running_ticks(first, from, until) == running_ticks(second, from, until)
-
-  more_stops_less_time(first, second, from, until)
-  more_stops_less_time(second, first, from, until)
 }

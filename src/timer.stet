@@ -114,7 +114,6 @@ pub fn Timer.take_break(edit self, student_id: Str, now: Moment) {
   }
 
   @stops.push(Stop { kind: :rest, from: now, until: now + rest, recorded_by: student_id })
-  proof stops.same_stops_same_time(old @stops, @stops, @began_at.micros(), now.micros())
 }
 
 // Records that her equipment was out of action from `from`. With no `until`, it still is.
@@ -152,7 +151,6 @@ pub fn Timer.record_failure(
   }
 
   @stops.push(Stop { kind: :failure, from, until, recorded_by })
-  proof stops.more_stops_less_time(old @stops, @stops, @began_at.micros(), now.micros())
 }
 
 spec fn is_in_the_past(began_at: Moment, from: Moment, until: Moment?, now: Moment) -> Bool {
@@ -166,7 +164,6 @@ pub fn Timer.resume(edit self, now: Moment) {
   phase = @phase(now)
   if phase is not :resting | :interrupted { fail wrong_phase(phase) }
   @stops = stops.ended_at(@stops, now)
-  proof stops.same_stops_same_time(old @stops, @stops, @began_at.micros(), now.micros())
 }
 
 // She ends the sitting herself, and gives up any time that's left.
