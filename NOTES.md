@@ -15,6 +15,8 @@ SPEC.md is a brief. These are the places where another reading would change what
    the lengthened sections add up to one clock, which she spends as she likes.
 4. **Are rest breaks unlimited?** No. Her adviser grants a total for each exam. If a break uses it
    up, the break ends and her clock runs again.
+5. **Should her notes close to her tutor while she sits?** They don't, since SPEC.md only shuts out
+   those who saw the exam. So nothing stops her from copying a question into them.
 
 ## Rules that must always hold
 
@@ -25,3 +27,36 @@ SPEC.md is a brief. These are the places where another reading would change what
 5. My instructors see my arrangements, and never the reasons for them.
 6. Only my adviser changes what I've been granted.
 7. If two of my lengthened exams overlap, that's shown, and their clocks never run at once.
+
+## Other rules
+
+- Anyone can sign up under any free name, so staff have to know that an account is the right person's
+  before they name it. Names are matched exactly. Accounts can't be renamed or deleted.
+- Any instructor may enroll any student, and then sees her arrangements, including who helps her.
+- The registrar may do all that an exam's instructor may, except get its questions.
+- A student has one reader, one diagram preparer and one tutor at most. A change of helper takes
+  effect at once. A change of time applies to the sittings that she hasn't begun.
+- Each section's extra time is rounded up to a whole second, and so are the seconds shown as left.
+- She may begin late and still gets all her time, until her start plus her working and rest time.
+  After that the sitting is `missed`, and the instructor moves or withdraws it.
+- A sitting that has begun can't be moved or withdrawn, and an exam can't be edited or deleted.
+- She and her reader can't get the questions during a break or a failure.
+- She can't record a failure herself. If she takes a break because of one, she gets that rest back
+  when it's recorded. A recorded failure can't be taken back.
+- Her clock runs on while the service is down. Record that as a failure, and she gets the time back.
+- If a failure is recorded after her deadline, her clock stays stopped until it's resumed.
+- Only she ends a break early. She or the instructor ends a failure.
+- She can't begin or resume one exam while she's working on another, or on a break from it.
+- A collision is shown and not refused. It assumes that she takes all her rest, and it includes her
+  reader being needed in another sitting.
+- Once a tutor has had the questions, nobody else can be enrolled. Nor can anyone who has seen them.
+- "Saw an exam early" means that they entered it, or were sent any of its questions, before she
+  finished. That includes her reader, and a classmate. It never applies to her, so she can always
+  write in her own notes.
+- Only a student who has an adviser has notes. They can be added to, but not edited or deleted.
+- The service doesn't collect answers. Handing in only ends the sitting.
+- Quotas: an exam has 100 sections, 1 MiB of text and 5,000 students. A student has 200 unfinished
+  sittings and 10,000 notes. A sitting has 200 breaks and 200 failures. A person helps 200 students.
+  A question, a note or her reasons have 20,000 bytes.
+- Ranges: a section and her rest are each up to a day, extra time is up to 1,000%, and preparation
+  starts up to 366 days ahead.
