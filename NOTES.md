@@ -49,7 +49,8 @@ SPEC.md is a brief. These are the places where another reading would change what
 - She can't begin or resume one exam while she's working on another, or on a break from it.
 - A collision is shown and not refused. It assumes that she takes all her rest, and it includes her
   reader being needed in another sitting.
-- Once a tutor has had the questions, nobody else can be enrolled. Nor can anyone who has seen them.
+- Once a candidate's tutor has had the questions as a tutor, nobody else can be enrolled. Nor can
+  anyone who has seen any of them, or whose tutor has in any role, until she has another tutor.
 - "Saw an exam early" means that they entered it, or were sent any of its questions, before she
   finished. That includes her reader, and a classmate. It never applies to her, so she can always
   write in her own notes.

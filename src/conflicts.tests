@@ -52,3 +52,24 @@ test "a classmate who has finished may read for her" {
     expect sections_for(people.ben, exam) == 3
   })
 }
+
+test "she can't be enrolled while her tutor is someone who has had the questions" {
+  with_server(() => {
+    people = open_campus()
+    exam = enter_exam(people.ivan, "09:00:00")
+    if each(false, true) {
+      expect people.ivan.delete(enroll(people.ivan, exam, "maya")).status() == 204
+    }
+
+    expect people.ada.put("/students/ben/grants", `{"reader":"tom"}`).status() == 200
+    his = enroll(people.ivan, exam, "ben")
+    expect step(people.ben, his, "begin") == "working" and sections_for(people.tom, exam) == 3
+    expect step(people.ben, his, "hand-in") == "finished"
+    expect people.ivan.put("{exam}/sittings/maya", `{}`).text_at("error") == "tutor_has_seen_exam"
+
+    // It doesn't stop anyone else, or her once she has another tutor.
+    _ = enroll(people.ivan, exam, "ada")
+    expect people.ada.put("/students/maya/grants", `{"tutor":"pat"}`).status() == 200
+    _ = enroll(people.ivan, exam, "maya")
+  })
+}

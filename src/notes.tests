@@ -73,11 +73,16 @@ test "a preparer who becomes her tutor stays out, even if she's withdrawn and en
     exam = enter_exam(people.ivan, "09:30:00")
     hers = enroll(people.ivan, exam, "maya")
     expect sections_for(people.pat, exam) == 1
-    expect people.ada.put("/students/maya/grants", mayas_grants(preparer: "rita", tutor: "pat"))
-        .status()
-      == 200
+    pat_tutors = mayas_grants(preparer: "rita", tutor: "pat")
+    expect people.ada.put("/students/maya/grants", pat_tutors).status() == 200
+    expect people.ivan.put(hers, `{}`).status() == 200
     expect people.ivan.delete(hers).status() == 204
+
+    // Her adviser has to take Pat off before she can be enrolled.
+    expect people.ivan.put(hers, `{}`).text_at("error") == "tutor_has_seen_exam"
+    expect people.ada.put("/students/maya/grants", `{}`).status() == 200
     _ = enroll(people.ivan, exam, "maya")
+    expect people.ada.put("/students/maya/grants", pat_tutors).status() == 200
     expect people.pat.get(notes).status() == 403 and people.pat.post(notes, note).status() == 403
     expect sections_for(people.pat, exam) == 0
     expect people.tom.get(notes).status() == 404

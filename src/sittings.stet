@@ -92,14 +92,7 @@ fn enroll(
     usual_start = access.exam_to_manage(state, access.writer_for(tx), exam).starts_at
     key: SittingKey = (exam, error.found(state.id_of(student)))
     require_not_begun(state, key)
-    if state.releases.has(exam) {
-      fail error.conflict("A tutor has already had the questions.", code: "released")
-    }
-
-    if state.sightings.has(key) {
-      fail error.conflict("She has already seen the questions.", code: "has_seen_exam")
-    }
-
+    require_may_sit(state, key)
     status: u16 = if state.sittings.has(key) { 200 } else { 201 }
     state.sittings.put(key, Sitting { starts_at: new.starts_at else usual_start })
     http.json_of(status, sitting_view.of(state, key, tx.now))
@@ -118,5 +111,26 @@ fn withdraw(caller: SignedIn<Text>, request: Request, exam: Str, student: Str) -
 fn require_not_begun(state: State, key: SittingKey) {
   if state.sittings.get(key)?.timer is not none {
     fail error.conflict("She has already begun.", code: "already_begun")
+  }
+}
+
+fn require_may_sit(state: State, key: SittingKey) {
+  claim fails
+    == (state.releases.row(key.0) is not none
+      or state.sightings.row(key) is not none
+      or (state.sittings.row(key) is none and state.tutor_has_seen(key)))
+
+  if state.releases.has(key.0) {
+    fail error.conflict("A tutor has already had the questions.", code: "released")
+  }
+
+  if state.sightings.has(key) {
+    fail error.conflict("She has already seen the questions.", code: "has_seen_exam")
+  }
+
+  // A sitting that she already has can still be moved.
+  if state.sittings.has(key) { return }
+  if state.tutor_has_seen(key) {
+    fail error.conflict("Her tutor has already seen the questions.", code: "tutor_has_seen_exam")
   }
 }

@@ -182,6 +182,14 @@ pub State is saved_state.Stored {
       tx.keeps_rule("nobody is left to sit an exam that a tutor has had", release_is_final)
     proved require kept_release
 
+    enrolled_unseen = sittings.all_changes(before.sittings, (key, earlier, _) => {
+      earlier is not none or not (sightings.has(key) or after.tutor_has_seen(key))
+    })
+
+    kept_unseen =
+      tx.keeps_rule("nobody is enrolled in an exam that she or her tutor has seen", enrolled_unseen)
+    proved require kept_unseen
+
     sightings_stay = sightings.all_old_rows(before.sightings, _ => false)
     kept_sightings = tx.keeps_rule("who has seen an exam is never forgotten", sightings_stay)
     proved require kept_sightings
@@ -328,6 +336,14 @@ pub fn State.over_at(self, exam_id: Str) -> Moment? {
   if not @is_over(exam_id) { return none }
   last = @sittings.all_by(it => it.finish).under(exam_id).reversed().limit(1).values()
   last.first()?.timer?.finished_at
+}
+
+// Whether her tutor has had any of this exam's questions, in whatever role.
+pub fn State.tutor_has_seen(self, key: SittingKey) -> Bool {
+  claim result
+    == (@grants.row(key.1)?.tutor is some(tutor) and @sightings.row((key.0, tutor)) is not none)
+
+  @grants_of(key.1).tutor is some(tutor) and @sightings.has((key.0, tutor))
 }
 
 // Whether someone other than her has seen an exam that she has yet to finish.

@@ -22,7 +22,10 @@ fn sample() -> State {
 
 // Returns whether the rules let `user_id` make this edit to the sample.
 fn is_allowed(user_id: Str, make_edit: fn(edit State)) -> Bool {
-  before = sample()
+  is_allowed_in(sample(), user_id, make_edit)
+}
+
+fn is_allowed_in(before: State, user_id: Str, make_edit: fn(edit State)) -> Bool {
   role = if user_id == "registrar" { registrar_role } else { 0 }
   var after = copy before, tx = saved_state.fake_tx(user_id, Moment.epoch(), role)
   make_edit(edit after)
@@ -116,6 +119,16 @@ test "nobody is left to sit an exam that a tutor has had" {
   expect not is_allowed("ivan", state => state.releases.remove("past"))
   expect is_allowed("ivan", state => enroll_in_copy(edit state, "other"))
   expect not is_allowed("ivan", state => enroll_in_copy(edit state, "past"))
+}
+
+test "nobody is enrolled in an exam that she or her tutor has seen" {
+  expect not is_allowed("ivan", state => set_timer(edit state, "pat", none))
+
+  tutor = each("pat", "tom")
+  var before = sample()
+  before.grants.put("cy", Grants { tutor })
+  expect is_allowed_in(before, "ivan", state => set_timer(edit state, "cy", none))
+    == (tutor == "tom")
 }
 
 test "who has seen an exam is never forgotten" {
