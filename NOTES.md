@@ -17,6 +17,9 @@ SPEC.md is a brief. These are the places where another reading would change what
    up, the break ends and her clock runs again.
 5. **Should her notes close to her tutor while she sits?** They don't, since SPEC.md only shuts out
    those who saw the exam. So nothing stops her from copying a question into them.
+6. **Do her notes open again if she's withdrawn?** Not while she could be enrolled again. Whoever
+   saw the exam stays out until she finishes it or it's released to a tutor. If neither ever
+   happens, they stay out for good.
 
 ## Rules that must always hold
 

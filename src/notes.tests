@@ -77,6 +77,7 @@ test "a preparer who becomes her tutor stays out, even if she's withdrawn and en
     expect people.ada.put("/students/maya/grants", pat_tutors).status() == 200
     expect people.ivan.put(hers, `{}`).status() == 200
     expect people.ivan.delete(hers).status() == 204
+    expect people.pat.get(notes).status() == 403 and people.pat.post(notes, note).status() == 403
 
     // Her adviser has to take Pat off before she can be enrolled.
     expect people.ivan.put(hers, `{}`).text_at("error") == "tutor_has_seen_exam"
@@ -91,5 +92,23 @@ test "a preparer who becomes her tutor stays out, even if she's withdrawn and en
     expect step(people.maya, hers, "begin") == "working"
       and step(people.maya, hers, "hand-in") == "finished"
     expect people.pat.post(notes, note).status() == 201
+  })
+}
+
+test "an exam that she was withdrawn from shuts her notes until she can't be enrolled again" {
+  with_server(() => {
+    people = open_campus()
+    expect people.maya.put("/students/maya/shares/pat", "").status() == 204
+    expect people.ada.put("/students/ben/grants", `{"tutor":"tom"}`).status() == 200
+    exam = enter_exam(people.ivan, "09:00:00")
+    (hers, his) = (enroll(people.ivan, exam, "maya"), enroll(people.ivan, exam, "ben"))
+    expect sections_for(people.pat, exam) == 1
+    expect people.ivan.delete(hers).status() == 204
+    expect step(people.ben, his, "begin") == "working"
+      and step(people.ben, his, "hand-in") == "finished"
+    expect people.pat.get(notes).text_at("error") == "saw_exam"
+
+    expect sections_for(people.tom, exam) == 3
+    expect people.pat.get(notes).status() == 200 and people.tom.post(notes, note).status() == 201
   })
 }

@@ -104,6 +104,8 @@ fn withdraw(caller: SignedIn<Text>, request: Request, exam: Str, student: Str) -
     key = access.sitting_for(state, access.writer_for(tx), exam, student, :withdraw)
     require_not_begun(state, key)
     state.sittings.remove(key)
+    withdrawal: (Text, Text) = (key.1, key.0)
+    if not state.withdrawals.has(withdrawal) { state.withdrawals.insert(withdrawal, tx.now) }
     http.empty(204)
   })
 }

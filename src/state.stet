@@ -107,6 +107,9 @@ pub type State {
 
   pub sittings: store.Table<SittingKey, Sitting, store.InMemory, SittingIndexes> = store.Table(),
 
+  // When she was first withdrawn from an exam, by student and exam. It stays if she comes back.
+  pub withdrawals: store.Table<(Text, Text), Moment> = store.Table(),
+
   // By student, and then by the note's id or by the person who may read her notes.
   pub notes: store.Table<(Text, Text), Private<Note>> = store.Table(),
   pub shares: store.Table<(Text, Text), Moment> = store.Table(),
@@ -124,8 +127,19 @@ pub State is saved_state.Stored {
 
   fn rules(before: State, after: State, edit tx: Tx) {
     // A new table won't compile until it's listed here.
-    State { people, grants, reasons, exams, papers, releases, sightings, sittings, notes, shares } =
-      after
+    State {
+      people,
+      grants,
+      reasons,
+      exams,
+      papers,
+      releases,
+      sightings,
+      sittings,
+      withdrawals,
+      notes,
+      shares,
+    } = after
 
     nobody_removed = people.all_changes(before.people, (_, _, person) => person is not none)
     kept_nobody_removed = tx.keeps_rule("nobody is removed", nobody_removed)
@@ -193,6 +207,14 @@ pub State is saved_state.Stored {
     sightings_stay = sightings.all_old_rows(before.sightings, _ => false)
     kept_sightings = tx.keeps_rule("who has seen an exam is never forgotten", sightings_stay)
     proved require kept_sightings
+
+    withdrawals_stay = withdrawals.all_old_rows(before.withdrawals, _ => false)
+      and sittings.all_changes(
+        before.sittings,
+        ((exam, student), _, later) => later is not none or withdrawals.has((student, exam)),
+      )
+    kept_withdrawals = tx.keeps_rule("a withdrawal is never forgotten", withdrawals_stay)
+    proved require kept_withdrawals
 
     no_hints = notes.all_changes(
       before.notes,
@@ -319,6 +341,11 @@ pub fn State.sitting(self, key: SittingKey) -> Sitting {
 }
 
 pub fn State.unfinished_sittings(self, student_id: Str) -> List<SittingKey> {
+  claim every key: SittingKey {
+    result.has(key)
+      == (key.1 == student_id and @sittings.row(key) is some(sitting) and not sitting.is_finished())
+  }
+
   @sittings.all_with_key(it => it.unfinished_student, student_id).keys()
 }
 
@@ -346,16 +373,37 @@ pub fn State.tutor_has_seen(self, key: SittingKey) -> Bool {
   @grants_of(key.1).tutor is some(tutor) and @sightings.has((key.0, tutor))
 }
 
+// Whether she has yet to finish this exam. One that she was withdrawn from counts until a tutor has
+// had it, since she can be enrolled again until then.
+pub spec fn State.may_yet_sit(self, exam_id: Str, student_id: Str) -> Bool {
+  if @sittings.row((exam_id, student_id)) is some(sitting) { return not sitting.is_finished() }
+  @withdrawals.row((student_id, exam_id)) is not none and @releases.row(exam_id) is none
+}
+
+// The exams that she has yet to finish.
+fn State.exams_ahead(self, student_id: Str) -> List<Text> {
+  claim every exam_id: Text { result.has(exam_id) == @may_yet_sit(exam_id, student_id) }
+
+  @unfinished_sittings(student_id).map(key => key.0) + @exams_withdrawn_from(student_id)
+    .filter(id => not @sittings.has((id, student_id)) and not @releases.has(id))
+}
+
+fn State.exams_withdrawn_from(self, student_id: Str) -> List<Text> {
+  claim every exam_id: Text {
+    result.has(exam_id) == (@withdrawals.row((student_id, exam_id)) is not none)
+  }
+
+  @withdrawals.all().under(student_id).keys().map(key => key.1)
+}
+
 // Whether someone other than her has seen an exam that she has yet to finish.
 pub fn State.has_seen_her_exam(self, id: Str, student_id: Str) -> Bool {
   claim result
     == (id != student_id and any exam_id: Text {
-      @sightings.row((exam_id, id)) is not none
-        and @sittings.row((exam_id, student_id)) is some(sitting)
-        and not sitting.is_finished()
+      @sightings.row((exam_id, id)) is not none and @may_yet_sit(exam_id, student_id)
     })
 
-  id != student_id and @unfinished_sittings(student_id).any(key => @sightings.has((key.0, id)))
+  id != student_id and @exams_ahead(student_id).any(exam_id => @sightings.has((exam_id, id)))
 }
 
 // The students whose reader, preparer or tutor this person is.

@@ -135,6 +135,18 @@ test "who has seen an exam is never forgotten" {
   expect not is_allowed("pat", state => state.sightings.remove(("exam", "pat")))
 }
 
+test "a withdrawal is never forgotten" {
+  var before = sample()
+  set_timer(edit before, "cy", none)
+  before.withdrawals.insert(("di", "exam"), Moment.epoch())
+  expect not is_allowed_in(before, "ivan", state => state.withdrawals.remove(("di", "exam")))
+  expect not is_allowed_in(before, "ivan", state => state.sittings.remove(("exam", "cy")))
+  expect is_allowed_in(before, "ivan", state => {
+    state.sittings.remove(("exam", "cy"))
+    state.withdrawals.insert(("cy", "exam"), Moment.epoch())
+  })
+}
+
 test "a person helps at most 200 students" {
   count = each(200, 201)
   var before = sample()
@@ -153,6 +165,10 @@ fn add_notes(edit state: State, student: Str, count: Int) {
 test "nobody who has seen her exam writes in her notes" {
   expect not is_allowed("pat", state => add_notes(edit state, "maya", 1))
   expect is_allowed("pat", state => add_notes(edit state, "ben", 1))
+
+  var before = sample()
+  before.withdrawals.insert(("cy", "exam"), Moment.epoch())
+  expect not is_allowed_in(before, "pat", state => add_notes(edit state, "cy", 1))
 }
 
 test "only she shares her notes" {
