@@ -20,6 +20,9 @@ SPEC.md is a brief. These are the places where another reading would change what
 6. **Do her notes open again if she's withdrawn?** Not while she could be enrolled again. Whoever
    saw the exam stays out until she finishes it or it's released to a tutor. If neither ever
    happens, they stay out for good.
+7. **What if someone who saw an exam wrote in her notes before she was first enrolled in it?** Those
+   notes are held back from everyone until she finishes. She may have read them already, but she's
+   still enrolled: notes can't be deleted, so a refusal would keep her out of the exam for good.
 
 ## Rules that must always hold
 

@@ -254,7 +254,30 @@ pub check Notebook { reader: Reader }
 
 pub fn Notebook.student_id(self) -> Str { @reader.owner }
 
-pub fn Notebook.read(self, stored: Private<Note>) -> Note? { stored.read(@reader) }
+// Nobody is shut out of her notes by an exam until she's enrolled in it. So whatever they wrote
+// between seeing it and then is held back, even from her, until she has finished.
+pub fn Notebook.read(self, state: State, stored: Private<Note>) -> Note? {
+  claim match stored.read(@reader) {
+    some(note) => result == if may_hint(state, @reader.owner, note) { none } else { some(note) }
+    none => result is none
+  }
+
+  note = try stored.read(@reader)
+  is_held_back = note.author != @student_id() and state.exams_ahead(@student_id()).any(exam_id => {
+    state.sightings.get((exam_id, note.author)) is some(seen_at) and seen_at <= note.written_at
+  })
+
+  if is_held_back { none } else { note }
+}
+
+// Someone else wrote it when they had already seen an exam that she has yet to finish.
+spec fn may_hint(state: State, student_id: Str, note: Note) -> Bool {
+  note.author != student_id and any exam_id: Text {
+    state.may_yet_sit(exam_id, student_id)
+      and state.sightings.row((exam_id, note.author)) is some(seen_at)
+      and seen_at <= note.written_at
+  }
+}
 
 pub fn open_notebook(state: State, viewer: Viewer, name: Str) -> Notebook {
   claim if succeeds { not state.has_seen_her_exam(viewer.id, result.reader.owner) }

@@ -23,7 +23,7 @@ fn list(caller: SignedIn<Text>, request: Request, student: Str, wanted: Wanted) 
     notebook = access.open_notebook(state, access.viewer_for(caller), student)
     rows = state.notes.all().under(notebook.student_id())
     paging.of(rows.page(wanted.from, wanted.limit, ((_, id), stored) => {
-      Note { author, written_at, text } = try notebook.read(stored)
+      Note { author, written_at, text } = try notebook.read(state, stored)
       NoteView { id, author: state.name_of(author), written_at, text }
     }))
   })

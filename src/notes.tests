@@ -112,3 +112,31 @@ test "an exam that she was withdrawn from shuts her notes until she can't be enr
     expect people.pat.get(notes).status() == 200 and people.tom.post(notes, note).status() == 201
   })
 }
+
+test "what someone wrote after seeing an exam is held back from when she's enrolled in it" {
+  with_server(() => {
+    people = open_campus()
+    bens_grants = `{"preparer":"tom","preparation_seconds":86400}`
+    expect people.ada.put("/students/ben/grants", bens_grants).status() == 200
+    exam = enter_exam(people.ivan, "09:30:00")
+    his = enroll(people.ivan, exam, "ben")
+    expect people.tom.post(notes, note).status() == 201
+    skip_to("09:30:00")
+    expect sections_for(people.tom, exam) == 1
+    expect people.tom.post(notes, `{"text":"It's benzene."}`).status() == 201
+    expect step(people.ben, his, "begin") == "working"
+
+    expect people.ada.put("/students/maya/grants", `{"tutor":"rita"}`).status() == 200
+    hers = enroll(people.ivan, exam, "maya")
+    expect step(people.maya, hers, "begin") == "working" and sections_for(people.maya, exam) == 3
+    expect people.maya.post(notes, `{"text":"My own."}`).status() == 201
+    for client in [people.maya, people.rita] {
+      page = client.get(notes)
+      expect page.int_at("items.size") == 2 and not page.contains("benzene")
+      expect page.text_at("items.0.text") == "Revise buffers."
+    }
+
+    expect step(people.maya, hers, "hand-in") == "finished"
+    expect people.maya.get(notes).text_at("items.1.text") == "It's benzene."
+  })
+}

@@ -381,7 +381,7 @@ pub spec fn State.may_yet_sit(self, exam_id: Str, student_id: Str) -> Bool {
 }
 
 // The exams that she has yet to finish.
-fn State.exams_ahead(self, student_id: Str) -> List<Text> {
+pub fn State.exams_ahead(self, student_id: Str) -> List<Text> {
   claim every exam_id: Text { result.has(exam_id) == @may_yet_sit(exam_id, student_id) }
 
   @unfinished_sittings(student_id).map(key => key.0) + @exams_withdrawn_from(student_id)
