@@ -23,6 +23,10 @@ SPEC.md is a brief. These are the places where another reading would change what
 7. **What if someone who saw an exam wrote in her notes before she was first enrolled in it?** Those
    notes are held back from everyone until she finishes. She may have read them already, but she's
    still enrolled: notes can't be deleted, so a refusal would keep her out of the exam for good.
+8. **Can one person be her adviser and her instructor at different times?** No, in either order.
+   Whoever set an exam that she's in or has finished can't become her adviser. She can't be enrolled
+   in the exam of anyone who has ever been her adviser, so another instructor has to enter it. The
+   registrar doesn't count as her instructor for standing in.
 
 ## Rules that must always hold
 

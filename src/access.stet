@@ -64,7 +64,9 @@ pub fn student_to_help(state: State, viewer: Viewer, name: Str) -> Text {
 
 pub fn read_reasons(state: State, viewer: Viewer, stored: Private<Reasons>) -> Reasons? {
   claim (result is not none)
-    == (viewer.id == stored.owner or state.advises(viewer.id, stored.owner))
+    == (viewer.id == stored.owner
+      or (state.advises(viewer.id, stored.owner)
+        and not state.has_set_her_exam(viewer.id, stored.owner)))
 
   // An instructor never reads anyone's reasons but their own.
   claim if state.people.row(viewer.id)?.position == :instructor and viewer.id != stored.owner {
@@ -72,6 +74,9 @@ pub fn read_reasons(state: State, viewer: Viewer, stored: Private<Reasons>) -> R
   }
 
   if not viewer.may_see_file(state, stored.owner) { return none }
+
+  // `State.rules` refuses such an adviser, but one may have been saved before it did.
+  if viewer.id != stored.owner and state.has_set_her_exam(viewer.id, stored.owner) { return none }
   stored.read(private_rows.read_as(stored.owner))
 }
 

@@ -6,7 +6,7 @@ import server/verbs { Verbs }
 import ./access
 import ./paging { Page, Wanted }
 import ./sitting_view { SittingView }
-import ./state { database, read_time, Sitting, SittingKey, StartTime, State }
+import ./state { database, Exam, read_time, Sitting, SittingKey, StartTime, State }
 import ./windows { Window }
 
 pub fn add_routes(edit router: http.Router<Text>) {
@@ -89,12 +89,12 @@ fn enroll(
   new: Enrollment,
 ) -> Response {
   database.write(request, caller, (state, tx) => {
-    usual_start = access.exam_to_manage(state, access.writer_for(tx), exam).starts_at
+    managed = access.exam_to_manage(state, access.writer_for(tx), exam)
     key: SittingKey = (exam, error.found(state.id_of(student)))
     require_not_begun(state, key)
-    require_may_sit(state, key)
+    require_may_sit(state, key, managed)
     status: u16 = if state.sittings.has(key) { 200 } else { 201 }
-    state.sittings.put(key, Sitting { starts_at: new.starts_at else usual_start })
+    state.sittings.put(key, Sitting { starts_at: new.starts_at else managed.starts_at })
     http.json_of(status, sitting_view.of(state, key, tx.now))
   })
 }
@@ -116,11 +116,12 @@ fn require_not_begun(state: State, key: SittingKey) {
   }
 }
 
-fn require_may_sit(state: State, key: SittingKey) {
+fn require_may_sit(state: State, key: SittingKey, exam: Exam) {
   claim fails
     == (state.releases.row(key.0) is not none
       or state.sightings.row(key) is not none
-      or (state.sittings.row(key) is none and state.tutor_has_seen(key)))
+      or (state.sittings.row(key) is none
+        and (state.tutor_has_seen(key) or state.has_advised(exam.instructor, key.1))))
 
   if state.releases.has(key.0) {
     fail error.conflict("A tutor has already had the questions.", code: "released")
@@ -134,5 +135,10 @@ fn require_may_sit(state: State, key: SittingKey) {
   if state.sittings.has(key) { return }
   if state.tutor_has_seen(key) {
     fail error.conflict("Her tutor has already seen the questions.", code: "tutor_has_seen_exam")
+  }
+
+  // This doesn't ask whether she has reasons or they were read, since a refusal would then tell.
+  if state.has_advised(exam.instructor, key.1) {
+    fail error.conflict("The exam's instructor has been her adviser.", code: "was_her_adviser")
   }
 }

@@ -41,6 +41,14 @@ fn set_adviser(
       )
     }
 
+    if state.has_set_her_exam(adviser_id, student_id) {
+      fail error.conflict("Her adviser can't have set an exam of hers.", code: "set_her_exam")
+    }
+
+    if state.person(student_id).adviser is some(replaced) and replaced != adviser_id {
+      state.former_advisers.put((student_id, replaced), tx.now)
+    }
+
     _ = state.people.update(student_id, person => { person.adviser = adviser_id })
     http.empty(204)
   })

@@ -1,5 +1,6 @@
+import tasks
 import server/scenarios
-import ./campus { appoint, log_in, sign_up, with_server }
+import ./campus { appoint, enroll, enter_exam, log_in, open_campus, sign_up, step, with_server }
 
 with scenarios
 
@@ -23,5 +24,57 @@ test "the registrar gives a student an adviser, who isn't herself" {
     expect registrar.put("/students/maya/adviser", `{"adviser":"nobody"}`).status() == 400
     expect registrar.put("/students/maya/adviser", `{"adviser":"ada"}`).status() == 204
     expect maya.get("/me").text_at("adviser") == "ada"
+  })
+}
+
+const to_adviser = `{"position":"adviser"}`
+
+test "whoever set an exam of hers can't become her adviser, before she sits it or after" {
+  with_server(() => {
+    (people, registrar) = (open_campus(), log_in("registrar"))
+    expect people.ada.put("/students/maya/reasons", `{"text":"Blind."}`).status() == 204
+    hers = enroll(people.ivan, enter_exam(people.ivan, "09:00:00"), "maya")
+    if each(false, true) {
+      expect step(people.maya, hers, "begin") == "working"
+        and step(people.maya, hers, "hand-in") == "finished"
+    }
+
+    expect registrar.put("/people/ivan/position", to_adviser).status() == 204
+    expect registrar.put("/students/maya/adviser", `{"adviser":"ivan"}`).text_at("error")
+      == "set_her_exam"
+    expect people.ivan.get("/students/maya/reasons").status() == 404
+    expect registrar.put("/students/ben/adviser", `{"adviser":"ivan"}`).status() == 204
+  })
+}
+
+test "she can't be enrolled in the exam of someone who is her adviser, or ever was" {
+  with_server(() => {
+    (people, registrar) = (open_campus(), log_in("registrar"))
+    exam = enter_exam(people.ivan, "09:00:00")
+    expect people.ivan.delete(enroll(people.ivan, exam, "maya")).status() == 204
+    expect registrar.put("/people/ivan/position", to_adviser).status() == 204
+    expect registrar.put("/students/maya/adviser", `{"adviser":"ivan"}`).status() == 204
+    expect registrar.put("{exam}/sittings/maya", `{}`).text_at("error") == "was_her_adviser"
+
+    expect registrar.put("/students/maya/adviser", `{"adviser":"ada"}`).status() == 204
+    expect registrar.put("/people/ivan/position", `{"position":"instructor"}`).status() == 204
+    later = enter_exam(people.ivan, "15:00:00")
+    expect people.ivan.put("{later}/sittings/maya", `{}`).text_at("error") == "was_her_adviser"
+    _ = enroll(people.ivan, later, "ben")
+  })
+}
+
+test "when her enrollment races its instructor's appointment as her adviser, one succeeds" {
+  with_server(() => {
+    (people, registrar) = (open_campus(), log_in("registrar"))
+    exam = enter_exam(people.ivan, "09:00:00")
+    expect registrar.put("/people/ivan/position", to_adviser).status() == 204
+    calls = [
+      registrar.new_request("PUT", "/students/maya/adviser", `{"adviser":"ivan"}`),
+      registrar.new_request("PUT", "{exam}/sittings/maya", `{}`),
+    ]
+
+    statuses = simulate(only: [], () => tasks.map_index(2, i => calls[i].send().status()))
+    expect statuses == [204, 409] or statuses == [409, 201]
   })
 }

@@ -93,6 +93,9 @@ pub type State {
   // By account id. Requests and replies name people, and every row refers to them by this id.
   pub people: store.Table<Text, Person, store.InMemory, PersonIndexes> = store.Table(),
 
+  // When each of her earlier advisers was last replaced, by student and adviser.
+  pub former_advisers: store.Table<(Text, Text), Moment> = store.Table(),
+
   // By student. A `Private` row can only be read through access.stet.
   pub grants: store.Table<Text, Grants, store.InMemory, GrantsIndexes> = store.Table(),
   pub reasons: store.Table<Text, Private<Reasons>> = store.Table(),
@@ -129,6 +132,7 @@ pub State is saved_state.Stored {
     // A new table won't compile until it's listed here.
     State {
       people,
+      former_advisers,
       grants,
       reasons,
       exams,
@@ -169,6 +173,30 @@ pub State is saved_state.Stored {
     kept_only_her_adviser =
       tx.keeps_rule("only her adviser changes her grants and their reasons", only_her_adviser)
     proved require kept_only_her_adviser
+
+    advisers_stay = people.all_changes(before.people, (student, earlier, _) => {
+      after.has_advised(earlier?.adviser else return true, student)
+    })
+      and former_advisers.all_changes(
+        before.former_advisers,
+        ((student, adviser), _, later) => later is not none
+          and before.has_advised(adviser, student),
+      )
+    kept_advisers = tx.keeps_rule("who has advised her is never forgotten", advisers_stay)
+    proved require kept_advisers
+
+    staff_are_apart = people.all_changes(before.people, (student, earlier, later) => {
+      adviser = later?.adviser else return true
+      earlier?.adviser == adviser or not after.has_set_her_exam(adviser, student)
+    })
+      and sittings.all_changes(before.sittings, ((exam, student), earlier, _) => {
+        earlier is not none
+          or (exams.get(exam) is some(row) and not after.has_advised(row.instructor, student))
+      })
+
+    kept_staff_apart =
+      tx.keeps_rule("nobody is ever both her adviser and her instructor", staff_are_apart)
+    proved require kept_staff_apart
 
     exams_are_fixed = exams.all_old_rows(before.exams, _ => false)
       and papers.all_old_rows(before.papers, _ => false)
@@ -228,11 +256,29 @@ pub State is saved_state.Stored {
     kept_only_she_shares = tx.keeps_rule("only she shares her notes", only_she_shares)
     proved require kept_only_she_shares
 
+    // The rules above look only at what changed. This says what they add up to.
+    if not tx.skips_proof {
+      proved require if before.staff_are_apart() { after.staff_are_apart() }
+    }
+
     // An honest request may break these, so they have a message and aren't proved.
     guard_roles(before, after, edit tx)
     guard_quotas(before, after, edit tx)
   }
 }
+
+// Nobody who has ever been her adviser, and so could read her reasons, set an exam that she's in.
+spec fn State.staff_are_apart(self) -> Bool {
+  every key: SittingKey {
+    if @sittings.row(key) is not none {
+      @exams.row(key.0) is some(exam)
+        and @people.row(key.1)?.adviser != exam.instructor
+        and @former_advisers.row((key.1, exam.instructor)) is none
+    }
+  }
+}
+
+pub proof fn staff_start_apart() { claim State {}.staff_are_apart() }
 
 fn guard_roles(before: State, after: State, edit tx: Tx) {
   State { grants, sittings, .. } = after
@@ -329,6 +375,24 @@ pub fn State.advises(self, id: Str, student_id: Str) -> Bool {
   claim result == (@people.row(student_id)?.adviser == id and @people.row(id)?.position == :adviser)
 
   @people.get(student_id)?.adviser == id and @holds(id, :adviser)
+}
+
+// Whether this person is her adviser, or ever was.
+pub fn State.has_advised(self, id: Str, student_id: Str) -> Bool {
+  @people.get(student_id)?.adviser == id or @former_advisers.has((student_id, id))
+}
+
+// Whether this person entered an exam that she's enrolled in or has finished, whatever their
+// position is now.
+pub fn State.has_set_her_exam(self, id: Str, student_id: Str) -> Bool {
+  claim result == any exam_id: Text {
+    @sittings.row((exam_id, student_id)) is not none and @exams.row(exam_id)?.instructor == id
+  }
+
+  @exams
+    .all_with_key(it => it.instructor, id)
+    .keys()
+    .any(exam_id => @sittings.has((exam_id, student_id)))
 }
 
 // A student who has no row sits exams on the ordinary terms.

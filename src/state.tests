@@ -39,8 +39,9 @@ test "nobody is removed" {
 
 test "only the registrar gives out positions and advisers" {
   expect is_allowed("bo", state => state.people.put("bo", Person { name: "bo" }))
-  expect is_allowed("registrar", state => state.people.put("maya", Person { name: "maya" }))
-  expect not is_allowed("maya", state => state.people.put("maya", Person { name: "maya" }))
+  advised = Person { name: "ada", position: :adviser, adviser: "bo" }
+  expect is_allowed("registrar", state => state.people.put("ada", advised))
+  expect not is_allowed("ada", state => state.people.put("ada", advised))
   instructor = Person { name: "bo", position: :instructor }
   expect not is_allowed("bo", state => state.people.put("bo", instructor))
 }
@@ -55,6 +56,37 @@ test "only her adviser changes her grants and their reasons" {
   expect not is_allowed("ada", state => state.reasons.put("maya", Private("bo", Reasons {
     text: "Blind.",
   })))
+}
+
+fn set_adviser(edit state: State, take adviser: Text?) {
+  state.people.put("maya", Person { name: "maya", adviser })
+}
+
+fn replace_ada(edit state: State, take adviser: Text?) {
+  set_adviser(edit state, adviser)
+  state.former_advisers.put(("maya", "ada"), Moment.epoch())
+}
+
+test "who has advised her is never forgotten" {
+  expect is_allowed("registrar", state => replace_ada(edit state, none))
+  expect not is_allowed("registrar", state => set_adviser(edit state, none))
+  expect not is_allowed("registrar", state => set_adviser(edit state, "bo"))
+
+  var before = sample()
+  replace_ada(edit before, "bo")
+  expect not is_allowed_in(before, "ada", state => state.former_advisers.remove(("maya", "ada")))
+}
+
+test "nobody is ever both her adviser and her instructor" {
+  expect is_allowed("registrar", state => replace_ada(edit state, "bo"))
+  expect not is_allowed("registrar", state => replace_ada(edit state, "ivan"))
+
+  var before = sample()
+  before.people.put("cy", Person { name: "cy", adviser: "ivan" })
+  before.former_advisers.put(("di", "ivan"), Moment.epoch())
+  student = each("cy", "di", "ed")
+  expect is_allowed_in(before, "ivan", state => set_timer(edit state, student, none))
+    == (student == "ed")
 }
 
 test "an exam isn't changed once it's entered" {
