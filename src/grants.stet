@@ -44,17 +44,38 @@ fn ExtraTime.for_kind(self, kind: Kind) -> Percent {
 
 // A section's length with her extra time, rounded up to a whole second.
 fn extended_seconds(section: Section, extra: ExtraTime) -> Int {
-  claim 0 <= result * 100 - section.seconds * (100 + extra.for_kind(section.kind)) < 100
+  claim 0 <= result * 100 - hundredths_owed(section, extra) < 100
 
   (section.seconds * (100 + extra.for_kind(section.kind))).ceil_div(100)
 }
 
 // The time that she gets for a whole exam.
 pub fn working_seconds(sections: [Section], extra: ExtraTime) -> Int {
-  claim result == sections.sum(section => extended_seconds(section, extra))
+  claim result == seconds_owed(sections, extra)
+
+  claim result <= sections.size * 11 * 86_400
 
   // No grant leaves her with less than her classmates.
   claim result >= sections.sum(section => section.seconds)
 
   sections.sum(section => extended_seconds(section, extra))
+}
+
+// ## What the claims mean
+// These are written apart from the code above, so that one slip can't change both.
+
+// A section's exact length for her, in hundredths of a second.
+spec fn hundredths_owed(section: Section, extra: ExtraTime) -> Int {
+  section.seconds * 100
+    + section.seconds * match section.kind {
+      :multiple_choice => extra.multiple_choice
+      :written => extra.written
+      :calculation => extra.calculation
+      :diagram => extra.diagram
+      :practical => extra.practical
+    }
+}
+
+pub spec fn seconds_owed(sections: [Section], extra: ExtraTime) -> Int {
+  sections.sum(section => (hundredths_owed(section, extra) + 99) / 100)
 }

@@ -210,8 +210,16 @@ pub State is saved_state.Stored {
     kept_time = tx.keeps_rule("nobody else starts her clock or cuts her time short", time_is_kept)
     proved require kept_time
 
-    // With the rule above, which keeps a finished sitting as it is, this keeps a released exam
-    // over.
+    starts_in_full = sittings.all_changes(before.sittings, (key, earlier, later) => {
+      timer = later?.timer else return true
+      earlier?.timer is not none or timer == Timer(tx.now, before.granted_allowance(key))
+    })
+
+    kept_start = tx.keeps_rule("her clock starts now, with all that she's granted", starts_in_full)
+    proved require kept_start
+
+    // With the rule on her time, which keeps a finished sitting as it is, this keeps a released
+    // exam over.
     release_is_final = releases.all_changes(
       before.releases,
       (exam, earlier, _) => earlier is none and after.is_over(exam),
@@ -481,11 +489,25 @@ pub fn State.timing(self, key: SittingKey) -> Timing {
 }
 
 fn State.granted_allowance(self, key: SittingKey) -> Allowance {
+  // An exam is entered with at most 100 sections. Past a million, a Duration couldn't hold the sum.
+  claim if @exams.row(key.0) is some(exam) and exam.sections.size <= 1_000_000 {
+    @is_granted(key, result)
+  }
+
   granted = @grants_of(key.1)
   Allowance {
     working: grants.working_seconds(@exam(key.0).sections, granted.extra_time) * 1s,
     rest: granted.rest_seconds * 1s,
   }
+}
+
+// Whether this is just the time that her grants give her for this exam.
+pub spec fn State.is_granted(self, key: SittingKey, allowance: Allowance) -> Bool {
+  granted = @grants.row(key.1) else Grants {}
+  @exams.row(key.0) is some(exam)
+    and allowance.working.micros()
+      == grants.seconds_owed(exam.sections, granted.extra_time) * 1_000_000
+    and allowance.rest.micros() == granted.rest_seconds * 1_000_000
 }
 
 pub fn State.teaches(self, id: Str, exam: Exam) -> Bool {

@@ -126,6 +126,20 @@ test "nobody else starts her clock or cuts her time short" {
   expect not is_allowed("ben", state => set_timer(edit state, "ben", begun()))
 }
 
+test "her clock starts now, with all that she's granted" {
+  var before = sample()
+  set_timer(edit before, "maya", none)
+  before.grants.put("maya", Grants {
+    extra_time: grants.ExtraTime { written: 50 },
+    rest_seconds: 600,
+  })
+
+  (began_at, working, rest) = (Moment.epoch() + each(0s, -1s), each(5_400s, 1h), each(600s, 0s))
+  timer = Timer(began_at, Allowance { working, rest })
+  expect is_allowed_in(before, "maya", state => set_timer(edit state, "maya", timer))
+    == (began_at == Moment.epoch() and working == 5_400s and rest == 600s)
+}
+
 // Enters a copy of the sample's exam under a new id, and enrolls Cy in it.
 fn enroll_in_copy(edit state: State, exam_id: Str) {
   state.exams.insert(exam_id, state.exam("exam"))

@@ -30,7 +30,12 @@ pub type Timer {
 pub Timer is store.Row
 pub Timer is Equal
 
-pub fn Timer.new(now: Moment, allowance: Allowance) -> Timer { Timer { began_at: now, allowance } }
+pub fn Timer.new(now: Moment, allowance: Allowance) -> Timer {
+  claim result.began_at == now and result.allowance == allowance
+  claim result.stops.is_empty() and result.finished_at is none
+
+  Timer { began_at: now, allowance }
+}
 
 // ## Reading it
 
