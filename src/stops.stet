@@ -40,6 +40,15 @@ pub fn running_time(stops: [Stop], from: Moment, until: Moment) -> Duration {
   total + (until - counted_to)
 }
 
+// Returns how much of the time from `from` to `until` a break covers, and no other stop.
+pub fn resting_time(stops: [Stop], from: Moment, until: Moment) -> Duration {
+  claim result.micros() == resting_ticks(stops, from.micros(), until.micros())
+
+  others = stops.filter(stop => stop.kind is not :rest)
+  proof rest_is_the_difference(stops, others, from.micros(), until.micros())
+  running_time(others, from, until) - running_time(stops, from, until)
+}
+
 // Returns the moment at which the clock had run for exactly `allowed`, which it has by `now`.
 pub fn ran_out_at(stops: [Stop], from: Moment, allowed: Duration, now: Moment) -> Moment {
   require allowed > 0s, running_time(stops, from, now) >= allowed
@@ -88,6 +97,29 @@ pub spec fn running_ticks(stops: [Stop], from: Int, until: Int) -> Int {
 
   if until <= from { return 0 }
   running_ticks(stops, from, until - 1) + if is_stopped(stops, until - 1) { 0 } else { 1 }
+}
+
+spec fn is_interrupted(stops: [Stop], tick: Int) -> Bool {
+  any stop in stops { stop.kind is not :rest and covers_tick(stop, tick) }
+}
+
+// Counts the ticks in `from..until` for which only a break stopped the clock.
+pub spec fn resting_ticks(stops: [Stop], from: Int, until: Int) -> Int {
+  claim 0 <= result <= max(until - from, 0)
+  decreases until - from
+
+  if until <= from { return 0 }
+  is_resting = is_stopped(stops, until - 1) and not is_interrupted(stops, until - 1)
+  resting_ticks(stops, from, until - 1) + if is_resting { 1 } else { 0 }
+}
+
+proof fn rest_is_the_difference(stops: [Stop], others: [Stop], from: Int, until: Int) {
+  require every tick in from..until { is_stopped(others, tick) == is_interrupted(stops, tick) }
+  claim resting_ticks(stops, from, until)
+    == running_ticks(others, from, until) - running_ticks(stops, from, until)
+  decreases until - from
+
+  if from < until { rest_is_the_difference(stops, others, from, until - 1) }
 }
 
 proof fn all_running(stops: [Stop], from: Int, start: Int, end: Int) {

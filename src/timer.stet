@@ -3,7 +3,7 @@
 import error
 import json { Json }
 import server/store
-import ./stops { Stop, is_stopped, running_ticks, running_time }
+import ./stops { Stop, is_stopped, resting_ticks, resting_time, running_ticks, running_time }
 
 pub data Allowance { working: Duration, rest: Duration } where working > 0s, rest >= 0s
 
@@ -44,6 +44,11 @@ pub spec fn Timer.ticks_owed(self, now: Moment) -> Int {
   @allowance.working.micros() - running_ticks(@stops, @began_at.micros(), now.micros())
 }
 
+// The same for her rest.
+pub spec fn Timer.rest_owed(self, now: Moment) -> Int {
+  @allowance.rest.micros() - resting_ticks(@stops, @began_at.micros(), now.micros())
+}
+
 // Whether the tick at `now` comes out of her working time.
 pub spec fn Timer.is_charging(self, now: Moment) -> Bool {
   @finished_at is none and @ticks_owed(now) > 0 and not is_stopped(@stops, now.micros())
@@ -61,10 +66,9 @@ pub fn Timer.time_left(self, now: Moment) -> Duration {
 // A break costs her nothing while a failure covers it too. So if she takes a break because her
 // equipment has died, she gets that rest back when the failure is recorded.
 pub fn Timer.rest_left(self, now: Moment) -> Duration {
-  until = @counted_until(now)
-  without_breaks = running_time(@stops.filter(stop => stop.kind is not :rest), @began_at, until)
-  rested = without_breaks - running_time(@stops, @began_at, until)
-  max(@allowance.rest - rested, 0s)
+  claim result.micros() == max(@rest_owed(@finished_at else now), 0)
+
+  max(@allowance.rest - resting_time(@stops, @began_at, @counted_until(now)), 0s)
 }
 
 // When her time ran out, or else when it will if she works from now on without a stop.
@@ -103,9 +107,17 @@ pub fn Timer.is_on_break(self, now: Moment) -> Bool {
 
 // The break ends when she resumes, or when it has used all of her rest.
 pub fn Timer.take_break(edit self, student_id: Str, now: Moment) {
+  claim succeeds == ((old self).is_charging(now) and (old self).rest_owed(now) > 0)
   claim if succeeds {
     every tick in now.micros()..(now + (old self).rest_left(now)).micros() {
       is_stopped(@stops, tick)
+    }
+  }
+
+  // She gets no more rest than she has left.
+  claim every tick: Int {
+    if tick >= now.micros() + (old self).rest_owed(now) {
+      is_stopped(@stops, tick) == is_stopped(old @stops, tick)
     }
   }
 
@@ -163,6 +175,10 @@ spec fn is_in_the_past(began_at: Moment, from: Moment, until: Moment?, now: Mome
 }
 
 pub fn Timer.resume(edit self, now: Moment) {
+  claim succeeds
+    == (old @finished_at is none
+      and (old self).ticks_owed(now) > 0
+      and is_stopped(old @stops, now.micros()))
   claim @ticks_owed(now) == (old self).ticks_owed(now)
   claim if succeeds { not is_stopped(@stops, now.micros()) }
 
@@ -173,6 +189,8 @@ pub fn Timer.resume(edit self, now: Moment) {
 
 // She ends the sitting herself, and gives up any time that's left.
 pub fn Timer.hand_in(edit self, now: Moment) {
+  claim if old @finished_at is none { succeeds and @finished_at == now } else { fails }
+
   if @finished_at is not none { fail wrong_phase(:finished) }
   @finish(now)
 }
