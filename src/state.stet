@@ -210,6 +210,14 @@ pub State is saved_state.Stored {
     kept_time = tx.keeps_rule("nobody else starts her clock or cuts her time short", time_is_kept)
     proved require kept_time
 
+    stops_stay = sittings.all_changes(before.sittings, ((_, student), earlier, later) => {
+      begun = earlier?.timer else return true
+      later?.timer is some(changed) and changed.keeps_stops_of(begun, tx.user_id == student, tx.now)
+    })
+
+    kept_stops = tx.keeps_rule("her breaks and failures stay as they were recorded", stops_stay)
+    proved require kept_stops
+
     starts_in_full = sittings.all_changes(before.sittings, (key, earlier, later) => {
       timer = later?.timer else return true
       earlier?.timer is not none or timer == Timer(tx.now, before.granted_allowance(key))

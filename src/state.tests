@@ -140,6 +140,44 @@ test "her clock starts now, with all that she's granted" {
     == (began_at == Moment.epoch() and working == 5_400s and rest == 600s)
 }
 
+// A clock that began an hour ago, with a failure of this length just after it began.
+fn with_failure(length: Duration?) -> Timer {
+  began_at = Moment.epoch() - 1h
+  var timer = Timer(began_at, Allowance { working: 2h, rest: 600s })
+  timer.record_failure("rita", began_at, length.map(it => began_at + it), Moment.epoch())
+  timer
+}
+
+fn may_change_timer(user_id: Str, earlier: Timer, later: Timer) -> Bool {
+  var before = sample()
+  set_timer(edit before, "maya", earlier)
+  is_allowed_in(before, user_id, state => set_timer(edit state, "maya", later))
+}
+
+test "a failure can be added or ended, but not dropped, shortened or ended in the past" {
+  user = each("maya", "ivan")
+  (recorded, ongoing) = (with_failure(60s), with_failure(none))
+  without = Timer(recorded.began_at, recorded.allowance)
+  expect may_change_timer(user, without, recorded)
+  expect may_change_timer(user, ongoing, with_failure(1h))
+  expect not may_change_timer(user, recorded, without)
+  expect not may_change_timer(user, recorded, with_failure(59s))
+  expect not may_change_timer(user, ongoing, with_failure(1h - 1ms))
+}
+
+test "only she starts or ends a break, and nobody drops one" {
+  working = with_failure(60s)
+  var resting = copy working
+  resting.take_break("maya", Moment.epoch() - 10s)
+  var resumed = copy resting
+  resumed.resume(Moment.epoch())
+  for user in ["maya", "ivan"] {
+    expect may_change_timer(user, working, resting) == (user == "maya")
+    expect may_change_timer(user, resting, resumed) == (user == "maya")
+    expect not may_change_timer(user, resumed, working)
+  }
+}
+
 // Enters a copy of the sample's exam under a new id, and enrolls Cy in it.
 fn enroll_in_copy(edit state: State, exam_id: Str) {
   state.exams.insert(exam_id, state.exam("exam"))

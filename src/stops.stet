@@ -16,6 +16,26 @@ pub fn Stop.covers(self, moment: Moment) -> Bool {
   @from <= moment and (@until is none or @until is some(end) and moment < end)
 }
 
+// Whether this is `earlier` as it was, or ended at `now` while it was under way.
+fn Stop.keeps(self, earlier: Stop, now: Moment, may_end_break: Bool) -> Bool {
+  may_end = earlier.covers(now) and (earlier.kind is not :rest or may_end_break)
+  self == earlier or (may_end and self == Stop { ..earlier, until: now })
+}
+
+// Whether `later` begins with the stops of `earlier`.
+pub fn are_kept(earlier: [Stop], later: [Stop], now: Moment, may_end_break: Bool) -> Bool {
+  claim result
+    == (earlier.size <= later.size
+      and every i in 0..earlier.size { later[i].keeps(earlier[i], now, may_end_break) })
+
+  if later.size < earlier.size { return false }
+  for i, stop in earlier {
+    if not later[i].keeps(stop, now, may_end_break) { return false }
+  }
+
+  true
+}
+
 // Returns how much of the time from `from` to `until` no stop covers.
 pub fn running_time(stops: [Stop], from: Moment, until: Moment) -> Duration {
   claim result.micros() == running_ticks(stops, from.micros(), until.micros())

@@ -105,6 +105,25 @@ pub fn Timer.is_on_break(self, now: Moment) -> Bool {
 
 // ## Changing it
 
+// A change may add stops, and end those that are under way. Only she starts or ends a break, unless
+// her time has run out.
+pub fn Timer.keeps_stops_of(self, earlier: Timer, is_by_her: Bool, now: Moment) -> Bool {
+  // No time that was left out is ever charged to her afterward.
+  claim if result {
+    every tick: Int {
+      if tick < now.micros() and is_stopped(earlier.stops, tick) { is_stopped(@stops, tick) }
+    }
+  }
+
+  claim if result and @began_at == earlier.began_at and @allowance == earlier.allowance {
+    @ticks_owed(now) >= earlier.ticks_owed(now)
+  }
+
+  may_end_break = is_by_her or earlier.time_left(now) == 0s
+  stops.are_kept(earlier.stops, @stops, now, may_end_break)
+    and (is_by_her or @stops[earlier.stops.size..].all(stop => stop.kind is not :rest))
+}
+
 // The break ends when she resumes, or when it has used all of her rest.
 pub fn Timer.take_break(edit self, student_id: Str, now: Moment) {
   claim succeeds == ((old self).is_charging(now) and (old self).rest_owed(now) > 0)
@@ -113,6 +132,8 @@ pub fn Timer.take_break(edit self, student_id: Str, now: Moment) {
       is_stopped(@stops, tick)
     }
   }
+
+  claim @keeps_stops_of(old self, true, now)
 
   // She gets no more rest than she has left.
   claim every tick: Int {
@@ -154,6 +175,7 @@ pub fn Timer.record_failure(
   }
 
   // It never costs her time.
+  claim @keeps_stops_of(old self, false, now)
   claim @ticks_owed(now) >= (old self).ticks_owed(now)
 
   phase = @phase(now)
@@ -181,6 +203,7 @@ pub fn Timer.resume(edit self, now: Moment) {
       and is_stopped(old @stops, now.micros()))
   claim @ticks_owed(now) == (old self).ticks_owed(now)
   claim if succeeds { not is_stopped(@stops, now.micros()) }
+  claim @keeps_stops_of(old self, (old self).is_on_break(now), now)
 
   phase = @phase(now)
   if phase is not :resting | :interrupted { fail wrong_phase(phase) }
