@@ -21,12 +21,25 @@ pub fn add_routes(edit router: http.Router<Text>) {
 fn begin(caller: SignedIn<Text>, request: Request, exam: Str, student: Str) -> Response {
   database.write(request, caller, (state, tx) => {
     key = access.sitting_for(state, access.writer_for(tx), exam, student, :sit)
-    timing = state.timing(key)
-    phase = timing.phase(tx.now)
-    if phase is not :ready { fail wrong_phase(phase) }
-    require_no_other_clock(state, key, tx.now)
-    save(edit state, edit tx, key, Timer(tx.now, timing.allowance))
+    save(edit state, edit tx, key, new_timer(state, key, tx.now))
   })
+}
+
+fn new_timer(state: State, key: SittingKey, now: Moment) -> Timer {
+  // She can begin from her start until she was due to end, unless she's in another exam.
+  spec planned = state.timing(key)
+  claim succeeds
+    == (planned.timer is none
+      and planned.starts_at
+        <= now
+        < planned.starts_at + planned.allowance.working + planned.allowance.rest
+      and not state.has_other_clock(key, now))
+
+  timing = state.timing(key)
+  phase = timing.phase(now)
+  if phase is not :ready { fail wrong_phase(phase) }
+  require_no_other_clock(state, key, now)
+  Timer(now, timing.allowance)
 }
 
 fn take_break(caller: SignedIn<Text>, request: Request, exam: Str, student: Str) -> Response {
@@ -94,10 +107,8 @@ fn timer_of(state: State, key: SittingKey, now: Moment) -> Timer {
 // She can't work on two exams at once, so one of them would lose time. A break counts as a running
 // clock, since it can end by itself.
 fn require_no_other_clock(state: State, key: SittingKey, now: Moment) {
-  for other in state.unfinished_sittings(key.1) {
-    if other != key and state.timing(other).phase(now) is :working | :resting {
-      fail error.conflict("She's in the middle of another exam.", code: "in_another_exam")
-    }
+  if state.has_other_clock(key, now) {
+    fail error.conflict("She's in the middle of another exam.", code: "in_another_exam")
   }
 }
 

@@ -1,6 +1,6 @@
 import tasks
 import time
-import server/scenarios { Reply, power_loss, start }
+import server/scenarios { Reply, move_clock, power_loss, start }
 import ./campus { enroll, enter_exam, open_campus, skip_to, step, today_at, with_server }
 
 with scenarios
@@ -130,5 +130,18 @@ test "of two exams that she begins at once, only one clock runs" {
     expect step(people.maya, first, "resume") == "in_another_exam"
     expect step(people.maya, second, "hand-in") == "finished"
     expect step(people.maya, first, "resume") == "working"
+  })
+}
+
+test "a failure that's over doesn't let a second clock start when the machine's is set back" {
+  with_server(() => {
+    people = open_campus()
+    both = [0, 1].map(_ => enroll(people.ivan, enter_exam(people.ivan, "09:00:00"), "maya"))
+    expect step(people.maya, both[0], "begin") == "working"
+    skip_to("09:30:00")
+    failure = `{"from":"2027-03-01T09:20:00Z","until":"2027-03-01T09:30:00Z"}`
+    expect step(people.rita, both[0], "failures", failure) == "working"
+    move_clock(-5s)
+    expect step(people.maya, both[1], "begin") == "in_another_exam"
   })
 }

@@ -226,6 +226,15 @@ pub State is saved_state.Stored {
     kept_start = tx.keeps_rule("her clock starts now, with all that she's granted", starts_in_full)
     proved require kept_start
 
+    one_at_a_time = sittings.all_changes(before.sittings, (key, earlier, later) => {
+      timer = later?.timer else return true
+      if earlier?.timer is some(begun) and begun.can_run(tx.now) { return true }
+      not timer.can_run(tx.now) or not after.has_other_clock(key, tx.now)
+    })
+
+    kept_one_clock = tx.keeps_rule("two of her clocks never run at once", one_at_a_time)
+    proved require kept_one_clock
+
     // With the rule on her time, which keeps a finished sitting as it is, this keeps a released
     // exam over.
     release_is_final = releases.all_changes(
@@ -275,6 +284,7 @@ pub State is saved_state.Stored {
     // The rules above look only at what changed. This says what they add up to.
     if not tx.skips_proof {
       proved require if before.staff_are_apart() { after.staff_are_apart() }
+      proved require if before.clocks_are_apart(tx.now) { after.clocks_are_apart(tx.now) }
     }
 
     // An honest request may break these, so they have a message and aren't proved.
@@ -294,7 +304,46 @@ spec fn State.staff_are_apart(self) -> Bool {
   }
 }
 
-pub proof fn staff_start_apart() { claim State {}.staff_are_apart() }
+// No student has two clocks that can run.
+spec fn State.clocks_are_apart(self, now: Moment) -> Bool {
+  every key: SittingKey {
+    every other: SittingKey {
+      if key != other and key.1 == other.1 { not (@is_live(key, now) and @is_live(other, now)) }
+    }
+  }
+}
+
+pub spec fn State.is_live(self, key: SittingKey, now: Moment) -> Bool {
+  @sittings.row(key)?.timer is some(timer) and timer.is_live(now)
+}
+
+pub proof fn both_hold_at_first(now: Moment) {
+  claim State {}.staff_are_apart() and State {}.clocks_are_apart(now)
+}
+
+// Between one change and the next, no tick is charged to two of her exams.
+pub proof fn clocks_stay_apart(state: State, now: Moment, later: Moment) {
+  require now <= later, state.clocks_are_apart(now)
+  claim state.clocks_are_apart(later)
+  claim every key: SittingKey {
+    every other: SittingKey {
+      if key != other
+          and key.1 == other.1
+          and state.sittings.row(key)?.timer is some(first)
+          and state.sittings.row(other)?.timer is some(second) {
+        not (first.is_charging(later) and second.is_charging(later))
+      }
+    }
+  }
+
+  prove every key: SittingKey {
+    if state.sittings.row(key)?.timer is some(it) and (it.is_live(later) or it.is_charging(later)) {
+      it.is_live(now)
+    }
+  } by {
+    if state.sittings.row(key)?.timer is some(it) { timer.stays_stopped(it, now, later) }
+  }
+}
 
 fn guard_roles(before: State, after: State, edit tx: Tx) {
   State { grants, sittings, .. } = after
@@ -427,6 +476,15 @@ pub fn State.unfinished_sittings(self, student_id: Str) -> List<SittingKey> {
   }
 
   @sittings.all_with_key(it => it.unfinished_student, student_id).keys()
+}
+
+// Whether she's working on another exam, or on a break from one.
+pub fn State.has_other_clock(self, key: SittingKey, now: Moment) -> Bool {
+  claim result
+    == any other: SittingKey { other != key and other.1 == key.1 and @is_live(other, now) }
+
+  @unfinished_sittings(key.1)
+    .any(other => other != key and @sitting(other).timer is some(timer) and timer.can_run(now))
 }
 
 // Whether everyone who is entitled to sit the exam has finished.

@@ -184,6 +184,31 @@ fn enroll_in_copy(edit state: State, exam_id: Str) {
   state.sittings.insert((exam_id, "cy"), Sitting { starts_at: Moment.epoch() })
 }
 
+test "two of her clocks never run at once" {
+  var resting = with_failure(60s)
+  resting.take_break("maya", Moment.epoch())
+  out_of_time = Timer(Moment.epoch() - 1h, begun().allowance)
+  for (other, can_run) in [
+    (begun(), true),
+    (resting, true),
+    (with_failure(none), false),
+    (out_of_time, false),
+    (handed_in(), false),
+  ] {
+    var before = sample()
+    before.exams.insert("other", before.exam("exam"))
+    before.sittings.insert(("other", "maya"), Sitting { starts_at: Moment.epoch(), timer: other })
+
+    // She begins, and then she resumes.
+    steps: List<(Timer?, Timer)> = [(none, begun()), (with_failure(none), with_failure(1h))]
+    for (earlier, later) in steps {
+      set_timer(edit before, "maya", earlier)
+      expect is_allowed_in(before, "maya", state => set_timer(edit state, "maya", later))
+        == not can_run
+    }
+  }
+}
+
 test "a student has at most 200 unfinished sittings, and a sitting at most 200 failures" {
   count = each(200, 201)
   expect is_allowed("ivan", state => for i in 0..count { enroll_in_copy(edit state, "{i}") })

@@ -149,3 +149,11 @@ proof fn all_running(stops: [Stop], from: Int, start: Int, end: Int) {
 
   if start < end { all_running(stops, from, start, end - 1) }
 }
+
+pub proof fn never_runs_back(stops: [Stop], from: Int, early: Int, late: Int) {
+  require early <= late
+  claim running_ticks(stops, from, early) <= running_ticks(stops, from, late)
+  decreases late - early
+
+  if early < late { never_runs_back(stops, from, early, late - 1) }
+}

@@ -98,6 +98,29 @@ pub fn Timer.phase(self, now: Moment) -> Phase {
   if @stops.any(stop => stop.covers(now)) { :resting } else { :working }
 }
 
+// Whether the clock is running, or will again by itself, as it does when a break uses up her rest.
+pub fn Timer.can_run(self, now: Moment) -> Bool {
+  claim result == @is_live(now)
+
+  @finished_at is none
+    and not @stops.any(stop => stop.until is none and stop.from <= now)
+    and @time_left(now) > 0s
+}
+
+pub spec fn Timer.is_live(self, now: Moment) -> Bool {
+  @finished_at is none
+    and @ticks_owed(now) > 0
+    and every stop in @stops { stop.until is not none or stop.from > now }
+}
+
+// A clock that can't run stays that way, and charges her nothing, until someone changes it.
+pub proof fn stays_stopped(timer: Timer, now: Moment, later: Moment) {
+  require now <= later
+  claim if not timer.is_live(now) { not timer.is_live(later) and not timer.is_charging(later) }
+
+  stops.never_runs_back(timer.stops, timer.began_at.micros(), now.micros(), later.micros())
+}
+
 // This can be true while the phase is `interrupted`, if a failure came during the break.
 pub fn Timer.is_on_break(self, now: Moment) -> Bool {
   @stops.any(stop => stop.kind is :rest and stop.covers(now))
@@ -174,7 +197,8 @@ pub fn Timer.record_failure(
     every tick in (old self).deadline(now).micros()..=now.micros() { is_stopped(@stops, tick) }
   }
 
-  // It never costs her time.
+  // It never starts her clock, or costs her time.
+  claim if @is_live(now) { (old self).is_live(now) }
   claim @keeps_stops_of(old self, false, now)
   claim @ticks_owed(now) >= (old self).ticks_owed(now)
 
