@@ -10,27 +10,106 @@ pub data Collision { role: Role, exam: Text?, from: Moment, until: Moment }
 pub Collision is Json { writes_null = true }
 
 pub fn of(state: State, key: SittingKey, now: Moment) -> List<Collision> {
-  needed = state.timing(key).time_needed(now) else return []
-  var found = List<Collision>()
-  for role in [Role.student, Role.reader] {
-    person_id = windows.holder(state, key, role) else continue
-    for other in sittings_to_attend(state, person_id) {
-      // Her reader collides wherever she does, which isn't worth saying twice.
-      is_hers = other.1 == key.1
-      if other == key or (role is :reader and is_hers) { continue }
-
-      other_needed = state.timing(other).time_needed(now) else continue
-      Span { from, until } = needed.overlap(other_needed) else continue
-      found.push(Collision { role, exam: if is_hers { other.0 } else { none }, from, until })
+  // Every moment for which she may need both this exam and another is shown, with that exam.
+  claim every other: SittingKey {
+    every moment: Moment {
+      if other.1 == key.1 and overlap_at(state, key, other, now, moment) {
+        any found in result {
+          found.role is :student and found.exam == other.0 and found.from <= moment < found.until
+        }
+      }
     }
   }
 
-  found
+  // So is every moment for which her reader may be needed in someone else's sitting.
+  claim every other: SittingKey {
+    every moment: Moment {
+      if state.grants.row(key.1)?.reader is some(reader)
+          and other.1 != key.1
+          and attends(state, reader, other)
+          and overlap_at(state, key, other, now, moment) {
+        any found in result { found.role is :reader and found.from <= moment < found.until }
+      }
+    }
+  }
+
+  // An exam is named only if it's her own, and only for moments that do overlap.
+  claim every found in result {
+    every moment: Moment {
+      if found.exam is some(exam_id) and found.from <= moment < found.until {
+        overlap_at(state, key, (exam_id, key.1), now, moment)
+      }
+    }
+  }
+
+  needed = state.timing(key).time_needed(now) else return []
+  hers = sittings_to_attend(state, key.1).filter(other => other != key)
+
+  // Her reader collides wherever she does, which isn't worth saying twice.
+  readers: List<SittingKey> = match windows.holder(state, key, :reader) {
+    some(reader) => sittings_to_attend(state, reader).filter(other => other.1 != key.1)
+    none => []
+  }
+
+  hers.filter_map(other => collision(state, key, needed, :student, other, now))
+    + readers.filter_map(other => collision(state, key, needed, :reader, other, now))
+}
+
+fn collision(
+  state: State,
+  key: SittingKey,
+  needed: Span,
+  role: Role,
+  other: SittingKey,
+  now: Moment,
+) -> Collision? {
+  Span { from, until } = try needed.overlap(try state.timing(other).time_needed(now))
+  Collision { role, exam: if other.1 == key.1 { other.0 } else { none }, from, until }
 }
 
 // The unfinished sittings in which this person is the student or the reader.
 fn sittings_to_attend(state: State, person_id: Str) -> List<SittingKey> {
-  read_for =
-    state.students_helped_by(person_id).filter(id => state.grants_of(id).reader == person_id)
-  state.unfinished_sittings(person_id) + read_for.flat_map(id => state.unfinished_sittings(id))
+  claim every key: SittingKey { result.has(key) == attends(state, person_id, key) }
+
+  students = students_read_for(state, person_id)
+  var keys = state.unfinished_sittings(person_id)
+  for done, student_id in students {
+    invariant every key: SittingKey {
+      keys.has(key)
+        == (is_unfinished(state, key) and (key.1 == person_id or students[..done].has(key.1)))
+    }
+
+    keys.append(state.unfinished_sittings(student_id))
+  }
+
+  keys
+}
+
+fn students_read_for(state: State, person_id: Str) -> List<Text> {
+  claim every id: Text {
+    result.has(id) == (state.grants.row(id)?.reader == person_id)
+  }
+
+  state.students_helped_by(person_id).filter(id => state.grants_of(id).reader == person_id)
+}
+
+spec fn is_unfinished(state: State, key: SittingKey) -> Bool {
+  state.sittings.row(key) is some(sitting) and not sitting.is_finished()
+}
+
+spec fn attends(state: State, person_id: Str, key: SittingKey) -> Bool {
+  is_unfinished(state, key) and (key.1 == person_id or state.grants.row(key.1)?.reader == person_id)
+}
+
+spec fn overlap_at(
+  state: State,
+  key: SittingKey,
+  other: SittingKey,
+  now: Moment,
+  moment: Moment,
+) -> Bool {
+  other != key
+    and state.sittings.row(other) is not none
+    and state.timing(key).may_need(now, moment)
+    and state.timing(other).may_need(now, moment)
 }

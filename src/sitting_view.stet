@@ -31,6 +31,11 @@ pub data StopView { kind: StopKind, from: Moment, until: Moment?, recorded_by: T
 pub StopView is Json { writes_null = true }
 
 pub fn of(state: State, key: SittingKey, now: Moment) -> SittingView {
+  claim result.collisions == collisions.of(state, key, now)
+  claim if state.sittings.row(key)?.timer is some(timer) {
+    result.phase == timer.phase(now) and result.deadline == timer.deadline(now)
+  }
+
   (exam_id, student_id) = key
   timing = state.timing(key)
   SittingView {

@@ -550,6 +550,11 @@ pub fn State.students_helped_by(self, id: Str) -> List<Text> {
 }
 
 pub fn State.timing(self, key: SittingKey) -> Timing {
+  claim @sittings.row(key) is some(sitting)
+    and result.starts_at == sitting.starts_at
+    and result.timer == sitting.timer
+    and result.allowance == (sitting.timer?.allowance else @granted_allowance(key))
+
   Sitting { starts_at, timer } = @sitting(key)
   Timing { starts_at, allowance: timer?.allowance else @granted_allowance(key), timer }
 }

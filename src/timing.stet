@@ -31,6 +31,10 @@ pub fn Timing.deadline(self, now: Moment) -> Moment {
 
 // The time that she may still need, if she takes all of her rest. It's none if she needs no more.
 pub fn Timing.time_needed(self, now: Moment) -> Span? {
+  claim every moment: Moment {
+    (result is some(span) and span.has(moment)) == @may_need(now, moment)
+  }
+
   from = match @phase(now) {
     :scheduled => @starts_at
     :ready | :working | :resting | :interrupted => now
@@ -40,10 +44,22 @@ pub fn Timing.time_needed(self, now: Moment) -> Span? {
   Span { from, until: from + @time_left(now) + @rest_left(now) }
 }
 
+pub spec fn Timing.may_need(self, now: Moment, moment: Moment) -> Bool {
+  if @timer is some(timer) {
+    return timer.finished_at is none
+      and timer.ticks_owed(now) > 0
+      and now <= moment < now + timer.time_left(now) + timer.rest_left(now)
+  }
+
+  Allowance { working, rest } = @allowance
+  start = max(@starts_at, now)
+  now < @starts_at + working + rest and start <= moment < start + working + rest
+}
+
 // `until` isn't part of it, so one exam may start as another ends.
 pub data Span { from: Moment, until: Moment }
 
-spec fn Span.has(self, moment: Moment) -> Bool { @from <= moment < @until }
+pub spec fn Span.has(self, moment: Moment) -> Bool { @from <= moment < @until }
 
 pub fn Span.overlap(self, other: Span) -> Span? {
   claim every moment: Moment {
