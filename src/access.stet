@@ -172,11 +172,15 @@ pub fn open_paper(
         and result.all(section => section.kind is :diagram))
   }
 
-  // She and her reader are never refused while her clock runs, unless they tutor a candidate.
-  claim if (old state).exams.row(exam_id) is not none
-      and is_at_work(old state, exam_id, viewer.id, now)
-      and not has_role(old state, exam_id, viewer.id, :tutor) {
-    succeeds
+  // Nobody is refused within their window, and only a preparer gets less than the whole paper.
+  spec gets_all = gets_whole_paper(old state, exam_id, viewer.id, now)
+  spec gets_diagrams = is_preparing(old state, exam_id, viewer.id, now)
+    and not has_role(old state, exam_id, viewer.id, :tutor)
+  claim succeeds == ((old state).exams.row(exam_id) is not none and (gets_all or gets_diagrams))
+  claim if succeeds {
+    (old state).papers.row(exam_id) is some(stored)
+      and stored.read(private_rows.read_as(exam_id)) is some(paper)
+      and result == paper.sections.filter(section => gets_all or section.kind is :diagram)
   }
 
   share = viewer.share_of(state, exam_id, now)
@@ -193,6 +197,15 @@ pub fn open_paper(
 type Share = everything | diagrams | release
 
 fn Viewer.share_of(self, state: State, exam_id: Str, now: Moment) -> Share {
+  spec is_tutor = has_role(state, exam_id, @id, :tutor)
+  spec gets_all = gets_whole_paper(state, exam_id, @id, now)
+  claim succeeds
+    == (state.exams.row(exam_id) is not none
+      and (gets_all or (is_preparing(state, exam_id, @id, now) and not is_tutor)))
+  claim if succeeds {
+    (result is :release) == is_tutor and (result is :diagrams) == not gets_all
+  }
+
   exam = error.found(state.exams.get(exam_id))
 
   // This comes first, so that no other role can let a tutor in early.
@@ -218,6 +231,8 @@ fn Viewer.has(self, state: State, exam_id: Str, role: Role) -> Bool {
 }
 
 fn Viewer.is_let_in(self, state: State, exam_id: Str, role: Role, now: Moment) -> Bool {
+  claim if role is :preparer { result == is_preparing(state, exam_id, @id, now) }
+
   students_served(state, exam_id, @id, role)
     .any(student_id => windows.is_open(state, (exam_id, student_id), role, now))
 }
@@ -230,6 +245,13 @@ spec fn has_role(state: State, exam_id: Str, person_id: Str, role: Role) -> Bool
   any student_id: Text { serves(state, (exam_id, student_id), person_id, role) }
 }
 
+spec fn gets_whole_paper(state: State, exam_id: Str, person_id: Str, now: Moment) -> Bool {
+  if has_role(state, exam_id, person_id, :tutor) { return state.is_over(exam_id) }
+  is_instructor = state.exams.row(exam_id)?.instructor == person_id
+    and state.people.row(person_id)?.position == :instructor
+  is_instructor or is_at_work(state, exam_id, person_id, now)
+}
+
 // They're a candidate or a candidate's reader, and this very tick is charged to her clock.
 spec fn is_at_work(state: State, exam_id: Str, person_id: Str, now: Moment) -> Bool {
   any student_id: Text {
@@ -240,7 +262,7 @@ spec fn is_at_work(state: State, exam_id: Str, person_id: Str, now: Moment) -> B
   }
 }
 
-// They prepare for a candidate who hasn't begun, and whose start is near enough.
+// They prepare for a candidate whose start is near enough, and who hasn't begun or missed it.
 spec fn is_preparing(state: State, exam_id: Str, person_id: Str, now: Moment) -> Bool {
   any student_id: Text {
     serves(state, (exam_id, student_id), person_id, :preparer)
@@ -248,6 +270,7 @@ spec fn is_preparing(state: State, exam_id: Str, person_id: Str, now: Moment) ->
       and state.grants.row(student_id) is some(granted)
       and sitting.timer is none
       and sitting.starts_at.micros() - now.micros() <= granted.preparation_seconds * 1_000_000
+      and now < state.timing((exam_id, student_id)).missed_at()
   }
 }
 

@@ -19,6 +19,10 @@ fn open(caller: SignedIn<Text>, request: Request, exam: Str) -> Response {
   // A stored response would let a repeat of the request have the questions after its window.
   author = rules.caller(caller).ignore_idempotency_key()
   database.write(request, author, (state, tx) => {
+    claim before access.open_paper(_, viewer, _, now) {
+      viewer.id == old tx.user_id and now == old tx.now
+    }
+
     tx.allow_when_full()  // Her clock is running.
     parts = access.open_paper(edit state, access.writer_for(tx), exam, tx.now)
     sections = parts.map(part => SectionView {
