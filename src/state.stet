@@ -203,6 +203,17 @@ pub State is saved_state.Stored {
     kept_exams_are_fixed = tx.keeps_rule("an exam isn't changed once it's entered", exams_are_fixed)
     proved require kept_exams_are_fixed
 
+    setter_has_seen = exams.all_changes(before.exams, (id, _, later) => {
+      later?.instructor == tx.user_id and sightings.has((id, tx.user_id))
+    })
+
+    kept_setter = tx.keeps_rule("whoever enters an exam is recorded as seeing it", setter_has_seen)
+    proved require kept_setter
+
+    has_paper = exams.all_changes(before.exams, (id, _, _) => papers.get(id)?.owner == id)
+    kept_paper = tx.keeps_rule("an exam is entered with its paper", has_paper)
+    proved require kept_paper
+
     time_is_kept = sittings.all_changes(before.sittings, ((_, student), earlier, later) => {
       keeps_her_time(earlier?.timer, later?.timer, tx.user_id == student, tx.now)
     })

@@ -181,7 +181,27 @@ test "only she starts or ends a break, and nobody drops one" {
 // Enters a copy of the sample's exam under a new id, and enrolls Cy in it.
 fn enroll_in_copy(edit state: State, exam_id: Str) {
   state.exams.insert(exam_id, state.exam("exam"))
+  state.papers.insert(exam_id, Private(exam_id, Paper { sections: [] }))
+  state.sightings.insert((exam_id, "ivan"), Moment.epoch())
   state.sittings.insert((exam_id, "cy"), Sitting { starts_at: Moment.epoch() })
+}
+
+test "an exam is entered by its instructor, with its paper and a record that they've seen it" {
+  expect is_allowed("ivan", state => enroll_in_copy(edit state, "other"))
+  expect not is_allowed("ivan", state => {
+    enroll_in_copy(edit state, "other")
+    state.sightings.remove(("other", "ivan"))
+  })
+
+  expect not is_allowed("ivan", state => {
+    enroll_in_copy(edit state, "other")
+    state.papers.remove("other")
+  })
+
+  expect not is_allowed("bo", state => {
+    enroll_in_copy(edit state, "other")
+    state.sightings.insert(("other", "bo"), Moment.epoch())
+  })
 }
 
 test "two of her clocks never run at once" {
