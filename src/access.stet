@@ -315,6 +315,13 @@ pub fn open_notebook(state: State, viewer: Viewer, name: Str) -> Notebook {
       or state.shares.row((result.reader.owner, viewer.id)) is not none
   }
 
+  // Nobody else is refused, so her notes open again as soon as she has finished.
+  claim succeeds
+    == (state.id_of(name) is some(id)
+      and is_open_to(state, id, viewer.id)
+      and (is_writer(state, id, viewer.id) or state.shares.row((id, viewer.id)) is not none))
+  claim if succeeds { state.id_of(name) == result.reader.owner }
+
   student_id = advised_student(state, name)
   if not viewer.writes_notes(state, student_id) and not state.shares.has((student_id, viewer.id)) {
     fail error.not_found()
@@ -329,6 +336,12 @@ pub fn open_notebook(state: State, viewer: Viewer, name: Str) -> Notebook {
 
 // Returns the student's id, if the viewer may add to her notes now.
 pub fn notebook_to_write(state: State, viewer: Viewer, name: Str) -> Text {
+  claim succeeds
+    == (state.id_of(name) is some(id)
+      and is_open_to(state, id, viewer.id)
+      and is_writer(state, id, viewer.id))
+  claim if succeeds { state.id_of(name) == result }
+
   notebook = open_notebook(state, viewer, name)
   if not viewer.writes_notes(state, notebook.student_id()) {
     fail error.forbidden("Only she and her tutor write her notes.")
@@ -353,4 +366,13 @@ fn advised_student(state: State, name: Str) -> Text {
   student_id = error.found(state.id_of(name))
   if state.person(student_id).adviser is none { fail error.not_found() }
   student_id
+}
+
+spec fn is_open_to(state: State, student_id: Str, person_id: Str) -> Bool {
+  state.people.row(student_id)?.adviser is not none
+    and not state.has_seen_her_exam(person_id, student_id)
+}
+
+spec fn is_writer(state: State, student_id: Str, person_id: Str) -> Bool {
+  person_id == student_id or state.grants.row(student_id)?.tutor == person_id
 }

@@ -296,6 +296,7 @@ pub State is saved_state.Stored {
     if not tx.skips_proof {
       proved require if before.staff_are_apart() { after.staff_are_apart() }
       proved require if before.clocks_are_apart(tx.now) { after.clocks_are_apart(tx.now) }
+      proved require after.keeps_notes_shut(before)
     }
 
     // An honest request may break these, so they have a message and aren't proved.
@@ -311,6 +312,20 @@ spec fn State.staff_are_apart(self) -> Bool {
       @exams.row(key.0) is some(exam)
         and @people.row(key.1)?.adviser != exam.instructor
         and @former_advisers.row((key.1, exam.instructor)) is none
+    }
+  }
+}
+
+// Whoever is shut out of her notes by an exam stays out until she has finished it, or can never sit
+// it.
+spec fn State.keeps_notes_shut(self, before: State) -> Bool {
+  every key: SittingKey {
+    if before.may_yet_sit(key.0, key.1) and not @may_yet_sit(key.0, key.1) {
+      if @sittings.row(key) is some(it) {
+        it.is_finished()
+      } else {
+        @releases.row(key.0) is not none
+      }
     }
   }
 }
