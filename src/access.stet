@@ -62,7 +62,27 @@ pub fn student_to_help(state: State, viewer: Viewer, name: Str) -> Text {
   student_id
 }
 
-pub fn read_reasons(state: State, viewer: Viewer, stored: Private<Reasons>) -> Reasons? {
+// `State.rules` refuses an adviser who has set her exam, but one may have been saved before it did.
+fn Viewer.may_see_reasons(self, state: State, student_id: Str) -> Bool {
+  @id == student_id
+    or (state.advises(@id, student_id) and not state.has_set_her_exam(@id, student_id))
+}
+
+// privacy.stet proves that this tells an outsider nothing.
+pub fn reasons_for(state: State, viewer: Viewer, name: Str) -> Reasons {
+  // She and her adviser get what was saved.
+  claim if state.id_of(name) is some(id)
+      and viewer.may_see_reasons(state, id)
+      and state.stored_reasons(id)?.read(private_rows.read_as(id)) is some(saved) {
+    succeeds and result == saved
+  }
+
+  student_id = error.found(state.id_of(name))
+  if not viewer.may_see_reasons(state, student_id) { fail error.not_found() }
+  error.found(read_reasons(state, viewer, error.found(state.stored_reasons(student_id))))
+}
+
+fn read_reasons(state: State, viewer: Viewer, stored: Private<Reasons>) -> Reasons? {
   claim (result is not none)
     == (viewer.id == stored.owner
       or (state.advises(viewer.id, stored.owner)
@@ -73,10 +93,7 @@ pub fn read_reasons(state: State, viewer: Viewer, stored: Private<Reasons>) -> R
     result is none
   }
 
-  if not viewer.may_see_file(state, stored.owner) { return none }
-
-  // `State.rules` refuses such an adviser, but one may have been saved before it did.
-  if viewer.id != stored.owner and state.has_set_her_exam(viewer.id, stored.owner) { return none }
+  if not viewer.may_see_reasons(state, stored.owner) { return none }
   stored.read(private_rows.read_as(stored.owner))
 }
 

@@ -15,6 +15,7 @@ import ./accounts
 import ./clock
 import ./exams
 import ./notes
+import ./privacy
 import ./questions
 import ./sittings
 import ./staff
@@ -27,6 +28,9 @@ claim never uses private_rows.read_as except [
   access.open_paper,
   access.open_notebook,
 ]
+
+// No other code can tell even whether she has reasons.
+claim never uses state.State.stored_reasons except [access.reasons_for]
 
 fn add_routes(edit router: http.Router<Text>) {
   accounts.add_routes(edit router)

@@ -98,7 +98,7 @@ pub type State {
 
   // By student. A `Private` row can only be read through access.stet.
   pub grants: store.Table<Text, Grants, store.InMemory, GrantsIndexes> = store.Table(),
-  pub reasons: store.Table<Text, Private<Reasons>> = store.Table(),
+  reasons: store.Table<Text, Private<Reasons>> = store.Table(),
 
   // By exam.
   pub exams: store.Table<Text, Exam, store.InMemory, ExamIndexes> = store.Table(),
@@ -466,6 +466,13 @@ pub fn State.advises(self, id: Str, student_id: Str) -> Bool {
   claim result == (@people.row(student_id)?.adviser == id and @people.row(id)?.position == :adviser)
 
   @people.get(student_id)?.adviser == id and @holds(id, :adviser)
+}
+
+// These are the only ways to the reasons from outside this module.
+pub fn State.stored_reasons(self, student_id: Str) -> Private<Reasons>? { @reasons.get(student_id) }
+
+pub fn State.set_reasons(edit self, student_id: Str, take reasons: Reasons) {
+  @reasons.put(student_id, Private(student_id, reasons))
 }
 
 // Whether this person is her adviser, or ever was.

@@ -1,7 +1,7 @@
 // These tests break each rule in `State.rules` on purpose. The routes never do, so nothing else
 // would notice if a rule were weakened.
 
-fn sample() -> State {
+pub fn sample() -> State {
   var state = State {}
   state.people.insert("ada", Person { name: "ada", position: :adviser })
   state.people.insert("maya", Person { name: "maya", adviser: "ada" })

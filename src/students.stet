@@ -2,7 +2,6 @@
 import error
 import json { Json }
 import server/http { Request, Response, SignedIn }
-import server/private_rows { Private }
 import server/verbs { Verbs }
 import ./access
 import ./grants { ExtraTime, Grants, PreparationSeconds, RestSeconds }
@@ -80,10 +79,9 @@ fn helper_id(state: State, field: Str, name: Text?) -> Text? {
 data ReasonsBody is Json { text: LongText }
 
 fn show_reasons(caller: SignedIn<Text>, student: Str) -> ReasonsBody {
-  (state, viewer) = (database.state(), access.viewer_for(caller))
-  student_id = access.student_to_view(state, viewer, student)
-  stored = error.found(state.reasons.get(student_id))
-  ReasonsBody { text: error.found(access.read_reasons(state, viewer, stored)).text }
+  ReasonsBody {
+    text: access.reasons_for(database.state(), access.viewer_for(caller), student).text,
+  }
 }
 
 fn set_reasons(
@@ -94,7 +92,7 @@ fn set_reasons(
 ) -> Response {
   database.write(request, caller, (state, tx) => {
     student_id = access.student_to_advise(state, access.writer_for(tx), student)
-    state.reasons.put(student_id, Private(student_id, Reasons { text: new.text }))
+    state.set_reasons(student_id, Reasons { text: new.text })
     http.empty(204)
   })
 }
