@@ -94,6 +94,63 @@ test "nobody but her and her adviser can tell what her reasons are" {
   })
 }
 
+test "nobody who has seen her exam can tell what's in her notes" {
+  set_time_limit(5m)
+  two_worlds.run(with_server, worlds => {
+    people = open_campus()
+    for name in ["pat", "ivan"] {
+      expect people.maya.put("/students/maya/shares/{name}", "").status() == 204
+    }
+
+    exam = enter_exam(people.ivan, "09:00:00")
+    hers = enroll(people.ivan, exam, "maya")
+    expect sections_for(people.pat, exam) == 1
+    expect people.ivan.delete(hers).status() == 204
+    _ = enroll(people.ivan, exam, "maya")
+    sit_out_a_quiz(people.ivan, people.maya, "maya")
+    expect step(people.maya, hers, "begin") == "working"
+    _ = worlds.secretly_either(
+      owner: people.maya,
+      outsiders: [people.pat, people.ivan],
+      () => people.tom.post("/students/maya/notes", `{"text":"Revise buffers."}`),
+      () => people.tom.post("/students/maya/notes", `{"text":"Revise rings, and then gases."}`),
+    )
+  })
+}
+
+test "until their windows open, she and her helpers can't tell what the questions are" {
+  set_time_limit(5m)
+  two_worlds.run(with_server, worlds => {
+    people = open_campus()
+    sit_out_a_quiz(people.ivan, people.maya, "maya")
+    another = enroll(people.ivan, enter_exam(people.ivan, "09:00:00"), "maya")
+    expect step(people.maya, another, "begin") == "working"
+    paper = chemistry("09:00:00").replace("2027", "2028")
+    entered = worlds.secretly_either(
+      owner: people.ivan,
+      outsiders: [people.maya, people.rita, people.pat, people.tom],
+      () => people.ivan.post("/exams", paper),
+      () => people.ivan.post("/exams", paper.replace(`ring."`, `ring.","Draw phenol."`)),
+    )
+
+    exam = "/exams/{entered.text_at("id")}"
+    hers = enroll(people.ivan, exam, "maya")
+    expect ["break", "resume", "hand-in"].all(name => step(people.maya, hers, name) == "scheduled")
+    expect step(people.rita, hers, "failures") == "scheduled"
+    for (client, name) in [
+      (people.maya, "break"),
+      (people.rita, "failures"),
+      (people.maya, "resume"),
+      (people.maya, "hand-in"),
+    ] {
+      expect client.post("{another}/{name}", `{}`).status() == 200
+    }
+
+    expect sections_for(people.ivan, exam) == 3
+    expect [people.maya, people.rita, people.pat, people.tom].all(it => sections_for(it, exam) == 0)
+  })
+}
+
 // One student with everyone around her. She has finished one exam, is in the middle of a second and
 // has yet to begin a third.
 fn set_up_customer(name: Str) -> Customer {
