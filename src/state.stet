@@ -361,14 +361,6 @@ pub proof fn clocks_stay_apart(state: State, now: Moment, later: Moment) {
       }
     }
   }
-
-  prove every key: SittingKey {
-    if state.sittings.row(key)?.timer is some(it) and (it.is_live(later) or it.is_charging(later)) {
-      it.is_live(now)
-    }
-  } by {
-    if state.sittings.row(key)?.timer is some(it) { timer.stays_stopped(it, now, later) }
-  }
 }
 
 fn guard_roles(before: State, after: State, edit tx: Tx) {

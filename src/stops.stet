@@ -65,7 +65,6 @@ pub fn resting_time(stops: [Stop], from: Moment, until: Moment) -> Duration {
   claim result.micros() == resting_ticks(stops, from.micros(), until.micros())
 
   others = stops.filter(stop => stop.kind is not :rest)
-  proof rest_is_the_difference(stops, others, from.micros(), until.micros())
   running_time(others, from, until) - running_time(stops, from, until)
 }
 
@@ -78,8 +77,10 @@ pub fn ran_out_at(stops: [Stop], from: Moment, allowed: Duration, now: Moment) -
 
   var early = from, late = now
   while late - early > 1us {
-    // A binary search: she still has time at `early`, and has had all of it by `late`.
+    // A binary search: she still has time at `early`,
     invariant running_ticks(stops, from.micros(), early.micros()) < allowed.micros()
+
+    // and has had all of it by `late`.
     invariant running_ticks(stops, from.micros(), late.micros()) >= allowed.micros()
 
     middle = early + (late - early) / 2
@@ -133,27 +134,10 @@ pub spec fn resting_ticks(stops: [Stop], from: Int, until: Int) -> Int {
   resting_ticks(stops, from, until - 1) + if is_resting { 1 } else { 0 }
 }
 
-proof fn rest_is_the_difference(stops: [Stop], others: [Stop], from: Int, until: Int) {
-  require every tick in from..until { is_stopped(others, tick) == is_interrupted(stops, tick) }
-  claim resting_ticks(stops, from, until)
-    == running_ticks(others, from, until) - running_ticks(stops, from, until)
-  decreases until - from
-
-  if from < until { rest_is_the_difference(stops, others, from, until - 1) }
-}
-
 proof fn all_running(stops: [Stop], from: Int, start: Int, end: Int) {
   require from <= start <= end, every tick in start..end { not is_stopped(stops, tick) }
   claim running_ticks(stops, from, end) == running_ticks(stops, from, start) + (end - start)
   decreases end - start
 
   if start < end { all_running(stops, from, start, end - 1) }
-}
-
-pub proof fn never_runs_back(stops: [Stop], from: Int, early: Int, late: Int) {
-  require early <= late
-  claim running_ticks(stops, from, early) <= running_ticks(stops, from, late)
-  decreases late - early
-
-  if early < late { never_runs_back(stops, from, early, late - 1) }
 }

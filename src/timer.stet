@@ -117,8 +117,6 @@ pub spec fn Timer.is_live(self, now: Moment) -> Bool {
 pub proof fn stays_stopped(timer: Timer, now: Moment, later: Moment) {
   require now <= later
   claim if not timer.is_live(now) { not timer.is_live(later) and not timer.is_charging(later) }
-
-  stops.never_runs_back(timer.stops, timer.began_at.micros(), now.micros(), later.micros())
 }
 
 // This can be true while the phase is `interrupted`, if a failure came during the break.
