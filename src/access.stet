@@ -151,6 +151,19 @@ pub fn sitting_for(
   action: Action,
 ) -> SittingKey {
   claim if succeeds and action is :sit { result.1 == viewer.id }
+  claim if succeeds { result.0 == exam_id and state.id_of(student) == result.1 }
+
+  // She can take her own steps, but can't give herself time. Her reader and her adviser can record
+  // a failure.
+  claim if state.id_of(student) is some(id) and state.sittings.row((exam_id, id)) is not none {
+    if viewer.id == id {
+      succeeds == (action is :view | :sit | :resume)
+    } else if state.grants.row(id)?.reader == viewer.id or state.advises(viewer.id, id) {
+      succeeds or action is not :record_failure
+    } else {
+      true
+    }
+  }
 
   key: SittingKey = (exam_id, error.found(state.id_of(student)))
   if not state.sittings.has(key) { fail error.not_found() }

@@ -447,7 +447,14 @@ pub fn State.person(self, id: Str) -> Person {
 
 pub fn State.name_of(self, id: Str) -> Text { @person(id).name }
 
-pub fn State.id_of(self, name: Str) -> Text? { @people.find(it => it.name, name)?.0 }
+pub fn State.id_of(self, name: Str) -> Text? {
+  claim match result {
+    some(id) => @people.row(id)?.name == name
+    none => every id: Text { @people.row(id)?.name != name }
+  }
+
+  @people.find(it => it.name, name)?.0
+}
 
 pub fn State.holds(self, id: Str, position: Position) -> Bool {
   @people.get(id) is some(person) and person.position == position
@@ -469,6 +476,10 @@ pub fn State.set_reasons(edit self, student_id: Str, take reasons: Reasons) {
 
 // Whether this person is her adviser, or ever was.
 pub fn State.has_advised(self, id: Str, student_id: Str) -> Bool {
+  claim result
+    == (@people.row(student_id)?.adviser == id
+      or @former_advisers.row((student_id, id)) is not none)
+
   @people.get(student_id)?.adviser == id or @former_advisers.has((student_id, id))
 }
 
