@@ -10,7 +10,8 @@ SPEC.md is a brief. These are the places where another reading would change what
    time has run out. Someone who never came is still entitled to sit until they're withdrawn.
 2. **May a tutor have another part in the same exam?** No. Whichever enrollment or grant would make
    a candidate's tutor its instructor, a candidate, a reader or a diagram preparer is refused. A
-   former helper may become her tutor, and then stays out of her notes until she finishes.
+   former helper may become her tutor, and then stays out of her notes until she finishes. But
+   she can't be enrolled, even after a withdrawal, while her tutor is someone who has seen the exam.
 3. **Does each section have its own clock?** No. Extra time is granted for each kind of section, and
    the lengthened sections add up to one clock, which she spends as she likes.
 4. **Are rest breaks unlimited?** No. Her adviser grants a total for each exam. If a break uses it
@@ -42,7 +43,8 @@ SPEC.md is a brief. These are the places where another reading would change what
 
 - Anyone can sign up under any free name, so staff have to know that an account is the right person's
   before they name it. Names are matched exactly. Accounts can't be renamed or deleted.
-- Any instructor may enroll any student, and then sees her arrangements, including who helps her.
+- Any instructor may enroll any student whom they've never advised, and then sees her arrangements,
+  including who helps her.
 - The registrar may do all that an exam's instructor may, except get its questions.
 - A student has one reader, one diagram preparer and one tutor at most. A change of helper takes
   effect at once. A change of time applies to the sittings that she hasn't begun.
@@ -59,8 +61,8 @@ SPEC.md is a brief. These are the places where another reading would change what
 - She can't begin or resume one exam while she's working on another, or on a break from it.
 - A collision is shown and not refused. It assumes that she takes all her rest, and it includes her
   reader being needed in another sitting.
-- Once a candidate's tutor has had the questions as a tutor, nobody else can be enrolled. Nor can
-  anyone who has seen any of them, or whose tutor has in any role, until she has another tutor.
+- Once the paper has been released to a candidate's tutor, nobody else can be enrolled. Nor can
+  anyone who has seen any of it, or whose present tutor has, in whatever role.
 - "Saw an exam early" means that they entered it, or were sent any of its questions, before she
   finished. That includes her reader, and a classmate. It never applies to her, so she can always
   write in her own notes.

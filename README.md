@@ -76,28 +76,53 @@ phase as its `error`.
 
 ## What's proved
 
-The proofs take the library's sign-in and storage on trust, and go by the machine's clock.
+The proofs take the library's sign-in and storage on trust. They go by the machine's clock, and
+don't cover its being set back. What's said of the saved data is proved for every route, and also
+checked on every change. The rest is proved of the functions that the handlers call. The numbers are
+those of the rules in NOTES.md.
 
-- **Her time.** Her clock runs out exactly when she has had her whole allowance outside every
-  recorded stop, however they overlap. A failure is left out in full, and so is her wait if it's
-  recorded after the deadline. Nobody else can begin her sitting, change its allowance once it has
-  begun, or finish it while she has time left. Each section is lengthened by its percentage, rounded
-  up. Picking that percentage, starting her clock with the total, passing on the times that a request
-  gives, and how much rest she has left, are only tested.
-- **Her tutor** gets the questions only when every candidate has finished, whatever other role they
-  have. After that nobody can be enrolled, and no sitting reopens.
-- **Everyone else** but the exam's instructor gets them only as a candidate or her reader while her
-  clock runs, or as her preparer, who gets just the diagrams, from the granted time until she
-  begins. She and her reader aren't refused while her clock runs, unless they tutor a candidate.
-- **Her notes** can't be read or written by anyone else who is recorded as having seen an exam that
-  she hasn't finished. Getting any questions makes that record, and it's never removed. That the
-  instructor is recorded on entering the exam is only tested.
-- **Her reasons** can be read only by her and her adviser, and never by another person who is an
-  instructor. Only her adviser changes them or her grants.
+- **Her time (1).** Her clock starts when she begins, with her rest and each section lengthened by
+  the percentage for its kind, rounded up. It runs out exactly when she has had all of that outside
+  every recorded stop, however they overlap. Her rest is used only by breaks that no failure covers.
+  A failure is left out in full, and so is her wait if it's recorded after the deadline. No change
+  drops a stop, or shortens one except by ending it at that moment. Nobody else can begin her
+  sitting, change its allowance, start a break, or end a break or the sitting while she has time
+  left. She can begin, rest, resume and hand in whenever the phase allows it, unless her rest is
+  used up or she's in another exam. Passing on the grants and the times that a request gives is only
+  tested.
+- **Her tutor (2).** A candidate's tutor is sent the questions only when every candidate has
+  finished, whatever other role they have, and then gets them all. After that nobody can be enrolled,
+  and no sitting reopens. Nobody is enrolled in an exam that she or her tutor has seen. Her adviser
+  can still make a tutor of someone who saw it earlier, who is then shut out of her notes.
+- **Everyone else (3)** gets the questions exactly within their window. The exam's instructor gets
+  every section, and so do a candidate and her reader while her clock runs. Her preparer gets all the
+  diagram sections and no others, from the granted time until she begins or has missed it. That the
+  paper is saved as it was entered, and is put into the reply whole, is only tested.
+- **Her notes (4)** can't be read or written by anyone else who has seen an exam that she hasn't
+  finished. Entering an exam or getting any of its questions counts as seeing it, and that's never
+  forgotten. Withdrawing her doesn't open the notes until the exam is released. Otherwise she and
+  her tutor can read and write them, and those she shares them with can read them, if she has an
+  adviser. A note is held back exactly when someone else wrote it after seeing such an exam. That a
+  note is saved with its true author and time, and that the list leaves no other out, is only tested.
+- **Her reasons (5)** can be read by her, and by her adviser if they've set no exam that she's in.
+  To anyone else, asking for them gets the same reply whether or not she has any. Outside
+  src/state.stet, no other function can read that table. Nobody who is or was her adviser is the
+  instructor of an exam that she's in, whichever would come first. The proof says nothing of how
+  long a reply takes.
+- **Her grants (6)** and her reasons are changed only by her adviser.
+- **Collisions (7).** Two of her clocks never run at once. Every moment for which she may need two
+  exams is listed as a collision, with the other exam, and no exam is named wrongly. So is every
+  moment for which her reader may be needed elsewhere. That none of the reader's is listed wrongly is
+  only tested.
+
+The rules cover changes made since they were added. Earlier data has no record of past withdrawals
+or former advisers, and may have a candidate whose tutor had seen the exam.
 
 ## What's only tested or checked
 
-- Tested: finding collisions, that two of her clocks never run at once, the times shown for each
-  window, and who may use each route. The clock is compared with a model that counts second by
-  second. Other tests crash the server, race its callers, and search every route for leaks.
-- Checked on every change: the quotas, and that nobody holds conflicting roles in an exam.
+- Tested: that each handler passes on the right caller and inputs and sends what it's given, the
+  times shown for each window, and the rest of who may use each route. The clock is compared with a
+  model that counts second by second. Other tests crash the server, race its callers, and search
+  every route for leaks of her reasons, her notes and the questions.
+- Checked on every change: the quotas, and that nobody holds conflicting roles in an exam. Those
+  checks can refuse a request that the claims above allow, such as her 201st break.

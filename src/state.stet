@@ -292,7 +292,7 @@ pub State is saved_state.Stored {
     kept_only_she_shares = tx.keeps_rule("only she shares her notes", only_she_shares)
     proved require kept_only_she_shares
 
-    // The rules above look only at what changed. This says what they add up to.
+    // The rules above look only at what changed. These say what they add up to.
     if not tx.skips_proof {
       proved require if before.staff_are_apart() { after.staff_are_apart() }
       proved require if before.clocks_are_apart(tx.now) { after.clocks_are_apart(tx.now) }
