@@ -89,6 +89,46 @@ test "a failure during her break doesn't let her instructor end the break" {
   })
 }
 
+test "rest that a failure gives back during her break makes the break last longer" {
+  with_server(() => {
+    people = open_campus()
+    hers = enroll(people.ivan, enter_exam(people.ivan, "09:00:00"), "maya")
+    expect step(people.maya, hers, "begin") == "working"
+    skip_to("09:10:00")
+    expect step(people.maya, hers, "break") == "resting"
+    skip_to("09:25:00")
+    failure = `{"from":"2027-03-01T09:10:00Z","until":"2027-03-01T09:25:00Z"}`
+    told = people.rita.post("{hers}/failures", failure)
+    expect told.int_at("rest_seconds_left") == 1_200
+
+    skip_to("09:44:59")
+    expect people.maya.get(hers).text_at("phase") == "resting"
+    expect people.maya.get(hers).int_at("seconds_left") == told.int_at("seconds_left")
+    skip_to("09:45:01")
+    expect people.maya.get(hers).text_at("phase") == "working"
+  })
+}
+
+test "her break goes on after a failure that outlasts it" {
+  with_server(() => {
+    people = open_campus()
+    hers = enroll(people.ivan, enter_exam(people.ivan, "09:00:00"), "maya")
+    expect step(people.maya, hers, "begin") == "working"
+    skip_to("09:10:00")
+    expect step(people.maya, hers, "break") == "resting"
+    skip_to("09:15:00")
+    expect step(people.rita, hers, "failures") == "interrupted"
+    skip_to("09:40:00")
+    expect step(people.ivan, hers, "resume") == "resting"
+
+    // She had used five of her twenty minutes.
+    skip_to("09:54:59")
+    expect people.maya.get(hers).text_at("phase") == "resting"
+    skip_to("09:55:01")
+    expect people.maya.get(hers).text_at("phase") == "working"
+  })
+}
+
 test "once she has begun, new grants and her instructor can't take time from her" {
   with_server(() => {
     people = open_campus()
