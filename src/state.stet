@@ -229,6 +229,14 @@ pub State is saved_state.Stored {
     kept_stops = tx.keeps_rule("her breaks and failures stay as they were recorded", stops_stay)
     proved require kept_stops
 
+    breaks_fit = sittings.all_changes(before.sittings, (_, _, later) => {
+      timer = later?.timer else return true
+      timer.break_fits_rest(tx.now)
+    })
+
+    kept_breaks = tx.keeps_rule("her break lasts for just the rest that she has left", breaks_fit)
+    proved require kept_breaks
+
     starts_in_full = sittings.all_changes(before.sittings, (key, earlier, later) => {
       timer = later?.timer else return true
       earlier?.timer is not none or timer == Timer(tx.now, before.granted_allowance(key))

@@ -178,6 +178,17 @@ test "only she starts or ends a break, and nobody drops one" {
   }
 }
 
+test "her break lasts for just the rest that she has left" {
+  (working, now) = (with_failure(60s), Moment.epoch())
+  var resting = copy working
+  resting.take_break("maya", now - 60s)
+  expect may_change_timer("maya", working, resting)
+
+  // Dating the failure after the break leaves the break with an end that's too soon.
+  resting.record_failure("rita", now - 60s, each(some(now), none), now + 1h)
+  expect not may_change_timer("maya", working, resting)
+}
+
 // Enters a copy of the sample's exam under a new id, and enrolls Cy in it.
 fn enroll_in_copy(edit state: State, exam_id: Str) {
   state.exams.insert(exam_id, state.exam("exam"))

@@ -124,6 +124,13 @@ pub fn Timer.is_on_break(self, now: Moment) -> Bool {
   @stops.any(stop => stop.kind is :rest and stop.covers(now))
 }
 
+// Whether a break that's under way is due to end just as her rest is used up. It has no end while a
+// failure holds her clock, since that uses no rest.
+pub fn Timer.break_fits_rest(self, now: Moment) -> Bool {
+  due: Moment? = if @can_run(now) { now + @rest_left(now) } else { none }
+  @stops.all(stop => stop.kind is not :rest or not stop.covers(now) or stop.until == due)
+}
+
 // ## Changing it
 
 // A change may add stops, and end those that are under way. Only she starts or ends a break, unless
@@ -155,6 +162,7 @@ pub fn Timer.take_break(edit self, student_id: Str, now: Moment) {
   }
 
   claim @keeps_stops_of(old self, true, now)
+  claim if succeeds { @break_fits_rest(now) }
 
   // She gets no more rest than she has left.
   claim every tick: Int {
@@ -199,6 +207,7 @@ pub fn Timer.record_failure(
   claim if @is_live(now) { (old self).is_live(now) }
   claim @keeps_stops_of(old self, false, now)
   claim @ticks_owed(now) >= (old self).ticks_owed(now)
+  claim if succeeds { @break_fits_rest(now) }
 
   phase = @phase(now)
   if phase is :finished { fail wrong_phase(phase) }

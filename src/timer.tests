@@ -70,7 +70,7 @@ type Event = pass(Few) | rest | resume | breaks_down(ago: Few) | was_broken(ago:
 // What she had in one second of the sitting.
 type Second = work | rest | nothing
 
-type Model { past: List<Second> = [], rest_ends: Int = 0, is_held: Bool = false }
+type Model { past: List<Second> = [], is_away: Bool = false, is_held: Bool = false }
 
 const working_seconds = 20
 const rest_seconds = 8
@@ -81,7 +81,7 @@ fn Model.rest_left(self) -> Int { rest_seconds - @past.count(second => second is
 
 fn Model.phase(self) -> Phase {
   if @time_left() == 0 { return :out_of_time }
-  if @is_held { :interrupted } else if @past.size < @rest_ends { :resting } else { :working }
+  if @is_held { :interrupted } else if @is_away { :resting } else { :working }
 }
 
 fn Model.pass_a_second(edit self) {
@@ -92,6 +92,7 @@ fn Model.pass_a_second(edit self) {
   }
 
   @past.push(second)
+  if @rest_left() == 0 { @is_away = false }
 }
 
 fn Model.lose(edit self, from: Int, until: Int) {
@@ -104,7 +105,7 @@ fn play(edit model: Model, edit timer: Timer, event: Event) {
   match event {
     :pass(seconds) => for _ in 0..seconds { model.pass_a_second() }
     :rest => if model.phase() is :working and model.rest_left() > 0 {
-      model.rest_ends = now + model.rest_left()
+      model.is_away = true
       timer.take_break("maya", at(now))
     } else {
       expect timer.take_break("maya", at(now)) fails error.Error { status: 409, .. }
