@@ -57,7 +57,10 @@ SPEC.md is a brief. These are the places where another reading would change what
   when it's recorded. A recorded failure can't be taken back.
 - Her clock runs on while the service is down. Record that as a failure, and she gets the time back.
 - If a failure is recorded after her deadline, her clock stays stopped until it's resumed.
-- Only she ends a break early. She or the instructor ends a failure.
+- A failure during a break pauses it, so the break lasts for all the rest that she then has left.
+  A break that had already ended doesn't start again.
+- Only she ends a break early. She or the instructor ends a failure. If the instructor does while
+  she's on a break, the break goes on.
 - She can't begin or resume one exam while she's working on another, or on a break from it.
 - A collision is shown and not refused. It assumes that she takes all her rest, and it includes her
   reader being needed in another sitting.

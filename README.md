@@ -64,7 +64,7 @@ once. `SITTING` stands for `/exams/:exam/sittings/:student`.
 | `GET /students/:student/windows` | she, her helpers | The caller's own window in each of her exams |
 | `POST SITTING/begin`, `/break`, `/hand-in` | she | Starts her clock, stops it for a rest, or finishes |
 | `POST SITTING/failures` | her reader and adviser, instructor | `from` (or now) and `until` (or until resumed) |
-| `POST SITTING/resume` | she; instructor after a failure | Starts her clock again |
+| `POST SITTING/resume` | she; instructor after a failure | Starts her clock again. The instructor's ends just the failure, and not her break |
 | `POST SITTING/close` | instructor | Finishes a sitting whose time has run out |
 | `POST /exams/:exam/questions` | instructor, or whoever's window is open | The questions. It records that they've been seen |
 | `POST`, `GET /students/:student/notes` | she, her tutor; those she shares with may read | `text` |
@@ -84,8 +84,9 @@ those of the rules in NOTES.md.
 - **Her time (1).** Her clock starts when she begins, with her rest and each section lengthened by
   the percentage for its kind, rounded up. It runs out exactly when she has had all of that outside
   every recorded stop, however they overlap. Her rest is used only by breaks that no failure covers.
-  A failure is left out in full, and so is her wait if it's recorded after the deadline. No change
-  drops a stop, or shortens one except by ending it at that moment. Nobody else can begin her
+  A break that she doesn't end lasts for just the rest that she has left, even if a failure gives
+  some back. A failure is left out in full, and so is her wait if it's recorded after the deadline.
+  No change drops a stop, or charges her for time that was left out. Nobody else can begin her
   sitting, change its allowance, start a break, or end a break or the sitting while she has time
   left. She can begin, rest, resume and hand in whenever the phase allows it, unless her rest is
   used up or she's in another exam. Passing on the grants and the times that a request gives is only

@@ -125,8 +125,10 @@ table may(relation: Relation, action: Action) -> Bool {
   _                   | _               => false
 }
 
+pub fn Viewer.is_student(self, key: SittingKey) -> Bool { @id == key.1 }
+
 pub fn Viewer.require_student(self, key: SittingKey) {
-  if @id != key.1 { fail error.forbidden("Only the student may do that.") }
+  if not @is_student(key) { fail error.forbidden("Only the student may do that.") }
 }
 
 fn Viewer.relations(self, state: State, key: SittingKey) -> List<Relation> {

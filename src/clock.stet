@@ -73,10 +73,11 @@ fn record_failure(
 // from one would keep the exam open for good.
 fn resume(caller: SignedIn<Text>, request: Request, exam: Str, student: Str) -> Response {
   database.write(request, caller, (state, tx) => {
-    key = access.sitting_for(state, access.writer_for(tx), exam, student, :resume)
+    viewer = access.writer_for(tx)
+    key = access.sitting_for(state, viewer, exam, student, :resume)
     var timer = timer_of(state, key, tx.now)
-    if timer.is_on_break(tx.now) { access.writer_for(tx).require_student(key) }
-    timer.resume(tx.now)
+    if timer.phase(tx.now) is :resting { viewer.require_student(key) }
+    if viewer.is_student(key) { timer.resume(tx.now) } else { timer.end_failure(tx.now) }
     require_no_other_clock(state, key, tx.now)
     save(edit state, edit tx, key, timer)
   })

@@ -83,9 +83,10 @@ test "a failure during her break doesn't let her instructor end the break" {
     expect step(people.maya, hers, "begin") == "working"
     expect step(people.maya, hers, "break") == "resting"
     expect step(people.ivan, hers, "failures") == "interrupted"
+    expect step(people.ivan, hers, "resume") == "resting"
     expect step(people.ivan, hers, "resume") == "forbidden"
     skip_to("09:21:00")
-    expect step(people.ivan, hers, "resume") == "working"
+    expect people.maya.get(hers).text_at("phase") == "working"
   })
 }
 

@@ -184,7 +184,12 @@ test "her break lasts for just the rest that she has left" {
   resting.take_break("maya", now - 60s)
   expect may_change_timer("maya", working, resting)
 
-  // Dating the failure after the break leaves the break with an end that's too soon.
+  // Dating a failure ahead leaves the break with an end that's too late.
+  var stretched = copy resting
+  stretched.record_failure("rita", now, now + 5s, now + 5s)
+  expect not may_change_timer("maya", working, stretched)
+
+  // Dating one after the break leaves it with an end that's too soon.
   resting.record_failure("rita", now - 60s, each(some(now), none), now + 1h)
   expect not may_change_timer("maya", working, resting)
 }

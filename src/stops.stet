@@ -16,10 +16,14 @@ pub fn Stop.covers(self, moment: Moment) -> Bool {
   @from <= moment and (@until is none or @until is some(end) and moment < end)
 }
 
-// Whether this is `earlier` as it was, or ended at `now` while it was under way.
+// Whether this is `earlier` as it was, or ended at `now` while it was under way. A break that's
+// under way may also go on with another end.
 fn Stop.keeps(self, earlier: Stop, now: Moment, may_end_break: Bool) -> Bool {
   may_end = earlier.covers(now) and (earlier.kind is not :rest or may_end_break)
-  self == earlier or (may_end and self == Stop { ..earlier, until: now })
+  goes_on = earlier.kind is :rest and earlier.covers(now) and @covers(now)
+  self == earlier
+    or (may_end and self == Stop { ..earlier, until: now })
+    or (goes_on and self == Stop { ..earlier, until: @until })
 }
 
 // Whether `later` begins with the stops of `earlier`.
@@ -98,6 +102,21 @@ pub fn ended_at(stops: [Stop], now: Moment) -> List<Stop> {
   }
 
   stops.map(stop => if stop.covers(now) { Stop { ..stop, until: now } } else { stop })
+}
+
+// The same, except that a break that's under way goes on until `break_ends`.
+pub fn ended_but_for_break(stops: [Stop], now: Moment, break_ends: Moment) -> List<Stop> {
+  stops.map(stop => {
+    until = if stop.kind is :rest { break_ends } else { now }
+    if stop.covers(now) { Stop { ..stop, until } } else { stop }
+  })
+}
+
+// Gives a new end to the break that's under way at `now`, if there is one.
+pub fn with_break_until(stops: [Stop], now: Moment, until: Moment?) -> List<Stop> {
+  stops.map(stop => {
+    if stop.kind is :rest and stop.covers(now) { Stop { ..stop, until } } else { stop }
+  })
 }
 
 // ## What the claims mean

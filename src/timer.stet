@@ -134,7 +134,7 @@ pub fn Timer.break_fits_rest(self, now: Moment) -> Bool {
 // ## Changing it
 
 // A change may add stops, and end those that are under way. Only she starts or ends a break, unless
-// her time has run out.
+// her time or her rest has run out.
 pub fn Timer.keeps_stops_of(self, earlier: Timer, is_by_her: Bool, now: Moment) -> Bool {
   // No time that was left out is ever charged to her afterward.
   claim if result {
@@ -147,7 +147,8 @@ pub fn Timer.keeps_stops_of(self, earlier: Timer, is_by_her: Bool, now: Moment) 
     @ticks_owed(now) >= earlier.ticks_owed(now)
   }
 
-  may_end_break = is_by_her or earlier.time_left(now) == 0s
+  rest_runs_out = now + @rest_left(now)
+  may_end_break = is_by_her or earlier.time_left(now) == 0s or rest_runs_out == now
   stops.are_kept(earlier.stops, @stops, now, may_end_break)
     and (is_by_her or @stops[earlier.stops.size..].all(stop => stop.kind is not :rest))
 }
@@ -221,6 +222,12 @@ pub fn Timer.record_failure(
   }
 
   @stops.push(Stop { kind: :failure, from, until, recorded_by })
+
+  // If she's on a break, it lasts longer by any rest that this gives back.
+  break_ends: Moment? = if @can_run(now) { now + @rest_left(now) } else { none }
+  spec recorded = self
+  @stops = stops.with_break_until(@stops, now, break_ends)
+  prove @rest_owed(now) == recorded.rest_owed(now)
 }
 
 spec fn is_in_the_past(began_at: Moment, from: Moment, until: Moment?, now: Moment) -> Bool {
@@ -239,6 +246,19 @@ pub fn Timer.resume(edit self, now: Moment) {
   phase = @phase(now)
   if phase is not :resting | :interrupted { fail wrong_phase(phase) }
   @stops = stops.ended_at(@stops, now)
+}
+
+// Someone else says that her equipment works again. If she's on a break, that goes on.
+pub fn Timer.end_failure(edit self, now: Moment) {
+  claim succeeds == ((old self).phase(now) is :interrupted)
+  claim @ticks_owed(now) == (old self).ticks_owed(now)
+  claim @keeps_stops_of(old self, false, now)
+  claim if succeeds { @is_live(now) and @break_fits_rest(now) }
+  claim if succeeds and not (old self).is_on_break(now) { @is_charging(now) }
+
+  phase = @phase(now)
+  if phase is not :interrupted { fail wrong_phase(phase) }
+  @stops = stops.ended_but_for_break(@stops, now, now + @rest_left(now))
 }
 
 // She ends the sitting herself, and gives up any time that's left.

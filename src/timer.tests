@@ -65,7 +65,14 @@ test "setting the machine's clock back costs her nothing, and doesn't undo a fin
 // ## A model that lives through the sitting one second at a time
 
 type Few = Int where 0 <= it <= 12
-type Event = pass(Few) | rest | resume | breaks_down(ago: Few) | was_broken(ago: Few, length: Few)
+
+type Event =
+  | pass(Few)
+  | rest
+  | resume
+  | breaks_down(ago: Few)
+  | is_mended
+  | was_broken(ago: Few, length: Few)
 
 // What she had in one second of the sitting.
 type Second = work | rest | nothing
@@ -121,6 +128,12 @@ fn play(edit model: Model, edit timer: Timer, event: Event) {
       model.lose(from, now)
       model.is_held = true
       timer.record_failure("rita", at(from), none, at(now))
+    }
+    :is_mended => if model.phase() is :interrupted {
+      model.is_held = false
+      timer.end_failure(at(now))
+    } else {
+      expect timer.end_failure(at(now)) fails error.Error { status: 409, .. }
     }
     :was_broken(ago, length) => {
       from = max(now - ago, 0)
