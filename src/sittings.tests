@@ -1,5 +1,5 @@
 import server/scenarios
-import ./campus { appoint, enter_exam, open_campus, with_server }
+import ./campus { appoint, enter_exam, log_in, open_campus, sections_for, step, with_server }
 
 with scenarios
 
@@ -39,5 +39,19 @@ test "a sitting can be moved or withdrawn, but only by the instructor" {
 
     expect people.ivan.delete(hers).status() == 204
     expect people.maya.get("/students/maya/sittings").int_at("items.size") == 0
+  })
+}
+
+test "the registrar can't get the questions by enrolling, or by moving their own start" {
+  with_server(() => {
+    (people, registrar) = (open_campus(), log_in("registrar"))
+    exam = enter_exam(people.ivan, "15:00:00")
+    (own, right_now) = ("{exam}/sittings/registrar", `{"starts_at":"2027-03-01T09:00:00Z"}`)
+    expect registrar.put(own, right_now).status() == 403
+
+    expect people.ivan.put(own, `{}`).status() == 201
+    expect registrar.put(own, right_now).status() == 403
+    expect step(registrar, own, "begin") == "scheduled" and sections_for(registrar, exam) == 0
+    expect registrar.put("{exam}/sittings/maya", right_now).status() == 201
   })
 }
