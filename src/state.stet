@@ -214,6 +214,13 @@ pub State is saved_state.Stored {
     kept_paper = tx.keeps_rule("an exam is entered with its paper", has_paper)
     proved require kept_paper
 
+    set_by_another = sittings.all_changes(before.sittings, ((_, student), earlier, later) => {
+      tx.user_id != student or earlier?.starts_at == later?.starts_at
+    })
+
+    kept_schedule = tx.keeps_rule("nobody enrolls, moves or withdraws themselves", set_by_another)
+    proved require kept_schedule
+
     time_is_kept = sittings.all_changes(before.sittings, ((_, student), earlier, later) => {
       keeps_her_time(earlier?.timer, later?.timer, tx.user_id == student, tx.now)
     })

@@ -117,6 +117,21 @@ fn handed_in() -> Timer {
   timer
 }
 
+test "nobody enrolls, moves or withdraws themselves" {
+  user = each("ivan", "cy")
+  expect is_allowed(user, state => set_timer(edit state, "cy", none)) == (user == "ivan")
+
+  var before = sample()
+  set_timer(edit before, "cy", none)
+  moved = Sitting { starts_at: Moment.epoch() + 1h }
+  expect is_allowed_in(before, user, state => state.sittings.put(("exam", "cy"), moved))
+    == (user == "ivan")
+  expect is_allowed_in(before, user, state => {
+    state.sittings.remove(("exam", "cy"))
+    state.withdrawals.insert(("cy", "exam"), Moment.epoch())
+  }) == (user == "ivan")
+}
+
 test "nobody else starts her clock or cuts her time short" {
   expect is_allowed("maya", state => set_timer(edit state, "maya", handed_in()))
   expect not is_allowed("ivan", state => set_timer(edit state, "maya", handed_in()))
