@@ -46,6 +46,7 @@ SPEC.md is a brief. These are the places where another reading would change what
 - Any instructor may enroll any student whom they've never advised, and then sees her arrangements,
   including who helps her.
 - The registrar may do all that an exam's instructor may, except get its questions.
+- Nobody enrolls, moves or withdraws themselves, even the registrar.
 - A student has one reader, one diagram preparer and one tutor at most. A change of helper takes
   effect at once. A change of time applies to the sittings that she hasn't begun.
 - Each section's extra time is rounded up to a whole second, and so are the seconds shown as left.

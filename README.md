@@ -97,8 +97,9 @@ those of the rules in NOTES.md.
   can still make a tutor of someone who saw it earlier, who is then shut out of her notes.
 - **Everyone else (3)** gets the questions exactly within their window. The exam's instructor gets
   every section, and so do a candidate and her reader while her clock runs. Her preparer gets all the
-  diagram sections and no others, from the granted time until she begins or has missed it. That the
-  paper is saved as it was entered, and is put into the reply whole, is only tested.
+  diagram sections and no others, from the granted time until she begins or has missed it. Nobody
+  enrolls themselves or moves their own start. That the paper is saved as it was entered, and is put
+  into the reply whole, is only tested.
 - **Her notes (4)** can't be read or written by anyone else who has seen an exam that she hasn't
   finished. Entering an exam or getting any of its questions counts as seeing it, and that's never
   forgotten. Withdrawing her doesn't open the notes until the exam is released. Otherwise she and

@@ -131,6 +131,13 @@ pub fn Viewer.require_student(self, key: SittingKey) {
   if not @is_student(key) { fail error.forbidden("Only the student may do that.") }
 }
 
+// Whoever set their own start would choose their own window.
+pub fn Viewer.require_not_student(self, key: SittingKey) {
+  if @is_student(key) {
+    fail error.forbidden("Someone else has to arrange your own sitting.")
+  }
+}
+
 fn Viewer.relations(self, state: State, key: SittingKey) -> List<Relation> {
   (exam_id, student_id) = key
 

@@ -89,10 +89,12 @@ fn enroll(
   new: Enrollment,
 ) -> Response {
   database.write(request, caller, (state, tx) => {
-    managed = access.exam_to_manage(state, access.writer_for(tx), exam)
+    viewer = access.writer_for(tx)
+    managed = access.exam_to_manage(state, viewer, exam)
     key: SittingKey = (exam, error.found(state.id_of(student)))
     require_not_begun(state, key)
     require_may_sit(state, key, managed)
+    viewer.require_not_student(key)
     status: u16 = if state.sittings.has(key) { 200 } else { 201 }
     state.sittings.put(key, Sitting { starts_at: new.starts_at else managed.starts_at })
     http.json_of(status, sitting_view.of(state, key, tx.now))
