@@ -204,6 +204,9 @@ pub fn Timer.record_failure(
     every tick in (old self).deadline(now).micros()..=now.micros() { is_stopped(@stops, tick) }
   }
 
+  // One that's over doesn't hold her clock, or leave her break without an end.
+  claim if until is not none and (old self).is_live(now) { @is_live(now) }
+
   // It never starts her clock, or costs her time.
   claim if @is_live(now) { (old self).is_live(now) }
   claim @keeps_stops_of(old self, false, now)
