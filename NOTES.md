@@ -12,12 +12,14 @@ SPEC.md is a brief. These are the places where another reading would change what
    a candidate's tutor its instructor, a candidate, a reader or a diagram preparer is refused. A
    former helper may become her tutor, and then stays out of her notes until she finishes. But
    she can't be enrolled, even after a withdrawal, while her tutor is someone who has seen the exam.
+   So her adviser can make her tutor the preparer for a moment, and then her tutor again.
 3. **Does each section have its own clock?** No. Extra time is granted for each kind of section, and
    the lengthened sections add up to one clock, which she spends as she likes.
 4. **Are rest breaks unlimited?** No. Her adviser grants a total for each exam. If a break uses it
    up, the break ends and her clock runs again.
 5. **Should her notes close to her tutor while she sits?** They don't, since SPEC.md only shuts out
-   those who saw the exam. So nothing stops her from copying a question into them.
+   those who saw the exam. So nothing stops her from copying a question into them, where her tutor
+   can read it, and so can a classmate she shares them with who has yet to sit the exam.
 6. **Do her notes open again if she's withdrawn?** Not while she could be enrolled again. Whoever
    saw the exam stays out until she finishes it or it's released to a tutor. If neither ever
    happens, they stay out for good.
@@ -28,6 +30,16 @@ SPEC.md is a brief. These are the places where another reading would change what
    Whoever set an exam that she's in or has finished can't become her adviser. She can't be enrolled
    in the exam of anyone who has ever been her adviser, so another instructor has to enter it. The
    registrar doesn't count as her instructor for standing in.
+9. **Is the registrar trusted?** Yes. They can appoint themselves as her adviser, and then read her
+   reasons or name themselves her preparer. They can also enroll a second account of their own. The
+   alternative is to have a second person approve those steps.
+10. **Is someone entitled to sit before they're enrolled?** No. If everyone who's enrolled so far has
+    finished, a tutor can have the paper, even before the exam's own start, and then nobody else can
+    be enrolled. So enroll the whole class before anyone sits early. The alternative is for the
+    instructor to say when the list is complete.
+11. **Must she be there when her clock restarts after a failure?** No. The instructor can end a
+    failure without her, even one reported after she went home, and close the sitting once that time
+    has run out. If only she could, one student who walked away would keep the exam open for good.
 
 ## Rules that must always hold
 

@@ -91,10 +91,10 @@ those of the rules in NOTES.md.
   left. She can begin, rest, resume and hand in whenever the phase allows it, unless her rest is
   used up or she's in another exam. Passing on the grants and the times that a request gives is only
   tested.
-- **Her tutor (2).** A candidate's tutor is sent the questions only when every candidate has
-  finished, whatever other role they have, and then gets them all. After that nobody can be enrolled,
-  and no sitting reopens. Nobody is enrolled in an exam that she or her tutor has seen. Her adviser
-  can still make a tutor of someone who saw it earlier, who is then shut out of her notes.
+- **Her tutor (2).** A candidate's tutor is sent the questions only when everyone enrolled so far
+  has finished, whatever other role they have, and then gets them all. After that nobody can be
+  enrolled, and no sitting reopens. Nobody is enrolled in an exam that she or her tutor has seen. Her
+  adviser can still make a tutor of someone who saw it earlier, who is then shut out of her notes.
 - **Everyone else (3)** gets the questions exactly within their window. The exam's instructor gets
   every section, and so do a candidate and her reader while her clock runs. Her preparer gets all the
   diagram sections and no others, from the granted time until she begins or has missed it. Nobody
@@ -117,8 +117,10 @@ those of the rules in NOTES.md.
   moment for which her reader may be needed elsewhere. That none of the reader's is listed wrongly is
   only tested.
 
-The rules cover changes made since they were added. Earlier data has no record of past withdrawals
-or former advisers, and may have a candidate whose tutor had seen the exam.
+None of this keeps out a registrar who appoints themselves as her adviser, or enrolls a second
+account (NOTES.md, question 9). The rules cover changes made since they were added. Earlier data has
+no record of past withdrawals or former advisers, and may have a candidate whose tutor had seen the
+exam.
 
 ## What's only tested or checked
 
