@@ -4,42 +4,18 @@
 
 SPEC.md is a brief. These are the places where another reading would change what people can do.
 
-1. **Has someone finished when their time runs out?** Not yet. A failure may be reported after the
-   deadline, and then she's owed time, which would be too late if her tutor already had the
-   questions. So she has finished when she hands in, or when the instructor closes a sitting whose
-   time has run out. Someone who never came is still entitled to sit until they're withdrawn.
-2. **May a tutor have another part in the same exam?** No. Whichever enrollment or grant would make
-   a candidate's tutor its instructor, a candidate, a reader or a diagram preparer is refused. A
-   former helper may become her tutor, and then stays out of her notes until she finishes. But
-   she can't be enrolled, even after a withdrawal, while her tutor is someone who has seen the exam.
-   So her adviser can make her tutor the preparer for a moment, and then her tutor again.
-3. **Does each section have its own clock?** No. Extra time is granted for each kind of section, and
-   the lengthened sections add up to one clock, which she spends as she likes.
-4. **Are rest breaks unlimited?** No. Her adviser grants a total for each exam. If a break uses it
-   up, the break ends and her clock runs again.
+2. **May a former helper become her tutor?** Yes, and they then stay out of her notes until she
+   finishes. So her adviser can make her tutor the preparer for a moment, and then her tutor again.
 5. **Should her notes close to her tutor while she sits?** They don't, since SPEC.md only shuts out
    those who saw the exam. So nothing stops her from copying a question into them, where her tutor
    can read it, and so can a classmate she shares them with who has yet to sit the exam.
 6. **Do her notes open again if she's withdrawn?** Not while she could be enrolled again. Whoever
    saw the exam stays out until she finishes it or it's released to a tutor. If neither ever
    happens, they stay out for good.
-7. **What if someone who saw an exam wrote in her notes before she was first enrolled in it?** Those
-   notes are held back from everyone until she finishes. She may have read them already, but she's
-   still enrolled: notes can't be deleted, so a refusal would keep her out of the exam for good.
-8. **Can one person be her adviser and her instructor at different times?** No, in either order.
-   Whoever set an exam that she's in or has finished can't become her adviser. She can't be enrolled
-   in the exam of anyone who has ever been her adviser, so another instructor has to enter it. The
-   registrar doesn't count as her instructor for standing in.
-9. **Is the registrar trusted?** Yes. They can appoint themselves as her adviser, and then read her
-   reasons or name themselves her preparer. They can also enroll a second account of their own. The
-   alternative is to have a second person approve those steps.
 10. **Is someone entitled to sit before they're enrolled?** No. If everyone who's enrolled so far has
     finished, a tutor can have the paper, even before the exam's own start, and then nobody else can
     be enrolled. So enroll the whole class before anyone sits early. The alternative is for the
     instructor to say when the list is complete.
-11. **Must she be there when her clock restarts after a failure?** No. The instructor can end a
-    failure without her, even one reported after she went home, and close the sitting once that time
-    has run out. If only she could, one student who walked away would keep the exam open for good.
 
 ## Rules that must always hold
 
@@ -57,13 +33,26 @@ SPEC.md is a brief. These are the places where another reading would change what
   before they name it. Names are matched exactly. Accounts can't be renamed or deleted.
 - Any instructor may enroll any student whom they've never advised, and then sees her arrangements,
   including who helps her.
+- Nobody is both her adviser and her instructor, even at different times. Whoever set an exam that
+  she's in or has finished can't become her adviser. She can't be enrolled in the exam of anyone who
+  has ever been her adviser. The registrar doesn't count as her instructor for standing in.
 - The registrar may do all that an exam's instructor may, except get its questions.
+- The registrar is trusted. They can appoint themselves as her adviser, and then read her reasons or
+  name themselves her preparer. They can also enroll a second account of their own.
 - Nobody enrolls, moves or withdraws themselves, even the registrar.
 - A student has one reader, one diagram preparer and one tutor at most. A change of helper takes
   effect at once. A change of time applies to the sittings that she hasn't begun.
+- Until everyone enrolled has finished, a candidate's tutor can't also be the exam's instructor, a
+  candidate, a reader or a diagram preparer. Whichever enrollment or grant would do that is refused.
+- A sitting has one clock. Its lengthened sections add up, and she spends the time as she likes.
+- Her adviser grants a total of rest for each exam. If a break uses it up, the break ends and her
+  clock runs again.
 - Each section's extra time is rounded up to a whole second, and so are the seconds shown as left.
 - She may begin late and still gets all her time, until her start plus her working and rest time.
   After that the sitting is `missed`, and the instructor moves or withdraws it.
+- She has finished when she hands in, or when the instructor closes a sitting whose time has run
+  out. Running out of time isn't enough, since a failure may still be recorded. Someone who never
+  came is entitled to sit until they're withdrawn.
 - A sitting that has begun can't be moved or withdrawn, and an exam can't be edited or deleted.
 - She and her reader can't get the questions during a break or a failure.
 - She can't record a failure herself. If she takes a break because of one, she gets that rest back
@@ -74,6 +63,8 @@ SPEC.md is a brief. These are the places where another reading would change what
   A break that had already ended doesn't start again.
 - Only she ends a break early. She or the instructor ends a failure. If the instructor does while
   she's on a break, the break goes on.
+- The instructor can end a failure without her, even one reported after she went home, and close the
+  sitting once that time has run out.
 - She can't begin or resume one exam while she's working on another, or on a break from it.
 - A collision is shown and not refused. It assumes that she takes all her rest, and it includes her
   reader being needed in another sitting.
@@ -82,6 +73,8 @@ SPEC.md is a brief. These are the places where another reading would change what
 - "Saw an exam early" means that they entered it, or were sent any of its questions, before she
   finished. That includes her reader, and a classmate. It never applies to her, so she can always
   write in her own notes.
+- What someone wrote in her notes after seeing an exam, and before she was first enrolled in it, is
+  held back from everyone until she finishes. She may have read it already, and is still enrolled.
 - Only a student who has an adviser has notes. They can be added to, but not edited or deleted.
 - The service doesn't collect answers. Handing in only ends the sitting.
 - Quotas: an exam has 100 sections, 1 MiB of text and 5,000 students. A student has 200 unfinished

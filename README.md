@@ -118,7 +118,7 @@ those of the rules in NOTES.md.
   only tested.
 
 None of this keeps out a registrar who appoints themselves as her adviser, or enrolls a second
-account (NOTES.md, question 9). The rules cover changes made since they were added. Earlier data has
+account. The rules cover changes made since they were added. Earlier data has
 no record of past withdrawals or former advisers, and may have a candidate whose tutor had seen the
 exam.
 
