@@ -56,6 +56,13 @@ pub fn open_campus() -> Campus {
   people
 }
 
+// The same, but Maya has nothing except Tom as her tutor.
+pub fn open_plain_campus() -> Campus {
+  people = open_campus()
+  expect people.ada.put("/students/maya/grants", `{"tutor":"tom"}`).status() == 200
+  people
+}
+
 // She has time and a half for writing, double time for diagrams and 20 minutes of rest. Her
 // preparer is let in a day ahead.
 pub fn mayas_grants(reader: Str = "rita", preparer: Str = "pat", tutor: Str = "tom") -> Text {
@@ -86,6 +93,17 @@ pub fn enter_exam(instructor: TestClient, time: Str) -> Text {
   "/exams/{instructor.post("/exams", chemistry(time)).text_at("id")}"
 }
 
+// Returns the path of a new exam that has a written and a diagram section, of ten minutes each. By
+// default it starts as the scene does.
+pub fn enter_short_exam(instructor: TestClient, day: Str = "2027-03-01") -> Text {
+  body = `{"title":"Chemistry","starts_at":"`
+    + day
+    + `T09:00:00Z","sections":[`
+    + `{"kind":"written","seconds":600,"questions":["Explain a buffer."]},`
+    + `{"kind":"diagram","seconds":600,"questions":["Name this benzene ring."]}]}`
+  "/exams/{instructor.post("/exams", body).text_at("id")}"
+}
+
 // Returns the new sitting's path.
 pub fn enroll(instructor: TestClient, exam: Str, student: Str) -> Text {
   path = "{exam}/sittings/{student}"
@@ -108,6 +126,18 @@ pub fn skip_to(clock_time: Str) {
 pub fn step(client: TestClient, sitting: Str, name: Str, body: Str = `{}`) -> Text {
   reply = client.post("{sitting}/{name}", body)
   reply.text_at(if reply.status() == 200 { "phase" } else { "error" })
+}
+
+pub fn begin_and_hand_in(student: TestClient, sitting: Str) {
+  expect step(student, sitting, "begin") == "working"
+  expect step(student, sitting, "hand-in") == "finished"
+}
+
+// Returns the exam's `ended_at`.
+pub fn end_exam(manager: TestClient, exam: Str) -> Text {
+  reply = manager.post("{exam}/end", "")
+  expect reply.status() == 200
+  reply.text_at("ended_at")
 }
 
 // Asks for the questions, and returns how many sections came, or 0 if the window is shut.

@@ -1,6 +1,7 @@
 import server/scenarios { power_loss, start }
 import ./campus {
-  enroll, enter_exam, mayas_grants, open_campus, sections_for, skip_to, step, with_server,
+  end_exam, enter_short_exam, open_plain_campus, enroll, enter_exam, mayas_grants, open_campus,
+  sections_for, skip_to, step, with_server,
 }
 
 with scenarios
@@ -110,6 +111,24 @@ test "an exam that she was withdrawn from shuts her notes until she can't be enr
 
     expect sections_for(people.tom, exam) == 3
     expect people.pat.get(notes).status() == 200 and people.tom.post(notes, note).status() == 201
+  })
+}
+
+test "ending an exam that she dropped opens her notes, though no tutor has fetched the paper" {
+  with_server(() => {
+    people = open_plain_campus()
+    exam = enter_short_exam(people.ivan)
+    expect people.ivan.delete(enroll(people.ivan, exam, "maya")).status() == 204
+    expect people.ada.put("/students/ben/grants", `{"reader":"tom"}`).status() == 200
+    his = enroll(people.ivan, exam, "ben")
+    expect step(people.ben, his, "begin") == "working" and sections_for(people.tom, exam) == 2
+    expect step(people.ben, his, "hand-in") == "finished"
+    shut = people.tom.get(notes)
+    expect shut.status() == 403 and shut.text_at("error") == "saw_exam"
+
+    _ = end_exam(people.ivan, exam)
+    expect people.tom.get(notes).status() == 200 and people.tom.post(notes, note).status() == 201
+    expect people.maya.get(notes).int_at("items.size") == 1
   })
 }
 

@@ -1,7 +1,8 @@
 import tasks
 import server/scenarios { move_clock }
 import ./campus {
-  enroll, enter_exam, log_in, mayas_grants, open_campus, sections_for, skip_to, step, with_server,
+  begin_and_hand_in, end_exam, enter_short_exam, open_plain_campus, enroll, enter_exam, log_in,
+  mayas_grants, open_campus, sections_for, skip_to, step, with_server,
 }
 
 with scenarios
@@ -74,6 +75,35 @@ test "her tutor waits for everyone: those out of time, and those who never came"
     expect people.ivan.delete(absent).status() == 204
     expect sections_for(people.tom, exam) == 3
     expect people.ivan.put(absent, `{}`).text_at("error") == "released"
+  })
+}
+
+test "when she sits before the class is enrolled, her tutor waits until the exam is ended" {
+  with_server(() => {
+    people = open_plain_campus()
+    exam = enter_short_exam(people.ivan, day: "2027-03-02")
+    (hers, his) = ("{exam}/sittings/maya", "{exam}/sittings/ben")
+    expect people.ivan.put(hers, `{"starts_at":"2027-03-01T09:00:00Z"}`).status() == 201
+    begin_and_hand_in(people.maya, hers)
+    expect sections_for(people.tom, exam) == 0
+    shut = people.tom.get("/students/maya/windows")
+    expect shut.json_at("items.0.windows.0.opens_at") == "null"
+    expect shut.json_at("items.0.windows.0.is_open") == "false"
+
+    _ = enroll(people.ivan, exam, "ben")
+    too_soon = people.ivan.post("{exam}/end", "")
+    expect too_soon.status() == 409 and too_soon.text_at("error") == "not_finished"
+    expect people.ivan.delete(his).status() == 204
+    skip_to("09:30:00")
+    ended_at = end_exam(people.ivan, exam)
+
+    skip_to("09:40:00")
+    expect sections_for(people.tom, exam) == 2
+    opened = people.tom.get("/students/maya/windows")
+    expect opened.text_at("items.0.windows.0.opens_at") == ended_at
+    expect opened.json_at("items.0.windows.0.is_open") == "true"
+    too_late = people.ivan.put(his, `{}`)
+    expect too_late.status() == 409 and too_late.text_at("error") == "exam_ended"
   })
 }
 
