@@ -196,9 +196,10 @@ pub fn open_paper(
 ) -> List<PaperSection> {
   claim if succeeds { state.sightings.row((exam_id, viewer.id)) is not none }
 
-  // A candidate's tutor gets nothing until every candidate has finished, whatever else they are.
+  // A candidate's tutor gets nothing until the exam has ended and every candidate has finished,
+  // whatever else they are.
   claim if succeeds and has_role(old state, exam_id, viewer.id, :tutor) {
-    state.releases.row(exam_id) is not none and every student_id: Text {
+    (old state).releases.row(exam_id) is not none and every student_id: Text {
       if state.sittings.row((exam_id, student_id)) is some(sitting) { sitting.is_finished() }
     }
   }

@@ -275,6 +275,14 @@ pub State is saved_state.Stored {
       tx.keeps_rule("nobody is left to sit an exam that a tutor has had", release_is_final)
     proved require kept_release
 
+    ended_by_staff = releases.all_changes(before.releases, (exam_id, _, _) => {
+      before.exams.get(exam_id) is some(exam)
+        and (tx.role >= registrar_role or before.teaches(tx.user_id, exam))
+    })
+
+    kept_ender = tx.keeps_rule("only its instructor or the registrar ends an exam", ended_by_staff)
+    proved require kept_ender
+
     enrolled_unseen = sittings.all_changes(before.sittings, (key, earlier, _) => {
       earlier is not none or not (sightings.has(key) or after.tutor_has_seen(key))
     })

@@ -273,9 +273,30 @@ test "a student has at most 200 unfinished sittings, and a sitting at most 200 f
   expect is_allowed("ivan", state => set_timer(edit state, "maya", timer)) == (count == 200)
 }
 
+// The sample, once Maya has handed in too.
+fn all_finished() -> State {
+  var state = sample()
+  set_timer(edit state, "maya", handed_in())
+  state
+}
+
+fn may_end(before: State, user_id: Str) -> Bool {
+  is_allowed_in(before, user_id, state => state.releases.put("exam", Moment.epoch()))
+}
+
+test "only its instructor or the registrar ends an exam" {
+  var before = all_finished()
+  for id in ["ivan", "other"] {
+    before.people.insert(id, Person { name: id, position: :instructor })
+  }
+
+  user = each("ivan", "registrar", "other", "maya", "ada", "tom")
+  expect may_end(before, user) == (user == "ivan" or user == "registrar")
+}
+
 test "nobody is left to sit an exam that a tutor has had" {
-  expect is_allowed("tom", state => state.releases.insert("other", Moment.epoch()))
-  expect not is_allowed("tom", state => state.releases.insert("exam", Moment.epoch()))
+  expect may_end(all_finished(), "registrar")
+  expect not may_end(sample(), "registrar")
   expect not is_allowed("ivan", state => state.releases.remove("past"))
   expect is_allowed("ivan", state => enroll_in_copy(edit state, "other"))
   expect not is_allowed("ivan", state => enroll_in_copy(edit state, "past"))
