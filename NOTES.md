@@ -9,18 +9,12 @@ SPEC.md is a brief. These are the places where another reading would change what
 5. **Should her notes close to her tutor while she sits?** They don't, since SPEC.md only shuts out
    those who saw the exam. So nothing stops her from copying a question into them, where her tutor
    can read it, and so can a classmate she shares them with who has yet to sit the exam.
-6. **Do her notes open again if she's withdrawn?** Not while she could be enrolled again. Whoever
-   saw the exam stays out until she finishes it or it's released to a tutor. If neither ever
-   happens, they stay out for good.
-10. **Is someone entitled to sit before they're enrolled?** No. If everyone who's enrolled so far has
-    finished, a tutor can have the paper, even before the exam's own start, and then nobody else can
-    be enrolled. So enroll the whole class before anyone sits early. The alternative is for the
-    instructor to say when the list is complete.
 
 ## Rules that must always hold
 
 1. I get my full working time, to the second. Breaks and recorded failures don't count against it.
-2. My tutor doesn't get the questions until everyone entitled to sit the exam has finished.
+2. My tutor gets no questions as my tutor until the exam has ended, and it never ends while anyone
+   enrolled has yet to finish.
 3. Nobody gets the questions outside their own window.
 4. Anyone who saw my exam early can't read or write my tutoring notes until I've finished it.
 5. My instructors see my arrangements, and never the reasons for them.
@@ -68,11 +62,15 @@ SPEC.md is a brief. These are the places where another reading would change what
 - She can't begin or resume one exam while she's working on another, or on a break from it.
 - A collision is shown and not refused. It assumes that she takes all her rest, and it includes her
   reader being needed in another sitting.
-- Once the paper has been released to a candidate's tutor, nobody else can be enrolled. Nor can
-  anyone who has seen any of it, or whose present tutor has, in whatever role.
+- Someone is entitled to sit an exam once they're enrolled, and students can be enrolled until its
+  instructor or the registrar ends it. That can be before its start, or with nobody enrolled, and
+  it's final. A saved exam that a tutor had before there was such a step ended at that moment.
+- Nobody can be enrolled who has seen any of the exam, or whose present tutor has, in whatever role.
 - "Saw an exam early" means that they entered it, or were sent any of its questions, before she
   finished. That includes her reader, and a classmate. It never applies to her, so she can always
   write in her own notes.
+- If she's withdrawn, whoever saw the exam stays out of her notes until it has ended, or she's
+  enrolled again and finishes. Then it holds none of her notes back either.
 - What someone wrote in her notes after seeing an exam, and before she was first enrolled in it, is
   held back from everyone until she finishes. She may have read it already, and is still enrolled.
 - Only a student who has an adviser has notes. They can be added to, but not edited or deleted.

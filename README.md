@@ -1,7 +1,7 @@
 # Exam access with accommodations
 
 An HTTP service that turns a student's approved accommodations into timed exam access for her and
-her helpers, and keeps her tutor out until the exam is over. SPEC.md is the brief. NOTES.md has the
+her helpers, and keeps her tutor out until the exam has ended. SPEC.md is the brief. NOTES.md has the
 rules, and the choices made where the brief is silent.
 
 ## Running it
@@ -38,7 +38,10 @@ as $rita POST $exam/questions               # both sections
 as $maya POST $exam/sittings/maya/break     # "phase":"resting"
 as $maya POST $exam/sittings/maya/resume    # a later "deadline"
 as $tom POST $exam/questions                # "error":"outside_window"
+as $ivan POST $exam/end                     # "error":"not_finished"
 as $maya POST $exam/sittings/maya/hand-in
+as $tom POST $exam/questions                # still "outside_window"
+as $ivan POST $exam/end                     # "ended_at" is now
 as $tom POST $exam/questions                # both sections
 ```
 
@@ -57,6 +60,7 @@ once. `SITTING` stands for `/exams/:exam/sittings/:student`.
 | `PUT`, `GET /students/:student/grants` | her adviser; she may read | All of her grants, as above |
 | `PUT`, `GET /students/:student/reasons` | her adviser; she may read | `text` |
 | `POST`, `GET /exams`, `GET /exams/:exam` | instructor | Their exams. A section's `kind` is `multiple_choice`, `written`, `calculation`, `diagram` or `practical` |
+| `POST /exams/:exam/end` | instructor | Says that nobody is left to sit it, and sets its `ended_at`. Tutors then get the questions, and enrolling gets 409 `exam_ended`. It gets 409 `not_finished` while any sitting is unfinished |
 | `PUT`, `DELETE SITTING` | instructor | Enrolls, moves or withdraws her. `starts_at` is the exam's if it's left out |
 | `GET SITTING` | she, her reader and adviser, instructor | Phase, deadline, time left, stops, everyone's `windows`, `collisions` and grants |
 | `GET /exams/:exam/sittings` | instructor | The same for each candidate |

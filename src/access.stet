@@ -105,6 +105,11 @@ fn Viewer.manages(self, state: State, exam: Exam) -> Bool {
 }
 
 pub fn exam_to_manage(state: State, viewer: Viewer, exam_id: Str) -> Exam {
+  claim succeeds
+    == (state.exams.row(exam_id) is some(row)
+      and (viewer.is_registrar
+        or (row.instructor == viewer.id and state.people.row(viewer.id)?.position == :instructor)))
+
   exam = error.found(state.exams.get(exam_id))
   if not viewer.manages(state, exam) { fail error.not_found() }
   exam
@@ -196,16 +201,19 @@ pub fn open_paper(
 ) -> List<PaperSection> {
   claim if succeeds { state.sightings.row((exam_id, viewer.id)) is not none }
 
-  // A candidate's tutor gets nothing until the exam has ended and every candidate has finished,
-  // whatever else they are.
-  claim if succeeds and has_role(old state, exam_id, viewer.id, :tutor) {
-    (old state).releases.row(exam_id) is not none and every student_id: Text {
+  // A candidate's tutor gets nothing until the exam has ended, whatever else they are.
+  spec is_tutor = has_role(old state, exam_id, viewer.id, :tutor)
+  claim if succeeds and is_tutor { (old state).endings.row(exam_id) is not none }
+
+  // By then every candidate has finished. `State.rules` proves that every change keeps it so.
+  claim if succeeds and is_tutor and (old state).ended_exams_are_over() {
+    every student_id: Text {
       if state.sittings.row((exam_id, student_id)) is some(sitting) { sitting.is_finished() }
     }
   }
 
   // Apart from them and the instructor, it takes a running clock or a preparer's window.
-  claim if succeeds and not has_role(old state, exam_id, viewer.id, :tutor) {
+  claim if succeeds and not is_tutor {
     (old state).exams.row(exam_id)?.instructor == viewer.id
       or is_at_work(old state, exam_id, viewer.id, now)
       or (is_preparing(old state, exam_id, viewer.id, now)
@@ -214,8 +222,7 @@ pub fn open_paper(
 
   // Nobody is refused within their window, and only a preparer gets less than the whole paper.
   spec gets_all = gets_whole_paper(old state, exam_id, viewer.id, now)
-  spec gets_diagrams = is_preparing(old state, exam_id, viewer.id, now)
-    and not has_role(old state, exam_id, viewer.id, :tutor)
+  spec gets_diagrams = is_preparing(old state, exam_id, viewer.id, now) and not is_tutor
   claim succeeds == ((old state).exams.row(exam_id) is not none and (gets_all or gets_diagrams))
   claim if succeeds {
     (old state).papers.row(exam_id) is some(stored)
@@ -226,15 +233,14 @@ pub fn open_paper(
   share = viewer.share_of(state, exam_id, now)
   sighting: (Text, Text) = (exam_id, viewer.id)
   if not state.sightings.has(sighting) { state.sightings.insert(sighting, now) }
-  if share is :release and not state.releases.has(exam_id) { state.releases.insert(exam_id, now) }
 
   stored = state.papers.get(exam_id) else panic("every exam has a paper")
   paper = stored.read(private_rows.read_as(exam_id)) else panic("a paper is owned by its exam")
   paper.sections.filter(section => share is not :diagrams or section.kind is :diagram)
 }
 
-// How much of a paper someone gets. A `release` is all of it, for a tutor.
-type Share = everything | diagrams | release
+// How much of a paper someone gets.
+type Share = everything | diagrams
 
 fn Viewer.share_of(self, state: State, exam_id: Str, now: Moment) -> Share {
   spec is_tutor = has_role(state, exam_id, @id, :tutor)
@@ -242,15 +248,13 @@ fn Viewer.share_of(self, state: State, exam_id: Str, now: Moment) -> Share {
   claim succeeds
     == (state.exams.row(exam_id) is not none
       and (gets_all or (is_preparing(state, exam_id, @id, now) and not is_tutor)))
-  claim if succeeds {
-    (result is :release) == is_tutor and (result is :diagrams) == not gets_all
-  }
+  claim if succeeds { (result is :everything) == gets_all }
 
   exam = error.found(state.exams.get(exam_id))
 
   // This comes first, so that no other role can let a tutor in early.
   if @has(state, exam_id, :tutor) {
-    if state.is_over(exam_id) { return :release }
+    if state.endings.has(exam_id) { return :everything }
     fail outside_window()
   }
 
@@ -286,7 +290,7 @@ spec fn has_role(state: State, exam_id: Str, person_id: Str, role: Role) -> Bool
 }
 
 spec fn gets_whole_paper(state: State, exam_id: Str, person_id: Str, now: Moment) -> Bool {
-  if has_role(state, exam_id, person_id, :tutor) { return state.is_over(exam_id) }
+  if has_role(state, exam_id, person_id, :tutor) { return state.endings.row(exam_id) is not none }
   is_instructor = state.exams.row(exam_id)?.instructor == person_id
     and state.people.row(person_id)?.position == :instructor
   is_instructor or is_at_work(state, exam_id, person_id, now)

@@ -1,4 +1,5 @@
-// The routes by which an instructor enters exams. None of them sends the questions back.
+// The routes by which an instructor enters and ends exams. None of them sends the questions back.
+import error
 import json { Json }
 import server/http { Created, Reply, Request, Response, SignedIn }
 import server/private_rows { Private }
@@ -11,6 +12,7 @@ import ./state { database, Exam, LongText, Paper, PaperSection, StartTime, State
 pub fn add_routes(edit router: http.Router<Text>) {
   router.read("GET /exams", list)
   router.read("GET /exams/:exam", show)
+  router.write("POST /exams/:exam/end", end)
   router.with(http.Options { max_body: 1 << 20 }, group => group.write("POST /exams", create))
 }
 
@@ -20,17 +22,21 @@ data NewSection is Json { kind: Kind, seconds: SectionSeconds, questions: Questi
 type NewSections = List<NewSection> where 1 <= it.size <= 100
 data NewExam is Json { title: Title, starts_at: StartTime, sections: NewSections }
 
-data ExamView is Json {
+data ExamView {
   id: Text,
   title: Text,
   instructor: Text,
   starts_at: Moment,
+  ended_at: Moment?,
   sections: List<Section>,
 }
 
+ExamView is Json { writes_null = true }
+
 fn view(state: State, id: Str, exam: Exam) -> ExamView {
   Exam { title, starts_at, sections, .. } = exam
-  ExamView { id, title, instructor: state.name_of(exam.instructor), starts_at, sections }
+  instructor = state.name_of(exam.instructor)
+  ExamView { id, title, instructor, starts_at, ended_at: state.endings.get(id), sections }
 }
 
 fn create(caller: SignedIn<Text>, request: Request, new: NewExam) -> Response {
@@ -73,4 +79,31 @@ fn list(caller: SignedIn<Text>, request: Request, wanted: Wanted) -> Page<ExamVi
 fn show(caller: SignedIn<Text>, exam: Str) -> ExamView {
   state = database.state()
   view(state, exam, access.exam_to_manage(state, access.viewer_for(caller), exam))
+}
+
+// Says that nobody is left to sit the exam.
+fn end(caller: SignedIn<Text>, request: Request, exam: Str) -> Response {
+  database.write(request, caller, (state, tx) => {
+    managed = access.exam_to_manage(state, access.writer_for(tx), exam)
+    record_ending(edit state, exam, tx.now)
+    http.json_of(200, view(state, exam, managed))
+  })
+}
+
+fn record_ending(edit state: State, exam_id: Str, now: Moment) {
+  claim succeeds == (old state).is_over(exam_id)
+  claim if succeeds {
+    state.endings.row(exam_id) == ((old state).endings.row(exam_id) else now)
+  }
+
+  // It then shuts nobody out of anyone's notes, even if she was withdrawn.
+  claim if succeeds {
+    every student_id: Text { not state.may_yet_sit(exam_id, student_id) }
+  }
+
+  if not state.is_over(exam_id) {
+    fail error.conflict("Someone who is enrolled has yet to finish.", code: "not_finished")
+  }
+
+  if not state.endings.has(exam_id) { state.endings.insert(exam_id, now) }
 }

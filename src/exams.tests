@@ -1,5 +1,7 @@
 import server/scenarios
-import ./campus { appoint, chemistry, enter_exam, log_in, open_campus, with_server }
+import ./campus {
+  appoint, chemistry, end_exam, enter_exam, enter_short_exam, log_in, open_campus, with_server,
+}
 
 with scenarios
 
@@ -35,5 +37,17 @@ test "an exam needs sections that have a known kind, a length and questions" {
     expect ivan.post("/exams", `{"title":"a","starts_at":"2027-03-01T10:00:00Z","sections":[]}`)
         .status()
       == 400
+  })
+}
+
+test "an exam can be ended before its start, with nobody enrolled" {
+  with_server(() => {
+    ivan = appoint("ivan", "instructor")
+    exam = enter_short_exam(ivan, day: "2027-03-02")
+    expect ivan.get(exam).json_at("ended_at") == "null"
+    ended_at = end_exam(ivan, exam)
+    expect ended_at.starts_with("2027-03-01T09:00")
+    expect ivan.get(exam).text_at("ended_at") == ended_at
+    expect ivan.post("/exams/unknown/end", "").status() == 404
   })
 }

@@ -6,8 +6,8 @@ import server/request_search
 import server/scenarios { TestClient, anonymous, kill, move_clock, start }
 import server/two_worlds
 import ./campus {
-  appoint, chemistry, enroll, enter_exam, log_in, mayas_grants, open_campus, sections_for, sign_up,
-  step, with_server,
+  appoint, chemistry, end_exam, enroll, enter_exam, log_in, mayas_grants, open_campus, sections_for,
+  sign_up, step, with_server,
 }
 
 with scenarios
@@ -192,6 +192,7 @@ fn set_up_customer(name: Str) -> Customer {
   }
 
   expect step(reader, sittings[1], "failures", brief_failure(student, sittings[1])) == "working"
+  _ = end_exam(instructor, exams[0])
   expect sections_for(tutor, exams[0]) == 3 and sections_for(preparer, exams[2]) == 1
   spare = log_in(name)
   Customer {

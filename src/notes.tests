@@ -109,6 +109,7 @@ test "an exam that she was withdrawn from shuts her notes until she can't be enr
       and step(people.ben, his, "hand-in") == "finished"
     expect people.pat.get(notes).text_at("error") == "saw_exam"
 
+    _ = end_exam(people.ivan, exam)
     expect sections_for(people.tom, exam) == 3
     expect people.pat.get(notes).status() == 200 and people.tom.post(notes, note).status() == 201
   })

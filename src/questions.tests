@@ -67,14 +67,18 @@ test "her tutor waits for everyone: those out of time, and those who never came"
     skip_to("20:00:00")
     expect people.ivan.delete(absent).status() == 204
     expect sections_for(people.tom, exam) == 0
+    expect step(people.ivan, exam, "end") == "not_finished"
     expect step(people.ivan, his, "close") == "finished"
 
-    // Nobody has had the questions yet, so there can still be a make-up sitting.
+    // The exam hasn't ended, so there can still be a make-up sitting. This one is missed.
     _ = enroll(people.ivan, exam, "ada")
     expect sections_for(people.tom, exam) == 0
+    expect people.ivan.get(absent).text_at("phase") == "missed"
+    expect step(people.ivan, exam, "end") == "not_finished"
     expect people.ivan.delete(absent).status() == 204
+    _ = end_exam(people.ivan, exam)
     expect sections_for(people.tom, exam) == 3
-    expect people.ivan.put(absent, `{}`).text_at("error") == "released"
+    expect people.ivan.put(absent, `{}`).text_at("error") == "exam_ended"
   })
 }
 
@@ -107,7 +111,7 @@ test "when she sits before the class is enrolled, her tutor waits until the exam
   })
 }
 
-test "when a late enrollment races her tutor, just one of them succeeds" {
+test "when a late enrollment races the ending and her tutor, he gets the paper only if it lost" {
   with_server(() => {
     people = open_campus()
     exam = enter_exam(people.ivan, "09:00:00")
@@ -115,12 +119,13 @@ test "when a late enrollment races her tutor, just one of them succeeds" {
     expect step(people.maya, hers, "begin") == "working"
       and step(people.maya, hers, "hand-in") == "finished"
     calls = [
-      people.tom.new_request("POST", "{exam}/questions", ""),
+      log_in("registrar").new_request("POST", "{exam}/end", ""),
       people.ivan.new_request("PUT", "{exam}/sittings/ben", `{}`),
+      people.tom.new_request("POST", "{exam}/questions", ""),
     ]
 
-    statuses = simulate(only: [], () => tasks.map_index(2, i => calls[i].send().status()))
-    expect statuses == [200, 409] or statuses == [403, 201]
+    statuses = simulate(only: [], () => tasks.map_index(3, i => calls[i].send().status()))
+    expect statuses == [200, 409, 200] or statuses == [200, 409, 403] or statuses == [409, 201, 403]
   })
 }
 

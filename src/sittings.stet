@@ -120,13 +120,13 @@ fn require_not_begun(state: State, key: SittingKey) {
 
 fn require_may_sit(state: State, key: SittingKey, exam: Exam) {
   claim fails
-    == (state.releases.row(key.0) is not none
+    == (state.endings.row(key.0) is not none
       or state.sightings.row(key) is not none
       or (state.sittings.row(key) is none
         and (state.tutor_has_seen(key) or state.has_advised(exam.instructor, key.1))))
 
-  if state.releases.has(key.0) {
-    fail error.conflict("A tutor has already had the questions.", code: "released")
+  if state.endings.has(key.0) {
+    fail error.conflict("The exam has ended.", code: "exam_ended")
   }
 
   if state.sightings.has(key) {

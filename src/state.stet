@@ -71,15 +71,12 @@ pub data SittingIndexes {
   student: store.Index<Text>,
   unfinished_student: store.Index<Text>,
   unfinished_exam: store.Index<Text>,
-  finish: store.Index<(Text, Moment)>,
 }
 
 pub SittingIndexes is store.Indexes<SittingKey, Sitting> {
   fn add_keys(edit self, key: SittingKey, sitting: Sitting) {
     @student.add(key.1)
-    if sitting.timer?.finished_at is some(finished_at) {
-      @finish.add((key.0, finished_at))
-    } else {
+    if sitting.timer?.finished_at is none {
       @unfinished_student.add(key.1)
       @unfinished_exam.add(key.0)
     }
@@ -103,7 +100,7 @@ pub type State {
   // By exam.
   pub exams: store.Table<Text, Exam, store.InMemory, ExamIndexes> = store.Table(),
   pub papers: store.Table<Text, Private<Paper>> = store.Table(),
-  pub releases: store.Table<Text, Moment> = store.Table(),  // when a tutor first had the questions
+  pub endings: store.Table<Text, Moment> = store.Table(),  // when it was ended
 
   // When each person first had any of an exam's questions, by exam and person.
   pub sightings: store.Table<(Text, Text), Moment> = store.Table(),
@@ -118,7 +115,8 @@ pub type State {
   pub shares: store.Table<(Text, Text), Moment> = store.Table(),
 }
 
-pub State is store.Tables
+// An exam used to end when a tutor first had its questions, which was saved as its release.
+pub State is store.Tables { endings as "releases" }
 
 pub const database = saved_state.Database<State>.new()
 
@@ -137,7 +135,7 @@ pub State is saved_state.Stored {
       reasons,
       exams,
       papers,
-      releases,
+      endings,
       sightings,
       sittings,
       withdrawals,
@@ -261,21 +259,18 @@ pub State is saved_state.Stored {
     kept_one_clock = tx.keeps_rule("two of her clocks never run at once", one_at_a_time)
     proved require kept_one_clock
 
-    // With the rule on her time, which keeps a finished sitting as it is, this keeps a released
-    // exam over.
-    release_is_final = releases.all_changes(
-      before.releases,
+    ending_is_final = endings.all_changes(
+      before.endings,
       (exam, earlier, _) => earlier is none and after.is_over(exam),
     )
       and sittings.all_changes(
         before.sittings,
-        ((exam, _), earlier, _) => earlier is not none or not releases.has(exam),
+        ((exam, _), earlier, _) => earlier is not none or not endings.has(exam),
       )
-    kept_release =
-      tx.keeps_rule("nobody is left to sit an exam that a tutor has had", release_is_final)
-    proved require kept_release
+    kept_ending = tx.keeps_rule("nobody is left to sit an exam that has ended", ending_is_final)
+    proved require kept_ending
 
-    ended_by_staff = releases.all_changes(before.releases, (exam_id, _, _) => {
+    ended_by_staff = endings.all_changes(before.endings, (exam_id, _, _) => {
       before.exams.get(exam_id) is some(exam)
         and (tx.role >= registrar_role or before.teaches(tx.user_id, exam))
     })
@@ -319,6 +314,7 @@ pub State is saved_state.Stored {
     if not tx.skips_proof {
       proved require if before.staff_are_apart() { after.staff_are_apart() }
       proved require if before.clocks_are_apart(tx.now) { after.clocks_are_apart(tx.now) }
+      proved require if before.ended_exams_are_over() { after.ended_exams_are_over() }
       proved require after.keeps_notes_shut(before)
     }
 
@@ -339,6 +335,13 @@ spec fn State.staff_are_apart(self) -> Bool {
   }
 }
 
+// Everyone who is enrolled in an exam that has ended has finished it.
+pub spec fn State.ended_exams_are_over(self) -> Bool {
+  every key: SittingKey {
+    if @endings.row(key.0) is not none and @sittings.row(key) is some(it) { it.is_finished() }
+  }
+}
+
 // Whoever is shut out of her notes by an exam stays out until she has finished it, or can never sit
 // it.
 spec fn State.keeps_notes_shut(self, before: State) -> Bool {
@@ -347,7 +350,7 @@ spec fn State.keeps_notes_shut(self, before: State) -> Bool {
       if @sittings.row(key) is some(it) {
         it.is_finished()
       } else {
-        @releases.row(key.0) is not none
+        @endings.row(key.0) is not none
       }
     }
   }
@@ -366,8 +369,9 @@ pub spec fn State.is_live(self, key: SittingKey, now: Moment) -> Bool {
   @sittings.row(key)?.timer is some(timer) and timer.is_live(now)
 }
 
-pub proof fn both_hold_at_first(now: Moment) {
+pub proof fn all_hold_at_first(now: Moment) {
   claim State {}.staff_are_apart() and State {}.clocks_are_apart(now)
+  claim State {}.ended_exams_are_over()
 }
 
 // Between one change and the next, no tick is charged to two of her exams.
@@ -546,20 +550,13 @@ pub fn State.has_other_clock(self, key: SittingKey, now: Moment) -> Bool {
     .any(other => other != key and @sitting(other).timer is some(timer) and timer.can_run(now))
 }
 
-// Whether everyone who is entitled to sit the exam has finished.
+// Whether everyone who is enrolled has finished. More may be enrolled until the exam has ended.
 pub fn State.is_over(self, exam_id: Str) -> Bool {
   claim result == every student_id: Text {
     if @sittings.row((exam_id, student_id)) is some(sitting) { sitting.is_finished() }
   }
 
   @sittings.count_by(it => it.unfinished_exam, exam_id) == 0
-}
-
-// When the last of them finished, if they all have.
-pub fn State.over_at(self, exam_id: Str) -> Moment? {
-  if not @is_over(exam_id) { return none }
-  last = @sittings.all_by(it => it.finish).under(exam_id).reversed().limit(1).values()
-  last.first()?.timer?.finished_at
 }
 
 // Whether her tutor has had any of this exam's questions, in whatever role.
@@ -570,11 +567,11 @@ pub fn State.tutor_has_seen(self, key: SittingKey) -> Bool {
   @grants_of(key.1).tutor is some(tutor) and @sightings.has((key.0, tutor))
 }
 
-// Whether she has yet to finish this exam. One that she was withdrawn from counts until a tutor has
-// had it, since she can be enrolled again until then.
+// Whether she has yet to finish this exam. One that she was withdrawn from counts until it has
+// ended, since she can be enrolled again until then.
 pub spec fn State.may_yet_sit(self, exam_id: Str, student_id: Str) -> Bool {
   if @sittings.row((exam_id, student_id)) is some(sitting) { return not sitting.is_finished() }
-  @withdrawals.row((student_id, exam_id)) is not none and @releases.row(exam_id) is none
+  @withdrawals.row((student_id, exam_id)) is not none and @endings.row(exam_id) is none
 }
 
 // The exams that she has yet to finish.
@@ -582,7 +579,7 @@ pub fn State.exams_ahead(self, student_id: Str) -> List<Text> {
   claim every exam_id: Text { result.has(exam_id) == @may_yet_sit(exam_id, student_id) }
 
   @unfinished_sittings(student_id).map(key => key.0) + @exams_withdrawn_from(student_id)
-    .filter(id => not @sittings.has((id, student_id)) and not @releases.has(id))
+    .filter(id => not @sittings.has((id, student_id)) and not @endings.has(id))
 }
 
 fn State.exams_withdrawn_from(self, student_id: Str) -> List<Text> {

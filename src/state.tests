@@ -16,7 +16,7 @@ pub fn sample() -> State {
   set_timer(edit state, "maya", begun())
   set_timer(edit state, "ben", handed_in())
   state.sightings.insert(("exam", "pat"), Moment.epoch())
-  state.releases.insert("past", Moment.epoch())
+  state.endings.insert("past", Moment.epoch())
   state
 }
 
@@ -281,7 +281,7 @@ fn all_finished() -> State {
 }
 
 fn may_end(before: State, user_id: Str) -> Bool {
-  is_allowed_in(before, user_id, state => state.releases.put("exam", Moment.epoch()))
+  is_allowed_in(before, user_id, state => state.endings.put("exam", Moment.epoch()))
 }
 
 test "only its instructor or the registrar ends an exam" {
@@ -294,10 +294,15 @@ test "only its instructor or the registrar ends an exam" {
   expect may_end(before, user) == (user == "ivan" or user == "registrar")
 }
 
-test "nobody is left to sit an exam that a tutor has had" {
+test "nobody is left to sit an exam that has ended" {
   expect may_end(all_finished(), "registrar")
   expect not may_end(sample(), "registrar")
-  expect not is_allowed("ivan", state => state.releases.remove("past"))
+
+  var ended = all_finished()
+  ended.endings.insert("exam", Moment.epoch() - 1h)
+  expect not may_end(ended, "registrar")
+  expect not is_allowed_in(ended, "registrar", state => state.endings.remove("exam"))
+  expect not is_allowed("ivan", state => state.endings.remove("past"))
   expect is_allowed("ivan", state => enroll_in_copy(edit state, "other"))
   expect not is_allowed("ivan", state => enroll_in_copy(edit state, "past"))
 }

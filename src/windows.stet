@@ -66,7 +66,7 @@ pub fn is_open(state: State, key: SittingKey, role: Role, now: Moment) -> Bool {
   match role {
     :student | :reader => timing.phase(now) is :working
     :preparer => preparation_starts(state, key) <= now and timing.phase(now) is :scheduled | :ready
-    :tutor => state.is_over(key.0)
+    :tutor => state.endings.has(key.0)
   }
 }
 
@@ -82,7 +82,7 @@ pub fn window(state: State, key: SittingKey, role: Role, now: Moment) -> Window?
   (opens_at, closes_at): (Moment?, Moment?) = match role {
     :student | :reader => (began_at else timing.starts_at, work_ends(timing, now))
     :preparer => (preparation_starts(state, key), began_at else timing.missed_at())
-    :tutor => (state.over_at(key.0), none)
+    :tutor => (state.endings.get(key.0), none)
   }
 
   Window { role, person, opens_at, closes_at, is_open: is_open(state, key, role, now) }

@@ -1,12 +1,13 @@
 import server/scenarios
-import ./campus { chemistry, enroll, enter_exam, open_campus, skip_to, step, with_server }
+import ./campus { chemistry, end_exam, enroll, enter_exam, open_campus, skip_to, step, with_server }
 
 with scenarios
 
 test "each person is told their own window, and it moves with her clock" {
   with_server(() => {
     people = open_campus()
-    hers = enroll(people.ivan, enter_exam(people.ivan, "10:00:00"), "maya")
+    exam = enter_exam(people.ivan, "10:00:00")
+    hers = enroll(people.ivan, exam, "maya")
     path = "/students/maya/windows"
     expect people.pat.get("/me").json_at("helps") == `["maya"]`
     expect people.pat.get(path).json_at("items.0.windows")
@@ -32,9 +33,13 @@ test "each person is told their own window, and it moves with her clock" {
     expect people.rita.get(path)
       .text_at("items.0.windows.0.closes_at")
       .starts_with("2027-03-01T11:00:00")
+    expect people.tom.get(path).json_at("items.0.windows.0.opens_at") == "null"
+
+    skip_to("11:30:00")
+    _ = end_exam(people.ivan, exam)
     expect people.tom.get(path)
       .text_at("items.0.windows.0.opens_at")
-      .starts_with("2027-03-01T11:00:00")
+      .starts_with("2027-03-01T11:30:00")
   })
 }
 

@@ -92,6 +92,8 @@ def check_a_sitting():
     call("maya", "POST", exam + "/questions", status=403)
     call("tom", "POST", exam + "/questions", status=403)
     assert call("ivan", "POST", hers + "/close")["deadline"] == sitting["deadline"]
+    call("tom", "POST", exam + "/questions", status=403)
+    call("ivan", "POST", exam + "/end")
     assert len(call("tom", "POST", exam + "/questions")["sections"]) == 1
 
 
