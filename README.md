@@ -59,7 +59,7 @@ once. `SITTING` stands for `/exams/:exam/sittings/:student`.
 | `PUT /students/:student/adviser` | registrar | `adviser` |
 | `PUT`, `GET /students/:student/grants` | her adviser; she may read | All of her grants, as above |
 | `PUT`, `GET /students/:student/reasons` | her adviser; she may read | `text` |
-| `POST`, `GET /exams`, `GET /exams/:exam` | instructor | Their exams. A section's `kind` is `multiple_choice`, `written`, `calculation`, `diagram` or `practical` |
+| `POST`, `GET /exams`, `GET /exams/:exam` | instructor | Their exams. The registrar's list has every exam. A section's `kind` is `multiple_choice`, `written`, `calculation`, `diagram` or `practical` |
 | `POST /exams/:exam/end` | instructor | Says that nobody is left to sit it, and sets its `ended_at`. Tutors then get the questions, and enrolling gets 409 `exam_ended`. It gets 409 `not_finished` while any sitting is unfinished |
 | `PUT`, `DELETE SITTING` | instructor | Enrolls, moves or withdraws her. `starts_at` is the exam's if it's left out |
 | `GET SITTING` | she, her reader and adviser, instructor | Phase, deadline, time left, stops, everyone's `windows`, `collisions` and grants |

@@ -100,8 +100,10 @@ fn read_reasons(state: State, viewer: Viewer, stored: Private<Reasons>) -> Reaso
 // ## Exams
 
 // The registrar can stand in, so that an exam whose instructor has left can still end.
+pub fn Viewer.manages_every_exam(self) -> Bool { @is_registrar }
+
 fn Viewer.manages(self, state: State, exam: Exam) -> Bool {
-  @is_registrar or state.teaches(@id, exam)
+  @manages_every_exam() or state.teaches(@id, exam)
 }
 
 pub fn exam_to_manage(state: State, viewer: Viewer, exam_id: Str) -> Exam {

@@ -69,10 +69,15 @@ fn create(caller: SignedIn<Text>, request: Request, new: NewExam) -> Response {
 
 fn list(caller: SignedIn<Text>, request: Request, wanted: Wanted) -> Page<ExamView> {
   database.read(request, state => {
+    Wanted { from, limit } = wanted
     viewer = access.viewer_for(caller)
+    if viewer.manages_every_exam() {
+      return paging.of(state.exams.all().page(from, limit, (id, exam) => view(state, id, exam)))
+    }
+
     viewer.require_instructor(state)
     rows = state.exams.all_with_key(it => it.instructor, viewer.id)
-    paging.of(rows.page(wanted.from, wanted.limit, (id, exam) => view(state, id, exam)))
+    paging.of(rows.page(from, limit, (id, exam) => view(state, id, exam)))
   })
 }
 

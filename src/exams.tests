@@ -1,6 +1,7 @@
-import server/scenarios
+import server/scenarios { kill, start }
 import ./campus {
-  appoint, chemistry, end_exam, enter_exam, enter_short_exam, log_in, open_campus, with_server,
+  appoint, begin_and_hand_in, chemistry, end_exam, enroll, open_plain_campus, skip_to, enter_exam,
+  enter_short_exam, log_in, open_campus, with_server,
 }
 
 with scenarios
@@ -49,5 +50,45 @@ test "an exam can be ended before its start, with nobody enrolled" {
     expect ended_at.starts_with("2027-03-01T09:00")
     expect ivan.get(exam).text_at("ended_at") == ended_at
     expect ivan.post("/exams/unknown/end", "").status() == 404
+  })
+}
+
+test "the registrar finds and ends an exam, and ending it again changes nothing" {
+  with_server(() => {
+    people = open_plain_campus()
+    (other, registrar) = (appoint("other", "instructor"), log_in("registrar"))
+    exam = enter_short_exam(people.ivan)
+    begin_and_hand_in(people.maya, enroll(people.ivan, exam, "maya"))
+    for outsider in [people.maya, people.ada, people.tom, other] {
+      expect outsider.post("{exam}/end", "").status() == 404
+    }
+
+    listed = registrar.get("/exams")
+    expect "/exams/{listed.text_at("items.0.id")}" == exam
+    expect listed.json_at("items.0.ended_at") == "null"
+    ended_at = end_exam(registrar, exam)
+
+    kill()
+    start([])
+    skip_to("10:00:00")
+    expect end_exam(people.ivan, exam) == ended_at
+    expect other.get("/exams").int_at("items.size") == 0
+    expect people.ada.get("/exams").status() == 403
+  })
+}
+
+test "the registrar lists every instructor's exams, and can end one whose instructor has left" {
+  with_server(() => {
+    (ivan, registrar) = (appoint("ivan", "instructor"), log_in("registrar"))
+    exam = enter_short_exam(ivan)
+    _ = enter_short_exam(appoint("other", "instructor"))
+    expect registrar.put("/people/ivan/position", `{"position":"member"}`).status() == 204
+    expect ivan.post("{exam}/end", "").status() == 404
+
+    first = registrar.get("/exams?limit=1")
+    expect first.text_at("items.0.instructor") == "ivan"
+    rest = registrar.get("/exams?from={first.text_at("next")}")
+    expect rest.int_at("items.size") == 1 and rest.text_at("items.0.instructor") == "other"
+    _ = end_exam(registrar, exam)
   })
 }
