@@ -1,5 +1,8 @@
 import server/scenarios { Reply }
-import ./campus { enroll, enter_exam, mayas_grants, open_campus, sections_for, step, with_server }
+import ./campus {
+  begin_and_hand_in, end_exam, enter_short_exam, open_plain_campus, enroll, enter_exam,
+  mayas_grants, open_campus, sections_for, step, with_server,
+}
 
 with scenarios
 
@@ -71,5 +74,30 @@ test "she can't be enrolled while her tutor is someone who has had the questions
     _ = enroll(people.ivan, exam, "ada")
     expect people.ada.put("/students/maya/grants", `{"tutor":"pat"}`).status() == 200
     _ = enroll(people.ivan, exam, "maya")
+  })
+}
+
+test "her tutor can't be made the preparer, fetch the diagrams and become her tutor again" {
+  with_server(() => {
+    people = open_plain_campus()
+    exam = enter_short_exam(people.ivan)
+    hers = enroll(people.ivan, exam, "maya")
+    grants = "/students/maya/grants"
+    expect people.ada.put(grants, `{"preparer":"tom","preparation_seconds":600}`).status() == 200
+    expect sections_for(people.tom, exam) == 1
+
+    tom_tutors = `{"tutor":"tom","rest_seconds":300}`
+    refused = people.ada.put(grants, tom_tutors)
+    expect refused.status() == 409 and refused.text_at("error") == "tutor_has_seen_exam"
+    kept = people.ada.get(grants)
+    expect kept.text_at("preparer") == "tom" and kept.json_at("tutor") == "null"
+    expect kept.int_at("rest_seconds") == 0
+
+    begin_and_hand_in(people.maya, hers)
+    expect people.ada.put(grants, tom_tutors).status() == 200
+    expect people.tom.get("/students/maya/notes").status() == 200
+    expect sections_for(people.tom, exam) == 0
+    _ = end_exam(people.ivan, exam)
+    expect sections_for(people.tom, exam) == 2
   })
 }
