@@ -286,6 +286,14 @@ pub State is saved_state.Stored {
       tx.keeps_rule("nobody is enrolled in an exam that she or her tutor has seen", enrolled_unseen)
     proved require kept_unseen
 
+    tutor_is_unaware = grants.all_changes(before.grants, (student, earlier, later) => {
+      tutor = later?.tutor else return true
+      earlier?.tutor == tutor or not after.has_seen_unfinished_sitting(tutor, student)
+    })
+
+    kept_tutor = tx.keeps_rule("nobody who has seen her exam becomes her tutor", tutor_is_unaware)
+    proved require kept_tutor
+
     sightings_stay = sightings.all_old_rows(before.sightings, _ => false)
     kept_sightings = tx.keeps_rule("who has seen an exam is never forgotten", sightings_stay)
     proved require kept_sightings
@@ -315,6 +323,7 @@ pub State is saved_state.Stored {
       proved require if before.staff_are_apart() { after.staff_are_apart() }
       proved require if before.clocks_are_apart(tx.now) { after.clocks_are_apart(tx.now) }
       proved require if before.ended_exams_are_over() { after.ended_exams_are_over() }
+      proved require if before.ended_exams_are_over() { after.keeps_tutors_unaware(before) }
       proved require after.keeps_notes_shut(before)
     }
 
@@ -340,6 +349,22 @@ pub spec fn State.ended_exams_are_over(self) -> Bool {
   every key: SittingKey {
     if @endings.row(key.0) is not none and @sittings.row(key) is some(it) { it.is_finished() }
   }
+}
+
+// No change of any kind leaves her to sit an exam that her tutor has seen, unless she already was.
+spec fn State.keeps_tutors_unaware(self, before: State) -> Bool {
+  every key: SittingKey {
+    if before.exams.row(key.0) is not none and @has_informed_tutor(key) {
+      before.has_informed_tutor(key)
+    }
+  }
+}
+
+spec fn State.has_informed_tutor(self, key: SittingKey) -> Bool {
+  @sittings.row(key) is some(sitting)
+    and not sitting.is_finished()
+    and @grants.row(key.1)?.tutor is some(tutor)
+    and @sightings.row((key.0, tutor)) is not none
 }
 
 // Whoever is shut out of her notes by an exam stays out until she has finished it, or can never sit
@@ -565,6 +590,17 @@ pub fn State.tutor_has_seen(self, key: SittingKey) -> Bool {
     == (@grants.row(key.1)?.tutor is some(tutor) and @sightings.row((key.0, tutor)) is not none)
 
   @grants_of(key.1).tutor is some(tutor) and @sightings.has((key.0, tutor))
+}
+
+// Whether this person has seen an exam that she's enrolled in and hasn't finished.
+pub fn State.has_seen_unfinished_sitting(self, id: Str, student_id: Str) -> Bool {
+  claim result == any exam_id: Text {
+    @sittings.row((exam_id, student_id)) is some(sitting)
+      and not sitting.is_finished()
+      and @sightings.row((exam_id, id)) is not none
+  }
+
+  @unfinished_sittings(student_id).any(key => @sightings.has((key.0, id)))
 }
 
 // Whether she has yet to finish this exam. One that she was withdrawn from counts until it has

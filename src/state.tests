@@ -317,6 +317,15 @@ test "nobody is enrolled in an exam that she or her tutor has seen" {
     == (tutor == "tom")
 }
 
+test "nobody who has seen her exam becomes her tutor, though one who is may stay" {
+  (tutor, is_finished, is_kept) = (each("pat", "tom"), each(false, true), each(false, true))
+  var before = if is_finished { all_finished() } else { sample() }
+  if is_kept { before.grants.put("maya", Grants { tutor }) }
+  granted = Grants { tutor, rest_seconds: 300 }
+  expect is_allowed_in(before, "ada", state => state.grants.put("maya", granted))
+    == (tutor == "tom" or is_finished or is_kept)
+}
+
 test "who has seen an exam is never forgotten" {
   expect not is_allowed("pat", state => state.sightings.remove(("exam", "pat")))
 }
