@@ -4,8 +4,6 @@
 
 SPEC.md is a brief. These are the places where another reading would change what people can do.
 
-2. **May a former helper become her tutor?** Yes, and they then stay out of her notes until she
-   finishes. So her adviser can make her tutor the preparer for a moment, and then her tutor again.
 5. **Should her notes close to her tutor while she sits?** They don't, since SPEC.md only shuts out
    those who saw the exam. So nothing stops her from copying a question into them, where her tutor
    can read it, and so can a classmate she shares them with who has yet to sit the exam.
@@ -20,6 +18,7 @@ SPEC.md is a brief. These are the places where another reading would change what
 5. My instructors see my arrangements, and never the reasons for them.
 6. Only my adviser changes what I've been granted.
 7. If two of my lengthened exams overlap, that's shown, and their clocks never run at once.
+8. While I'm enrolled in an exam and haven't finished, nobody who has seen it becomes my tutor.
 
 ## Other rules
 
@@ -38,6 +37,9 @@ SPEC.md is a brief. These are the places where another reading would change what
   effect at once. A change of time applies to the sittings that she hasn't begun.
 - Until everyone enrolled has finished, a candidate's tutor can't also be the exam's instructor, a
   candidate, a reader or a diagram preparer. Whichever enrollment or grant would do that is refused.
+- A former helper may become her tutor, unless they've seen an exam that she's enrolled in and hasn't
+  finished. That gets `tutor_has_seen_exam`, even if the roles would conflict too. Keeping the tutor
+  that she has is never refused for this.
 - A sitting has one clock. Its lengthened sections add up, and she spends the time as she likes.
 - Her adviser grants a total of rest for each exam. If a break uses it up, the break ends and her
   clock runs again.

@@ -1,3 +1,4 @@
+import tasks
 import server/scenarios { Reply }
 import ./campus {
   begin_and_hand_in, end_exam, enter_short_exam, open_plain_campus, enroll, enter_exam,
@@ -13,7 +14,9 @@ test "a candidate's tutor can't also set, sit or help with the exam, whichever c
     people = open_campus()
     exam = enter_exam(people.ivan, "10:00:00")
     _ = enroll(people.ivan, exam, "maya")
-    for tutor in ["ivan", "rita", "pat"] {
+    expect people.ada.put("/students/maya/grants", mayas_grants(tutor: "ivan")).text_at("error")
+      == "tutor_has_seen_exam"
+    for tutor in ["rita", "pat"] {
       expect is_conflict(people.ada.put("/students/maya/grants", mayas_grants(tutor: tutor)))
     }
 
@@ -99,5 +102,36 @@ test "her tutor can't be made the preparer, fetch the diagrams and become her tu
     expect sections_for(people.tom, exam) == 0
     _ = end_exam(people.ivan, exam)
     expect sections_for(people.tom, exam) == 2
+  })
+}
+
+test "when his fetch of the diagrams races his appointment as her tutor, just one succeeds" {
+  with_server(() => {
+    people = open_campus()
+    exam = enter_short_exam(people.ivan)
+    _ = enroll(people.ivan, exam, "maya")
+    calls = [
+      people.pat.new_request("POST", "{exam}/questions", ""),
+      people.ada.new_request("PUT", "/students/maya/grants", `{"tutor":"pat"}`),
+    ]
+
+    statuses = simulate(only: [], () => tasks.map_index(2, i => calls[i].send().status()))
+    expect statuses == [200, 409] or statuses == [403, 200]
+  })
+}
+
+test "the rule on roles lasts until everyone has finished, and no role then lets a tutor in" {
+  with_server(() => {
+    people = open_plain_campus()
+    exam = enter_short_exam(people.ivan)
+    (hers, his) = (enroll(people.ivan, exam, "maya"), enroll(people.ivan, exam, "ben"))
+    begin_and_hand_in(people.maya, hers)
+    expect is_conflict(people.ada.put("/students/maya/grants", `{"tutor":"ivan"}`))
+    begin_and_hand_in(people.ben, his)
+    expect people.ada.put("/students/maya/grants", `{"tutor":"ivan"}`).status() == 200
+
+    expect sections_for(people.ivan, exam) == 0
+    _ = end_exam(people.ivan, exam)
+    expect sections_for(people.ivan, exam) == 2
   })
 }

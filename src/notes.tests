@@ -68,30 +68,35 @@ test "whoever has seen her exam is out of her notes until she finishes" {
   })
 }
 
-test "a preparer who becomes her tutor stays out, even if she's withdrawn and enrolled again" {
+test "a preparer who has seen her exam stays out, even if she's withdrawn and enrolled again" {
   with_server(() => {
     people = open_campus()
     exam = enter_exam(people.ivan, "09:30:00")
     hers = enroll(people.ivan, exam, "maya")
     expect sections_for(people.pat, exam) == 1
     pat_tutors = mayas_grants(preparer: "rita", tutor: "pat")
-    expect people.ada.put("/students/maya/grants", pat_tutors).status() == 200
+    expect people.ada.put("/students/maya/grants", pat_tutors).status() == 409
     expect people.ivan.put(hers, `{}`).status() == 200
+
+    // Pat can become her tutor only while she isn't enrolled.
     expect people.ivan.delete(hers).status() == 204
+    expect people.ada.put("/students/maya/grants", pat_tutors).status() == 200
     expect people.pat.get(notes).status() == 403 and people.pat.post(notes, note).status() == 403
 
     // Her adviser has to take Pat off before she can be enrolled.
     expect people.ivan.put(hers, `{}`).text_at("error") == "tutor_has_seen_exam"
     expect people.ada.put("/students/maya/grants", `{}`).status() == 200
     _ = enroll(people.ivan, exam, "maya")
-    expect people.ada.put("/students/maya/grants", pat_tutors).status() == 200
+    expect people.ada.put("/students/maya/grants", pat_tutors).status() == 409
+    expect people.maya.put("/students/maya/shares/pat", "").status() == 204
     expect people.pat.get(notes).status() == 403 and people.pat.post(notes, note).status() == 403
-    expect sections_for(people.pat, exam) == 0
+    expect people.pat.post("{exam}/questions", "").status() == 404
     expect people.tom.get(notes).status() == 404
 
     skip_to("09:30:00")
     expect step(people.maya, hers, "begin") == "working"
       and step(people.maya, hers, "hand-in") == "finished"
+    expect people.ada.put("/students/maya/grants", pat_tutors).status() == 200
     expect people.pat.post(notes, note).status() == 201
   })
 }

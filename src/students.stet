@@ -66,9 +66,27 @@ fn set_grants(
       "A preparer needs some preparation_seconds.",
     )
 
+    require_may_tutor(state, student_id, granted.tutor)
     state.grants.put(student_id, granted)
     http.json_of(200, named_grants(state, student_id))
   })
+}
+
+fn require_may_tutor(state: State, student_id: Str, named: Text?) {
+  // The tutor that she has is never refused.
+  claim fails
+    == (named is some(id)
+      and state.grants.row(student_id)?.tutor != id
+      and state.has_seen_unfinished_sitting(id, student_id))
+
+  tutor = named else return
+  if state.grants_of(student_id).tutor == tutor { return }
+  if state.has_seen_unfinished_sitting(tutor, student_id) {
+    fail error.conflict(
+      "That tutor has seen an exam that she hasn't finished.",
+      code: "tutor_has_seen_exam",
+    )
+  }
 }
 
 fn helper_id(state: State, field: Str, name: Text?) -> Text? {
