@@ -1,7 +1,7 @@
-import server/scenarios { power_loss, start }
+import server/scenarios { TestClient, power_loss, start }
 import ./campus {
-  end_exam, enter_short_exam, open_plain_campus, enroll, enter_exam, mayas_grants, open_campus,
-  sections_for, skip_to, step, with_server,
+  begin_and_hand_in, end_exam, enter_short_exam, open_plain_campus, enroll, enter_exam,
+  mayas_grants, open_campus, sections_for, skip_to, step, with_server,
 }
 
 with scenarios
@@ -163,5 +163,40 @@ test "what someone wrote after seeing an exam is held back from when she's enrol
 
     expect step(people.maya, hers, "hand-in") == "finished"
     expect people.maya.get(notes).text_at("items.1.text") == "It's benzene."
+  })
+}
+
+// ## What she writes during a sitting
+
+fn write_note(client: TestClient, text: Str) {
+  expect client.post(notes, "\{\"text\":\"{text}\"}").status() == 201
+}
+
+fn texts_for(client: TestClient) -> List<Text> {
+  page = client.get(notes)
+  List.filled_by(page.int_at("items.size"), i => page.text_at("items.{i}.text"))
+}
+
+test "what she writes during a sitting is hers alone until the exam has ended" {
+  with_server(() => {
+    people = open_plain_campus()
+    exam = enter_short_exam(people.ivan)
+    (hers, his) = (enroll(people.ivan, exam, "maya"), enroll(people.ivan, exam, "ben"))
+    expect people.maya.put("/students/maya/shares/ben", "").status() == 204
+    write_note(people.maya, "before")
+    expect step(people.maya, hers, "begin") == "working"
+    write_note(people.maya, "during")
+    write_note(people.tom, "good luck")
+    expect step(people.maya, hers, "hand-in") == "finished"
+    write_note(people.maya, "after")
+
+    all_four: List<Text> = ["before", "during", "good luck", "after"]
+    others = [people.tom, people.ben]
+    expect texts_for(people.maya) == all_four
+    for other in others { expect texts_for(other) == ["before", "good luck", "after"] }
+    begin_and_hand_in(people.ben, his)
+    for other in others { expect texts_for(other) == ["before", "good luck", "after"] }
+    _ = end_exam(people.ivan, exam)
+    for other in others { expect texts_for(other) == all_four }
   })
 }
