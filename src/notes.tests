@@ -1,6 +1,6 @@
-import server/scenarios { TestClient, power_loss, start }
+import server/scenarios { TestClient, move_clock, power_loss, start }
 import ./campus {
-  begin_and_hand_in, end_exam, enter_short_exam, open_plain_campus, enroll, enter_exam,
+  Campus, begin_and_hand_in, end_exam, enter_short_exam, open_plain_campus, enroll, enter_exam,
   mayas_grants, open_campus, sections_for, skip_to, step, with_server,
 }
 
@@ -198,5 +198,85 @@ test "what she writes during a sitting is hers alone until the exam has ended" {
     for other in others { expect texts_for(other) == ["before", "good luck", "after"] }
     _ = end_exam(people.ivan, exam)
     for other in others { expect texts_for(other) == all_four }
+  })
+}
+
+test "just what she writes during a sitting is held back, even if the clock is set back" {
+  with_server(() => {
+    people = open_plain_campus()
+    hers = enroll(people.ivan, enter_exam(people.ivan, "09:00:00"), "maya")
+    skip_to("09:30:00")
+
+    // The store's time stands still through a small step, so that all of these tie.
+    back = each(-5s, -5m)
+    write_note(people.maya, "before")
+    move_clock(back)
+    expect step(people.maya, hers, "begin") == "working"
+    move_clock(back)
+    write_note(people.maya, "during")
+    expect step(people.maya, hers, "hand-in") == "finished"
+    write_note(people.maya, "after")
+    expect texts_for(people.tom) == ["before", "after"]
+  })
+}
+
+// An exam's stages for her, in order.
+type Stage = enrolled | working | interrupted | finished | ended
+
+type Which = Int where 0 <= it <= 1
+type Event = advance(Which) | tutor_writes
+type Events = List<Event> where it.size <= 14
+
+// `waits_for` has the exams that have to end before anyone else sees it.
+data ModelNote { text: Text, waits_for: List<Int> }
+
+// Takes her on to the next stage of an exam, unless she's working on the other one.
+fn advance(people: Campus, exam: Str, stage: Stage, other: Stage) -> Stage {
+  hers = "{exam}/sittings/maya"
+  (client, name, phase, next): (TestClient, Str, Str, Stage) = match stage {
+    :enrolled if other is :working => (people.maya, "begin", "in_another_exam", :enrolled)
+    :enrolled => (people.maya, "begin", "working", :working)
+    :working => (people.ivan, "failures", "interrupted", :interrupted)
+    :interrupted => (people.maya, "hand-in", "finished", :finished)
+    :finished | :ended => {
+      _ = end_exam(people.ivan, exam)
+      return :ended
+    }
+  }
+
+  expect step(client, hers, name) == phase
+  next
+}
+
+test "others see all her notes but those from a sitting whose exam hasn't ended" (events: Events) {
+  with_server(() => {
+    people = open_plain_campus()
+    expect people.maya.put("/students/maya/shares/ben", "").status() == 204
+    exams = [0, 1].map(_ => enter_short_exam(people.ivan))
+    for exam in exams { _ = enroll(people.ivan, exam, "maya") }
+
+    // She writes after every event, and in the end both exams run their course.
+    var stages: List<Stage> = [:enrolled, :enrolled], model = List<ModelNote>()
+    closing = List.filled_by(10, i => Event.advance(i % 2))
+    for event in events + closing {
+      match event {
+        :advance(i) => stages[i] = advance(people, exams[i], stages[i], stages[1 - i])
+        :tutor_writes => {
+          write_note(people.tom, "his")
+          model.push(ModelNote { text: "his", waits_for: [] })
+        }
+      }
+
+      text = "{model.size}"
+      write_note(people.maya, text)
+      waits_for = [0, 1].filter(i => stages[i] is :working | :interrupted)
+      model.push(ModelNote { text, waits_for })
+
+      shown = model.filter(it => it.waits_for.all(i => stages[i] is :ended)).map(it => it.text)
+      expect texts_for(people.tom) == shown and texts_for(people.ben) == shown
+      expect texts_for(people.maya) == model.map(it => it.text)
+    }
+
+    expect texts_for(people.tom).size == model.size
   })
 }
