@@ -2,11 +2,7 @@
 
 ## Open questions
 
-SPEC.md is a brief. These are the places where another reading would change what people can do.
-
-5. **Should her notes close to her tutor while she sits?** They don't, since SPEC.md only shuts out
-   those who saw the exam. So nothing stops her from copying a question into them, where her tutor
-   can read it, and so can a classmate she shares them with who has yet to sit the exam.
+None.
 
 ## Rules that must always hold
 
@@ -19,6 +15,7 @@ SPEC.md is a brief. These are the places where another reading would change what
 6. Only my adviser changes what I've been granted.
 7. If two of my lengthened exams overlap, that's shown, and their clocks never run at once.
 8. While I'm enrolled in an exam and haven't finished, nobody who has seen it becomes my tutor.
+9. What I write in my notes during a sitting reaches nobody else until that exam has ended.
 
 ## Other rules
 
@@ -75,6 +72,9 @@ SPEC.md is a brief. These are the places where another reading would change what
   enrolled again and finishes. Then it holds none of her notes back either.
 - What someone wrote in her notes after seeing an exam, and before she was first enrolled in it, is
   held back from everyone until she finishes. She may have read it already, and is still enrolled.
+- A note that she writes from beginning a sitting until finishing it, breaks and failures included,
+  is just left out of others' lists until that exam has ended. One that she writes after she has
+  finished isn't, even if classmates have yet to sit. Notes saved before this rule go by their times.
 - Only a student who has an adviser has notes. They can be added to, but not edited or deleted.
 - The service doesn't collect answers. Handing in only ends the sitting.
 - Quotas: an exam has 100 sections, 1 MiB of text and 5,000 students. A student has 200 unfinished

@@ -324,24 +324,39 @@ spec fn is_preparing(state: State, exam_id: Str, person_id: Str, now: Moment) ->
 
 // The right to read one student's notes. The Reader is private, since it would open her reasons
 // too.
-pub check Notebook { reader: Reader }
+pub check Notebook { reader: Reader, viewer_id: Text }
 
 pub fn Notebook.student_id(self) -> Str { @reader.owner }
 
-// Nobody is shut out of her notes by an exam until she's enrolled in it. So whatever they wrote
-// between seeing it and then is held back, even from her, until she has finished.
+// Returns none for a note that's held back.
 pub fn Notebook.read(self, state: State, stored: Private<Note>) -> Note? {
+  spec student_id = @reader.owner
   claim match stored.read(@reader) {
-    some(note) => result == if may_hint(state, @reader.owner, note) { none } else { some(note) }
+    some(note) => {
+      is_hidden = may_hint(state, student_id, note) or may_leak(state, student_id, @viewer_id, note)
+      result == if is_hidden { none } else { some(note) }
+    }
     none => result is none
   }
 
   note = try stored.read(@reader)
-  is_held_back = note.author != @student_id() and state.exams_ahead(@student_id()).any(exam_id => {
-    state.sightings.get((exam_id, note.author)) is some(seen_at) and seen_at <= note.written_at
-  })
+  is_held_back = if note.author == @student_id() {
+    // She may have copied a question into it.
+    @viewer_id != note.author and state.awaits_ending(note.author, note)
+  } else {
+    // Nobody is shut out of her notes by an exam until she's enrolled in it. So whatever they wrote
+    // between seeing it and then is held back, even from her, until she has finished.
+    state.exams_ahead(@student_id()).any(exam_id => {
+      state.sightings.get((exam_id, note.author)) is some(seen_at) and seen_at <= note.written_at
+    })
+  }
 
   if is_held_back { none } else { note }
+}
+
+// She wrote it during an exam that hasn't ended, and someone else is asking.
+spec fn may_leak(state: State, student_id: Str, viewer_id: Str, note: Note) -> Bool {
+  note.author == student_id and viewer_id != student_id and state.awaits_ending(student_id, note)
 }
 
 // Someone else wrote it when they had already seen an exam that she has yet to finish.
@@ -366,7 +381,9 @@ pub fn open_notebook(state: State, viewer: Viewer, name: Str) -> Notebook {
     == (state.id_of(name) is some(id)
       and is_open_to(state, id, viewer.id)
       and (is_writer(state, id, viewer.id) or state.shares.row((id, viewer.id)) is not none))
-  claim if succeeds { state.id_of(name) == result.reader.owner }
+  claim if succeeds {
+    state.id_of(name) == result.reader.owner and result.viewer_id == viewer.id
+  }
 
   student_id = advised_student(state, name)
   if not viewer.writes_notes(state, student_id) and not state.shares.has((student_id, viewer.id)) {
@@ -377,7 +394,7 @@ pub fn open_notebook(state: State, viewer: Viewer, name: Str) -> Notebook {
     fail error.forbidden("You have seen an exam that she hasn't finished.", code: "saw_exam")
   }
 
-  Notebook { reader: private_rows.read_as(student_id) }
+  Notebook { reader: private_rows.read_as(student_id), viewer_id: viewer.id }
 }
 
 // Returns the student's id, if the viewer may add to her notes now.

@@ -23,7 +23,7 @@ fn list(caller: SignedIn<Text>, request: Request, student: Str, wanted: Wanted) 
     notebook = access.open_notebook(state, access.viewer_for(caller), student)
     rows = state.notes.all().under(notebook.student_id())
     paging.of(rows.page(wanted.from, wanted.limit, ((_, id), stored) => {
-      Note { author, written_at, text } = try notebook.read(state, stored)
+      Note { author, written_at, text, .. } = try notebook.read(state, stored)
       NoteView { id, author: state.name_of(author), written_at, text }
     }))
   })
@@ -36,7 +36,8 @@ fn add(caller: SignedIn<Text>, request: Request, student: Str, new: NewNote) -> 
   database.write(request, caller, (state, tx) => {
     student_id = access.notebook_to_write(state, access.writer_for(tx), student)
     id = tx.new_id()
-    note = Note { author: tx.user_id, written_at: tx.now, text: new.text }
+    during = state.exams_under_way(student_id)
+    note = Note { author: tx.user_id, written_at: tx.now, text: new.text, during }
     state.notes.insert((student_id, id), Private(student_id, note))
     Created(AddedNote { id }).respond()
   })

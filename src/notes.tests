@@ -155,11 +155,8 @@ test "what someone wrote after seeing an exam is held back from when she's enrol
     hers = enroll(people.ivan, exam, "maya")
     expect step(people.maya, hers, "begin") == "working" and sections_for(people.maya, exam) == 3
     expect people.maya.post(notes, `{"text":"My own."}`).status() == 201
-    for client in [people.maya, people.rita] {
-      page = client.get(notes)
-      expect page.int_at("items.size") == 2 and not page.contains("benzene")
-      expect page.text_at("items.0.text") == "Revise buffers."
-    }
+    expect texts_for(people.maya) == ["Revise buffers.", "My own."]
+    expect texts_for(people.rita) == ["Revise buffers."]
 
     expect step(people.maya, hers, "hand-in") == "finished"
     expect people.maya.get(notes).text_at("items.1.text") == "It's benzene."
@@ -278,5 +275,23 @@ test "others see all her notes but those from a sitting whose exam hasn't ended"
     }
 
     expect texts_for(people.tom).size == model.size
+  })
+}
+
+test "pages of her notes don't show that any is held back" {
+  with_server(() => {
+    people = open_plain_campus()
+    hers = enroll(people.ivan, enter_short_exam(people.ivan), "maya")
+    expect step(people.maya, hers, "begin") == "working"
+    for text in ["one", "two"] {
+      write_note(people.maya, "during")
+      write_note(people.tom, text)
+    }
+
+    write_note(people.maya, "during")
+    first = people.tom.get("{notes}?limit=1")
+    last = people.tom.get("{notes}?limit=1&from={first.text_at("next")}")
+    expect first.text_at("items.0.text") == "one" and last.text_at("items.0.text") == "two"
+    expect last.json_at("next") == "null"
   })
 }

@@ -83,8 +83,9 @@ pub SittingIndexes is store.Indexes<SittingKey, Sitting> {
   }
 }
 
-// `author` is an account id.
-pub data Note { author: Text, written_at: Moment, text: LongText }
+// `author` is an account id. `during` has the exams that she was in the middle of, which
+// `written_at` can't settle, since times can tie or run backward. Older notes don't have it.
+pub data Note { author: Text, written_at: Moment, text: LongText, during: List<Text>? = none }
 
 pub type State {
   // By account id. Requests and replies name people, and every row refers to them by this id.
@@ -325,6 +326,7 @@ pub State is saved_state.Stored {
       proved require if before.ended_exams_are_over() { after.ended_exams_are_over() }
       proved require if before.ended_exams_are_over() { after.keeps_tutors_unaware(before) }
       proved require after.keeps_notes_shut(before)
+      proved require after.keeps_notes_true(before, tx.user_id, tx.now)
     }
 
     // An honest request may break these, so they have a message and aren't proved.
@@ -377,6 +379,22 @@ spec fn State.keeps_notes_shut(self, before: State) -> Bool {
       } else {
         @endings.row(key.0) is not none
       }
+    }
+  }
+}
+
+// A note stays as it was saved. A new one says who wrote it, when, and during which exams.
+spec fn State.keeps_notes_true(self, before: State, author: Str, now: Moment) -> Bool {
+  every key: (Text, Text) {
+    if @notes.row(key) != before.notes.row(key) {
+      before.notes.row(key) is none
+        and @notes.row(key)?.read(private_rows.read_as(key.0)) is some(note)
+        and note.author == author
+        and note.written_at == now
+        and note.during is some(exam_ids)
+        and every exam_id: Text {
+          exam_ids.has(exam_id) == before.is_under_way((exam_id, key.0))
+        }
     }
   }
 }
@@ -564,6 +582,41 @@ pub fn State.unfinished_sittings(self, student_id: Str) -> List<SittingKey> {
   }
 
   @sittings.all_with_key(it => it.unfinished_student, student_id).keys()
+}
+
+// She has begun, and hasn't finished, whether or not her clock is running.
+spec fn State.is_under_way(self, key: SittingKey) -> Bool {
+  @sittings.row(key)?.timer is some(timer) and timer.finished_at is none
+}
+
+pub fn State.exams_under_way(self, student_id: Str) -> List<Text> {
+  claim every exam_id: Text { result.has(exam_id) == @is_under_way((exam_id, student_id)) }
+
+  unfinished = @unfinished_sittings(student_id).map(key => key.0)
+  unfinished.filter(exam_id => @sittings.get((exam_id, student_id))?.timer is not none)
+}
+
+// Whether this note of hers was written during an exam that has yet to end.
+pub fn State.awaits_ending(self, student_id: Str, note: Note) -> Bool {
+  claim result == any exam_id: Text {
+    @endings.row(exam_id) is none and @was_written_during((exam_id, student_id), note)
+  }
+
+  if note.during is some(exam_ids) { return exam_ids.any(exam_id => not @endings.has(exam_id)) }
+
+  // An older note goes by its time, and a tie counts as during.
+  @sittings.all_with_key(it => it.student, student_id).keys().any(key => {
+    not @endings.has(key.0)
+      and @sitting(key).timer is some(timer)
+      and timer.began_at <= note.written_at <= (timer.finished_at else note.written_at)
+  })
+}
+
+spec fn State.was_written_during(self, key: SittingKey, note: Note) -> Bool {
+  if note.during is some(exam_ids) { return exam_ids.has(key.0) }
+  timer = @sittings.row(key)?.timer else return false
+  if timer.finished_at is some(end) and end < note.written_at { return false }
+  timer.began_at <= note.written_at
 }
 
 // Whether she's working on another exam, or on a break from one.

@@ -366,6 +366,21 @@ test "nobody who has seen her exam writes in her notes" {
   expect not is_allowed_in(before, "pat", state => add_notes(edit state, "cy", 1))
 }
 
+test "a note that doesn't say which exams it was written during goes by its time" {
+  var state = sample(), timer = begun()
+  timer.hand_in(Moment.epoch() + 60s)
+  set_timer(edit state, "ben", timer)
+  after = each(-1ms, 0s, 60s, 60s + 1ms)
+  note = Note { author: "ben", written_at: Moment.epoch() + after, text: "Benzene?" }
+  expect state.awaits_ending("ben", note) == (0s <= after <= 60s)
+
+  // Maya has yet to finish.
+  expect state.awaits_ending("maya", Note { ..note, author: "maya" }) == (0s <= after)
+
+  state.endings.insert("exam", Moment.epoch() + 1h)
+  expect not state.awaits_ending("ben", note)
+}
+
 test "only she shares her notes" {
   user = each("maya", "tom")
   expect is_allowed(user, state => state.shares.insert(("maya", "pat"), Moment.epoch()))
