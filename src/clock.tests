@@ -1,7 +1,9 @@
 import tasks
 import time
 import server/scenarios { Reply, move_clock, power_loss, start }
-import ./campus { enroll, enter_exam, open_campus, skip_to, step, today_at, with_server }
+import ./campus {
+  enroll, enter_exam, enter_short_exam, open_campus, skip_to, step, today_at, with_server,
+}
 
 with scenarios
 
@@ -55,6 +57,23 @@ test "a failure that's reported after her deadline still gives her the time" {
     expect step(people.ivan, hers, "close") == "interrupted"
     skip_to("14:00:00")
     expect people.maya.post("{hers}/resume", "").int_at("seconds_left") == 433
+  })
+}
+
+test "her reader can't use up the failures that her instructor may have to record" {
+  with_server(() => {
+    people = open_campus()
+    hers = enroll(people.ivan, enter_short_exam(people.ivan), "maya")
+    expect step(people.maya, hers, "begin") == "working"
+    skip_to("09:02:00")
+    over = `{"from":"2027-03-01T09:01:00Z","until":"2027-03-01T09:01:01Z"}`
+    for _ in 0..100 {
+      expect step(people.rita, hers, "failures", over) == "working"
+    }
+
+    expect people.rita.post("{hers}/failures", over).status() == 409
+    expect step(people.ivan, hers, "failures") == "interrupted"
+    expect step(people.maya, hers, "resume") == "working"
   })
 }
 
