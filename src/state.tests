@@ -260,17 +260,40 @@ test "two of her clocks never run at once" {
   }
 }
 
-test "a student has at most 200 unfinished sittings, and a sitting at most 200 failures" {
+test "a student has at most 200 unfinished sittings" {
   count = each(200, 201)
   expect is_allowed("ivan", state => for i in 0..count { enroll_in_copy(edit state, "{i}") })
     == (count == 200)
+}
 
-  var timer = begun()
+fn add_failures(edit timer: Timer, recorded_by: Str, count: Int) {
   for _ in 0..count {
-    timer.record_failure("ivan", Moment.epoch(), none, Moment.epoch())
+    timer.record_failure(recorded_by, Moment.epoch(), none, Moment.epoch())
+  }
+}
+
+// Counts over 100 are in sittings that were saved before one person's share was limited.
+test "one person records at most 100 of a sitting's 200 failures, and any sitting can go on" {
+  (by_rita, by_ada) = (each(0, 99, 100, 101, 199, 200), each(0, 1, 99, 100))
+  if by_rita + by_ada > 200 { return }
+  var saved = Timer(Moment.epoch(), Allowance { working: 1h, rest: 600s })
+  add_failures(edit saved, "rita", by_rita)
+  add_failures(edit saved, "ada", by_ada)
+  for (user, count) in [("rita", by_rita), ("ada", by_ada), ("ivan", 0)] {
+    var more = copy saved
+    add_failures(edit more, user, 1)
+    expect may_change_timer(user, saved, more) == (count < 100 and by_rita + by_ada < 200)
   }
 
-  expect is_allowed("ivan", state => set_timer(edit state, "maya", timer)) == (count == 200)
+  // Rita may be the instructor, and end the failures that she recorded.
+  var going_on = copy saved
+  if by_rita + by_ada > 0 { going_on.end_failure(Moment.epoch()) }
+  expect may_change_timer("rita", saved, going_on)
+
+  var finished = copy going_on
+  finished.take_break("maya", Moment.epoch())
+  finished.hand_in(Moment.epoch())
+  expect may_change_timer("maya", going_on, finished)
 }
 
 // The sample, once Maya has handed in too.
