@@ -80,5 +80,7 @@ None.
 - Quotas: an exam has 100 sections, 1 MiB of text and 5,000 students. A student has 200 unfinished
   sittings and 10,000 notes. A sitting has 200 breaks and 200 failures. A person helps 200 students.
   A question, a note or her reasons have 20,000 bytes.
+- One person records at most 100 of a sitting's failures. A saved sitting that has more from one
+  person goes on, and they all count toward its 200.
 - Ranges: a section and her rest are each up to a day, extra time is up to 1,000%, and preparation
   starts up to 366 days ahead.

@@ -499,6 +499,22 @@ fn guard_quotas(before: State, after: State, edit tx: Tx) {
     stops_fit,
     message: "A sitting has at most 200 breaks and 200 failures.",
   )
+
+  // A saved sitting may have more from one person, so this only refuses another.
+  share_fits = sittings.all_changes(before.sittings, (_, earlier, later) => {
+    failures_by(later?.timer, tx.user_id) <= max(failures_by(earlier?.timer, tx.user_id), 100)
+  })
+
+  tx.guard_rule(
+    "the quota of one person's failures",
+    share_fits,
+    message: "One person records at most 100 of a sitting's failures.",
+  )
+}
+
+fn failures_by(timer: Timer?, id: Str) -> Int {
+  begun = timer else return 0
+  begun.stops.count(stop => stop.kind is :failure and stop.recorded_by == id)
 }
 
 // Whether a change may take a sitting's timer from `earlier` to `later`.

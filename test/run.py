@@ -107,11 +107,13 @@ def check_the_largest():
     assert sitting["working_seconds"] == 100 * 86400 * 11 and len(sitting["collisions"]) == 199
     assert len(call("rita", "POST", exam + "/questions")["sections"]) == 100
 
-    for who, step in [("maya", "/break"), ("rita", "/failures")]:
-        for _ in range(200):
+    quotas = [("maya", "/break", 200), ("rita", "/failures", 100), ("ivan", "/failures", 100)]
+    for who, step, quota in quotas:
+        for _ in range(quota):
             call(who, "POST", hers + step)
             call("maya", "POST", hers + "/resume")
         call(who, "POST", hers + step, status=409)
+    call("ada", "POST", hers + "/failures", status=409)
 
     # These also list the sitting that she finished earlier.
     assert count("ada", "/students/maya/sittings") == 201
