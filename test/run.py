@@ -7,6 +7,7 @@ import http.client
 import json
 import os
 import subprocess
+import tarfile
 import time
 from datetime import datetime, timedelta, timezone
 
@@ -14,8 +15,8 @@ PASSWORD = "a long password"
 tokens = {}
 
 
-def start():
-    env = dict(os.environ, REGISTRAR_NAME="registrar", REGISTRAR_PASSWORD=PASSWORD)
+def start(data="data"):
+    env = dict(os.environ, DATA=data, REGISTRAR_NAME="registrar", REGISTRAR_PASSWORD=PASSWORD)
     server = subprocess.Popen([env["PROGRAM"]], env=env, stdout=subprocess.PIPE)
     assert server.stdout.readline(), "the server didn't start"
     return server
@@ -125,8 +126,53 @@ def check_the_largest():
     assert count("maya", "/students/maya/notes") == 200
 
 
-server = start()
+def start_on_older_data():
+    with tarfile.open(os.path.join(os.path.dirname(__file__), "before_endings.tar.gz")) as saved:
+        saved.extractall("older")
+    return start("older")
+
+
+def check_older_data():
+    """This store was saved by the program as it was before exams were ended.
+
+    Maya has handed in two exams, and her tutor Tom fetched the first. He got the third's diagrams
+    as her preparer, and she's in the middle of it, stopped by the last of Rita's 101 failures.
+    """
+    for name in ["maya", "ada", "ivan", "rita", "tom"]:
+        tokens[name] = call(None, "POST", "/login", {"name": name, "password": PASSWORD})["token"]
+    exams = call("ivan", "GET", "/exams")["items"]
+    assert [exam["ended_at"] for exam in exams] == ["2027-01-09T14:36:12.785Z", None, None]
+    first, second, third = ["/exams/" + exam["id"] for exam in exams]
+
+    # She can keep her tutor, and her sitting goes on.
+    grant(50)
+    call("tom", "GET", "/students/maya/notes", status=403)
+    hers = third + "/sittings/maya"
+    assert call("maya", "POST", hers + "/resume")["phase"] == "working"
+    call("rita", "POST", hers + "/failures", status=409)
+    assert call("ivan", "POST", hers + "/failures")["phase"] == "interrupted"
+    call("maya", "POST", hers + "/hand-in")
+
+    def notes_for(who):
+        return [note["text"] for note in call(who, "GET", "/students/maya/notes")["items"]]
+
+    written = ["during the first", "between", "during the second", "good luck", "after"]
+    assert notes_for("maya") == written
+    assert notes_for("tom") == [text for text in written if text != "during the second"]
+    call("tom", "POST", first + "/questions")
+    assert call("tom", "POST", second + "/questions", status=403)["error"] == "outside_window"
+    call("ivan", "POST", second + "/end")
+    call("tom", "POST", second + "/questions")
+    assert notes_for("tom") == written
+
+
+server = start_on_older_data()
 try:
+    check_older_data()
+    server.kill()
+    server.wait()
+
+    server = start()
     open_campus()
     check_a_sitting()
     check_the_largest()
