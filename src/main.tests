@@ -118,6 +118,29 @@ test "nobody who has seen her exam can tell what's in her notes" {
   })
 }
 
+test "her tutor can't tell what she wrote during a sitting, once she has handed in" {
+  set_time_limit(5m)
+  two_worlds.run(with_server, worlds => {
+    people = open_campus()
+    sit_out_a_quiz(people.ivan, people.maya, "maya")
+    exam = enter_exam(people.ivan, "09:00:00")
+    expect people.ivan.delete(enroll(people.ivan, exam, "maya")).status() == 204
+    hers = enroll(people.ivan, exam, "maya")
+    expect step(people.maya, hers, "begin") == "working"
+    _ = worlds.secretly_either(
+      owner: people.maya,
+      outsiders: [people.tom],
+      () => people.maya.post("/students/maya/notes", `{"text":"Which gas is noble?"}`),
+      () => people.maya.post("/students/maya/notes", `{"text":"Explain a buffer."}`),
+    )
+
+    expect ["break", "resume"].all(name => step(people.tom, hers, name) == "not_found")
+    for name in ["break", "resume", "hand-in"] {
+      expect people.maya.post("{hers}/{name}", `{}`).status() == 200
+    }
+  })
+}
+
 test "until their windows open, she and her helpers can't tell what the questions are" {
   set_time_limit(5m)
   two_worlds.run(with_server, worlds => {

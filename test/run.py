@@ -35,13 +35,17 @@ def call(who, method, path, body=None, status=200):
     return json.loads(text) if text else None
 
 
-def count(who, path):
-    """Counts a list's items. A page of large ones is cut short, so this follows `next`."""
-    total, cursor = 0, ""
+def every_item(who, path):
+    """A page of large items is cut short, so this follows `next`."""
+    items, cursor = [], ""
     while cursor is not None:
         page = call(who, "GET", f"{path}?limit=200&from={cursor}")
-        total, cursor = total + len(page["items"]), page["next"]
-    return total
+        items, cursor = items + page["items"], page["next"]
+    return items
+
+
+def count(who, path):
+    return len(every_item(who, path))
 
 
 def open_campus():
@@ -126,6 +130,26 @@ def check_the_largest():
     assert count("maya", "/students/maya/notes") == 200
 
 
+def check_the_most_held_back():
+    """She fills her notes while she's in the middle of as many exams as she may have."""
+    exams = ["/exams/" + exam["id"] for exam in every_item("registrar", "/exams")]
+    assert len(exams) == 201
+    call("maya", "POST", exams[1] + "/sittings/maya/hand-in")
+    under_way = exams[2:] + [enter_exam(86400)[0]]
+    for exam in under_way:
+        call("maya", "POST", exam + "/sittings/maya/begin")
+        call("rita", "POST", exam + "/sittings/maya/failures")
+    for _ in range(10_000 - 200):
+        call("maya", "POST", "/students/maya/notes", {"text": "n"}, 201)
+
+    for exam in under_way:
+        if exam in (under_way[0], under_way[-1]):
+            assert count("tom", "/students/maya/notes") == 200
+        call("maya", "POST", exam + "/sittings/maya/hand-in")
+        call("ivan", "POST", exam + "/end")
+    assert count("tom", "/students/maya/notes") == 10_000
+
+
 def start_on_older_data():
     with tarfile.open(os.path.join(os.path.dirname(__file__), "before_endings.tar.gz")) as saved:
         saved.extractall("older")
@@ -176,6 +200,7 @@ try:
     open_campus()
     check_a_sitting()
     check_the_largest()
+    check_the_most_held_back()
     server.terminate()
     assert server.wait(10) == 0, "the server didn't stop cleanly"
 finally:
