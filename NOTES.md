@@ -34,9 +34,9 @@ None.
   effect at once. A change of time applies to the sittings that she hasn't begun.
 - Until everyone enrolled has finished, a candidate's tutor can't also be the exam's instructor, a
   candidate, a reader or a diagram preparer. Whichever enrollment or grant would do that is refused.
-- A former helper may become her tutor, unless they've seen an exam that she's enrolled in and hasn't
-  finished. That gets `tutor_has_seen_exam`, even if the roles would conflict too. Keeping the tutor
-  that she has is never refused for this.
+- A former helper may become her tutor, unless they've seen an exam that she's enrolled in and
+  hasn't finished. That gets `tutor_has_seen_exam`, even if the roles would conflict too. Keeping
+  the tutor that she has is never refused for this.
 - A sitting has one clock. Its lengthened sections add up, and she spends the time as she likes.
 - Her adviser grants a total of rest for each exam. If a break uses it up, the break ends and her
   clock runs again.
@@ -69,12 +69,13 @@ None.
   finished. That includes her reader, and a classmate. It never applies to her, so she can always
   write in her own notes.
 - If she's withdrawn, whoever saw the exam stays out of her notes until it has ended, or she's
-  enrolled again and finishes. Then it holds none of her notes back either.
+  enrolled again and finishes. An exam that has ended holds none of her notes back.
 - What someone wrote in her notes after seeing an exam, and before she was first enrolled in it, is
   held back from everyone until she finishes. She may have read it already, and is still enrolled.
 - A note that she writes from beginning a sitting until finishing it, breaks and failures included,
   is just left out of others' lists until that exam has ended. One that she writes after she has
-  finished isn't, even if classmates have yet to sit. Notes saved before this rule go by their times.
+  finished isn't, even if classmates have yet to sit. Notes saved before this rule go by their
+  times.
 - Only a student who has an adviser has notes. They can be added to, but not edited or deleted.
 - The service doesn't collect answers. Handing in only ends the sitting.
 - Quotas: an exam has 100 sections, 1 MiB of text and 5,000 students. A student has 200 unfinished

@@ -1,8 +1,8 @@
 # Exam access with accommodations
 
 An HTTP service that turns a student's approved accommodations into timed exam access for her and
-her helpers, and keeps her tutor out until the exam has ended. SPEC.md is the brief. NOTES.md has the
-rules, and the choices made where the brief is silent.
+her helpers, and keeps her tutor out until the exam has ended. SPEC.md is the brief. NOTES.md has
+the rules, and the choices made where the brief is silent.
 
 ## Running it
 
@@ -81,9 +81,9 @@ phase as its `error`.
 ## What's proved
 
 The proofs take the library's sign-in and storage on trust. They go by the machine's clock, and
-don't cover its being set back. What's said of the saved data is proved for every route, and also
-checked on every change. The rest is proved of the functions that the handlers call. The numbers are
-those of the rules in NOTES.md.
+don't cover its being set back. What's said of the saved data is proved for every route, and most of
+it is also checked on every change. The rest is proved of the functions that the handlers call. The
+numbers are those of the rules in NOTES.md.
 
 - **Her time (1).** Her clock starts when she begins, with her rest and each section lengthened by
   the percentage for its kind, rounded up. It runs out exactly when she has had all of that outside
@@ -95,10 +95,13 @@ those of the rules in NOTES.md.
   left. She can begin, rest, resume and hand in whenever the phase allows it, unless her rest is
   used up or she's in another exam. Passing on the grants and the times that a request gives is only
   tested.
-- **Her tutor (2).** A candidate's tutor is sent the questions only when everyone enrolled so far
-  has finished, whatever other role they have, and then gets them all. After that nobody can be
-  enrolled, and no sitting reopens. Nobody is enrolled in an exam that she or her tutor has seen. Her
-  adviser can still make a tutor of someone who saw it earlier, who is then shut out of her notes.
+- **Her tutor (2, 8).** A candidate's tutor is sent the questions only once the exam has ended,
+  whatever other role they have, and then gets them all. Only its instructor or the registrar ends
+  it, and they can exactly when everyone enrolled has finished. After that nobody can be enrolled,
+  no sitting reopens, and the moment that it ended never changes. Nobody is enrolled in an exam that
+  she or her tutor has seen. While she's enrolled and hasn't finished, nobody who has seen it
+  becomes her tutor, and the tutor that she has doesn't come to see it. No other tutor is refused
+  for having seen an exam.
 - **Everyone else (3)** gets the questions exactly within their window. The exam's instructor gets
   every section, and so do a candidate and her reader while her clock runs. Her preparer gets all the
   diagram sections and no others, from the granted time until she begins or has missed it. Nobody
@@ -106,10 +109,14 @@ those of the rules in NOTES.md.
   into the reply whole, is only tested.
 - **Her notes (4)** can't be read or written by anyone else who has seen an exam that she hasn't
   finished. Entering an exam or getting any of its questions counts as seeing it, and that's never
-  forgotten. Withdrawing her doesn't open the notes until the exam is released. Otherwise she and
-  her tutor can read and write them, and those she shares them with can read them, if she has an
-  adviser. A note is held back exactly when someone else wrote it after seeing such an exam. That a
-  note is saved with its true author and time, and that the list leaves no other out, is only tested.
+  forgotten. Withdrawing her doesn't open the notes until the exam has ended, and then it does.
+  Otherwise she and her tutor can read and write them, and those she shares them with can read them,
+  if she has an adviser.
+- **What's held back (4, 9).** A note is saved with its true author and time, and the exams that she
+  had begun and not finished, and it never changes. One of her own is held back from everyone else
+  exactly while one of those exams has yet to end. Someone else's is held back exactly when they
+  wrote it after seeing an exam that she has yet to finish. That the list leaves no other note out
+  is only tested.
 - **Her reasons (5)** can be read by her, and by her adviser if they've set no exam that she's in.
   To anyone else, asking for them gets the same reply whether or not she has any. Outside
   src/state.stet, no other function can read that table. Nobody who is or was her adviser is the
@@ -122,15 +129,18 @@ those of the rules in NOTES.md.
   only tested.
 
 None of this keeps out a registrar who appoints themselves as her adviser, or enrolls a second
-account. The rules cover changes made since they were added. Earlier data has
-no record of past withdrawals or former advisers, and may have a candidate whose tutor had seen the
-exam.
+account, or an instructor who ends an exam before the whole class is enrolled. The rules cover
+changes made since they were added. Earlier data has no record of past withdrawals or former
+advisers, and may have a candidate whose tutor had seen the exam. An earlier note of hers is held
+back if its time falls within a sitting, even at its first or last millisecond.
 
 ## What's only tested or checked
 
 - Tested: that each handler passes on the right caller and inputs and sends what it's given, the
   times shown for each window, and the rest of who may use each route. The clock is compared with a
-  model that counts second by second. Other tests crash the server, race its callers, and search
-  every route for leaks of her reasons, her notes and the questions.
+  model that counts second by second, and her notes with one that follows two exams. Other tests
+  crash the server, race its callers, start it on an earlier version's data, and search every route
+  for leaks of her reasons, her notes and the questions.
 - Checked on every change: the quotas, and that nobody holds conflicting roles in an exam. Those
-  checks can refuse a request that the claims above allow, such as her 201st break.
+  checks can refuse a request that the claims above allow, such as her 201st break or one person's
+  101st failure.
