@@ -16,6 +16,10 @@ None.
 7. If two of my lengthened exams overlap, that's shown, and their clocks never run at once.
 8. While I'm enrolled in an exam and haven't finished, nobody who has seen it becomes my tutor.
 9. What I write in my notes during a sitting reaches nobody else until that exam has ended.
+10. A booking never puts my start outside the leeway, and never gives anyone a collision, even when
+    two are made at once.
+11. Only my adviser names my stand-in, and while I have one, my usual reader gets nothing through
+    that sitting.
 
 ## Other rules
 
@@ -30,10 +34,19 @@ None.
 - The registrar is trusted. They can appoint themselves as her adviser, and then read her reasons or
   name themselves her preparer. They can also enroll a second account of their own.
 - Nobody enrolls, moves or withdraws themselves, even the registrar.
-- A student has one reader, one diagram preparer and one tutor at most. A change of helper takes
-  effect at once. A change of time applies to the sittings that she hasn't begun.
+- A student has one usual reader, one diagram preparer and one tutor at most. A change of helper
+  takes effect at once. A change of time applies to the sittings that she hasn't begun.
+- A stand-in is the reader of one sitting, for everything that a reader does or is refused there. He
+  can be named or removed until she finishes, even if she has no usual reader. He stays through a
+  move or a change of grants, and goes if she's withdrawn. The sitting's `grants` name her usual one.
+- Her usual reader keeps what another role gives them in that sitting, such as a preparer's diagrams,
+  and can be named as the stand-in.
+- A stand-in counts as her helper, in `GET /me`, her list of windows and the quota, until she has
+  finished that sitting. He can still see it afterward, and it stays in his list of her windows for
+  as long as he helps her in some other way.
 - Until everyone enrolled has finished, a candidate's tutor can't also be the exam's instructor, a
-  candidate, a reader or a diagram preparer. Whichever enrollment or grant would do that is refused.
+  candidate, a reader or a diagram preparer. Whichever enrollment, grant or change of stand-in would
+  do that is refused.
 - A former helper may become her tutor, unless they've seen an exam that she's enrolled in and
   hasn't finished. That gets `tutor_has_seen_exam`, even if the roles would conflict too. Keeping
   the tutor that she has is never refused for this.
@@ -42,7 +55,8 @@ None.
   clock runs again.
 - Each section's extra time is rounded up to a whole second, and so are the seconds shown as left.
 - She may begin late and still gets all her time, until her start plus her working and rest time.
-  After that the sitting is `missed`, and the instructor moves or withdraws it.
+  After that the sitting is `missed`, and the instructor moves or withdraws it, or her adviser
+  books it.
 - She has finished when she hands in, or when the instructor closes a sitting whose time has run
   out. Running out of time isn't enough, since a failure may still be recorded. Someone who never
   came is entitled to sit until they're withdrawn.
@@ -61,6 +75,17 @@ None.
 - She can't begin or resume one exam while she's working on another, or on a break from it.
 - A collision is shown and not refused. It assumes that she takes all her rest, and it includes her
   reader being needed in another sitting.
+- Between two of her own exams, each counts as lasting longer by her gap. The gap changes no clock,
+  never stops her from beginning, and doesn't count where she or anyone else is needed as a reader.
+  A sitting that's missed, out of time or finished collides with nothing.
+- The leeway is the earliest and latest start that an adviser may book, both included. Replacing it
+  moves nobody, and it doesn't bind a move by the instructor or the registrar.
+- A booking takes the start nearest the exam's own, and the later of two as near. It's a whole second
+  after now, within the leeway, and without a collision. Her working time and rest fit in a single
+  period, though her gap needn't. If it's earlier than her present start and the sitting has a
+  preparer, it's at least `preparation_seconds` from now. That may be the start that she has.
+- A booking goes by the collisions at that moment. A late start, a failure or a change of grants can
+  make a new one.
 - Someone is entitled to sit an exam once they're enrolled, and students can be enrolled until its
   instructor or the registrar ends it. That can be before its start, or with nobody enrolled, and
   it's final. A saved exam that a tutor had before there was such a step ended at that moment.
@@ -83,5 +108,6 @@ None.
   A question, a note or her reasons have 20,000 bytes.
 - One person records at most 100 of a sitting's failures. A saved sitting that has more from one
   person goes on, and they all count toward its 200.
-- Ranges: a section and her rest are each up to a day, extra time is up to 1,000%, and preparation
-  starts up to 366 days ahead.
+- Ranges: a section, her rest and her gap are each up to a day, extra time is up to 1,000%, and
+  preparation starts up to 366 days ahead. A booking has 1 to 100 periods. A start, and so each end
+  of a leeway, is in the years 1970 to 8999.
