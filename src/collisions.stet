@@ -42,7 +42,7 @@ pub fn of(state: State, key: SittingKey, now: Moment) -> List<Collision> {
     }
   }
 
-  needed = state.timing(key).time_needed(now) else return []
+  needed = state.timing(key).time_needed(now, 0s) else return []
   hers = sittings_to_attend(state, key.1).filter(other => other != key)
 
   // Her reader collides wherever she does, which isn't worth saying twice.
@@ -63,8 +63,15 @@ fn collision(
   other: SittingKey,
   now: Moment,
 ) -> Collision? {
-  Span { from, until } = try needed.overlap(try state.timing(other).time_needed(now))
+  gap = gap_between(state, key, other)
+  theirs = try state.timing(other).time_needed(now, gap)
+  Span { from, until } = try Span { ..needed, until: needed.until + gap }.overlap(theirs)
   Collision { role, exam: if other.1 == key.1 { other.0 } else { none }, from, until }
+}
+
+// Her gap only counts between two of her own exams.
+fn gap_between(state: State, key: SittingKey, other: SittingKey) -> Duration {
+  if other.1 == key.1 { state.grants_of(key.1).gap_seconds * 1s } else { 0s }
 }
 
 // The unfinished sittings in which this person is the student or the reader.
@@ -108,8 +115,14 @@ spec fn overlap_at(
   now: Moment,
   moment: Moment,
 ) -> Bool {
+  gap = if other.1 == key.1 and state.grants.row(key.1) is some(granted) {
+    granted.gap_seconds * 1s
+  } else {
+    0s
+  }
+
   other != key
     and state.sittings.row(other) is not none
-    and state.timing(key).may_need(now, moment)
-    and state.timing(other).may_need(now, moment)
+    and state.timing(key).may_need(now, gap, moment)
+    and state.timing(other).may_need(now, gap, moment)
 }

@@ -1,5 +1,6 @@
 import server/scenarios
 import ./campus { enroll, enter_exam, open_campus, skip_to, step, with_server }
+import ./finals { at, collisions_in, enter_final, grant, open_finals }
 
 with scenarios
 
@@ -55,5 +56,55 @@ test "a reader who is needed elsewhere is a collision, which doesn't say where" 
     own = enroll(people.ivan, enter_exam(people.ivan, "09:30:00"), "rita")
     expect people.maya.get(hers).int_at("collisions.size") == 2
     expect people.rita.get(own).text_at("collisions.0.role") == "student"
+  })
+}
+
+test "a gap makes exams that are back to back collide, and moves no deadline" {
+  with_server(() => {
+    people = open_finals()
+    exams = [at("09:00"), at("12:00")].map(start => enter_final(people.ivan, start))
+    his = exams.map(exam => enroll(people.ivan, exam, "ben"))
+    expect his.all(sitting => collisions_in(people.ada, sitting).is_empty())
+
+    grant(people, "ben", gap_seconds: 1_800)
+    for i, sitting in his {
+      expect collisions_in(people.ada, sitting) == ["student 12:00-12:30"]
+      shown = people.ada.get(sitting)
+      expect "/exams/{shown.text_at("collisions.0.exam")}" == exams[1 - i]
+      expect shown.text_at("deadline") == [at("12:00"), at("15:00")][i]
+      expect shown.int_at("grants.gap_seconds") == 1_800
+    }
+
+    expect people.ivan.put(his[1], `{"starts_at":"2027-04-05T12:30:00Z"}`).json_at("collisions")
+      == "[]"
+  })
+}
+
+test "a gap doesn't count where someone is needed as a reader" {
+  with_server(() => {
+    people = open_finals()
+    grant(people, "maya", gap_seconds: 86_400, reader: each("rita", "ben"))
+    grant(people, "ben", gap_seconds: 86_400)
+    his = enroll(people.ivan, enter_final(people.ivan, at("09:00")), "ben")
+    hers = enroll(people.ivan, enter_final(people.ivan, at("12:00")), "maya")
+    expect [his, hers].all(sitting => collisions_in(people.ada, sitting).is_empty())
+  })
+}
+
+test "a gap never stops her from beginning, and ends with the sitting" {
+  with_server(() => {
+    people = open_finals()
+    grant(people, "ben", gap_seconds: 86_400)
+    first = enroll(people.ivan, enter_final(people.ivan, "2027-03-01T09:00:00Z"), "ben")
+    next = enroll(people.ivan, enter_final(people.ivan, "2027-03-01T12:10:00Z"), "ben")
+    ending = each("missed", "out_of_time", "finished")
+    if ending != "missed" { expect step(people.ben, first, "begin") == "working" }
+    expect collisions_in(people.ben, next).size == 1
+    if ending == "finished" { expect step(people.ben, first, "hand-in") == "finished" }
+
+    skip_to("12:10:00")
+    expect people.ben.get(first).text_at("phase") == ending
+    expect [first, next].all(sitting => collisions_in(people.ben, sitting).is_empty())
+    expect step(people.ben, next, "begin") == "working"
   })
 }

@@ -5,6 +5,7 @@ import ./sections { Kind, Section }
 
 pub type Percent = Int where 0 <= it <= 1_000
 pub type RestSeconds = Int where 0 <= it <= 86_400
+pub type GapSeconds = Int where 0 <= it <= 86_400
 pub type PreparationSeconds = Int where 0 <= it <= 366 * 86_400
 
 // How much longer she gets for each kind of section. 50 is time and a half.
@@ -22,6 +23,7 @@ pub ExtraTime is Json
 pub data Grants {
   extra_time: ExtraTime = ExtraTime {},
   rest_seconds: RestSeconds = 0,  // the total for each exam
+  gap_seconds: GapSeconds = 0,    // the least time between two of her own exams
   reader: Text? = none,
   preparer: Text? = none,
   preparation_seconds: PreparationSeconds = 0,  // how long before her start the preparer is let in

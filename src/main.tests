@@ -186,9 +186,10 @@ fn set_up_customer(name: Str) -> Customer {
     (sign_up("{name}-reader"), sign_up("{name}-preparer"), sign_up("{name}-tutor"))
   registrar = log_in("registrar")
   file = "/students/{name}"
+  granted = mayas_grants("{name}-reader", "{name}-preparer", "{name}-tutor")
   for reply in [
     registrar.put("{file}/adviser", "\{\"adviser\":\"{name}-adviser\"}"),
-    adviser.put("{file}/grants", mayas_grants("{name}-reader", "{name}-preparer", "{name}-tutor")),
+    adviser.put("{file}/grants", granted.replace(`"reader":`, `"gap_seconds":60,"reader":`)),
     adviser.put("{file}/reasons", "\{\"text\":\"{name} is blind.\"}"),
     tutor.post("{file}/notes", "\{\"text\":\"{name} should revise.\"}"),
     student.put("{file}/shares/{name}-preparer", ""),

@@ -4,7 +4,7 @@ import json { Json }
 import server/http { Request, Response, SignedIn }
 import server/verbs { Verbs }
 import ./access
-import ./grants { ExtraTime, Grants, PreparationSeconds, RestSeconds }
+import ./grants { ExtraTime, GapSeconds, Grants, PreparationSeconds, RestSeconds }
 import ./state { database, LongText, Reasons, State }
 
 pub fn add_routes(edit router: http.Router<Text>) {
@@ -18,6 +18,7 @@ pub fn add_routes(edit router: http.Router<Text>) {
 pub data NamedGrants {
   extra_time: ExtraTime = ExtraTime {},
   rest_seconds: RestSeconds = 0,
+  gap_seconds: GapSeconds = 0,
   reader: Text? = none,
   preparer: Text? = none,
   preparation_seconds: PreparationSeconds = 0,
@@ -31,6 +32,7 @@ pub fn named_grants(state: State, student_id: Str) -> NamedGrants {
   NamedGrants {
     extra_time: granted.extra_time,
     rest_seconds: granted.rest_seconds,
+    gap_seconds: granted.gap_seconds,
     reader: granted.reader.map(id => state.name_of(id)),
     preparer: granted.preparer.map(id => state.name_of(id)),
     preparation_seconds: granted.preparation_seconds,
@@ -54,6 +56,7 @@ fn set_grants(
     granted = Grants {
       extra_time: new.extra_time,
       rest_seconds: new.rest_seconds,
+      gap_seconds: new.gap_seconds,
       reader: helper_id(state, "reader", new.reader),
       preparer: helper_id(state, "preparer", new.preparer),
       preparation_seconds: new.preparation_seconds,

@@ -26,6 +26,8 @@ test "grants that make no sense are refused" {
       `{"tutor":"maya"}`,
       `{"preparer":"pat"}`,
       `{"rest_seconds":-1}`,
+      `{"gap_seconds":-1}`,
+      `{"gap_seconds":86401}`,
       `{"extra_time":{"written":-10}}`,
       `{"extra_time":{"essay":50}}`,
       `{"reason":"She is blind."}`,

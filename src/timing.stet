@@ -29,10 +29,11 @@ pub fn Timing.deadline(self, now: Moment) -> Moment {
   (if @phase(now) is :ready { now } else { @starts_at }) + @allowance.working
 }
 
-// The time that she may still need, if she takes all of her rest. It's none if she needs no more.
-pub fn Timing.time_needed(self, now: Moment) -> Span? {
+// The time that she may still need, if she takes all of her rest, and then `gap` more. It's none if
+// the sitting needs no more.
+pub fn Timing.time_needed(self, now: Moment, gap: Duration) -> Span? {
   claim every moment: Moment {
-    (result is some(span) and span.has(moment)) == @may_need(now, moment)
+    (result is some(span) and span.has(moment)) == @may_need(now, gap, moment)
   }
 
   from = match @phase(now) {
@@ -41,19 +42,19 @@ pub fn Timing.time_needed(self, now: Moment) -> Span? {
     :missed | :out_of_time | :finished => return none
   }
 
-  Span { from, until: from + @time_left(now) + @rest_left(now) }
+  Span { from, until: from + @time_left(now) + @rest_left(now) + gap }
 }
 
-pub spec fn Timing.may_need(self, now: Moment, moment: Moment) -> Bool {
+pub spec fn Timing.may_need(self, now: Moment, gap: Duration, moment: Moment) -> Bool {
   if @timer is some(timer) {
     return timer.finished_at is none
       and timer.ticks_owed(now) > 0
-      and now <= moment < now + timer.time_left(now) + timer.rest_left(now)
+      and now <= moment < now + timer.time_left(now) + timer.rest_left(now) + gap
   }
 
   Allowance { working, rest } = @allowance
   start = max(@starts_at, now)
-  now < @starts_at + working + rest and start <= moment < start + working + rest
+  now < @starts_at + working + rest and start <= moment < start + working + rest + gap
 }
 
 // `until` isn't part of it, so one exam may start as another ends.

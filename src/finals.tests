@@ -1,0 +1,51 @@
+// Helpers for the scenes of a finals week, in which an adviser clears collisions.
+import json
+import server/scenarios { TestClient }
+import ./campus { Campus, open_campus }
+
+// Maya and Ben have time and a half for writing, and Rita reads for both. Maya also has half an
+// hour of rest, and Tom as her tutor.
+pub fn open_finals() -> Campus {
+  people = open_campus()
+  grant(people, "maya", rest_seconds: 1_800)
+  grant(people, "ben")
+  people
+}
+
+pub fn grant(
+  people: Campus,
+  student: Str,
+  rest_seconds: Int = 0,
+  gap_seconds: Int = 0,
+  reader: Str = "rita",
+) {
+  common = json
+    .object()
+    .object("extra_time", json.object().put("written", 50))
+    .put("rest_seconds", rest_seconds)
+    .put("gap_seconds", gap_seconds)
+    .put("reader", reader)
+  body = if student == "maya" { common.put("tutor", "tom").finish() } else { common.finish() }
+  expect people.ada.put("/students/{student}/grants", body).status() == 200
+}
+
+// This time on a day in the month after a scene begins, as a reply shows it.
+pub fn at(clock_time: Str) -> Text { "2027-04-05T{clock_time}:00.000Z" }
+
+// Returns the path of a new exam that has one written section of two hours. Maya needs three and a
+// half hours for it, and Ben three.
+pub fn enter_final(instructor: TestClient, starts_at: Str) -> Text {
+  body = `{"title":"Final","starts_at":"`
+    + starts_at
+    + `","sections":[{"kind":"written","seconds":7200,"questions":["Explain a buffer."]}]}`
+  "/exams/{instructor.post("/exams", body).text_at("id")}"
+}
+
+// A sitting's collisions, each as "reader 09:00-12:00".
+pub fn collisions_in(client: TestClient, sitting: Str) -> List<Text> {
+  reply = client.get(sitting)
+  List.filled_by(reply.int_at("collisions.size"), i => {
+    (from, until) = (reply.text_at("collisions.{i}.from"), reply.text_at("collisions.{i}.until"))
+    "{reply.text_at("collisions.{i}.role")} {from[11..16]}-{until[11..16]}"
+  })
+}
