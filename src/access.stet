@@ -30,7 +30,15 @@ pub fn Viewer.require_instructor(self, state: State) {
   if not state.holds(@id, :instructor) { fail error.forbidden("Only an instructor may do that.") }
 }
 
+pub fn Viewer.require_adviser(self, state: State) {
+  if not state.holds(@id, :adviser) { fail error.forbidden("Only an adviser may do that.") }
+}
+
 // ## A student's file
+
+pub fn Viewer.advises(self, state: State, student_id: Str) -> Bool {
+  state.advises(@id, student_id)
+}
 
 fn Viewer.may_see_file(self, state: State, student_id: Str) -> Bool {
   @id == student_id or state.advises(@id, student_id)

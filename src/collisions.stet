@@ -74,6 +74,51 @@ fn gap_between(state: State, key: SittingKey, other: SittingKey) -> Duration {
   if other.1 == key.1 { state.grants_of(key.1).gap_seconds * 1s } else { 0s }
 }
 
+// Says which sittings have a collision, in one state and at one moment. Asking `of` about each
+// would compare every pair of a reader's sittings, so this sorts each person's just once.
+pub type Finder { by_person: Map<Text, Set<SittingKey>> = Map() }
+
+pub fn Finder.new() -> Finder { Finder {} }
+
+pub fn Finder.has_collision(edit self, state: State, key: SittingKey, now: Moment) -> Bool {
+  for role in [Role.student, :reader] {
+    person_id = windows.holder(state, key, role) else continue
+    if @by_person.get_or_insert_by(person_id, () => double_booked(state, person_id, now)).has(key) {
+      return true
+    }
+  }
+
+  false
+}
+
+// The sittings that need this person when another does too.
+fn double_booked(state: State, person_id: Str, now: Moment) -> Set<SittingKey> {
+  gap = state.grants_of(person_id).gap_seconds * 1s
+  Set.of(
+    overlapping(state, sittings_to_attend(state, person_id), now, 0s)
+      + overlapping(state, state.unfinished_sittings(person_id), now, gap)
+  )
+}
+
+// Those of these sittings that overlap another of them.
+fn overlapping(state: State, keys: [SittingKey], now: Moment, gap: Duration) -> List<SittingKey> {
+  var needs = List<(SittingKey, Span)>()
+  for key in keys {
+    needs.push((key, state.timing(key).time_needed(now, gap) else continue))
+  }
+
+  needs.sort_by(((_, span)) => span.from)
+
+  var found = List<SittingKey>(), busy_until = now
+  for i, (key, span) in needs {
+    meets_next = needs.get(i + 1) is some((_, next)) and next.from < span.until
+    if span.from < busy_until or meets_next { found.push(key) }
+    busy_until = max(busy_until, span.until)
+  }
+
+  found
+}
+
 // The unfinished sittings in which this person is the student or the reader.
 fn sittings_to_attend(state: State, person_id: Str) -> List<SittingKey> {
   claim every key: SittingKey { result.has(key) == attends(state, person_id, key) }

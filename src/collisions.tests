@@ -1,6 +1,7 @@
 import server/scenarios
-import ./campus { enroll, enter_exam, open_campus, skip_to, step, with_server }
+import ./campus { appoint, enroll, enter_exam, log_in, open_campus, skip_to, step, with_server }
 import ./finals { at, collisions_in, enter_final, grant, open_finals }
+import ./timetables { Timetable }
 
 with scenarios
 
@@ -65,8 +66,14 @@ test "a gap makes exams that are back to back collide, and moves no deadline" {
     exams = [at("09:00"), at("12:00")].map(start => enter_final(people.ivan, start))
     his = exams.map(exam => enroll(people.ivan, exam, "ben"))
     expect his.all(sitting => collisions_in(people.ada, sitting).is_empty())
+    expect people.ada.get("/collisions").json_at("items") == "[]"
 
     grant(people, "ben", gap_seconds: 1_800)
+    listed = people.ada.get("/collisions")
+    expect listed.int_at("items.size") == 2
+    expect his.all(sitting => listed.body.contains(people.ada.get(sitting).body))
+    expect appoint("other", "adviser").get("/collisions").json_at("items") == "[]"
+    expect people.ivan.get("/collisions").status() == 403
     for i, sitting in his {
       expect collisions_in(people.ada, sitting) == ["student 12:00-12:30"]
       shown = people.ada.get(sitting)
@@ -107,4 +114,37 @@ test "a gap never stops her from beginning, and ends with the sitting" {
     expect [first, next].all(sitting => collisions_in(people.ben, sitting).is_empty())
     expect step(people.ben, next, "begin") == "working"
   })
+}
+
+test "an adviser's list comes in pages, and has just the collisions of their own students" {
+  with_server(() => {
+    (people, other, registrar) = (open_finals(), appoint("other", "adviser"), log_in("registrar"))
+    exam = enter_final(people.ivan, at("09:00"))
+    _ = enroll(people.ivan, enter_final(people.ivan, at("18:00")), "maya")
+    for student in ["maya", "ben"] { _ = enroll(people.ivan, exam, student) }
+
+    first = people.ada.get("/collisions?limit=1")
+    rest = people.ada.get("/collisions?from={first.text_at("next")}")
+    expect [first, rest].all(page => page.int_at("items.size") == 1)
+    expect [first, rest].map(page => page.text_at("items.0.student")).sorted() == ["ben", "maya"]
+    expect rest.json_at("next") == "null"
+
+    expect registrar.put("/students/ben/adviser", `{"adviser":"other"}`).status() == 204
+    for (adviser, student) in [(people.ada, "maya"), (other, "ben")] {
+      listed = adviser.get("/collisions")
+      expect listed.int_at("items.size") == 1 and listed.text_at("items.0.student") == student
+    }
+
+    for outsider in [people.maya, people.rita, registrar] {
+      expect outsider.get("/collisions").status() == 403
+    }
+  })
+}
+
+test "the list finds just the sittings that show a collision" (timetable: Timetable) {
+  (state, now) = (timetable.state(), timetable.now())
+  var finder = Finder()
+  for key in state.sittings.all().keys() {
+    expect finder.has_collision(state, key, now) == not of(state, key, now).is_empty()
+  }
 }

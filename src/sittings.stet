@@ -4,6 +4,7 @@ import json { Json }
 import server/http { Request, Response, SignedIn }
 import server/verbs { Verbs }
 import ./access
+import ./collisions
 import ./paging { Page, Wanted }
 import ./sitting_view { SittingView }
 import ./state { database, Exam, read_time, Sitting, SittingKey, StartTime, State }
@@ -13,6 +14,7 @@ pub fn add_routes(edit router: http.Router<Text>) {
   router.read("GET /exams/:exam/sittings", list_for_exam)
   router.read("GET /students/:student/sittings", list_for_student)
   router.read("GET /students/:student/windows", list_windows)
+  router.read("GET /collisions", list_collisions)
   router.read("GET /exams/:exam/sittings/:student", show)
   router.write("PUT /exams/:exam/sittings/:student", enroll)
   router.write("DELETE /exams/:exam/sittings/:student", withdraw)
@@ -43,6 +45,23 @@ fn list_for_student(
     student_id = access.student_to_view(state, access.viewer_for(caller), student)
     rows = state.sittings.all_with_key(it => it.student, student_id)
     paging.of(rows.page(wanted.from, wanted.limit, (key, _) => sitting_view.of(state, key, now)))
+  })
+}
+
+fn list_collisions(caller: SignedIn<Text>, request: Request, wanted: Wanted) -> Page<SittingView> {
+  now = read_time()
+  database.read(request, state => {
+    viewer = access.viewer_for(caller)
+    viewer.require_adviser(state)
+    var finder = collisions.Finder()
+    rows = state.sittings.all_by(it => it.unfinished_student)
+    paging.of(rows.page(wanted.from, wanted.limit, (key, _) => {
+      if not viewer.advises(state, key.1) or not finder.has_collision(state, key, now) {
+        return none
+      }
+
+      sitting_view.of(state, key, now)
+    }))
   })
 }
 

@@ -1,6 +1,8 @@
 // These tests break each rule in `State.rules` on purpose. The routes never do, so nothing else
 // would notice if a rule were weakened.
 
+pub fn empty_state() -> State { State {} }
+
 pub fn sample() -> State {
   var state = State {}
   state.people.insert("ada", Person { name: "ada", position: :adviser })
