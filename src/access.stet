@@ -130,12 +130,14 @@ pub fn exam_to_manage(state: State, viewer: Viewer, exam_id: Str) -> Exam {
 // What someone is to a sitting. A manager is its instructor or the registrar.
 type Relation = student | reader | adviser | manager
 
-pub type Action = view | sit | record_failure | resume | close | withdraw
+// To arrange a sitting is to name its stand-in.
+pub type Action = view | sit | record_failure | resume | close | withdraw | arrange
 
 table may(relation: Relation, action: Action) -> Bool {
   _                   | :view           => true
   :student            | :sit or :resume => true
   :reader or :adviser | :record_failure => true
+  :adviser            | :arrange        => true
   :manager            | :record_failure or :resume or :close or :withdraw => true
   _                   | _               => false
 }
@@ -160,7 +162,7 @@ fn Viewer.relations(self, state: State, key: SittingKey) -> List<Relation> {
   if @id == student_id { return [:student] }
 
   var relations = List<Relation>()
-  if state.grants_of(student_id).reader == @id { relations.push(:reader) }
+  if state.reader_in(key) == @id { relations.push(:reader) }
   if state.advises(@id, student_id) { relations.push(:adviser) }
   if @manages(state, state.exam(exam_id)) { relations.push(:manager) }
   relations
@@ -182,11 +184,22 @@ pub fn sitting_for(
   claim if state.id_of(student) is some(id) and state.sittings.row((exam_id, id)) is not none {
     if viewer.id == id {
       succeeds == (action is :view | :sit | :resume)
-    } else if state.grants.row(id)?.reader == viewer.id or state.advises(viewer.id, id) {
+    } else if serves(state, (exam_id, id), viewer.id, :reader) or state.advises(viewer.id, id) {
       succeeds or action is not :record_failure
     } else {
       true
     }
+  }
+
+  claim if succeeds and action is :arrange { state.advises(viewer.id, result.1) }
+
+  // While she has a stand-in, being her usual reader gets nobody in.
+  claim if succeeds and state.sittings.row(result)?.stand_in is some(stand_in) {
+    viewer.id == stand_in
+      or viewer.id == result.1
+      or state.advises(viewer.id, result.1)
+      or viewer.is_registrar
+      or state.exams.row(exam_id)?.instructor == viewer.id
   }
 
   key: SittingKey = (exam_id, error.found(state.id_of(student)))

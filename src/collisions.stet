@@ -24,7 +24,7 @@ pub fn of(state: State, key: SittingKey, now: Moment) -> List<Collision> {
   // So is every moment for which her reader may be needed in someone else's sitting.
   claim every other: SittingKey {
     every moment: Moment {
-      if state.grants.row(key.1)?.reader is some(reader)
+      if state.reader_in(key) is some(reader)
           and other.1 != key.1
           and attends(state, reader, other)
           and overlap_at(state, key, other, now, moment) {
@@ -125,13 +125,20 @@ fn sittings_to_attend(state: State, person_id: Str) -> List<SittingKey> {
 
   students = students_read_for(state, person_id)
   var keys = state.unfinished_sittings(person_id)
+  keys.append(state.sittings.all_with_key(it => it.unfinished_stand_in, person_id).keys())
   for done, student_id in students {
     invariant every key: SittingKey {
       keys.has(key)
-        == (is_unfinished(state, key) and (key.1 == person_id or students[..done].has(key.1)))
+        == (is_unfinished(state, key)
+          and (key.1 == person_id or match state.sittings.row(key)?.stand_in {
+            some(stand_in) => stand_in == person_id
+            none => students[..done].has(key.1)
+          }))
     }
 
-    keys.append(state.unfinished_sittings(student_id))
+    keys.append(
+      state.sittings.all_with_key(it => it.unfinished_without_stand_in, student_id).keys()
+    )
   }
 
   keys
@@ -150,7 +157,8 @@ spec fn is_unfinished(state: State, key: SittingKey) -> Bool {
 }
 
 spec fn attends(state: State, person_id: Str, key: SittingKey) -> Bool {
-  is_unfinished(state, key) and (key.1 == person_id or state.grants.row(key.1)?.reader == person_id)
+  is_unfinished(state, key)
+    and (key.1 == person_id or windows.serves(state, key, person_id, :reader))
 }
 
 spec fn overlap_at(

@@ -7,7 +7,8 @@ import ./windows { Role, students_served }
 // Whether anyone around this sitting has roles in its exam that don't go together.
 pub fn exist_in(state: State, key: SittingKey) -> Bool {
   (exam_id, student_id) = key
-  people = state.grants_of(student_id).helpers() + [student_id, state.exam(exam_id).instructor]
+  var people = state.grants_of(student_id).helpers() + [student_id, state.exam(exam_id).instructor]
+  if state.sitting(key).stand_in is some(stand_in) { people.push(stand_in) }
   not state.is_over(exam_id) and people.any(person_id => has_conflict(state, exam_id, person_id))
 }
 

@@ -1,6 +1,6 @@
 // Helpers for the scenes of a finals week, in which an adviser clears collisions.
 import json
-import server/scenarios { TestClient }
+import server/scenarios { Reply, TestClient }
 import ./campus { Campus, open_campus }
 
 // Maya and Ben have time and a half for writing, and Rita reads for both. Maya also has half an
@@ -48,4 +48,8 @@ pub fn collisions_in(client: TestClient, sitting: Str) -> List<Text> {
     (from, until) = (reply.text_at("collisions.{i}.from"), reply.text_at("collisions.{i}.until"))
     "{reply.text_at("collisions.{i}.role")} {from[11..16]}-{until[11..16]}"
   })
+}
+
+pub fn name_stand_in(client: TestClient, sitting: Str, name: Str) -> Reply {
+  client.put("{sitting}/reader", json.object().put("reader", name).finish())
 }

@@ -19,6 +19,7 @@ import ./privacy
 import ./questions
 import ./sittings
 import ./staff
+import ./stand_ins
 import ./state { database }
 import ./students
 
@@ -39,6 +40,7 @@ fn add_routes(edit router: http.Router<Text>) {
   exams.add_routes(edit router)
   sittings.add_routes(edit router)
   clock.add_routes(edit router)
+  stand_ins.add_routes(edit router)
   questions.add_routes(edit router)
   notes.add_routes(edit router)
   router.health("/healthz", () => true)

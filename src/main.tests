@@ -9,6 +9,7 @@ import ./campus {
   appoint, chemistry, end_exam, enroll, enter_exam, log_in, mayas_grants, open_campus, sections_for,
   sign_up, step, with_server,
 }
+import ./finals { name_stand_in }
 
 with scenarios
 
@@ -204,6 +205,11 @@ fn set_up_customer(name: Str) -> Customer {
 
   expect instructor.delete(enroll(instructor, exams[2], name)).status() == 204
   sittings = exams.map(exam => enroll(instructor, exam, name))
+  stand_in = sign_up("{name}-stand-in")
+  expect name_stand_in(adviser, sittings[0], "{name}-stand-in").status() == 200
+  expect adviser.delete("{sittings[0]}/reader").status() == 200
+  expect name_stand_in(adviser, sittings[0], "{name}-stand-in").status() == 200
+
   for (client, which, action, phase) in [
     (student, 0, "begin", "working"),
     (student, 0, "hand-in", "finished"),
@@ -220,7 +226,7 @@ fn set_up_customer(name: Str) -> Customer {
   expect sections_for(tutor, exams[0]) == 3 and sections_for(preparer, exams[2]) == 1
   spare = log_in(name)
   Customer {
-    people: [student, adviser, instructor, reader, preparer, tutor],
+    people: [student, adviser, instructor, reader, preparer, tutor, stand_in],
     staff: [registrar],
     staff_only: ["PUT /people/:name/position", "PUT /students/:student/adviser"],
     refused: [(instructor, "/students/*"), (tutor, "/students/:student/reasons")],
@@ -240,6 +246,7 @@ test "each route keeps one student's circle from another's" {
     :shared_input("PUT /students/:student/grants", "reader"),
     :shared_input("PUT /students/:student/grants", "preparer"),
     :shared_input("PUT /students/:student/grants", "tutor"),
+    :shared_input("PUT /exams/:exam/sittings/:student/reader", "reader"),
   ])
 }
 

@@ -115,7 +115,8 @@ fn enroll(
     require_may_sit(state, key, managed)
     viewer.require_not_student(key)
     status: u16 = if state.sittings.has(key) { 200 } else { 201 }
-    state.sittings.put(key, Sitting { starts_at: new.starts_at else managed.starts_at })
+    stand_in = state.sittings.get(key)?.stand_in
+    state.sittings.put(key, Sitting { starts_at: new.starts_at else managed.starts_at, stand_in })
     http.json_of(status, sitting_view.of(state, key, tx.now))
   })
 }

@@ -62,8 +62,9 @@ pub data PaperSection { kind: Kind, questions: List<LongText> }
 // The ids of an exam and of a student.
 pub type SittingKey = (Text, Text)
 
-// One student's entitlement to sit one exam.
-pub data Sitting { starts_at: StartTime, timer: Timer? = none }
+// One student's entitlement to sit one exam. `stand_in` is the account id of whoever reads for her
+// in it, in place of her usual reader.
+pub data Sitting { starts_at: StartTime, timer: Timer? = none, stand_in: Text? = none }
 
 pub fn Sitting.is_finished(self) -> Bool { @timer is some(timer) and timer.finished_at is not none }
 
@@ -71,14 +72,22 @@ pub data SittingIndexes {
   student: store.Index<Text>,
   unfinished_student: store.Index<Text>,
   unfinished_exam: store.Index<Text>,
+  stand_in: store.Index<Text>,
+  unfinished_stand_in: store.Index<Text>,
+  unfinished_without_stand_in: store.Index<Text>,  // by student
 }
 
 pub SittingIndexes is store.Indexes<SittingKey, Sitting> {
   fn add_keys(edit self, key: SittingKey, sitting: Sitting) {
     @student.add(key.1)
+    if sitting.stand_in is some(reader) { @stand_in.add(reader) }
     if sitting.timer?.finished_at is none {
       @unfinished_student.add(key.1)
       @unfinished_exam.add(key.0)
+      match sitting.stand_in {
+        some(reader) => @unfinished_stand_in.add(reader)
+        none => @unfinished_without_stand_in.add(key.1)
+      }
     }
   }
 }
@@ -220,6 +229,16 @@ pub State is saved_state.Stored {
     kept_schedule = tx.keeps_rule("nobody enrolls, moves or withdraws themselves", set_by_another)
     proved require kept_schedule
 
+    named_by_adviser = sittings.all_changes(before.sittings, ((_, student), earlier, later) => {
+      changed = later else return true
+      changed.stand_in == earlier?.stand_in
+        or (before.advises(tx.user_id, student) and not changed.is_finished())
+    })
+
+    kept_stand_in =
+      tx.keeps_rule("only her adviser changes her stand-in, until she finishes", named_by_adviser)
+    proved require kept_stand_in
+
     time_is_kept = sittings.all_changes(before.sittings, ((_, student), earlier, later) => {
       keeps_her_time(earlier?.timer, later?.timer, tx.user_id == student, tx.now)
     })
@@ -235,9 +254,9 @@ pub State is saved_state.Stored {
     kept_stops = tx.keeps_rule("her breaks and failures stay as they were recorded", stops_stay)
     proved require kept_stops
 
-    breaks_fit = sittings.all_changes(before.sittings, (_, _, later) => {
+    breaks_fit = sittings.all_changes(before.sittings, (_, earlier, later) => {
       timer = later?.timer else return true
-      timer.break_fits_rest(tx.now)
+      earlier?.timer == timer or timer.break_fits_rest(tx.now)
     })
 
     kept_breaks = tx.keeps_rule("her break lasts for just the rest that she has left", breaks_fit)
@@ -435,10 +454,11 @@ pub proof fn clocks_stay_apart(state: State, now: Moment, later: Moment) {
 
 fn guard_roles(before: State, after: State, edit tx: Tx) {
   State { grants, sittings, .. } = after
-  roles_are_apart = sittings.all_changes(
-    before.sittings,
-    (key, earlier, _) => earlier is not none or not conflicts.exist_in(after, key),
-  )
+  roles_are_apart = sittings.all_changes(before.sittings, (key, earlier, later) => {
+    changed = later else return true
+    has_same_people = earlier is some(sitting) and sitting.stand_in == changed.stand_in
+    has_same_people or not conflicts.exist_in(after, key)
+  })
     and grants.all_changes(before.grants, (student, _, _) => {
       sittings
         .all_with_key(it => it.student, student)
@@ -591,6 +611,16 @@ pub fn State.sitting(self, key: SittingKey) -> Sitting {
   @sittings.get(key) else panic("the key was found in this state")
 }
 
+pub fn State.reader_in(self, key: SittingKey) -> Text? {
+  // While she has a stand-in, her grants count for nothing.
+  claim result == match @sittings.row(key)?.stand_in {
+    some(stand_in) => some(stand_in)
+    none => @grants.row(key.1)?.reader
+  }
+
+  @sittings.get(key)?.stand_in else @grants_of(key.1).reader
+}
+
 pub fn State.unfinished_sittings(self, student_id: Str) -> List<SittingKey> {
   claim every key: SittingKey {
     result.has(key)
@@ -716,7 +746,7 @@ pub fn State.timing(self, key: SittingKey) -> Timing {
     and result.timer == sitting.timer
     and result.allowance == (sitting.timer?.allowance else @granted_allowance(key))
 
-  Sitting { starts_at, timer } = @sitting(key)
+  Sitting { starts_at, timer, .. } = @sitting(key)
   Timing { starts_at, allowance: timer?.allowance else @granted_allowance(key), timer }
 }
 

@@ -134,6 +134,20 @@ test "nobody enrolls, moves or withdraws themselves" {
   }) == (user == "ivan")
 }
 
+fn set_stand_in(edit state: State, take stand_in: Text?) {
+  _ = state.sittings.update(("exam", "maya"), sitting => { sitting.stand_in = stand_in })
+}
+
+test "only her adviser changes her stand-in, until she finishes" {
+  (user, is_finished) = (each("ada", "maya", "ivan", "registrar"), each(false, true))
+  var before = if is_finished { all_finished() } else { sample() }
+  for stand_in in [some("sam"), some("rita"), none] {
+    expect is_allowed_in(before, user, state => set_stand_in(edit state, stand_in))
+      == (user == "ada" and not is_finished)
+    set_stand_in(edit before, stand_in)
+  }
+}
+
 test "nobody else starts her clock or cuts her time short" {
   expect is_allowed("maya", state => set_timer(edit state, "maya", handed_in()))
   expect not is_allowed("ivan", state => set_timer(edit state, "maya", handed_in()))

@@ -15,7 +15,7 @@ pub fn time_of(tick: Tick) -> Moment { Moment.epoch() + tick * 500ms }
 
 pub data Terms { rest: Brief, gap: Brief, reader: Name? }
 pub type Progress = not_begun | begun | handed_in
-pub data Entry { student: Name, start: Tick, length: Brief, progress: Progress }
+pub data Entry { student: Name, start: Tick, length: Brief, progress: Progress, stand_in: Name? }
 
 pub data Timetable { terms: [Terms; 3], entries: List<Entry>, tick: Tick }
 
@@ -39,7 +39,11 @@ pub fn Timetable.state(self) -> State {
     starts_at = time_of(entry.start)
     sections: List<Section> = [Section { kind: :diagram, seconds: entry.length + 1 }]
     state.exams.insert(key.0, Exam { instructor: "ivan", title: "Quiz", starts_at, sections })
-    state.sittings.insert(key, Sitting { starts_at })
+    state.sittings.insert(key, Sitting {
+      starts_at,
+      stand_in: helper_for(entry.student, entry.stand_in),
+    })
+
     if entry.progress is :not_begun or @now() < starts_at { continue }
 
     var timer = Timer(starts_at, state.timing(key).allowance)

@@ -17,7 +17,7 @@ pub fn holder(state: State, key: SittingKey, role: Role) -> Text? {
   granted = state.grants_of(student_id)
   match role {
     :student => student_id
-    :reader => granted.reader
+    :reader => state.reader_in(key)
     :preparer => if has_diagrams(state, exam_id) { granted.preparer } else { none }
     :tutor => granted.tutor
   }
@@ -37,10 +37,10 @@ pub fn students_served(state: State, exam_id: Str, person_id: Str, role: Role) -
     result.has(student_id) == serves(state, (exam_id, student_id), person_id, role)
   }
 
-  candidates: List<Text> = if role is :student {
-    [person_id]
-  } else {
-    state.students_helped_by(person_id)
+  candidates: List<Text> = match role {
+    :student => [person_id]
+    :reader => state.students_helped_by(person_id) + stood_in_for(state, exam_id, person_id)
+    :preparer | :tutor => state.students_helped_by(person_id)
   }
 
   candidates.filter(student_id => {
@@ -49,11 +49,16 @@ pub fn students_served(state: State, exam_id: Str, person_id: Str, role: Role) -
   })
 }
 
+// The students in this exam whose stand-in this person is.
+fn stood_in_for(state: State, exam_id: Str, person_id: Str) -> List<Text> {
+  state.sittings.all_with_key(it => it.stand_in, person_id).under(exam_id).keys().map(key => key.1)
+}
+
 pub spec fn serves(state: State, key: SittingKey, person_id: Str, role: Role) -> Bool {
   granted = state.grants.row(key.1)
   state.sittings.row(key) is not none and match role {
     :student => key.1 == person_id
-    :reader => granted?.reader == person_id
+    :reader => (state.sittings.row(key)?.stand_in else granted?.reader) == person_id
     :preparer => granted?.preparer == person_id
       and state.exams.row(key.0) is some(exam)
       and exam.sections.any(section => section.kind is :diagram)
