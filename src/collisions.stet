@@ -124,8 +124,7 @@ fn sittings_to_attend(state: State, person_id: Str) -> List<SittingKey> {
   claim every key: SittingKey { result.has(key) == attends(state, person_id, key) }
 
   students = students_read_for(state, person_id)
-  var keys = state.unfinished_sittings(person_id)
-  keys.append(state.sittings.all_with_key(it => it.unfinished_stand_in, person_id).keys())
+  var keys = state.unfinished_sittings(person_id) + state.stand_in_duties(person_id)
   for done, student_id in students {
     invariant every key: SittingKey {
       keys.has(key)
@@ -149,7 +148,7 @@ fn students_read_for(state: State, person_id: Str) -> List<Text> {
     result.has(id) == (state.grants.row(id)?.reader == person_id)
   }
 
-  state.students_helped_by(person_id).filter(id => state.grants_of(id).reader == person_id)
+  state.students_assigned_to(person_id).filter(id => state.grants_of(id).reader == person_id)
 }
 
 spec fn is_unfinished(state: State, key: SittingKey) -> Bool {

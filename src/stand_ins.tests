@@ -31,6 +31,7 @@ test "a stand-in clears a reader's collision, and goes when she's withdrawn" {
       expect reader_of(sam, his) == "sam" and sam.get(his).text_at("grants.reader") == "rita"
       expect [hers, his].all(it => collisions_in(people.ada, it).is_empty())
       expect people.rita.get(his).status() == 404
+      expect sam.get("/me").json_at("helps") == `["ben"]`
       kill()
       start([])
     }
@@ -38,6 +39,7 @@ test "a stand-in clears a reader's collision, and goes when she's withdrawn" {
     expect people.ivan.delete(his).status() == 204
     _ = enroll(people.ivan, exam, "ben")
     expect reader_of(people.rita, his) == "rita" and sam.get(his).status() == 404
+    expect sam.get("/me").json_at("helps") == "[]"
     expect [hers, his].all(it => collisions_in(people.ada, it) == ["reader 09:00-12:00"])
   })
 }
@@ -47,7 +49,8 @@ test "a stand-in takes over while she sits" {
     (people, sam) = (open_finals(), sign_up("sam"))
     chemistry = enter_final(people.ivan, at_once)
     hers = enroll(people.ivan, chemistry, "maya")
-    later = enroll(people.ivan, enter_final(people.ivan, at("12:00")), "maya")
+    physics = enter_final(people.ivan, at("12:00"))
+    later = enroll(people.ivan, physics, "maya")
     expect people.maya.put("/students/maya/shares/sam", "").status() == 204
     expect step(people.maya, hers, "begin") == "working"
     expect sections_for(people.rita, chemistry) == 1
@@ -58,6 +61,11 @@ test "a stand-in takes over while she sits" {
     expect sam.get("/students/maya/notes").status() == 200 and sections_for(sam, chemistry) == 1
     refused = sam.get("/students/maya/notes")
     expect refused.status() == 403 and refused.text_at("error") == "saw_exam"
+    for (reader, exam) in [(sam, chemistry), (people.rita, physics)] {
+      listed = reader.get("/students/maya/windows")
+      expect listed.int_at("items.size") == 1 and "/exams/{listed.text_at("items.0.exam")}" == exam
+    }
+
     expect sam.get(later).status() == 404
     expect step(sam, hers, "failures") == "interrupted" and sections_for(sam, chemistry) == 0
 
@@ -69,6 +77,8 @@ test "a stand-in takes over while she sits" {
 
     expect reader_of(sam, hers) == "sam" and sections_for(sam, chemistry) == 0
     expect people.rita.get(hers).status() == 404
+    expect sam.get("/me").json_at("helps") == "[]"
+    expect sam.get("/students/maya/windows").status() == 404
   })
 }
 
@@ -110,6 +120,19 @@ test "only her adviser names or removes a stand-in, who stays through a move or 
     expect reader_of(sam, hers) == "sam"
     expect people.ada.delete("{hers}/reader").int_at("windows.size") == 1
     expect name_stand_in(people.ada, hers, "pat").text_at("windows.1.person") == "pat"
+  })
+}
+
+test "someone who helps her in several ways has her once among their students" {
+  with_server(() => {
+    people = open_finals()
+    for start_time in [at("09:00"), at("15:00")] {
+      hers = enroll(people.ivan, enter_final(people.ivan, start_time), "maya")
+      expect name_stand_in(people.ada, hers, "rita").status() == 200
+    }
+
+    expect people.rita.get("/me").json_at("helps") == `["maya","ben"]`
+    expect people.ada.get("/collisions").json_at("items") == "[]"
   })
 }
 

@@ -495,8 +495,12 @@ fn guard_quotas(before: State, after: State, edit tx: Tx) {
 
   helpers_fit = grants.all_changes(before.grants, (_, _, later) => {
     granted = later else return true
-    granted.helpers().all(helper => grants.count_by(it => it.helper, helper) <= 200)
+    granted.helpers().all(helper => after.students_helped_by(helper).size <= 200)
   })
+    and sittings.all_changes(before.sittings, (_, earlier, later) => {
+      stand_in = later?.stand_in else return true
+      earlier?.stand_in == stand_in or after.students_helped_by(stand_in).size <= 200
+    })
 
   tx.guard_rule(
     "the quota of students helped",
@@ -735,9 +739,19 @@ pub fn State.has_seen_her_exam(self, id: Str, student_id: Str) -> Bool {
   id != student_id and @exams_ahead(student_id).any(exam_id => @sightings.has((exam_id, id)))
 }
 
-// The students whose reader, preparer or tutor this person is.
-pub fn State.students_helped_by(self, id: Str) -> List<Text> {
+// The students whose grants name this person as their reader, preparer or tutor.
+pub fn State.students_assigned_to(self, id: Str) -> List<Text> {
   @grants.all_with_key(it => it.helper, id).keys()
+}
+
+// The unfinished sittings in which this person is the stand-in.
+pub fn State.stand_in_duties(self, id: Str) -> List<SittingKey> {
+  @sittings.all_with_key(it => it.unfinished_stand_in, id).keys()
+}
+
+// The students of both kinds, each just once.
+pub fn State.students_helped_by(self, id: Str) -> List<Text> {
+  Set.of(@students_assigned_to(id) + @stand_in_duties(id).map(key => key.1)).keys()
 }
 
 pub fn State.timing(self, key: SittingKey) -> Timing {

@@ -391,6 +391,22 @@ test "a person helps at most 200 students" {
   expect (tx.broken_rule is none) == (count == 200)
 }
 
+test "a stand-in's students count toward the 200, each once and until she has finished" {
+  (count, is_finished) = (each(199, 200), each(false, true))
+  var before = sample()
+  for i in 0..100 { before.grants.put("{i}", Grants { reader: "sam" }) }
+  timer = if is_finished { some(handed_in()) } else { none }
+  for i in 50..count {
+    sitting = Sitting { starts_at: Moment.epoch(), timer, stand_in: "sam" }
+    for exam_id in ["one", "two"] { before.sittings.insert((exam_id, "{i}"), sitting) }
+  }
+
+  has_room = count == 199 or is_finished
+  expect is_allowed_in(before, "ada", state => set_stand_in(edit state, "sam")) == has_room
+  expect is_allowed_in(before, "ada", state => state.grants.put("maya", Grants { reader: "sam" }))
+    == has_room
+}
+
 fn add_notes(edit state: State, student: Str, count: Int) {
   note = Private(student, Note { author: "tom", written_at: Moment.epoch(), text: "Revise." })
   for i in 0..count { state.notes.insert((student, "{i}"), note) }

@@ -39,8 +39,8 @@ pub fn students_served(state: State, exam_id: Str, person_id: Str, role: Role) -
 
   candidates: List<Text> = match role {
     :student => [person_id]
-    :reader => state.students_helped_by(person_id) + stood_in_for(state, exam_id, person_id)
-    :preparer | :tutor => state.students_helped_by(person_id)
+    :reader => state.students_assigned_to(person_id) + stood_in_for(state, exam_id, person_id)
+    :preparer | :tutor => state.students_assigned_to(person_id)
   }
 
   candidates.filter(student_id => {
