@@ -7,12 +7,15 @@ import server/verbs { Verbs }
 import ./access
 import ./paging { Page, Wanted }
 import ./sections { Kind, Section, SectionSeconds }
-import ./state { database, Exam, LongText, Paper, PaperSection, StartTime, State, Title }
+import ./state { database, Exam, Leeway, LongText, Paper, PaperSection, StartTime, State, Title }
 
 pub fn add_routes(edit router: http.Router<Text>) {
   router.read("GET /exams", list)
   router.read("GET /exams/:exam", show)
   router.write("POST /exams/:exam/end", end)
+
+  // allow(mass-assignment): Its instructor sets the whole of a leeway.
+  router.write("PUT /exams/:exam/leeway", set_leeway)
   router.with(http.Options { max_body: 1 << 20 }, group => group.write("POST /exams", create))
 }
 
@@ -28,6 +31,7 @@ data ExamView {
   instructor: Text,
   starts_at: Moment,
   ended_at: Moment?,
+  leeway: Leeway?,
   sections: List<Section>,
 }
 
@@ -36,7 +40,8 @@ ExamView is Json { writes_null = true }
 fn view(state: State, id: Str, exam: Exam) -> ExamView {
   Exam { title, starts_at, sections, .. } = exam
   instructor = state.name_of(exam.instructor)
-  ExamView { id, title, instructor, starts_at, ended_at: state.endings.get(id), sections }
+  (ended_at, leeway) = (state.endings.get(id), state.leeways.get(id))
+  ExamView { id, title, instructor, starts_at, ended_at, leeway, sections }
 }
 
 fn create(caller: SignedIn<Text>, request: Request, new: NewExam) -> Response {
@@ -84,6 +89,14 @@ fn list(caller: SignedIn<Text>, request: Request, wanted: Wanted) -> Page<ExamVi
 fn show(caller: SignedIn<Text>, exam: Str) -> ExamView {
   state = database.state()
   view(state, exam, access.exam_to_manage(state, access.viewer_for(caller), exam))
+}
+
+fn set_leeway(caller: SignedIn<Text>, request: Request, exam: Str, leeway: Leeway) -> Response {
+  database.write(request, caller, (state, tx) => {
+    managed = access.exam_to_manage(state, access.writer_for(tx), exam)
+    state.leeways.put(exam, leeway)
+    http.json_of(200, view(state, exam, managed))
+  })
 }
 
 // Says that nobody is left to sit the exam.

@@ -3,6 +3,7 @@ import ./campus {
   appoint, begin_and_hand_in, chemistry, end_exam, enroll, open_plain_campus, skip_to, enter_exam,
   enter_short_exam, log_in, open_campus, with_server,
 }
+import ./finals { at, between, enter_final, give_leeway, open_finals }
 
 with scenarios
 
@@ -90,5 +91,34 @@ test "the registrar lists every instructor's exams, and can end one whose instru
     rest = registrar.get("/exams?from={first.text_at("next")}")
     expect rest.int_at("items.size") == 1 and rest.text_at("items.0.instructor") == "other"
     _ = end_exam(registrar, exam)
+  })
+}
+
+test "its instructor or the registrar gives an exam leeway, which moves and binds neither" {
+  with_server(() => {
+    people = open_finals()
+    exam = enter_final(people.ivan, at("12:00"))
+    hers = enroll(people.ivan, exam, "maya")
+    expect [exam, hers].all(path => people.ivan.get(path).json_at("leeway") == "null")
+
+    give_leeway(people.ivan, exam, at("08:00"), at("13:00"))
+    expect people.ada.get(hers).json_at("leeway") == between(at("08:00"), at("13:00"))
+    give_leeway(log_in("registrar"), exam, at("08:00"), at("08:00"))
+    expect people.ada.get(hers).text_at("starts_at") == at("12:00")
+    expect people.ivan.put(hers, `{"starts_at":"2027-04-05T18:00:00Z"}`).text_at("starts_at")
+      == at("18:00")
+
+    path = "{exam}/leeway"
+    for outsider in [people.maya, people.ada, appoint("other", "instructor")] {
+      expect outsider.put(path, between(at("08:00"), at("13:00"))).status() == 404
+    }
+
+    for body in [between(at("13:00"), at("12:59")), `{"from":"2027-04-05T08:00:00Z"}`] {
+      expect people.ivan.put(path, body).status() == 400
+    }
+
+    kill()
+    start([])
+    expect people.ivan.get(exam).json_at("leeway") == between(at("08:00"), at("08:00"))
   })
 }

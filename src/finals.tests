@@ -53,3 +53,12 @@ pub fn collisions_in(client: TestClient, sitting: Str) -> List<Text> {
 pub fn name_stand_in(client: TestClient, sitting: Str, name: Str) -> Reply {
   client.put("{sitting}/reader", json.object().put("reader", name).finish())
 }
+
+pub fn between(from: Str, until: Str) -> Text {
+  json.object().put("from", from).put("until", until).finish()
+}
+
+pub fn give_leeway(manager: TestClient, exam: Str, from: Str, until: Str) {
+  expect manager.put("{exam}/leeway", between(from, until)).json_at("leeway")
+    == between(from, until)
+}

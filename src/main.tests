@@ -9,7 +9,7 @@ import ./campus {
   appoint, chemistry, end_exam, enroll, enter_exam, log_in, mayas_grants, open_campus, sections_for,
   sign_up, step, with_server,
 }
-import ./finals { name_stand_in }
+import ./finals { give_leeway, name_stand_in }
 
 with scenarios
 
@@ -205,6 +205,7 @@ fn set_up_customer(name: Str) -> Customer {
 
   expect instructor.delete(enroll(instructor, exams[2], name)).status() == 204
   sittings = exams.map(exam => enroll(instructor, exam, name))
+  give_leeway(instructor, exams[2], "2027-03-01T09:00:00.000Z", "2027-03-02T09:00:00.000Z")
   stand_in = sign_up("{name}-stand-in")
   expect name_stand_in(adviser, sittings[0], "{name}-stand-in").status() == 200
   expect adviser.delete("{sittings[0]}/reader").status() == 200

@@ -1,7 +1,7 @@
 // What is shown of a sitting. Everyone who may see it gets the same, including her instructor.
 import json { Json }
 import ./collisions { Collision }
-import ./state { SittingKey, State }
+import ./state { Leeway, SittingKey, State }
 import ./stops { Stop, StopKind }
 import ./students { NamedGrants }
 import ./timer { Phase }
@@ -13,6 +13,7 @@ pub data SittingView {
   student: Text,
   phase: Phase,
   starts_at: Moment,
+  leeway: Leeway?,
   began_at: Moment?,
   deadline: Moment,
   finished_at: Moment?,
@@ -44,6 +45,7 @@ pub fn of(state: State, key: SittingKey, now: Moment) -> SittingView {
     student: state.name_of(student_id),
     phase: timing.phase(now),
     starts_at: timing.starts_at,
+    leeway: state.leeways.get(exam_id),
     began_at: timing.timer?.began_at,
     deadline: timing.deadline(now),
     finished_at: timing.timer?.finished_at,

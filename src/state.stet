@@ -55,6 +55,12 @@ pub ExamIndexes is store.Indexes<Text, Exam> {
   fn add_keys(edit self, _id: Text, exam: Exam) { @instructor.add(exam.instructor) }
 }
 
+// The earliest and the latest start that an adviser may book in an exam.
+pub data Leeway { from: StartTime, until: StartTime }
+  where from <= until, "can't have an `until` before its `from`"
+
+pub Leeway is Json
+
 // An exam's questions.
 pub data Paper { sections: List<PaperSection> }
 pub data PaperSection { kind: Kind, questions: List<LongText> }
@@ -111,6 +117,7 @@ pub type State {
   pub exams: store.Table<Text, Exam, store.InMemory, ExamIndexes> = store.Table(),
   pub papers: store.Table<Text, Private<Paper>> = store.Table(),
   pub endings: store.Table<Text, Moment> = store.Table(),  // when it was ended
+  pub leeways: store.Table<Text, Leeway> = store.Table(),
 
   // When each person first had any of an exam's questions, by exam and person.
   pub sightings: store.Table<(Text, Text), Moment> = store.Table(),
@@ -146,6 +153,7 @@ pub State is saved_state.Stored {
       exams,
       papers,
       endings,
+      leeways,
       sightings,
       sittings,
       withdrawals,
@@ -297,6 +305,14 @@ pub State is saved_state.Stored {
 
     kept_ender = tx.keeps_rule("only its instructor or the registrar ends an exam", ended_by_staff)
     proved require kept_ender
+
+    given_by_staff = leeways.all_changes(before.leeways, (exam_id, _, _) => {
+      before.exams.get(exam_id) is some(exam)
+        and (tx.role >= registrar_role or before.teaches(tx.user_id, exam))
+    })
+
+    kept_leeway = tx.keeps_rule("only its instructor or the registrar gives leeway", given_by_staff)
+    proved require kept_leeway
 
     enrolled_unseen = sittings.all_changes(before.sittings, (key, earlier, _) => {
       earlier is not none or not (sightings.has(key) or after.tutor_has_seen(key))

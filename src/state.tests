@@ -333,6 +333,18 @@ test "only its instructor or the registrar ends an exam" {
   expect may_end(before, user) == (user == "ivan" or user == "registrar")
 }
 
+test "only its instructor or the registrar gives leeway" {
+  var before = sample()
+  for id in ["ivan", "other"] {
+    before.people.insert(id, Person { name: id, position: :instructor })
+  }
+
+  user = each("ivan", "registrar", "other", "maya", "ada")
+  leeway = Leeway { from: Moment.epoch(), until: Moment.epoch() }
+  expect is_allowed_in(before, user, state => state.leeways.put("exam", leeway))
+    == (user == "ivan" or user == "registrar")
+}
+
 test "nobody is left to sit an exam that has ended" {
   expect may_end(all_finished(), "registrar")
   expect not may_end(sample(), "registrar")
