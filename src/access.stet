@@ -132,7 +132,7 @@ pub fn exam_to_manage(state: State, viewer: Viewer, exam_id: Str) -> Exam {
 // What someone is to a sitting. A manager is its instructor or the registrar.
 type Relation = student | reader | adviser | manager
 
-// To arrange a sitting is to name its stand-in.
+// To arrange a sitting is to book it, or to name its stand-in.
 pub type Action = view | sit | record_failure | resume | close | withdraw | arrange
 
 table may(relation: Relation, action: Action) -> Bool {

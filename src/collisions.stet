@@ -43,16 +43,29 @@ pub fn of(state: State, key: SittingKey, now: Moment) -> List<Collision> {
   }
 
   needed = state.timing(key).time_needed(now, 0s) else return []
-  hers = sittings_to_attend(state, key.1).filter(other => other != key)
-
-  // Her reader collides wherever she does, which isn't worth saying twice.
-  readers: List<SittingKey> = match windows.holder(state, key, :reader) {
-    some(reader) => sittings_to_attend(state, reader).filter(other => other.1 != key.1)
-    none => []
-  }
-
+  (hers, readers) = (her_others(state, key), her_readers_others(state, key))
   hers.filter_map(other => collision(state, key, needed, :student, other, now))
     + readers.filter_map(other => collision(state, key, needed, :reader, other, now))
+}
+
+// The other sittings that need her.
+fn her_others(state: State, key: SittingKey) -> List<SittingKey> {
+  sittings_to_attend(state, key.1).filter(other => other != key)
+}
+
+// Her reader collides wherever she does, which isn't worth saying twice.
+fn her_readers_others(state: State, key: SittingKey) -> List<SittingKey> {
+  reader = state.reader_in(key) else return []
+  sittings_to_attend(state, reader).filter(other => other.1 != key.1)
+}
+
+// The times that this sitting's work and rest have to stay clear of, wherever it's moved to.
+pub fn busy_times(state: State, key: SittingKey, now: Moment) -> List<Span> {
+  (her_others(state, key) + her_readers_others(state, key)).filter_map(other => {
+    gap = gap_between(state, key, other)
+    needed = try state.timing(other).time_needed(now, gap)
+    Span { ..needed, from: needed.from - gap }
+  })
 }
 
 fn collision(

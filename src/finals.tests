@@ -62,3 +62,13 @@ pub fn give_leeway(manager: TestClient, exam: Str, from: Str, until: Str) {
   expect manager.put("{exam}/leeway", between(from, until)).json_at("leeway")
     == between(from, until)
 }
+
+// Books a sitting, and returns its new start or the code of the refusal. Each period comes from
+// `between`.
+pub fn book_in(client: TestClient, sitting: Str, periods: [Text]) -> Text {
+  reply = client.post("{sitting}/book", booking_of(periods))
+  expect reply.status() == 200 or reply.status() == 409
+  reply.text_at(if reply.status() == 200 { "starts_at" } else { "error" })
+}
+
+pub fn booking_of(periods: [Text]) -> Text { `{"periods":[` + periods.join(",") + `]}` }

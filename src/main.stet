@@ -12,6 +12,7 @@ import server/private_rows
 import server/saved_state
 import ./access
 import ./accounts
+import ./booking
 import ./clock
 import ./exams
 import ./notes
@@ -41,6 +42,7 @@ fn add_routes(edit router: http.Router<Text>) {
   sittings.add_routes(edit router)
   clock.add_routes(edit router)
   stand_ins.add_routes(edit router)
+  booking.add_routes(edit router)
   questions.add_routes(edit router)
   notes.add_routes(edit router)
   router.health("/healthz", () => true)

@@ -9,7 +9,7 @@ import ./campus {
   appoint, chemistry, end_exam, enroll, enter_exam, log_in, mayas_grants, open_campus, sections_for,
   sign_up, step, with_server,
 }
-import ./finals { give_leeway, name_stand_in }
+import ./finals { between, book_in, give_leeway, name_stand_in }
 
 with scenarios
 
@@ -205,7 +205,10 @@ fn set_up_customer(name: Str) -> Customer {
 
   expect instructor.delete(enroll(instructor, exams[2], name)).status() == 204
   sittings = exams.map(exam => enroll(instructor, exam, name))
-  give_leeway(instructor, exams[2], "2027-03-01T09:00:00.000Z", "2027-03-02T09:00:00.000Z")
+  (earliest, latest) = ("2027-03-08T09:00:00.000Z", "2027-03-09T09:00:00.000Z")
+  give_leeway(instructor, exams[2], earliest, latest)
+  expect book_in(adviser, sittings[2], [between(earliest, latest)]) == earliest
+  expect instructor.put(sittings[2], `{}`).status() == 200
   stand_in = sign_up("{name}-stand-in")
   expect name_stand_in(adviser, sittings[0], "{name}-stand-in").status() == 200
   expect adviser.delete("{sittings[0]}/reader").status() == 200
@@ -225,6 +228,7 @@ fn set_up_customer(name: Str) -> Customer {
   expect step(reader, sittings[1], "failures", brief_failure(student, sittings[1])) == "working"
   _ = end_exam(instructor, exams[0])
   expect sections_for(tutor, exams[0]) == 3 and sections_for(preparer, exams[2]) == 1
+  expect [exams[2], "{exams[2]}/sittings"].all(path => instructor.get(path).status() == 200)
   spare = log_in(name)
   Customer {
     people: [student, adviser, instructor, reader, preparer, tutor, stand_in],

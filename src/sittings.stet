@@ -132,7 +132,7 @@ fn withdraw(caller: SignedIn<Text>, request: Request, exam: Str, student: Str) -
   })
 }
 
-fn require_not_begun(state: State, key: SittingKey) {
+pub fn require_not_begun(state: State, key: SittingKey) {
   if state.sittings.get(key)?.timer is not none {
     fail error.conflict("She has already begun.", code: "already_begun")
   }

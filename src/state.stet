@@ -237,6 +237,18 @@ pub State is saved_state.Stored {
     kept_schedule = tx.keeps_rule("nobody enrolls, moves or withdraws themselves", set_by_another)
     proved require kept_schedule
 
+    within_leeway = sittings.all_changes(before.sittings, ((exam, student), earlier, later) => {
+      start = later?.starts_at else return true
+      is_by_staff = tx.role >= registrar_role or exams.get(exam)?.instructor == tx.user_id
+      if earlier is none or earlier?.starts_at == start or is_by_staff { return true }
+      before.advises(tx.user_id, student)
+        and leeways.get(exam) is some(leeway)
+        and leeway.from <= start <= leeway.until
+    })
+
+    kept_booking = tx.keeps_rule("her adviser moves her only within the leeway", within_leeway)
+    proved require kept_booking
+
     named_by_adviser = sittings.all_changes(before.sittings, ((_, student), earlier, later) => {
       changed = later else return true
       changed.stand_in == earlier?.stand_in

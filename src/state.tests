@@ -134,6 +134,21 @@ test "nobody enrolls, moves or withdraws themselves" {
   }) == (user == "ivan")
 }
 
+test "her adviser moves her only within the leeway" {
+  var before = sample()
+  set_timer(edit before, "maya", none)
+  has_leeway = each(false, true)
+  leeway = Leeway { from: Moment.epoch() + 1h, until: Moment.epoch() + 2h }
+  if has_leeway { before.leeways.insert("exam", leeway) }
+
+  (user, offset) = (each("ada", "rita", "ivan", "registrar"), each(1h - 1us, 1h, 2h, 2h + 1us))
+  moved = Sitting { starts_at: Moment.epoch() + offset }
+  expect is_allowed_in(before, user, state => state.sittings.put(("exam", "maya"), moved))
+    == (user == "ivan"
+      or user == "registrar"
+      or (user == "ada" and has_leeway and 1h <= offset <= 2h))
+}
+
 fn set_stand_in(edit state: State, take stand_in: Text?) {
   _ = state.sittings.update(("exam", "maya"), sitting => { sitting.stand_in = stand_in })
 }

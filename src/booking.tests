@@ -1,0 +1,164 @@
+import tasks
+import server/scenarios { move_clock }
+import ./campus { appoint, enroll, log_in, skip_to, step, with_server }
+import ./finals {
+  at, between, book_in, booking_of, collisions_in, enter_final, give_leeway, grant, name_stand_in,
+  open_finals,
+}
+
+const next_midnight = "2027-04-06T00:00:00.000Z"
+
+fn whole_day() -> Text { between(at("00:00"), next_midnight) }
+
+test "a booking needs leeway, and one period that holds her work and rest" with scenarios {
+  with_server(() => {
+    people = open_finals()
+    grant(people, "maya", rest_seconds: 1_800, gap_seconds: 1_800)
+    first = enroll(people.ivan, enter_final(people.ivan, at("09:00")), "maya")
+    physics = enter_final(people.ivan, at("12:00"))
+    hers = enroll(people.ivan, physics, "maya")
+    expect book_in(people.ada, hers, [between(at("08:00"), at("18:00"))]) == "no_leeway"
+
+    give_leeway(people.ivan, physics, at("08:00"), at("13:00"))
+    expect book_in(people.ada, hers, [between(at("08:00"), at("16:00"))]) == "no_free_time"
+    halves = [between(at("08:00"), at("14:00")), between(at("14:00"), at("18:00"))]
+    expect book_in(people.ada, hers, halves) == "no_free_time"
+    expect people.ada.get(hers).text_at("starts_at") == at("12:00")
+
+    expect book_in(people.ada, hers, [between(at("08:00"), at("16:30"))]) == at("13:00")
+    expect people.ada.get("/collisions").json_at("items") == "[]"
+    expect people.ada.get(first).text_at("starts_at") == at("09:00")
+  })
+}
+
+test "only her adviser books, with 1 to 100 periods that each have a length" with scenarios {
+  with_server(() => {
+    people = open_finals()
+    exam = enter_final(people.ivan, at("09:00"))
+    hers = enroll(people.ivan, exam, "maya")
+    give_leeway(people.ivan, exam, at("10:00"), at("13:00"))
+    (path, body) = ("{hers}/book", booking_of([whole_day()]))
+    for insider in [people.maya, people.rita, people.ivan, log_in("registrar")] {
+      expect insider.post(path, body).status() == 403
+    }
+
+    for outsider in [people.tom, people.ben, appoint("other", "adviser")] {
+      expect outsider.post(path, body).status() == 404
+    }
+
+    for periods in [
+      List<Text>(),
+      List.filled(101, whole_day()),
+      [whole_day(), between(at("09:00"), at("09:00"))],
+      [between(at("18:00"), at("09:00"))],
+    ] {
+      expect people.ada.post(path, booking_of(periods)).status() == 400
+    }
+
+    expect people.ada.get(hers).text_at("starts_at") == at("09:00")
+    expect book_in(people.ada, hers, List.filled(100, whole_day())) == at("10:00")
+    forever_long = between("0001-01-01T00:00:00Z", "9999-12-31T23:59:59Z")
+    expect book_in(people.ada, hers, [forever_long]) == at("10:00")
+  })
+}
+
+test "a booking takes the start nearest the exam's, and the later of two as near" with scenarios {
+  with_server(() => {
+    people = open_finals()
+    grant(people, "ben", gap_seconds: 1_800)
+    exam = enter_final(people.ivan, at("09:00"))
+    (hers, his) = (enroll(people.ivan, exam, "maya"), enroll(people.ivan, exam, "ben"))
+    give_leeway(people.ivan, exam, at("00:00"), next_midnight)
+    expect book_in(people.ada, his, [whole_day()]) == at("06:00")
+    grant(people, "maya")
+    expect book_in(people.ada, his, [whole_day()]) == at("12:00")
+    expect people.ada.get(hers).text_at("starts_at") == at("09:00")
+
+    // With a reader of his own he can go back, and he keeps that reader.
+    expect name_stand_in(people.ada, his, "pat").status() == 200
+    expect book_in(people.ada, his, [whole_day()]) == at("09:00")
+    expect people.pat.get(his).status() == 200
+  })
+}
+
+test "a sitting that has begun can't be booked, with or without leeway" with scenarios {
+  with_server(() => {
+    people = open_finals()
+    exam = enter_final(people.ivan, "2027-03-01T09:00:00Z")
+    hers = enroll(people.ivan, exam, "maya")
+    if each(false, true) { give_leeway(people.ivan, exam, at("00:00"), next_midnight) }
+    for name in ["begin", "hand-in"] {
+      _ = step(people.maya, hers, name)
+      expect book_in(people.ada, hers, [whole_day()]) == "already_begun"
+    }
+  })
+}
+
+test "a start is only brought forward if her preparer still has all their time" with scenarios {
+  with_server(() => {
+    people = open_finals()
+    granted = `{"extra_time":{"written":50},"rest_seconds":1800,"reader":"rita","tutor":"tom",`
+      + `"preparer":"pat","preparation_seconds":259200}`
+    expect people.ada.put("/students/maya/grants", granted).status() == 200
+    paper = `{"title":"Optics","starts_at":"2027-03-11T09:00:00Z","sections":[`
+      + `{"kind":"diagram","seconds":3600,"questions":["Trace this ray."]}]}`
+    exam = "/exams/{people.ivan.post("/exams", paper).text_at("id")}"
+    hers = enroll(people.ivan, exam, "maya")
+    give_leeway(people.ivan, exam, "2027-03-01T09:00:00.000Z", "2027-03-11T09:00:00.000Z")
+
+    tomorrow = between("2027-03-02T00:00:00Z", "2027-03-03T00:00:00Z")
+    expect book_in(people.ada, hers, [tomorrow]) == "no_free_time"
+    fifth_day = between("2027-03-06T00:00:00Z", "2027-03-07T00:00:00Z")
+    expect book_in(people.ada, hers, [fifth_day]) == "2027-03-06T22:30:00.000Z"
+    expect people.pat.get("/students/maya/windows").text_at("items.0.windows.0.opens_at")
+      == "2027-03-03T22:30:00.000Z"
+
+    // A start that's already too near can still be put off.
+    expect people.ivan.put(hers, `{"starts_at":"2027-03-02T09:00:00Z"}`).status() == 200
+    expect book_in(people.ada, hers, [tomorrow]) == "2027-03-02T22:30:00.000Z"
+
+    // She has no preparer in an exam without diagrams.
+    written = enter_final(people.ivan, "2027-03-11T09:00:00Z")
+    give_leeway(people.ivan, written, "2027-03-01T09:00:00.000Z", "2027-03-11T09:00:00.000Z")
+    expect book_in(people.ada, enroll(people.ivan, written, "maya"), [tomorrow])
+      == "2027-03-02T19:00:00.000Z"
+  })
+}
+
+test "a missed sitting is booked for the next whole second, with all her time" with scenarios {
+  with_server(() => {
+    people = open_finals()
+    (yesterday, tomorrow) = ("2027-02-28T09:00:00.000Z", "2027-03-02T09:00:00.000Z")
+    exam = enter_final(people.ivan, yesterday)
+    hers = enroll(people.ivan, exam, "maya")
+    give_leeway(people.ivan, exam, yesterday, tomorrow)
+    expect step(people.maya, hers, "begin") == "missed"
+
+    skip_to("09:05:00")
+    expect book_in(people.ada, hers, [between(yesterday, tomorrow)]) == "2027-03-01T09:05:01.000Z"
+    expect step(people.maya, hers, "begin") == "scheduled"
+    move_clock(1s)
+    expect people.maya.post("{hers}/begin", "").int_at("seconds_left") == 10_800
+  })
+}
+
+test "when two bookings race for a reader's one free time, just one gets it" with scenarios {
+  with_server(() => {
+    people = open_finals()
+    exam = enter_final(people.ivan, at("09:00"))
+    both = ["maya", "ben"].map(student => enroll(people.ivan, exam, student))
+    for sitting in both {
+      expect people.ivan.put(sitting, `{"starts_at":"2027-04-05T18:00:00Z"}`).status() == 200
+    }
+
+    give_leeway(people.ivan, exam, at("09:00"), at("10:00"))
+    answers =
+      simulate(only: [], () => tasks.map_index(2, i => book_in(people.ada, both[i], [whole_day()])))
+    expect answers.sorted() == [at("09:00"), "no_free_time"]
+    for i, sitting in both {
+      expect people.ada.get(sitting).text_at("starts_at")
+        == if answers[i] == "no_free_time" { at("18:00") } else { at("09:00") }
+      expect collisions_in(people.ada, sitting).is_empty()
+    }
+  })
+}
