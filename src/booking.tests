@@ -5,6 +5,9 @@ import ./finals {
   at, between, book_in, booking_of, collisions_in, enter_final, give_leeway, grant, name_stand_in,
   open_finals,
 }
+import ./grants { Grants }
+import ./state { Exam }
+import ./timetables { Brief, Entry, Tick, time_of, Timetable }
 
 const next_midnight = "2027-04-06T00:00:00.000Z"
 
@@ -161,4 +164,72 @@ test "when two bookings race for a reader's one free time, just one gets it" wit
       expect collisions_in(people.ada, sitting).is_empty()
     }
   })
+}
+
+// ## A plain version, which tries every second
+
+data Wish {
+  entry: Entry,
+  exam_start: Tick,
+  leeway: (Tick, Tick),
+  periods: List<(Tick, Tick)>,
+  preparation: Brief?,
+}
+
+fn will_do(state: State, key: SittingKey, periods: [Period], now: Moment, start: Moment) -> Bool {
+  leeway = state.leeways.get(key.0) else return false
+  (granted, present) = (state.grants_of(key.1), state.sitting(key))
+  end = start + (state.exam(key.0).sections[0].seconds + granted.rest_seconds) * 1s
+  rushes_preparer = start < present.starts_at
+    and granted.preparer is not none
+    and start - now < granted.preparation_seconds * 1s
+
+  var moved = copy state
+  moved.sittings.put(key, Sitting { ..present, starts_at: start })
+  now < start
+    and leeway.from <= start <= leeway.until
+    and periods.any(period => period.from <= start and end <= period.until)
+    and collisions.of(moved, key, now).is_empty()
+    and not rushes_preparer
+}
+
+test "a booking agrees with a plain search, and gives nobody a collision" (
+  others: Timetable,
+  wish: Wish,
+) {
+  entry = Entry { ..wish.entry, progress: :not_begun }
+  var state = Timetable { ..others, entries: [entry] + others.entries.first_items(5) }.state()
+  key: SittingKey = ("0", entry.student.name)
+  (now, target) = (others.now(), time_of(wish.exam_start))
+  state.exams.put(key.0, Exam { ..state.exam(key.0), starts_at: target })
+  if wish.preparation is some(seconds) {
+    granted = Grants { ..state.grants_of(key.1), preparer: "pat", preparation_seconds: seconds + 1 }
+    state.grants.put(key.1, granted)
+  }
+
+  // These ranges are mostly wide, so that the collisions often decide.
+  (from, until) = (time_of(wish.leeway.0 / 4), time_of(60 - wish.leeway.1 / 2))
+  state.leeways.put(key.0, Leeway { from, until })
+  periods = wish.periods.map(((first, length)) => Period {
+    from: time_of(first),
+    until: time_of(first) + (61 - length) * 500ms,
+  })
+
+  starts = List
+    .filled_by(31, second => Moment.from_seconds(second))
+    .filter(start => will_do(state, key, periods, now, start))
+  var booked = copy state
+  best = starts.reversed().min_by(start => (start - target).abs()) else {
+    expect move_to_free_time(edit booked, key, periods, now) fails error.Error { status: 409, .. }
+    expect booked.sittings.all().to_list() == state.sittings.all().to_list()
+    return
+  }
+
+  move_to_free_time(edit booked, key, periods, now)
+  expect booked.sitting(key) == Sitting { ..state.sitting(key), starts_at: best }
+  for other in state.sittings.all().keys().filter(it => it != key) {
+    expect booked.sitting(other) == state.sitting(other)
+    earlier = collisions.of(state, other, now)
+    expect collisions.of(booked, other, now).all(found => earlier.has(found))
+  }
 }
