@@ -229,6 +229,7 @@ fn set_up_customer(name: Str) -> Customer {
   _ = end_exam(instructor, exams[0])
   expect sections_for(tutor, exams[0]) == 3 and sections_for(preparer, exams[2]) == 1
   expect [exams[2], "{exams[2]}/sittings"].all(path => instructor.get(path).status() == 200)
+  expect step(student, sittings[1], "break") == "resting"  // so that the searches can resume
   spare = log_in(name)
   Customer {
     people: [student, adviser, instructor, reader, preparer, tutor, stand_in],
