@@ -1,7 +1,7 @@
 import server/scenarios
 import ./campus { appoint, enroll, enter_exam, log_in, open_campus, skip_to, step, with_server }
 import ./finals { at, collisions_in, enter_final, grant, open_finals }
-import ./timetables { Timetable }
+import ./timetables { Entry, Name, Terms, Timetable }
 
 with scenarios
 
@@ -141,10 +141,31 @@ test "an adviser's list comes in pages, and has just the collisions of their own
   })
 }
 
-test "the list finds just the sittings that show a collision" (timetable: Timetable) {
+fn expect_finder_agrees(timetable: Timetable) {
   (state, now) = (timetable.state(), timetable.now())
   var finder = Finder()
   for key in state.sittings.all().keys() {
     expect finder.has_collision(state, key, now) == not of(state, key, now).is_empty()
+  }
+}
+
+test "the list finds just the sittings that show a collision" (timetable: Timetable) {
+  expect_finder_agrees(timetable)
+}
+
+// Generated timetables seldom have sittings that just touch, or a long one that holds two others.
+test "the list is right for every way that a long sitting and two short ones can lie" {
+  terms = Terms { rest: 0, gap: each(0, 1), reader: :rita }
+  long = Entry { student: :maya, start: 4, length: 3, progress: :not_begun, stand_in: none }
+  short = Entry { ..long, student: each(Name.all), length: 0 }
+  for first in 0..16 {
+    for second in 0..16 {
+      entries: List<Entry> = [
+        long,
+        Entry { ..short, start: first },
+        Entry { ..short, start: second },
+      ]
+      expect_finder_agrees(Timetable { terms: [terms, terms, terms], entries, tick: 0 })
+    }
   }
 }
