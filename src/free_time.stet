@@ -20,6 +20,13 @@ pub fn nearest(target: Moment, within: Run, wanted: [Run], blocked: [Run]) -> In
 }
 
 fn nearest_in(target: Moment, wanted: Run, free: [Run]) -> Int? {
+  claim if result is some(best) { wanted.has(best) and covers(free, best) }
+  claim every second: Int {
+    if wanted.has(second) and covers(free, second) {
+      result is some(best) and is_as_good(best, second, target)
+    }
+  }
+
   ideal = (target.micros() + 500_000).floor_div(1_000_000)
   free
     .filter_map(run => {
@@ -36,8 +43,22 @@ fn rank(second: Int, target: Moment) -> (Int, Int) {
 
 // What's left of `within` once the blocked runs are taken out.
 fn unblocked(within: Run, blocked: [Run]) -> List<Run> {
+  claim every second: Int {
+    covers(result, second) == (within.has(second) and not covers(blocked, second))
+  }
+
+  ordered = blocked.sorted_by(run => run.first)
   var runs = List<Run>(), next = within.first
-  for run in blocked.sorted_by(it => it.first) {
+  for done, run in ordered {
+    invariant within.first <= next and every i in 0..done { ordered[i].last < next }
+    invariant every second: Int {
+      if covers(runs, second) { within.has(second) and not covers(ordered, second) }
+    }
+
+    invariant every second: Int {
+      if second < next and within.has(second) { covers(runs, second) or covers(ordered, second) }
+    }
+
     if next < run.first {
       runs.push(Run { first: next, last: min(run.first - 1, within.last) })
     }
@@ -45,7 +66,8 @@ fn unblocked(within: Run, blocked: [Run]) -> List<Run> {
     next = max(next, run.last + 1)
   }
 
-  runs + [Run { first: next, last: within.last }]
+  runs.push(Run { first: next, last: within.last })
+  runs
 }
 
 // ## What the claims mean
