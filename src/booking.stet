@@ -4,7 +4,7 @@ import json { Json }
 import server/http { Request, Response, SignedIn }
 import server/verbs { Verbs }
 import ./access
-import ./collisions
+import ./collisions { attends, overlap_at }
 import ./free_time { Run }
 import ./sitting_view
 import ./sittings
@@ -36,6 +36,49 @@ fn book(
 }
 
 fn move_to_free_time(edit state: State, key: SittingKey, periods: [Period], now: Moment) {
+  // Her start is never outside the leeway, and nobody is left with a collision in this sitting.
+  claim if succeeds {
+    state.leeways.row(key.0) is some(given)
+      and given.from <= state.sitting(key).starts_at <= given.until
+  }
+
+  claim every person_id: Text {
+    every other: SittingKey {
+      every moment: Moment {
+        if succeeds and attends(state, person_id, key) and attends(state, person_id, other) {
+          if state.timing(key) returns _ and state.timing(other) returns _ {
+            not overlap_at(state, key, other, now, moment)
+          }
+        }
+      }
+    }
+  }
+
+  // Nothing else changes, so no other collision is made.
+  claim identical(state.grants, old state.grants) and identical(state.exams, old state.exams)
+  claim state.sittings.differs_only_at(old state.sittings, key)
+  claim if succeeds {
+    state.sitting(key)
+      == Sitting { ..(old state).sitting(key), starts_at: state.sitting(key).starts_at }
+  }
+
+  // She gets the best of the starts that will do, and is refused only if there's none.
+  claim if succeeds {
+    state.sitting(key).starts_at.micros() % 1_000_000 == 0
+      and may_start_at(old state, key, periods, now, state.sitting(key).starts_at.seconds())
+  }
+
+  claim every second: Int {
+    if may_start_at(old state, key, periods, now, second) {
+      succeeds
+        and free_time.is_as_good(
+          state.sitting(key).starts_at.seconds(),
+          second,
+          state.exam(key.0).starts_at,
+        )
+    }
+  }
+
   sittings.require_not_begun(state, key)
   leeway =
     state.leeways.get(key.0) else fail error.conflict("The exam has no leeway.", code: "no_leeway")
@@ -51,6 +94,18 @@ fn best_start(
   periods: [Period],
   now: Moment,
 ) -> Moment? {
+  proved require state.leeways.row(key.0) == leeway and state.sittings.row(key)?.timer is none
+  claim if result is some(start) {
+    start.micros() % 1_000_000 == 0 and may_start_at(state, key, periods, now, start.seconds())
+  }
+
+  claim every second: Int {
+    if may_start_at(state, key, periods, now, second) {
+      result is some(start)
+        and free_time.is_as_good(start.seconds(), second, state.exam(key.0).starts_at)
+    }
+  }
+
   allowance = state.timing(key).allowance
   length = allowance.working + allowance.rest
 
@@ -80,3 +135,36 @@ fn earliest_start(state: State, key: SittingKey, now: Moment) -> Moment {
 }
 
 fn first_second_from(moment: Moment) -> Int { moment.micros().ceil_div(1_000_000) }
+
+// ## What the claims mean
+
+// Whether she may be booked to start at this second since 1970.
+spec fn may_start_at(
+  state: State,
+  key: SittingKey,
+  periods: [Period],
+  now: Moment,
+  second: Int,
+) -> Bool {
+  sitting = state.sittings.row(key) else return false
+  leeway = state.leeways.row(key.0) else return false
+  allowance = state.timing(key).allowance
+  start = second * 1_000_000
+  end = start + allowance.working.micros() + allowance.rest.micros()
+  sitting.timer is none
+    and now.micros() < start
+    and leeway.from.micros() <= start <= leeway.until.micros()
+    and (any period in periods {
+      period.from.micros() <= start and end <= period.until.micros()
+    })
+    and not collisions.would_collide(state, key, now, start, end)
+    and (sitting.starts_at.micros() <= start
+      or leaves_time_to_prepare(state, key, start - now.micros()))
+}
+
+spec fn leaves_time_to_prepare(state: State, key: SittingKey, ticks: Int) -> Bool {
+  granted = state.grants.row(key.1) else return true
+  preparer = granted.preparer else return true
+  not windows.serves(state, key, preparer, :preparer)
+    or ticks >= granted.preparation_seconds * 1_000_000
+}

@@ -50,22 +50,53 @@ pub fn of(state: State, key: SittingKey, now: Moment) -> List<Collision> {
 
 // The other sittings that need her.
 fn her_others(state: State, key: SittingKey) -> List<SittingKey> {
+  claim every other: SittingKey {
+    result.has(other) == (other != key and attends(state, key.1, other))
+  }
+
   sittings_to_attend(state, key.1).filter(other => other != key)
 }
 
 // Her reader collides wherever she does, which isn't worth saying twice.
 fn her_readers_others(state: State, key: SittingKey) -> List<SittingKey> {
+  claim every other: SittingKey {
+    result.has(other)
+      == (other.1 != key.1 and state.reader_in(key) is some(id) and attends(state, id, other))
+  }
+
   reader = state.reader_in(key) else return []
   sittings_to_attend(state, reader).filter(other => other.1 != key.1)
 }
 
 // The times that this sitting's work and rest have to stay clear of, wherever it's moved to.
 pub fn busy_times(state: State, key: SittingKey, now: Moment) -> List<Span> {
-  (her_others(state, key) + her_readers_others(state, key)).filter_map(other => {
-    gap = gap_between(state, key, other)
-    needed = try state.timing(other).time_needed(now, gap)
-    Span { ..needed, from: needed.from - gap }
-  })
+  claim every from: Int {
+    every until: Int {
+      if until > 0 {
+        would_collide(state, key, now, from, until)
+          == any busy in result { busy.from.micros() < until and from < busy.until.micros() }
+      }
+    }
+  }
+
+  others = her_others(state, key) + her_readers_others(state, key)
+  others.filter_map(other => busy_time(state, key, other, now))
+}
+
+// Her gap has to fit on either side of her other exams.
+fn busy_time(state: State, key: SittingKey, other: SittingKey, now: Moment) -> Span? {
+  claim every from: Int {
+    every until: Int {
+      if until > 0 {
+        would_overlap(state, key, other, now, from, until)
+          == (result is some(busy) and busy.from.micros() < until and from < busy.until.micros())
+      }
+    }
+  }
+
+  gap = gap_between(state, key, other)
+  needed = try state.timing(other).time_needed(now, gap)
+  Span { ..needed, from: needed.from - gap }
 }
 
 fn collision(
@@ -168,24 +199,53 @@ spec fn is_unfinished(state: State, key: SittingKey) -> Bool {
   state.sittings.row(key) is some(sitting) and not sitting.is_finished()
 }
 
-spec fn attends(state: State, person_id: Str, key: SittingKey) -> Bool {
+pub spec fn attends(state: State, person_id: Str, key: SittingKey) -> Bool {
   is_unfinished(state, key)
     and (key.1 == person_id or windows.serves(state, key, person_id, :reader))
 }
 
-spec fn overlap_at(
+spec fn gap_owed(state: State, key: SittingKey, other: SittingKey) -> Duration {
+  granted = state.grants.row(key.1) else return 0s
+  if other.1 == key.1 { granted.gap_seconds * 1s } else { 0s }
+}
+
+// Whether this sitting would have a collision if her work and rest lay between these two ticks.
+pub spec fn would_collide(
+  state: State,
+  key: SittingKey,
+  now: Moment,
+  from: Int,
+  until: Int,
+) -> Bool {
+  any other: SittingKey {
+    other != key
+      and (attends(state, key.1, other)
+        or (state.reader_in(key) is some(reader) and attends(state, reader, other)))
+      and would_overlap(state, key, other, now, from, until)
+  }
+}
+
+spec fn would_overlap(
+  state: State,
+  key: SittingKey,
+  other: SittingKey,
+  now: Moment,
+  from: Int,
+  until: Int,
+) -> Bool {
+  gap = gap_owed(state, key, other)
+  needed = state.timing(other).time_needed(now, gap) else return false
+  needed.from.micros() < until + gap.micros() and from < needed.until.micros()
+}
+
+pub spec fn overlap_at(
   state: State,
   key: SittingKey,
   other: SittingKey,
   now: Moment,
   moment: Moment,
 ) -> Bool {
-  gap = if other.1 == key.1 and state.grants.row(key.1) is some(granted) {
-    granted.gap_seconds * 1s
-  } else {
-    0s
-  }
-
+  gap = gap_owed(state, key, other)
   other != key
     and state.sittings.row(other) is not none
     and state.timing(key).may_need(now, gap, moment)

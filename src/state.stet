@@ -78,7 +78,7 @@ pub data SittingIndexes {
   student: store.Index<Text>,
   unfinished_student: store.Index<Text>,
   unfinished_exam: store.Index<Text>,
-  stand_in: store.Index<Text>,
+  exam_and_stand_in: store.Index<(Text, Text)>,
   unfinished_stand_in: store.Index<Text>,
   unfinished_without_stand_in: store.Index<Text>,  // by student
 }
@@ -86,7 +86,7 @@ pub data SittingIndexes {
 pub SittingIndexes is store.Indexes<SittingKey, Sitting> {
   fn add_keys(edit self, key: SittingKey, sitting: Sitting) {
     @student.add(key.1)
-    if sitting.stand_in is some(reader) { @stand_in.add(reader) }
+    if sitting.stand_in is some(reader) { @exam_and_stand_in.add((key.0, reader)) }
     if sitting.timer?.finished_at is none {
       @unfinished_student.add(key.1)
       @unfinished_exam.add(key.0)
@@ -769,6 +769,12 @@ pub fn State.has_seen_her_exam(self, id: Str, student_id: Str) -> Bool {
 
 // The students whose grants name this person as their reader, preparer or tutor.
 pub fn State.students_assigned_to(self, id: Str) -> List<Text> {
+  claim every student_id: Text {
+    result.has(student_id)
+      == (@grants.row(student_id) is some(granted)
+        and (granted.reader == id or granted.preparer == id or granted.tutor == id))
+  }
+
   @grants.all_with_key(it => it.helper, id).keys()
 }
 

@@ -51,7 +51,14 @@ pub fn students_served(state: State, exam_id: Str, person_id: Str, role: Role) -
 
 // The students in this exam whose stand-in this person is.
 fn stood_in_for(state: State, exam_id: Str, person_id: Str) -> List<Text> {
-  state.sittings.all_with_key(it => it.stand_in, person_id).under(exam_id).keys().map(key => key.1)
+  claim every student_id: Text {
+    result.has(student_id) == (state.sittings.row((exam_id, student_id))?.stand_in == person_id)
+  }
+
+  state.sittings
+    .all_with_key(it => it.exam_and_stand_in, (exam_id, person_id))
+    .keys()
+    .map(key => key.1)
 }
 
 pub spec fn serves(state: State, key: SittingKey, person_id: Str, role: Role) -> Bool {
