@@ -112,6 +112,8 @@ def check_the_largest():
     assert sitting["working_seconds"] == 100 * 86400 * 11 and len(sitting["collisions"]) == 199
     assert len(call("rita", "POST", exam + "/questions")["sections"]) == 100
 
+    assert count("ada", "/collisions") == 200
+
     quotas = [("maya", "/break", 200), ("rita", "/failures", 100), ("ivan", "/failures", 100)]
     for who, step, quota in quotas:
         for _ in range(quota):
@@ -168,6 +170,12 @@ def check_older_data():
     assert [exam["ended_at"] for exam in exams] == ["2027-01-09T14:36:12.785Z", None, None]
     first, second, third = ["/exams/" + exam["id"] for exam in exams]
 
+    assert all(exam["leeway"] is None for exam in exams)
+    for sitting in every_item("ada", "/students/maya/sittings"):
+        readers = [window["person"] for window in sitting["windows"] if window["role"] == "reader"]
+        assert sitting["leeway"] is None and sitting["grants"]["gap_seconds"] == 0
+        assert readers == [sitting["grants"]["reader"]] == ["rita"]
+
     # She can keep her tutor, and her sitting goes on.
     grant(50)
     call("tom", "GET", "/students/maya/notes", status=403)
@@ -190,18 +198,19 @@ def check_older_data():
     assert notes_for("tom") == written
 
 
-server = start_on_older_data()
-try:
-    check_older_data()
-    server.kill()
-    server.wait()
+if __name__ == "__main__":
+    server = start_on_older_data()
+    try:
+        check_older_data()
+        server.kill()
+        server.wait()
 
-    server = start()
-    open_campus()
-    check_a_sitting()
-    check_the_largest()
-    check_the_most_held_back()
-    server.terminate()
-    assert server.wait(10) == 0, "the server didn't stop cleanly"
-finally:
-    server.kill()
+        server = start()
+        open_campus()
+        check_a_sitting()
+        check_the_largest()
+        check_the_most_held_back()
+        server.terminate()
+        assert server.wait(10) == 0, "the server didn't stop cleanly"
+    finally:
+        server.kill()
