@@ -32,6 +32,14 @@ exam=/exams/$(as $ivan POST /exams '{"title":"Chemistry","starts_at":"'$(date -u
   {"kind":"diagram","seconds":600,"questions":["Name this ring."]}]}' | field id)
 as $ivan PUT $exam/sittings/maya            # "working_seconds":3900
 
+other=/exams/$(as $ivan POST /exams '{"title":"Physics","starts_at":"'$(date -u +%FT%TZ)'","sections":[
+  {"kind":"written","seconds":1800,"questions":["Define inertia."]}]}' | field id)
+as $ivan PUT $other/sittings/maya
+as $ada GET /collisions                     # both sittings
+from_now='{"from":"'$(date -u +%FT%TZ)'","until":"2099-01-01T00:00:00Z"}'
+as $ivan PUT $other/leeway "$from_now"
+as $ada POST $other/sittings/maya/book '{"periods":['$from_now']}'  # starts in 85 minutes
+
 as $pat POST $exam/questions                # just the diagram
 as $maya POST $exam/sittings/maya/begin
 as $rita POST $exam/questions               # both sections
@@ -57,14 +65,18 @@ once. `SITTING` stands for `/exams/:exam/sittings/:student`.
 | `GET /me` | anyone signed in | Their position, their adviser and whom they help |
 | `PUT /people/:name/position` | registrar | `position`: `instructor`, `adviser` or `member` |
 | `PUT /students/:student/adviser` | registrar | `adviser` |
-| `PUT`, `GET /students/:student/grants` | her adviser; she may read | All of her grants, as above |
+| `PUT`, `GET /students/:student/grants` | her adviser; she may read | All of her grants, as above. `gap_seconds` is the time that she needs between her own exams |
 | `PUT`, `GET /students/:student/reasons` | her adviser; she may read | `text` |
 | `POST`, `GET /exams`, `GET /exams/:exam` | instructor | Their exams. The registrar's list has every exam. A section's `kind` is `multiple_choice`, `written`, `calculation`, `diagram` or `practical` |
 | `POST /exams/:exam/end` | instructor | Says that nobody is left to sit it, and sets its `ended_at`. Tutors then get the questions, and enrolling gets 409 `exam_ended`. It gets 409 `not_finished` while any sitting is unfinished |
+| `PUT /exams/:exam/leeway` | instructor | `from` and `until`, the earliest and latest start that an adviser may book |
 | `PUT`, `DELETE SITTING` | instructor | Enrolls, moves or withdraws her. `starts_at` is the exam's if it's left out |
-| `GET SITTING` | she, her reader and adviser, instructor | Phase, deadline, time left, stops, everyone's `windows`, `collisions` and grants |
+| `GET SITTING` | she, her reader and adviser, instructor | Phase, deadline, time left, stops, everyone's `windows`, `collisions`, `leeway` and grants |
 | `GET /exams/:exam/sittings` | instructor | The same for each candidate |
 | `GET /students/:student/sittings` | she, her adviser | The same for each of her exams |
+| `GET /collisions` | adviser | The same for each of their students' sittings that has a collision |
+| `POST SITTING/book` | her adviser | Moves her to the start nearest the exam's that has no collision, and fits her work and rest in one of the `periods`, each a `from` and an `until`. It gets 409 `already_begun`, `no_leeway` or `no_free_time` |
+| `PUT`, `DELETE SITTING/reader` | her adviser | Names a stand-in `reader` for this sitting alone, or goes back to her usual one. It gets 409 `finished` once she has |
 | `GET /students/:student/windows` | she, her helpers | The caller's own window in each of her exams |
 | `POST SITTING/begin`, `/break`, `/hand-in` | she | Starts her clock, stops it for a rest, or finishes |
 | `POST SITTING/failures` | her reader and adviser, instructor | `from` (or now) and `until` (or until resumed) |
@@ -124,9 +136,19 @@ numbers are those of the rules in NOTES.md.
   long a reply takes.
 - **Her grants (6)** and her reasons are changed only by her adviser.
 - **Collisions (7).** Two of her clocks never run at once. Every moment for which she may need two
-  exams is listed as a collision, with the other exam, and no exam is named wrongly. So is every
-  moment for which her reader may be needed elsewhere. That none of the reader's is listed wrongly is
-  only tested.
+  exams, with her gap after each, is listed as a collision, with the other exam, and no exam is named
+  wrongly. So is every moment for which the sitting's reader may be needed elsewhere. That none of
+  the reader's is listed wrongly is only tested, and so is which sittings are in an adviser's list.
+- **Bookings (10).** A booked start is within the leeway, which only the exam's instructor or the
+  registrar sets. Nobody is then needed both in that sitting and in another, as a student or a
+  reader, and no other sitting changes. The start meets every condition in NOTES.md, and none that
+  does is nearer to the exam's, or as near and later. If there's such a start, it's found. Apart
+  from the instructor and the registrar, only her adviser moves her by any route, and only within
+  the leeway. Two bookings at once rest on the store's making one change at a time, and are tested.
+- **Stand-ins (11).** Only her adviser names or removes one, and not after she has finished, though
+  he goes if she's withdrawn. While she has one, he is that sitting's reader in all that's said
+  above. Being her usual reader then gets nobody its questions, or lets them see or act on it. That
+  it's left out of the usual reader's list of windows is only tested.
 
 None of this keeps out a registrar who appoints themselves as her adviser, or enrolls a second
 account, or an instructor who ends an exam before the whole class is enrolled. The rules cover
@@ -138,9 +160,10 @@ back if its time falls within a sitting, even at its first or last millisecond.
 
 - Tested: that each handler passes on the right caller and inputs and sends what it's given, the
   times shown for each window, and the rest of who may use each route. The clock is compared with a
-  model that counts second by second, and her notes with one that follows two exams. Other tests
-  crash the server, race its callers, start it on an earlier version's data, and search every route
-  for leaks of her reasons, her notes and the questions.
+  model that counts second by second, and her notes with one that follows two exams. A booking is
+  compared with a search that tries every second. Other tests crash the server, race its callers,
+  start it on an earlier version's data, and search every route for leaks of her reasons, her notes
+  and the questions.
 - Checked on every change: the quotas, and that nobody holds conflicting roles in an exam. Those
   checks can refuse a request that the claims above allow, such as her 201st break or one person's
   101st failure.
