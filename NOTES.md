@@ -23,8 +23,8 @@ None.
 
 ## Other rules
 
-- Anyone can sign up under any free name, so staff have to know that an account is the right person's
-  before they name it. Names are matched exactly. Accounts can't be renamed or deleted.
+- Anyone can sign up under any free name, so staff have to know that an account is the right
+  person's before they name it. Names are matched exactly. Accounts can't be renamed or deleted.
 - Any instructor may enroll any student whom they've never advised, and then sees her arrangements,
   including who helps her.
 - Nobody is both her adviser and her instructor, even at different times. Whoever set an exam that
@@ -38,9 +38,10 @@ None.
   takes effect at once. A change of time applies to the sittings that she hasn't begun.
 - A stand-in is the reader of one sitting, for everything that a reader does or is refused there. He
   can be named or removed until she finishes, even if she has no usual reader. He stays through a
-  move or a change of grants, and goes if she's withdrawn. The sitting's `grants` name her usual one.
-- Her usual reader keeps what another role gives them in that sitting, such as a preparer's diagrams,
-  and can be named as the stand-in.
+  move or a change of grants, and goes if she's withdrawn. The sitting's `grants` name her usual
+  one.
+- Her usual reader keeps what another role gives them in that sitting, such as a preparer's
+  diagrams, and can be named as the stand-in.
 - A stand-in counts as her helper, in `GET /me`, her list of windows and the quota, until she has
   finished that sitting. He can still see it afterward, and it stays in his list of her windows for
   as long as he helps her in some other way.
@@ -80,10 +81,10 @@ None.
   A sitting that's missed, out of time or finished collides with nothing.
 - The leeway is the earliest and latest start that an adviser may book, both included. Replacing it
   moves nobody, and it doesn't bind a move by the instructor or the registrar.
-- A booking takes the start nearest the exam's own, and the later of two as near. It's a whole second
-  after now, within the leeway, and without a collision. Her working time and rest fit in a single
-  period, though her gap needn't. If it's earlier than her present start and the sitting has a
-  preparer, it's at least `preparation_seconds` from now. That may be the start that she has.
+- A booking takes the start nearest the exam's own, and the later of two as near. It's a whole
+  second after now, within the leeway, and without a collision. Her working time and rest fit in a
+  single period, though her gap needn't. If it's earlier than her present start and the sitting has
+  a preparer, it's at least `preparation_seconds` from now. That may be the start that she has.
 - A booking goes by the collisions at that moment. A late start, a failure or a change of grants can
   make a new one.
 - Someone is entitled to sit an exam once they're enrolled, and students can be enrolled until its

@@ -136,9 +136,10 @@ numbers are those of the rules in NOTES.md.
   long a reply takes.
 - **Her grants (6)** and her reasons are changed only by her adviser.
 - **Collisions (7).** Two of her clocks never run at once. Every moment for which she may need two
-  exams, with her gap after each, is listed as a collision, with the other exam, and no exam is named
-  wrongly. So is every moment for which the sitting's reader may be needed elsewhere. That none of
-  the reader's is listed wrongly is only tested, and so is which sittings are in an adviser's list.
+  exams, with her gap after each, is listed as a collision, with the other exam, and no exam is
+  named wrongly. So is every moment for which the sitting's reader may be needed elsewhere. That
+  none of the reader's is listed wrongly is only tested, and so is which sittings are in an
+  adviser's list.
 - **Bookings (10).** A booked start is within the leeway, which only the exam's instructor or the
   registrar sets. Nobody is then needed both in that sitting and in another, as a student or a
   reader, and no other sitting changes. The start meets every condition in NOTES.md, and none that
