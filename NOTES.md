@@ -2,7 +2,10 @@
 
 ## Open questions
 
-None.
+- Should anyone but her and her adviser see a memo? The ticket says that the sitting shows it, but
+  a memo such as "Dialysis in the morning" is a reason, and her instructors see the sitting too. So
+  rule 5 wins, and it's shown only to those who may read her reasons. That leaves out her reader and
+  the registrar as well, whom the ticket doesn't name.
 
 ## Rules that must always hold
 
@@ -20,6 +23,8 @@ None.
     two are made at once.
 11. Only my adviser names my stand-in, and while I have one, my usual reader gets nothing through
     that sitting.
+12. A memo never changes which start I'm booked for.
+13. Only my adviser writes or replaces my memo.
 
 ## Other rules
 
@@ -87,6 +92,14 @@ None.
   a preparer, it's at least `preparation_seconds` from now. That may be the start that she has.
 - A booking goes by the collisions at that moment. A late start, a failure or a change of grants can
   make a new one.
+- A booking's memo replaces the sitting's, even if her start stays the same. An empty one removes
+  it, and one that's left out or null keeps it. A refused booking changes nothing. It's kept exactly
+  as it was sent, even if it's only spaces or has a line break.
+- A memo belongs to one sitting. It stays through a move, a stand-in, a change of grants or of
+  adviser, and after she has finished. It goes if she's withdrawn.
+- A memo counts as one of her reasons, so only she and her present adviser see it. To everyone else
+  `memo` is null, whether or not there's one. That includes an adviser in older data who has set an
+  exam of hers, though they can still write it.
 - Someone is entitled to sit an exam once they're enrolled, and students can be enrolled until its
   instructor or the registrar ends it. That can be before its start, or with nobody enrolled, and
   it's final. A saved exam that a tutor had before there was such a step ended at that moment.
@@ -106,7 +119,7 @@ None.
 - The service doesn't collect answers. Handing in only ends the sitting.
 - Quotas: an exam has 100 sections, 1 MiB of text and 5,000 students. A student has 200 unfinished
   sittings and 10,000 notes. A sitting has 200 breaks and 200 failures. A person helps 200 students.
-  A question, a note or her reasons have 20,000 bytes.
+  A question, a note or her reasons have 20,000 bytes, and a memo has 500.
 - One person records at most 100 of a sitting's failures. A saved sitting that has more from one
   person goes on, and they all count toward its 200.
 - Ranges: a section, her rest and her gap are each up to a day, extra time is up to 1,000%, and
