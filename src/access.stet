@@ -215,6 +215,13 @@ pub fn sitting_for(
   key
 }
 
+// A memo is as private as her reasons. To anyone else, it's as if there were none.
+pub fn memo_for(state: State, viewer: Viewer, key: SittingKey) -> Text? {
+  if not viewer.may_see_reasons(state, key.1) { return none }
+  stored = try state.stored_memo(key)
+  stored.read(private_rows.read_as(key.1))?.text
+}
+
 // ## The questions
 
 // Returns the sections that the viewer may have now, and records that they've seen them.

@@ -8,7 +8,7 @@ import ./collisions { attends, overlap_at }
 import ./free_time { Run }
 import ./sitting_view
 import ./sittings
-import ./state { database, Leeway, Sitting, SittingKey, State }
+import ./state { database, Leeway, MemoText, Sitting, SittingKey, State }
 import ./windows
 
 pub fn add_routes(edit router: http.Router<Text>) {
@@ -19,7 +19,9 @@ pub fn add_routes(edit router: http.Router<Text>) {
 data Period { from: Moment, until: Moment } where from < until, "needs a `from` before its `until`"
 
 type Periods = List<Period> where 1 <= it.size <= 100
-data Booking is Json { periods: Periods }
+
+// With no `memo` the sitting keeps the one that it has, and an empty one removes it.
+data Booking is Json { periods: Periods, memo: MemoText? = none }
 
 fn book(
   caller: SignedIn<Text>,
@@ -29,10 +31,16 @@ fn book(
   booking: Booking,
 ) -> Response {
   database.write(request, caller, (state, tx) => {
-    key = access.sitting_for(state, access.writer_for(tx), exam, student, :arrange)
-    move_to_free_time(edit state, key, booking.periods, tx.now)
-    http.json_of(200, sitting_view.of(state, key, tx.now))
+    viewer = access.writer_for(tx)
+    key = access.sitting_for(state, viewer, exam, student, :arrange)
+    carry_out(edit state, key, booking, tx.now)
+    http.json_of(200, sitting_view.of(state, viewer, key, tx.now))
   })
+}
+
+fn carry_out(edit state: State, key: SittingKey, booking: Booking, now: Moment) {
+  move_to_free_time(edit state, key, booking.periods, now)
+  if booking.memo is some(text) { state.set_memo(key, text) }
 }
 
 fn move_to_free_time(edit state: State, key: SittingKey, periods: [Period], now: Moment) {

@@ -71,4 +71,9 @@ pub fn book_in(client: TestClient, sitting: Str, periods: [Text]) -> Text {
   reply.text_at(if reply.status() == 200 { "starts_at" } else { "error" })
 }
 
+// Books a sitting within one period, and sends this memo.
+pub fn book_with_memo(client: TestClient, sitting: Str, period: Str, memo: Str) -> Reply {
+  client.post("{sitting}/book", `{"periods":[` + period + `],"memo":` + json.quote(memo) + `}`)
+}
+
 pub fn booking_of(periods: [Text]) -> Text { `{"periods":[` + periods.join(",") + `]}` }

@@ -27,12 +27,14 @@ import ./students
 // These are the only ways into a private row, and each has claims about whom it lets in.
 claim never uses private_rows.read_as except [
   access.read_reasons,
+  access.memo_for,
   access.open_paper,
   access.open_notebook,
 ]
 
-// No other code can tell even whether she has reasons.
+// No other code can tell even whether she has reasons, or a sitting has a memo.
 claim never uses state.State.stored_reasons except [access.reasons_for]
+claim never uses state.State.stored_memo except [access.memo_for]
 
 fn add_routes(edit router: http.Router<Text>) {
   accounts.add_routes(edit router)

@@ -1,5 +1,7 @@
-// What is shown of a sitting. Everyone who may see it gets the same, including her instructor.
+// What is shown of a sitting. Apart from the memo, everyone who may see it gets the same, including
+// her instructor.
 import json { Json }
+import ./access { Viewer }
 import ./collisions { Collision }
 import ./state { Leeway, SittingKey, State }
 import ./stops { Stop, StopKind }
@@ -14,6 +16,7 @@ pub data SittingView {
   phase: Phase,
   starts_at: Moment,
   leeway: Leeway?,
+  memo: Text?,
   began_at: Moment?,
   deadline: Moment,
   finished_at: Moment?,
@@ -31,7 +34,7 @@ pub SittingView is Json { writes_null = true }
 pub data StopView { kind: StopKind, from: Moment, until: Moment?, recorded_by: Text }
 pub StopView is Json { writes_null = true }
 
-pub fn of(state: State, key: SittingKey, now: Moment) -> SittingView {
+pub fn of(state: State, viewer: Viewer, key: SittingKey, now: Moment) -> SittingView {
   claim result.collisions == collisions.of(state, key, now)
   claim if state.sittings.row(key)?.timer is some(timer) {
     result.phase == timer.phase(now) and result.deadline == timer.deadline(now)
@@ -46,6 +49,7 @@ pub fn of(state: State, key: SittingKey, now: Moment) -> SittingView {
     phase: timing.phase(now),
     starts_at: timing.starts_at,
     leeway: state.leeways.get(exam_id),
+    memo: access.memo_for(state, viewer, key),
     began_at: timing.timer?.began_at,
     deadline: timing.deadline(now),
     finished_at: timing.timer?.finished_at,

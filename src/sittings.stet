@@ -28,9 +28,12 @@ fn list_for_exam(
 ) -> Page<SittingView> {
   now = read_time()
   database.read(request, state => {
-    _ = access.exam_to_manage(state, access.viewer_for(caller), exam)
+    viewer = access.viewer_for(caller)
+    _ = access.exam_to_manage(state, viewer, exam)
     rows = state.sittings.all().under(exam)
-    paging.of(rows.page(wanted.from, wanted.limit, (key, _) => sitting_view.of(state, key, now)))
+    paging.of(
+      rows.page(wanted.from, wanted.limit, (key, _) => sitting_view.of(state, viewer, key, now))
+    )
   })
 }
 
@@ -42,9 +45,12 @@ fn list_for_student(
 ) -> Page<SittingView> {
   now = read_time()
   database.read(request, state => {
-    student_id = access.student_to_view(state, access.viewer_for(caller), student)
+    viewer = access.viewer_for(caller)
+    student_id = access.student_to_view(state, viewer, student)
     rows = state.sittings.all_with_key(it => it.student, student_id)
-    paging.of(rows.page(wanted.from, wanted.limit, (key, _) => sitting_view.of(state, key, now)))
+    paging.of(
+      rows.page(wanted.from, wanted.limit, (key, _) => sitting_view.of(state, viewer, key, now))
+    )
   })
 }
 
@@ -60,7 +66,7 @@ fn list_collisions(caller: SignedIn<Text>, request: Request, wanted: Wanted) -> 
         return none
       }
 
-      sitting_view.of(state, key, now)
+      sitting_view.of(state, viewer, key, now)
     }))
   })
 }
@@ -91,8 +97,9 @@ fn list_windows(
 fn show(caller: SignedIn<Text>, request: Request, exam: Str, student: Str) -> SittingView {
   now = read_time()
   database.read(request, state => {
-    key = access.sitting_for(state, access.viewer_for(caller), exam, student, :view)
-    sitting_view.of(state, key, now)
+    viewer = access.viewer_for(caller)
+    key = access.sitting_for(state, viewer, exam, student, :view)
+    sitting_view.of(state, viewer, key, now)
   })
 }
 
@@ -117,7 +124,7 @@ fn enroll(
     status: u16 = if state.sittings.has(key) { 200 } else { 201 }
     stand_in = state.sittings.get(key)?.stand_in
     state.sittings.put(key, Sitting { starts_at: new.starts_at else managed.starts_at, stand_in })
-    http.json_of(status, sitting_view.of(state, key, tx.now))
+    http.json_of(status, sitting_view.of(state, viewer, key, tx.now))
   })
 }
 
@@ -126,6 +133,7 @@ fn withdraw(caller: SignedIn<Text>, request: Request, exam: Str, student: Str) -
     key = access.sitting_for(state, access.writer_for(tx), exam, student, :withdraw)
     require_not_begun(state, key)
     state.sittings.remove(key)
+    state.remove_memo(key)
     withdrawal: (Text, Text) = (key.1, key.0)
     if not state.withdrawals.has(withdrawal) { state.withdrawals.insert(withdrawal, tx.now) }
     http.empty(204)

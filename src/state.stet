@@ -74,6 +74,10 @@ pub data Sitting { starts_at: StartTime, timer: Timer? = none, stand_in: Text? =
 
 pub fn Sitting.is_finished(self) -> Bool { @timer is some(timer) and timer.finished_at is not none }
 
+// Her adviser's note of why a sitting was booked when it was. It may well give one of her reasons.
+pub data Memo { text: MemoText } where not text.is_empty()
+pub type MemoText = Text where it.size <= 500
+
 pub data SittingIndexes {
   student: store.Index<Text>,
   unfinished_student: store.Index<Text>,
@@ -123,6 +127,7 @@ pub type State {
   pub sightings: store.Table<(Text, Text), Moment> = store.Table(),
 
   pub sittings: store.Table<SittingKey, Sitting, store.InMemory, SittingIndexes> = store.Table(),
+  memos: store.Table<SittingKey, Private<Memo>> = store.Table(),  // each owned by its student
 
   // When she was first withdrawn from an exam, by student and exam. It stays if she comes back.
   pub withdrawals: store.Table<(Text, Text), Moment> = store.Table(),
@@ -156,6 +161,7 @@ pub State is saved_state.Stored {
       leeways,
       sightings,
       sittings,
+      memos,
       withdrawals,
       notes,
       shares,
@@ -258,6 +264,26 @@ pub State is saved_state.Stored {
     kept_stand_in =
       tx.keeps_rule("only her adviser changes her stand-in, until she finishes", named_by_adviser)
     proved require kept_stand_in
+
+    memo_by_adviser = memos.all_changes(before.memos, (key, _, later) => {
+      if later is none and not sittings.has(key) { return true }
+      before.advises(tx.user_id, key.1) and (later is none or later?.owner == key.1)
+    })
+
+    kept_memo = tx.keeps_rule("only her adviser changes a sitting's memo", memo_by_adviser)
+    proved require kept_memo
+
+    no_stray_memo = memos.all_changes(
+      before.memos,
+      (key, _, later) => later is none or sittings.has(key),
+    )
+      and sittings.all_changes(
+        before.sittings,
+        (key, _, later) => later is not none or not memos.has(key),
+      )
+
+    kept_no_stray_memo = tx.keeps_rule("no memo is kept without its sitting", no_stray_memo)
+    proved require kept_no_stray_memo
 
     time_is_kept = sittings.all_changes(before.sittings, ((_, student), earlier, later) => {
       keeps_her_time(earlier?.timer, later?.timer, tx.user_id == student, tx.now)
@@ -611,6 +637,17 @@ pub fn State.stored_reasons(self, student_id: Str) -> Private<Reasons>? { @reaso
 pub fn State.set_reasons(edit self, student_id: Str, take reasons: Reasons) {
   @reasons.put(student_id, Private(student_id, reasons))
 }
+
+// These are the only ways to the memos from outside this module.
+pub fn State.stored_memo(self, key: SittingKey) -> Private<Memo>? { @memos.get(key) }
+
+// An empty text removes the memo.
+pub fn State.set_memo(edit self, key: SittingKey, take text: MemoText) {
+  if text.is_empty() { return @remove_memo(key) }
+  @memos.put(key, Private(key.1, Memo { text }))
+}
+
+pub fn State.remove_memo(edit self, key: SittingKey) { @memos.remove(key) }
 
 // Whether this person is her adviser, or ever was.
 pub fn State.has_advised(self, id: Str, student_id: Str) -> Bool {

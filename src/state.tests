@@ -163,6 +163,32 @@ test "only her adviser changes her stand-in, until she finishes" {
   }
 }
 
+test "only her adviser changes a sitting's memo" {
+  user = each("ada", "maya", "ivan", "registrar")
+  key: SittingKey = ("exam", "maya")
+  var before = sample()
+  for text in ["Dialysis.", "Taxi.", ""] {
+    expect is_allowed_in(before, user, state => state.set_memo(key, text)) == (user == "ada")
+    before.set_memo(key, text)
+  }
+
+  expect not is_allowed(user, state => state.memos.put(key, Private("bo", Memo { text: "Taxi." })))
+}
+
+test "no memo is kept without its sitting" {
+  expect not is_allowed("ada", state => state.set_memo(("past", "maya"), "Dialysis."))
+
+  var before = sample()
+  set_timer(edit before, "maya", none)
+  before.set_memo(("exam", "maya"), "Dialysis.")
+  removes_memo = each(false, true)
+  expect is_allowed_in(before, "ivan", state => {
+    state.sittings.remove(("exam", "maya"))
+    state.withdrawals.insert(("maya", "exam"), Moment.epoch())
+    if removes_memo { state.remove_memo(("exam", "maya")) }
+  }) == removes_memo
+}
+
 test "nobody else starts her clock or cuts her time short" {
   expect is_allowed("maya", state => set_timer(edit state, "maya", handed_in()))
   expect not is_allowed("ivan", state => set_timer(edit state, "maya", handed_in()))
