@@ -217,6 +217,15 @@ pub fn sitting_for(
 
 // A memo is as private as her reasons. To anyone else, it's as if there were none.
 pub fn memo_for(state: State, viewer: Viewer, key: SittingKey) -> Text? {
+  spec may_know = viewer.id == key.1
+    or (state.advises(viewer.id, key.1) and not state.has_set_her_exam(viewer.id, key.1))
+  claim result == if may_know { state.memo_text(key) } else { none }
+
+  // An instructor never reads anyone's memo but their own.
+  claim if state.people.row(viewer.id)?.position == :instructor and viewer.id != key.1 {
+    result is none
+  }
+
   if not viewer.may_see_reasons(state, key.1) { return none }
   stored = try state.stored_memo(key)
   stored.read(private_rows.read_as(key.1))?.text

@@ -39,6 +39,18 @@ fn book(
 }
 
 fn carry_out(edit state: State, key: SittingKey, booking: Booking, now: Moment) {
+  // Only a booking that succeeds changes a memo, and only this sitting's.
+  claim every other: SittingKey {
+    state.memo_text(other)
+      == if succeeds and other == key and booking.memo is some(text) {
+        if text.is_empty() { none } else { some(text) }
+      } else {
+        (old state).memo_text(other)
+      }
+  }
+
+  claim if fails { identical(state, old state) }
+
   move_to_free_time(edit state, key, booking.periods, now)
   if booking.memo is some(text) { state.set_memo(key, text) }
 }
@@ -143,6 +155,31 @@ fn earliest_start(state: State, key: SittingKey, now: Moment) -> Moment {
 }
 
 fn first_second_from(moment: Moment) -> Int { moment.micros().ceil_div(1_000_000) }
+
+// Whatever memo the sitting has, and whatever memo is sent, she gets the same start as without one,
+// or is refused either way. Nothing calls this.
+pub fn memo_changes_no_start(
+  edit state: State,
+  key: SittingKey,
+  periods: Periods,
+  now: Moment,
+  saved: MemoText,
+  sent: MemoText?,
+) -> Bool fails nothing {
+  claim result
+
+  var with_memo = copy state
+
+  // allow(lost-edit): the copy is only there to be compared
+  with_memo.set_memo(key, saved)
+  booked_start(edit with_memo, key, Booking { periods, memo: sent }, now)
+    == booked_start(edit state, key, Booking { periods }, now)
+}
+
+fn booked_start(edit state: State, key: SittingKey, booking: Booking, now: Moment) -> Moment? {
+  carry_out(edit state, key, booking, now) catch _ { return none }
+  state.sittings.get(key)?.starts_at
+}
 
 // ## What the claims mean
 

@@ -1,8 +1,9 @@
-// Proves that asking for her reasons tells an outsider nothing, not even whether she has any.
-// Nothing calls this. No other function can reach the reasons, as a claim in main.stet says.
+// Proves that an outsider is told nothing of her reasons or her memos, not even whether she has
+// any. Nothing calls this. No other function can reach them, as claims in main.stet say.
 import error
 import ./access { Viewer }
-import ./state { Reasons, State }
+import ./sitting_view
+import ./state { MemoText, Reasons, SittingKey, State }
 
 type Outcome = replied(Reasons) | refused(error.Error)
 
@@ -28,5 +29,26 @@ pub fn reasons_change_no_reply(
   before = outcome_of(state, viewer, asked_name)
   state.set_reasons(student_id, other)
   after = outcome_of(state, viewer, asked_name)
+  proof_only(identical(before, after))
+}
+
+// Nor does adding, changing or removing a memo of hers, whichever sitting they're shown.
+pub fn memo_changes_no_view(
+  edit state: State,
+  viewer: Viewer,
+  shown: SittingKey,
+  now: Moment,
+  key: SittingKey,
+  other: MemoText,
+) -> ProofOnly<Bool> fails nothing {
+  claim result
+
+  may_know = viewer.id == key.1
+    or (state.advises(viewer.id, key.1) and not state.has_set_her_exam(viewer.id, key.1))
+  if may_know { return proof_only(true) }
+
+  before = sitting_view.of(state, viewer, shown, now)
+  state.set_memo(key, other)
+  after = sitting_view.of(state, viewer, shown, now)
   proof_only(identical(before, after))
 }

@@ -36,6 +36,7 @@ pub StopView is Json { writes_null = true }
 
 pub fn of(state: State, viewer: Viewer, key: SittingKey, now: Moment) -> SittingView {
   claim result.collisions == collisions.of(state, key, now)
+  claim result.memo == access.memo_for(state, viewer, key)
   claim if state.sittings.row(key)?.timer is some(timer) {
     result.phase == timer.phase(now) and result.deadline == timer.deadline(now)
   }

@@ -641,6 +641,11 @@ pub fn State.set_reasons(edit self, student_id: Str, take reasons: Reasons) {
 // These are the only ways to the memos from outside this module.
 pub fn State.stored_memo(self, key: SittingKey) -> Private<Memo>? { @memos.get(key) }
 
+pub spec fn State.memo_text(self, key: SittingKey) -> Text? {
+  stored = try @memos.row(key)
+  stored.read(private_rows.read_as(key.1))?.text
+}
+
 // An empty text removes the memo.
 pub fn State.set_memo(edit self, key: SittingKey, take text: MemoText) {
   if text.is_empty() { return @remove_memo(key) }
