@@ -7,9 +7,9 @@ import server/scenarios { TestClient, anonymous, kill, move_clock, start }
 import server/two_worlds
 import ./campus {
   appoint, chemistry, end_exam, enroll, enter_exam, log_in, mayas_grants, open_campus, sections_for,
-  sign_up, step, with_server,
+  sign_up, skip_to, step, with_server,
 }
-import ./finals { between, book_in, give_leeway, name_stand_in }
+import ./finals { between, book_with_memo, give_leeway, name_stand_in }
 
 with scenarios
 
@@ -92,6 +92,36 @@ test "nobody but her and her adviser can tell what her reasons are" {
       outsiders: [people.ivan, people.rita, people.tom, anonymous()],
       () => people.ada.put("/students/maya/reasons", `{"text":"Blind since birth."}`),
     )
+  })
+}
+
+test "nobody but her and her adviser can tell that a booking has a memo" {
+  set_time_limit(5m)
+  two_worlds.run(with_server, worlds => {
+    people = open_campus()
+    sit_out_a_quiz(people.ivan, people.maya, "maya")
+    exam = enter_exam(people.ivan, "09:00:00")
+    expect people.ivan.delete(enroll(people.ivan, exam, "maya")).status() == 204
+    hers = enroll(people.ivan, exam, "maya")
+    (from, until) = ("2027-03-01T09:05:00.000Z", "2027-03-01T18:00:00.000Z")
+    give_leeway(people.ivan, exam, from, until)
+    _ = worlds.secretly_either(
+      owner: people.maya,
+      outsiders: [people.ivan, log_in("registrar"), people.rita, people.pat, people.tom],
+      () => book_with_memo(people.ada, hers, between(from, until), "Dialysis in the morning"),
+      () => book_with_memo(people.ada, hers, between(from, until), ""),
+    )
+
+    skip_to("09:05:00")
+    for (client, name) in [
+      (people.maya, "begin"),
+      (people.maya, "break"),
+      (people.rita, "failures"),
+      (people.ivan, "resume"),
+      (people.maya, "hand-in"),
+    ] {
+      expect client.post("{hers}/{name}", `{}`).status() == 200
+    }
   })
 }
 
@@ -207,7 +237,8 @@ fn set_up_customer(name: Str) -> Customer {
   sittings = exams.map(exam => enroll(instructor, exam, name))
   (earliest, latest) = ("2027-03-08T09:00:00.000Z", "2027-03-09T09:00:00.000Z")
   give_leeway(instructor, exams[2], earliest, latest)
-  expect book_in(adviser, sittings[2], [between(earliest, latest)]) == earliest
+  booked = book_with_memo(adviser, sittings[2], between(earliest, latest), "{name} has dialysis.")
+  expect booked.text_at("starts_at") == earliest
   expect instructor.put(sittings[2], `{}`).status() == 200
   stand_in = sign_up("{name}-stand-in")
   expect name_stand_in(adviser, sittings[0], "{name}-stand-in").status() == 200

@@ -1,5 +1,6 @@
 // Scenes about the memo that her adviser keeps with a booking.
 import json
+import tasks
 import server/scenarios { Reply, TestClient, kill, move_clock, start }
 import ./campus { appoint, Campus, enroll, log_in, open_campus, sign_up, with_server }
 import ./finals {
@@ -128,6 +129,22 @@ test "a memo passes to her new adviser, and nobody else replaces it" {
     expect book_with_memo(people.ada, hers, afternoon("14:00"), "Ada's").status() == 404
     expect book_with_memo(people.maya, hers, afternoon("14:00"), "Mine").status() == 403
     expect shows(people.maya.get(hers), "13:00", "Taxi")
+  })
+}
+
+test "whatever fails, the start and the memo come from the same one of two bookings at once" {
+  with_server(() => {
+    people = open_campus()
+    hers = book_maya(people)
+    times = ["14:00", "15:00"]
+    replies = simulate(() => tasks.map_index(2, i => {
+      book_with_memo(people.ada, hers, afternoon(times[i]), "Taxi at {times[i]}")
+    }))
+
+    saved = people.ada.get(hers)
+    is_unchanged = shows(saved, "13:00", dialysis)
+    expect is_unchanged or times.any(it => shows(saved, it, "Taxi at {it}"))
+    if replies.any(reply => reply.end is :status(200)) { expect not is_unchanged }
   })
 }
 
