@@ -41,8 +41,11 @@ def check_booking(exams):
     # The nearest free hour is the one that she left.
     call("ivan", "PUT", exams[0] + "/leeway", {"from": hour(0), "until": hour(50_000)})
     periods = [{"from": hour(-number), "until": hour(50_000)} for number in range(100)]
-    booked = call("ada", "POST", sitting + "/book", {"periods": periods})
+    memo = "\0" * 500  # JSON makes each of these six bytes
+    booked = call("ada", "POST", sitting + "/book", {"periods": periods, "memo": memo})
     assert moment(booked["starts_at"]) == moment(hour(7)) and booked["collisions"] == []
+    assert booked["memo"] == call(STUDENTS[7], "GET", sitting)["memo"] == memo
+    assert call("ivan", "GET", sitting)["memo"] is None
 
 
 def check_stand_ins(exams):

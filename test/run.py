@@ -174,6 +174,7 @@ def check_older_data():
     for sitting in every_item("ada", "/students/maya/sittings"):
         readers = [window["person"] for window in sitting["windows"] if window["role"] == "reader"]
         assert sitting["leeway"] is None and sitting["grants"]["gap_seconds"] == 0
+        assert sitting["memo"] is None
         assert readers == [sitting["grants"]["reader"]] == ["rita"]
 
     # She can keep her tutor, and her sitting goes on.
