@@ -38,7 +38,9 @@ as $ivan PUT $other/sittings/maya
 as $ada GET /collisions                     # both sittings
 from_now='{"from":"'$(date -u +%FT%TZ)'","until":"2099-01-01T00:00:00Z"}'
 as $ivan PUT $other/leeway "$from_now"
-as $ada POST $other/sittings/maya/book '{"periods":['$from_now']}'  # starts in 85 minutes
+as $ada POST $other/sittings/maya/book '{"periods":['$from_now'],
+  "memo":"Dialysis in the morning"}'        # starts in 85 minutes, and has the memo
+as $ivan GET $other/sittings/maya           # "memo":null
 
 as $pat POST $exam/questions                # just the diagram
 as $maya POST $exam/sittings/maya/begin
@@ -71,11 +73,11 @@ once. `SITTING` stands for `/exams/:exam/sittings/:student`.
 | `POST /exams/:exam/end` | instructor | Says that nobody is left to sit it, and sets its `ended_at`. Tutors then get the questions, and enrolling gets 409 `exam_ended`. It gets 409 `not_finished` while any sitting is unfinished |
 | `PUT /exams/:exam/leeway` | instructor | `from` and `until`, the earliest and latest start that an adviser may book |
 | `PUT`, `DELETE SITTING` | instructor | Enrolls, moves or withdraws her. `starts_at` is the exam's if it's left out |
-| `GET SITTING` | she, her reader and adviser, instructor | Phase, deadline, time left, stops, everyone's `windows`, `collisions`, `leeway` and grants |
+| `GET SITTING` | she, her reader and adviser, instructor | Phase, deadline, time left, stops, everyone's `windows`, `collisions`, `leeway` and grants. Only she and her adviser get its `memo`, which is null for the rest |
 | `GET /exams/:exam/sittings` | instructor | The same for each candidate |
 | `GET /students/:student/sittings` | she, her adviser | The same for each of her exams |
 | `GET /collisions` | adviser | The same for each of their students' sittings that has a collision |
-| `POST SITTING/book` | her adviser | Moves her to the start nearest the exam's that has no collision, and fits her work and rest in one of the `periods`, each a `from` and an `until`. It gets 409 `already_begun`, `no_leeway` or `no_free_time` |
+| `POST SITTING/book` | her adviser | Moves her to the start nearest the exam's that has no collision, and fits her work and rest in one of the `periods`, each a `from` and an `until`. A `memo` of up to 500 bytes replaces the sitting's, and an empty one removes it. It gets 409 `already_begun`, `no_leeway` or `no_free_time` |
 | `PUT`, `DELETE SITTING/reader` | her adviser | Names a stand-in `reader` for this sitting alone, or goes back to her usual one. It gets 409 `finished` once she has |
 | `GET /students/:student/windows` | she, her helpers | The caller's own window in each of her exams |
 | `POST SITTING/begin`, `/break`, `/hand-in` | she | Starts her clock, stops it for a rest, or finishes |
@@ -150,6 +152,14 @@ numbers are those of the rules in NOTES.md.
   he goes if she's withdrawn. While she has one, he is that sitting's reader in all that's said
   above. Being her usual reader then gets nobody its questions, or lets them see or act on it. That
   it's left out of the usual reader's list of windows is only tested.
+- **Memos (5, 12, 13).** Whatever memo is saved or sent, a booking gives her the same start, or is
+  refused either way. A refused booking changes nothing. One that succeeds saves its memo as it was
+  given, removes the old one if it's empty, or keeps that if there's none, and changes no other
+  sitting's. Only her adviser writes, replaces or removes a memo by any route, except that it goes
+  when she's withdrawn. A sitting shows it to her, and to her adviser if they've set no exam that
+  she's in. To anyone else, every sitting looks the same whether or not she has any memos. Outside
+  src/state.stet, no other function can read that table. That her adviser's other routes leave a
+  memo alone is only tested.
 
 None of this keeps out a registrar who appoints themselves as her adviser, or enrolls a second
 account, or an instructor who ends an exam before the whole class is enrolled. The rules cover
@@ -163,8 +173,8 @@ back if its time falls within a sitting, even at its first or last millisecond.
   times shown for each window, and the rest of who may use each route. The clock is compared with a
   model that counts second by second, and her notes with one that follows two exams. A booking is
   compared with a search that tries every second. Other tests crash the server, race its callers,
-  start it on an earlier version's data, and search every route for leaks of her reasons, her notes
-  and the questions.
+  start it on an earlier version's data, and search every route for leaks of her reasons, her memos,
+  her notes and the questions.
 - Checked on every change: the quotas, and that nobody holds conflicting roles in an exam. Those
   checks can refuse a request that the claims above allow, such as her 201st break or one person's
   101st failure.
