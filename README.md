@@ -94,87 +94,96 @@ phase as its `error`.
 
 ## What's proved
 
-The proofs take the library's sign-in and storage on trust. They go by the machine's clock, and
-don't cover its being set back. What's said of the saved data is proved for every route, and most of
-it is also checked on every change. The rest is proved of the functions that the handlers call. The
-numbers are those of the rules in NOTES.md.
+The numbers are those of the rules in NOTES.md. What's said of the saved data is proved for every
+route, and most of it is also checked on every change. The rest is proved of the functions that the
+handlers call. That each handler gives them the right caller and inputs, and sends back their
+answer, is only tested.
 
-- **Her time (1).** Her clock starts when she begins, with her rest and each section lengthened by
-  the percentage for its kind, rounded up. It runs out exactly when she has had all of that outside
-  every recorded stop, however they overlap. Her rest is used only by breaks that no failure covers.
-  A break that she doesn't end lasts for just the rest that she has left, even if a failure gives
-  some back. A failure is left out in full, and so is her wait if it's recorded after the deadline.
-  No change drops a stop, or charges her for time that was left out. Nobody else can begin her
-  sitting, change its allowance, start a break, or end a break or the sitting while she has time
-  left. She can begin, rest, resume and hand in whenever the phase allows it, unless her rest is
-  used up or she's in another exam. Passing on the grants and the times that a request gives is only
-  tested.
+- **Her time (1).** Her clock starts when she begins, with the working time and rest that she's
+  granted at that moment. Each section is lengthened by the percentage for its kind, rounded up. Her
+  time runs out exactly when the clock has run that long, leaving out breaks and recorded failures,
+  however they overlap. If a failure is recorded after her deadline, her wait is left out too. Time
+  that was left out is never charged to her later.
+- **Her breaks and steps (1).** A break uses no rest while a failure covers it. Unless she ends it,
+  it lasts for just the rest that she has left. She can begin, rest, resume and hand in whenever the
+  phase allows it, unless her rest is used up or she's in another exam. Nobody else can begin her
+  sitting, change the time that it began with, or start a break. While she has time left, nobody
+  else can end a break or the sitting. But staff can end a failure, and her clock then runs even if
+  she isn't there.
 - **Her tutor (2, 8).** A candidate's tutor is sent the questions only once the exam has ended,
   whatever other role they have, and then gets them all. Only its instructor or the registrar ends
   it, and they can exactly when everyone enrolled has finished. After that nobody can be enrolled,
-  no sitting reopens, and the moment that it ended never changes. Nobody is enrolled in an exam that
-  she or her tutor has seen. While she's enrolled and hasn't finished, nobody who has seen it
-  becomes her tutor, and the tutor that she has doesn't come to see it. No other tutor is refused
+  no sitting reopens, and the moment that it ended never changes. She can't be enrolled in an exam
+  that she or her tutor has already seen. While she's enrolled and hasn't finished, her tutor
+  doesn't come to see it, and nobody who has seen it becomes her tutor. No other tutor is refused
   for having seen an exam.
 - **Everyone else (3)** gets the questions exactly within their window. The exam's instructor gets
-  every section, and so do a candidate and her reader while her clock runs. Her preparer gets all the
-  diagram sections and no others, from the granted time until she begins or has missed it. Nobody
-  enrolls themselves or moves their own start. That the paper is saved as it was entered, and is put
-  into the reply whole, is only tested.
-- **Her notes (4)** can't be read or written by anyone else who has seen an exam that she hasn't
-  finished. Entering an exam or getting any of its questions counts as seeing it, and that's never
-  forgotten. Withdrawing her doesn't open the notes until the exam has ended, and then it does.
-  Otherwise she and her tutor can read and write them, and those she shares them with can read them,
-  if she has an adviser.
-- **What's held back (4, 9).** A note is saved with its true author and time, and the exams that she
-  had begun and not finished, and it never changes. One of her own is held back from everyone else
-  exactly while one of those exams has yet to end. Someone else's is held back exactly when they
-  wrote it after seeing an exam that she has yet to finish. That the list leaves no other note out
-  is only tested.
-- **Her reasons (5)** can be read by her, and by her adviser if they've set no exam that she's in.
-  To anyone else, asking for them gets the same reply whether or not she has any. Outside
-  src/state.stet, no other function can read that table. Nobody who is or was her adviser is the
-  instructor of an exam that she's in, whichever would come first. The proof says nothing of how
-  long a reply takes.
+  every section, for as long as they're an instructor. So do a candidate and her reader while her
+  clock runs. Her preparer gets just the diagram sections, from the granted time until she begins or
+  has missed the sitting. Nobody enrolls themselves or moves their own start. That the paper is
+  saved as it was entered is only tested.
+- **Her notes (4).** If she has an adviser, she and her tutor can read and write her notes, and
+  those she shares them with can read them. Anyone but her who has seen an exam of hers is shut out
+  until she has finished it. If she's withdrawn, they're shut out until it has ended. Setting an
+  exam or getting any of its questions counts as seeing it, and that's never forgotten.
+- **Notes that are held back (4, 9).** A note has its true author and time, and never changes. One
+  that she writes between beginning a sitting and finishing it is hidden from everyone else until
+  that exam has ended. One that someone else wrote after seeing an exam is hidden from everyone
+  while she has yet to finish that exam. No other note is held back, not even one that she writes
+  just after handing in. That the list shows all the rest is only tested.
+- **Her reasons (5)** can be read only by her, and by her adviser if they've set no exam that she's
+  in. Anyone else who asks gets the same reply whether or not she has any. Nobody who is or was her
+  adviser is the instructor of an exam that she's in, whichever would come first.
 - **Her grants (6)** and her reasons are changed only by her adviser.
-- **Collisions (7).** Two of her clocks never run at once. Every moment for which she may need two
-  exams, with her gap after each, is listed as a collision, with the other exam, and no exam is
-  named wrongly. So is every moment for which the sitting's reader may be needed elsewhere. That
-  none of the reader's is listed wrongly is only tested, and so is which sittings are in an
+- **Collisions (7).** Two of her clocks never run at once. Every overlap between two of her exams,
+  with her gap after each, is listed with the other exam, and no exam is named wrongly. Every
+  overlap with another sitting that needs her reader is listed too. This assumes that she works as
+  soon as she can and takes all her rest, so a late start or a failure can make a new overlap. A
+  sitting that's missed, out of time or finished collides with nothing, and has no gap after it.
+  That no reader's overlap is listed wrongly is only tested, and so is which sittings are in an
   adviser's list.
 - **Bookings (10).** A booked start is within the leeway, which only the exam's instructor or the
-  registrar sets. Nobody is then needed both in that sitting and in another, as a student or a
-  reader, and no other sitting changes. The start meets every condition in NOTES.md, and none that
-  does is nearer to the exam's, or as near and later. If there's such a start, it's found. Apart
-  from the instructor and the registrar, only her adviser moves her by any route, and only within
-  the leeway. Two bookings at once rest on the store's making one change at a time, and are tested.
+  registrar sets. At that moment it gives no student or reader a collision, and no other sitting
+  changes. Of the starts that meet every condition in NOTES.md, she gets the nearest to the exam's,
+  or the later of two as near. If there's such a start, it's found. Apart from the instructor and
+  the registrar, only her adviser moves her, and only within the leeway. Two bookings at once rest
+  on the store's making one change at a time, and are tested.
 - **Stand-ins (11).** Only her adviser names or removes one, and not after she has finished, though
   he goes if she's withdrawn. While she has one, he is that sitting's reader in all that's said
-  above. Being her usual reader then gets nobody its questions, or lets them see or act on it. That
-  it's left out of the usual reader's list of windows is only tested.
-- **Memos (5, 12, 13).** Whatever memo is saved or sent, a booking gives her the same start, or is
-  refused either way. A refused booking changes nothing. One that succeeds saves its memo as it was
-  given, removes the old one if it's empty, or keeps that if there's none, and changes no other
-  sitting's. Only her adviser writes, replaces or removes a memo by any route, except that it goes
-  when she's withdrawn. A sitting shows it to her, and to her adviser if they've set no exam that
-  she's in. To anyone else, every sitting looks the same whether or not she has any memos. Outside
-  src/state.stet, no other function can read that table. That her adviser's other routes leave a
-  memo alone is only tested.
+  above. Her usual reader then can't get its questions, see it or act on it, except in another role.
+  That it's left out of the usual reader's list of windows is only tested.
+- **Memos (5, 12, 13).** A memo never changes which start she's booked for, or whether there is one.
+  A refused booking changes nothing. One that succeeds saves the memo as it was sent, for that
+  sitting alone. An empty memo removes the old one, and sending none keeps it. Only her adviser
+  changes a memo, except that it goes when she's withdrawn. A sitting shows it to those who may read
+  her reasons, and to anyone else looks the same with or without one. That her adviser's other
+  routes leave a memo alone is only tested.
 
-None of this keeps out a registrar who appoints themselves as her adviser, or enrolls a second
-account, or an instructor who ends an exam before the whole class is enrolled. The rules cover
-changes made since they were added. Earlier data has no record of past withdrawals or former
-advisers, and may have a candidate whose tutor had seen the exam. An earlier note of hers is held
-back if its time falls within a sitting, even at its first or last millisecond.
+No code outside src/state.stet can reach her reasons or memos, except through the two functions that
+these proofs are about.
+
+### Where the proofs stop
+
+- They take the library's sign-in and storage on trust. A write that's repeated with its
+  `idempotency-key` gets its first reply again, even if the caller has since lost their role.
+- They don't cover the machine's clock being set back, or how long a reply takes.
+- They go by accounts, so they don't keep out a person who has two.
+- Staff are trusted. An adviser can name themselves her reader or preparer, and get those questions.
+  The registrar can appoint themselves her adviser. An instructor can end an exam before the whole
+  class is enrolled.
+- The rules cover changes made since they were added. Earlier data has no record of past withdrawals
+  or former advisers, and may have a candidate whose tutor had seen the exam. An earlier note of
+  hers is held back if its time falls within a sitting, even at its first or last millisecond.
 
 ## What's only tested or checked
 
-- Tested: that each handler passes on the right caller and inputs and sends what it's given, the
-  times shown for each window, and the rest of who may use each route. The clock is compared with a
-  model that counts second by second, and her notes with one that follows two exams. A booking is
-  compared with a search that tries every second. Other tests crash the server, race its callers,
-  start it on an earlier version's data, and search every route for leaks of her reasons, her memos,
-  her notes and the questions.
-- Checked on every change: the quotas, and that nobody holds conflicting roles in an exam. Those
-  checks can refuse a request that the claims above allow, such as her 201st break or one person's
-  101st failure.
+- Tested: the times shown for each window, and the rest of who may use each route. That includes
+  keeping outsiders from seeing her grants or a sitting, withdrawing her, or recording a failure.
+  The clock is compared with a model that counts second by second, and her notes with one that
+  follows two exams. A booking is compared with a search that tries every second. Other tests crash
+  the server, race its callers, start it on an earlier version's data, and search every route for
+  leaks of her reasons, her memos, her notes and the questions.
+- Checked on every change: the quotas, and that nobody holds conflicting roles in an exam, such as
+  tutoring one candidate and reading for another. Sitting, reading and preparing count only until
+  that sitting is finished. These checks can refuse a request that the claims above allow, such as
+  her 201st break or one person's 101st failure.
