@@ -1,7 +1,7 @@
 // Helpers for the scenes, which run the real server on a simulated network, disk and clock.
 import json
 import time
-import server/scenarios { TestClient, anonymous, as_user, move_clock }
+import server/scenarios { Reply, TestClient, anonymous, as_user, move_clock }
 import ./main as program
 
 pub fn with_server(scene: fn()) {
@@ -63,6 +63,14 @@ pub fn open_plain_campus() -> Campus {
   people
 }
 
+// The same, but Maya has no grants at all, and Rita reads for Ben.
+pub fn open_bens_campus() -> Campus {
+  people = open_campus()
+  expect people.ada.put("/students/maya/grants", `{}`).status() == 200
+  expect people.ada.put("/students/ben/grants", `{"reader":"rita"}`).status() == 200
+  people
+}
+
 // She has time and a half for writing, double time for diagrams and 20 minutes of rest. Her
 // preparer is let in a day ahead.
 pub fn mayas_grants(reader: Str = "rita", preparer: Str = "pat", tutor: Str = "tom") -> Text {
@@ -101,6 +109,21 @@ pub fn enter_short_exam(instructor: TestClient, day: Str = "2027-03-01") -> Text
     + `T09:00:00Z","sections":[`
     + `{"kind":"written","seconds":600,"questions":["Explain a buffer."]},`
     + `{"kind":"diagram","seconds":600,"questions":["Name this benzene ring."]}]}`
+  "/exams/{instructor.post("/exams", body).text_at("id")}"
+}
+
+// Returns the path of a new exam that has one written section. By default it starts as the scene
+// does.
+pub fn enter_quiz(
+  instructor: TestClient,
+  starts_at: Str = "2027-03-01T09:00:00Z",
+  seconds: Int = 600,
+) -> Text {
+  body = `{"title":"Quiz","starts_at":"`
+    + starts_at
+    + `","sections":[{"kind":"written","seconds":`
+    + "{seconds}"
+    + `,"questions":["Explain a buffer."]}]}`
   "/exams/{instructor.post("/exams", body).text_at("id")}"
 }
 
@@ -146,4 +169,9 @@ pub fn sections_for(client: TestClient, exam: Str) -> Int {
   if reply.status() == 200 { return reply.int_at("sections.size") }
   expect reply.status() == 403 and reply.text_at("error") == "outside_window"
   0
+}
+
+// A refusal's status and code, as in "403 saw_exam", or else just the status.
+pub fn outcome(reply: Reply) -> Text {
+  if reply.status() < 400 { "{reply.status()}" } else { "{reply.status()} {reply.text_at("error")}" }
 }

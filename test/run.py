@@ -152,20 +152,24 @@ def check_the_most_held_back():
     assert count("tom", "/students/maya/notes") == 10_000
 
 
-def start_on_older_data():
-    with tarfile.open(os.path.join(os.path.dirname(__file__), "before_endings.tar.gz")) as saved:
-        saved.extractall("older")
-    return start("older")
+def start_on_older_data(name):
+    with tarfile.open(os.path.join(os.path.dirname(__file__), name + ".tar.gz")) as saved:
+        saved.extractall(name)
+    return start(name)
 
 
-def check_older_data():
+def log_in(*names):
+    for name in names:
+        tokens[name] = call(None, "POST", "/login", {"name": name, "password": PASSWORD})["token"]
+
+
+def check_data_before_endings():
     """This store was saved by the program as it was before exams were ended.
 
     Maya has handed in two exams, and her tutor Tom fetched the first. He got the third's diagrams
     as her preparer, and she's in the middle of it, stopped by the last of Rita's 101 failures.
     """
-    for name in ["maya", "ada", "ivan", "rita", "tom"]:
-        tokens[name] = call(None, "POST", "/login", {"name": name, "password": PASSWORD})["token"]
+    log_in("maya", "ada", "ivan", "rita", "tom")
     exams = call("ivan", "GET", "/exams")["items"]
     assert [exam["ended_at"] for exam in exams] == ["2027-01-09T14:36:12.785Z", None, None]
     first, second, third = ["/exams/" + exam["id"] for exam in exams]
@@ -199,14 +203,40 @@ def check_older_data():
     assert notes_for("tom") == written
 
 
-if __name__ == "__main__":
-    server = start_on_older_data()
-    try:
-        check_older_data()
-        server.kill()
-        server.wait()
+def check_data_before_attendance():
+    """This store was saved by the program as it was before sitting an exam counted as seeing it.
 
-        server = start()
+    Ben has handed in, and only his reader Rita fetched the paper. Maya has yet to sit it. She shares
+    her notes with him, and he wrote in them as her tutor for a while.
+    """
+    log_in("maya", "ben", "ada", "ivan")
+    exam = "/exams/" + call("ivan", "GET", "/exams")["items"][0]["id"]
+    notes, grants, hers = "/students/maya/notes", "/students/maya/grants", exam + "/sittings/maya"
+    assert call("ben", "GET", notes, status=403)["error"] == "saw_exam"
+    assert call("ada", "PUT", grants, {"tutor": "ben"}, 409)["error"] == "tutor_has_seen_exam"
+    assert count("maya", notes) == 0
+
+    call("ivan", "PUT", hers, {"starts_at": datetime.now(timezone.utc).isoformat()})
+    call("maya", "POST", hers + "/begin")
+    call("maya", "POST", hers + "/hand-in")
+    call("ada", "PUT", grants, {"tutor": "ben"})
+    assert count("ben", notes) == 1
+
+
+if __name__ == "__main__":
+    for name, check in [
+        ("before_endings", check_data_before_endings),
+        ("before_attendance", check_data_before_attendance),
+    ]:
+        server = start_on_older_data(name)
+        try:
+            check()
+        finally:
+            server.kill()
+            server.wait()
+
+    server = start()
+    try:
         open_campus()
         check_a_sitting()
         check_the_largest()

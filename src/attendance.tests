@@ -1,0 +1,88 @@
+// Whoever sits an exam, or reads in a sitting, has seen it without ever fetching the paper.
+import server/scenarios { Reply, power_loss, start }
+import ./campus {
+  Campus, begin_and_hand_in, enroll, enter_quiz, open_bens_campus, outcome, sections_for, sign_up,
+  step, with_server,
+}
+import ./finals { name_stand_in }
+
+with scenarios
+
+const notes = "/students/maya/notes"
+const tomorrow = `{"starts_at":"2027-03-02T09:00:00Z"}`
+
+fn make_her_tutor(people: Campus, name: Str) -> Reply {
+  people.ada.put("/students/maya/grants", "\{\"tutor\":\"{name}\"}")
+}
+
+// Ben sits the exam, and only Rita fetches the paper.
+fn sit_with_a_reader(people: Campus, exam: Str) {
+  his = enroll(people.ivan, exam, "ben")
+  expect step(people.ben, his, "begin") == "working" and sections_for(people.rita, exam) == 1
+  expect step(people.ben, his, "hand-in") == "finished"
+}
+
+test "a classmate who had the paper read to him can't tutor her or read her notes until she sits" {
+  with_server(() => {
+    people = open_bens_campus()
+    exam = enter_quiz(people.ivan)
+    hers = "{exam}/sittings/maya"
+    expect people.ivan.put(hers, tomorrow).status() == 201
+    expect people.maya.put("/students/maya/shares/ben", "").status() == 204
+    expect people.ben.get(notes).status() == 200
+
+    sit_with_a_reader(people, exam)
+    for _ in 0..2 {
+      expect outcome(people.ben.get(notes)) == "403 saw_exam"
+      expect outcome(make_her_tutor(people, "ben")) == "409 tutor_has_seen_exam"
+      power_loss()
+      start([])
+    }
+
+    expect people.ivan.put(hers, `{"starts_at":"2027-03-01T09:00:00Z"}`).status() == 200
+    begin_and_hand_in(people.maya, hers)
+    expect people.ben.get(notes).status() == 200 and make_her_tutor(people, "ben").status() == 200
+  })
+}
+
+test "her tutor sits the exam first, so she can't be enrolled and his hint is held back" {
+  with_server(() => {
+    people = open_bens_campus()
+    exam = enter_quiz(people.ivan)
+    expect make_her_tutor(people, "ben").status() == 200
+    sit_with_a_reader(people, exam)
+    expect people.ben.post(notes, `{"text":"Revise buffers"}`).status() == 201
+    expect outcome(people.ivan.put("{exam}/sittings/maya", `{}`)) == "409 tutor_has_seen_exam"
+
+    expect people.ada.put("/students/maya/grants", `{}`).status() == 200
+    hers = enroll(people.ivan, exam, "maya")
+    for name in ["begin", "hand-in"] {
+      expect people.maya.get(notes).json_at("items") == "[]"
+      _ = step(people.maya, hers, name)
+    }
+
+    expect people.maya.get(notes).text_at("items.0.text") == "Revise buffers"
+  })
+}
+
+test "whoever was his reader while he sat has seen the exam, and one from before then hasn't" {
+  with_server(() => {
+    (people, _) = (open_bens_campus(), sign_up("sam"))
+    exam = enter_quiz(people.ivan)
+    his = enroll(people.ivan, exam, "ben")
+    expect people.ivan.put("{exam}/sittings/maya", tomorrow).status() == 201
+    expect name_stand_in(people.ada, his, "pat").status() == 200
+    expect people.ada.delete("{his}/reader").status() == 200
+    expect step(people.ben, his, "begin") == "working" and sections_for(people.ben, exam) == 1
+    expect name_stand_in(people.ada, his, "sam").status() == 200
+    expect people.ada.delete("{his}/reader").status() == 200
+    expect step(people.ben, his, "hand-in") == "finished"
+
+    for name in ["rita", "sam"] {
+      expect outcome(make_her_tutor(people, name)) == "409 tutor_has_seen_exam"
+    }
+
+    expect outcome(people.ivan.put("{exam}/sittings/rita", `{}`)) == "409 has_seen_exam"
+    expect make_her_tutor(people, "pat").status() == 200
+  })
+}
