@@ -240,7 +240,7 @@ pub fn open_paper(
   exam_id: Str,
   now: Moment,
 ) -> List<PaperSection> {
-  claim if succeeds { state.sightings.row((exam_id, viewer.id)) is not none }
+  claim if succeeds { state.has_seen(exam_id, viewer.id) }
 
   // A candidate's tutor gets nothing until the exam has ended, whatever else they are.
   spec is_tutor = has_role(old state, exam_id, viewer.id, :tutor)
@@ -272,8 +272,7 @@ pub fn open_paper(
   }
 
   share = viewer.share_of(state, exam_id, now)
-  sighting: (Text, Text) = (exam_id, viewer.id)
-  if not state.sightings.has(sighting) { state.sightings.insert(sighting, now) }
+  state.record_sighting(exam_id, viewer.id, now)
 
   stored = state.papers.get(exam_id) else panic("every exam has a paper")
   paper = stored.read(private_rows.read_as(exam_id)) else panic("a paper is owned by its exam")
@@ -386,7 +385,7 @@ pub fn Notebook.read(self, state: State, stored: Private<Note>) -> Note? {
     // Nobody is shut out of her notes by an exam until she's enrolled in it. So whatever they wrote
     // between seeing it and then is held back, even from her, until she has finished.
     state.exams_ahead(@student_id()).any(exam_id => {
-      state.sightings.get((exam_id, note.author)) is some(seen_at) and seen_at <= note.written_at
+      state.seen_at(exam_id, note.author) is some(seen_at) and seen_at <= note.written_at
     })
   }
 
@@ -402,13 +401,23 @@ spec fn may_leak(state: State, student_id: Str, viewer_id: Str, note: Note) -> B
 spec fn may_hint(state: State, student_id: Str, note: Note) -> Bool {
   note.author != student_id and any exam_id: Text {
     state.may_yet_sit(exam_id, student_id)
-      and state.sightings.row((exam_id, note.author)) is some(seen_at)
+      and state.seen_at(exam_id, note.author) is some(seen_at)
       and seen_at <= note.written_at
   }
 }
 
 pub fn open_notebook(state: State, viewer: Viewer, name: Str) -> Notebook {
   claim if succeeds { not state.has_seen_her_exam(viewer.id, result.reader.owner) }
+
+  // No classmate who has begun an exam gets in before she has finished it.
+  claim every exam_id: Text {
+    if succeeds and state.sittings.row((exam_id, result.reader.owner)) is some(hers) {
+      viewer.id == result.reader.owner
+        or hers.is_finished()
+        or state.sittings.row((exam_id, viewer.id))?.timer is none
+    }
+  }
+
   claim if succeeds {
     viewer.id == result.reader.owner
       or state.grants.row(result.reader.owner)?.tutor == viewer.id

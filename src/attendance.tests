@@ -1,5 +1,5 @@
 // Whoever sits an exam, or reads in a sitting, has seen it without ever fetching the paper.
-import server/scenarios { Reply, power_loss, start }
+import server/scenarios { Reply, move_clock, power_loss, start }
 import ./campus {
   Campus, begin_and_hand_in, enroll, enter_quiz, open_bens_campus, outcome, sections_for, sign_up,
   step, with_server,
@@ -84,5 +84,94 @@ test "whoever was his reader while he sat has seen the exam, and one from before
 
     expect outcome(people.ivan.put("{exam}/sittings/rita", `{}`)) == "409 has_seen_exam"
     expect make_her_tutor(people, "pat").status() == 200
+  })
+}
+
+// ## A model of who was in the room
+
+type Helper = rita | pat | sam
+type Event = advance | grant_reader(Helper?) | name_reader(Helper?)
+type Events = List<Event> where it.size <= 12
+
+// The stages of Ben's sitting, in order.
+type Stage = enrolled | working | interrupted | out_of_time | finished
+
+fn advance(people: Campus, his: Str, stage: Stage) -> Stage {
+  next: Stage = match stage {
+    :enrolled => :working
+    :working => :interrupted
+    :interrupted => :out_of_time
+    :out_of_time | :finished => :finished
+  }
+
+  match stage {
+    :enrolled => _ = step(people.ben, his, "begin")
+    :working => _ = step(people.ivan, his, "failures")
+    :interrupted => {
+      _ = step(people.ben, his, "resume")
+      move_clock(600s)
+    }
+    :out_of_time | :finished => _ = step(people.ivan, his, "close")
+  }
+
+  expect people.ben.get(his).text_at("phase") == next.name
+  next
+}
+
+test "just those who were in the room are kept from her notes, her tutoring and the exam" (
+  events: Events,
+) {
+  with_server(() => {
+    (people, sam) = (open_bens_campus(), sign_up("sam"))
+    clients = [("ben", people.ben), ("rita", people.rita), ("pat", people.pat), ("sam", sam)]
+    exam = enter_quiz(people.ivan)
+    his = enroll(people.ivan, exam, "ben")
+    expect people.ivan.put("{exam}/sittings/maya", tomorrow).status() == 201
+    for (name, _) in clients {
+      expect people.maya.put("/students/maya/shares/{name}", "").status() == 204
+    }
+
+    var stage = Stage.enrolled, usual: Helper? = :rita, stand_in: Helper? = none
+    var were_there = Set<Text>()
+    for event in events + List.filled(4, Event.advance) {
+      match event {
+        :advance => stage = advance(people, his, stage)
+        :grant_reader(helper) => {
+          body = if helper is some(it) { "\{\"reader\":\"{it}\"}" } else { "\{}" }
+          expect people.ada.put("/students/ben/grants", body).status() == 200
+          usual = helper
+        }
+        :name_reader(helper) => {
+          reply = match helper {
+            some(it) => name_stand_in(people.ada, his, it.name)
+            none => people.ada.delete("{his}/reader")
+          }
+
+          expect outcome(reply) == if stage is :finished { "409 finished" } else { "200" }
+          stand_in = helper
+        }
+      }
+
+      if stage is :working | :interrupted | :out_of_time {
+        were_there.add("ben")
+        if (stand_in else usual) is some(reader) { were_there.add(reader.name) }
+      }
+
+      for (name, client) in clients {
+        expect outcome(client.get(notes))
+          == if were_there.has(name) { "403 saw_exam" } else { "200" }
+      }
+    }
+
+    for (name, _) in clients {
+      expect outcome(make_her_tutor(people, name))
+        == if were_there.has(name) { "409 tutor_has_seen_exam" } else { "200" }
+    }
+
+    expect people.ada.put("/students/maya/grants", `{}`).status() == 200
+    for name in Helper.all.map(helper => helper.name) {
+      expect outcome(people.ivan.put("{exam}/sittings/{name}", `{}`))
+        == if were_there.has(name) { "409 has_seen_exam" } else { "201" }
+    }
   })
 }

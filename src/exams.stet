@@ -67,7 +67,7 @@ fn create(caller: SignedIn<Text>, request: Request, new: NewExam) -> Response {
 
     state.exams.insert(id, exam)
     state.papers.insert(id, Private(id, paper))
-    state.sightings.insert((id, tx.user_id), tx.now)
+    state.record_sighting(id, tx.user_id, tx.now)
     Created(view(state, id, exam)).respond()
   })
 }

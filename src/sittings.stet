@@ -149,7 +149,7 @@ pub fn require_not_begun(state: State, key: SittingKey) {
 fn require_may_sit(state: State, key: SittingKey, exam: Exam) {
   claim fails
     == (state.endings.row(key.0) is not none
-      or state.sightings.row(key) is not none
+      or state.has_seen(key.0, key.1)
       or (state.sittings.row(key) is none
         and (state.tutor_has_seen(key) or state.has_advised(exam.instructor, key.1))))
 
@@ -157,7 +157,7 @@ fn require_may_sit(state: State, key: SittingKey, exam: Exam) {
     fail error.conflict("The exam has ended.", code: "exam_ended")
   }
 
-  if state.sightings.has(key) {
+  if state.has_seen(key.0, key.1) {
     fail error.conflict("She has already seen the questions.", code: "has_seen_exam")
   }
 

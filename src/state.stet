@@ -123,8 +123,9 @@ pub type State {
   pub endings: store.Table<Text, Moment> = store.Table(),  // when it was ended
   pub leeways: store.Table<Text, Leeway> = store.Table(),
 
-  // When each person first had any of an exam's questions, by exam and person.
-  pub sightings: store.Table<(Text, Text), Moment> = store.Table(),
+  // When each person first had any of an exam's questions, by exam and person. It's private so
+  // that nothing asks it in place of `seen_at`.
+  sightings: store.Table<(Text, Text), Moment> = store.Table(),
 
   pub sittings: store.Table<SittingKey, Sitting, store.InMemory, SittingIndexes> = store.Table(),
   memos: store.Table<SittingKey, Private<Memo>> = store.Table(),  // each owned by its student
@@ -353,7 +354,7 @@ pub State is saved_state.Stored {
     proved require kept_leeway
 
     enrolled_unseen = sittings.all_changes(before.sittings, (key, earlier, _) => {
-      earlier is not none or not (sightings.has(key) or after.tutor_has_seen(key))
+      earlier is not none or not (after.has_seen(key.0, key.1) or after.tutor_has_seen(key))
     })
 
     kept_unseen =
@@ -398,6 +399,7 @@ pub State is saved_state.Stored {
       proved require if before.clocks_are_apart(tx.now) { after.clocks_are_apart(tx.now) }
       proved require if before.ended_exams_are_over() { after.ended_exams_are_over() }
       proved require if before.ended_exams_are_over() { after.keeps_tutors_unaware(before) }
+      proved require after.keeps_attendance(before)
       proved require after.keeps_notes_shut(before)
       proved require after.keeps_notes_true(before, tx.user_id, tx.now)
     }
@@ -439,7 +441,22 @@ spec fn State.has_informed_tutor(self, key: SittingKey) -> Bool {
   @sittings.row(key) is some(sitting)
     and not sitting.is_finished()
     and @grants.row(key.1)?.tutor is some(tutor)
-    and @sightings.row((key.0, tutor)) is not none
+    and @has_seen(key.0, tutor)
+}
+
+// Nobody sits an exam or reads in one without having seen it, and nobody stops having seen it. A
+// sitting that was begun in older data may lack its reader.
+spec fn State.keeps_attendance(self, before: State) -> Bool {
+  every key: SittingKey {
+    (@sittings.row(key)?.timer is none or @has_seen(key.0, key.1))
+      and (@has_seen(key.0, key.1) or not before.has_seen(key.0, key.1))
+      and (@counts_reader(key) or not before.counts_reader(key))
+  }
+}
+
+spec fn State.counts_reader(self, key: SittingKey) -> Bool {
+  reader = @reader_in(key) else return true
+  not @is_under_way(key) or @has_seen(key.0, reader)
 }
 
 // Whoever is shut out of her notes by an exam stays out until she has finished it, or can never sit
@@ -757,12 +774,20 @@ pub fn State.is_over(self, exam_id: Str) -> Bool {
   @sittings.count_by(it => it.unfinished_exam, exam_id) == 0
 }
 
-// Whether her tutor has had any of this exam's questions, in whatever role.
-pub fn State.tutor_has_seen(self, key: SittingKey) -> Bool {
-  claim result
-    == (@grants.row(key.1)?.tutor is some(tutor) and @sightings.row((key.0, tutor)) is not none)
+// When this person first saw any of the exam. Every rule about having seen one goes by this.
+pub fn State.seen_at(self, exam_id: Str, id: Str) -> Moment? { @sightings.get((exam_id, id)) }
 
-  @grants_of(key.1).tutor is some(tutor) and @sightings.has((key.0, tutor))
+pub fn State.has_seen(self, exam_id: Str, id: Str) -> Bool { @seen_at(exam_id, id) is not none }
+
+pub fn State.record_sighting(edit self, exam_id: Str, id: Str, now: Moment) {
+  if not @sightings.has((exam_id, id)) { @sightings.insert((exam_id, id), now) }
+}
+
+// Whether her tutor has seen this exam, in whatever role.
+pub fn State.tutor_has_seen(self, key: SittingKey) -> Bool {
+  claim result == (@grants.row(key.1)?.tutor is some(tutor) and @has_seen(key.0, tutor))
+
+  @grants_of(key.1).tutor is some(tutor) and @has_seen(key.0, tutor)
 }
 
 // Whether this person has seen an exam that she's enrolled in and hasn't finished.
@@ -770,10 +795,10 @@ pub fn State.has_seen_unfinished_sitting(self, id: Str, student_id: Str) -> Bool
   claim result == any exam_id: Text {
     @sittings.row((exam_id, student_id)) is some(sitting)
       and not sitting.is_finished()
-      and @sightings.row((exam_id, id)) is not none
+      and @has_seen(exam_id, id)
   }
 
-  @unfinished_sittings(student_id).any(key => @sightings.has((key.0, id)))
+  @unfinished_sittings(student_id).any(key => @has_seen(key.0, id))
 }
 
 // Whether she has yet to finish this exam. One that she was withdrawn from counts until it has
@@ -803,10 +828,10 @@ fn State.exams_withdrawn_from(self, student_id: Str) -> List<Text> {
 pub fn State.has_seen_her_exam(self, id: Str, student_id: Str) -> Bool {
   claim result
     == (id != student_id and any exam_id: Text {
-      @sightings.row((exam_id, id)) is not none and @may_yet_sit(exam_id, student_id)
+      @has_seen(exam_id, id) and @may_yet_sit(exam_id, student_id)
     })
 
-  id != student_id and @exams_ahead(student_id).any(exam_id => @sightings.has((exam_id, id)))
+  id != student_id and @exams_ahead(student_id).any(exam_id => @has_seen(exam_id, id))
 }
 
 // The students whose grants name this person as their reader, preparer or tutor.
