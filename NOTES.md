@@ -25,6 +25,8 @@
     that sitting.
 12. A memo never changes which start I'm booked for.
 13. Only my adviser writes or replaces my memo.
+14. While I'm enrolled and haven't finished, nobody else who has sat that exam or read in it becomes
+    my tutor or reaches my notes.
 
 ## Other rules
 
@@ -104,9 +106,11 @@
   instructor or the registrar ends it. That can be before its start, or with nobody enrolled, and
   it's final. A saved exam that a tutor had before there was such a step ended at that moment.
 - Nobody can be enrolled who has seen any of the exam, or whose present tutor has, in whatever role.
-- "Saw an exam early" means that they entered it, or were sent any of its questions, before she
-  finished. That includes her reader, and a classmate. It never applies to her, so she can always
-  write in her own notes.
+- Someone has seen an exam once they've entered it, been sent any of its questions, or begun sitting
+  it. So has anyone who is a sitting's reader at any moment from its beginning until it's finished,
+  even during a break or a failure, or after its time has run out.
+- "Saw an exam early" means that they saw it before she finished. That includes her reader, and a
+  classmate. It never applies to her, so she can always write in her own notes.
 - If she's withdrawn, whoever saw the exam stays out of her notes until it has ended, or she's
   enrolled again and finishes. An exam that has ended holds none of her notes back.
 - What someone wrote in her notes after seeing an exam, and before she was first enrolled in it, is

@@ -110,22 +110,25 @@ answer, is only tested.
   sitting, change the time that it began with, or start a break. While she has time left, nobody
   else can end a break or the sitting. But staff can end a failure, and her clock then runs even if
   she isn't there.
-- **Her tutor (2, 8).** A candidate's tutor is sent the questions only once the exam has ended,
+- **Her tutor (2, 8, 14).** A candidate's tutor is sent the questions only once the exam has ended,
   whatever other role they have, and then gets them all. Only its instructor or the registrar ends
   it, and they can exactly when everyone enrolled has finished. After that nobody can be enrolled,
   no sitting reopens, and the moment that it ended never changes. She can't be enrolled in an exam
-  that she or her tutor has already seen. While she's enrolled and hasn't finished, her tutor
-  doesn't come to see it, and nobody who has seen it becomes her tutor. No other tutor is refused
-  for having seen an exam.
+  that she or her tutor has already seen. While she's enrolled and hasn't finished, nobody who
+  has seen it becomes her tutor, and her tutor doesn't come to see it except by sitting it or
+  reading in it. Giving her tutor either role is refused by a check on every change. No other tutor
+  is refused for having seen an exam.
 - **Everyone else (3)** gets the questions exactly within their window. The exam's instructor gets
   every section, for as long as they're an instructor. So do a candidate and her reader while her
   clock runs. Her preparer gets just the diagram sections, from the granted time until she begins or
   has missed the sitting. Nobody enrolls themselves or moves their own start. That the paper is
   saved as it was entered is only tested.
-- **Her notes (4).** If she has an adviser, she and her tutor can read and write her notes, and
+- **Who has seen an exam (14).** Setting it, getting any of its questions or beginning it counts as
+  seeing it. So does being a sitting's reader at any moment from its beginning until it's finished.
+  That's never forgotten. That nobody else is counted is only tested.
+- **Her notes (4, 14).** If she has an adviser, she and her tutor can read and write her notes, and
   those she shares them with can read them. Anyone but her who has seen an exam of hers is shut out
-  until she has finished it. If she's withdrawn, they're shut out until it has ended. Setting an
-  exam or getting any of its questions counts as seeing it, and that's never forgotten.
+  until she has finished it. If she's withdrawn, they're shut out until it has ended.
 - **Notes that are held back (4, 9).** A note has its true author and time, and never changes. One
   that she writes between beginning a sitting and finishing it is hidden from everyone else until
   that exam has ended. One that someone else wrote after seeing an exam is hidden from everyone
@@ -174,13 +177,17 @@ these proofs are about.
 - The rules cover changes made since they were added. Earlier data has no record of past withdrawals
   or former advisers, and may have a candidate whose tutor had seen the exam. An earlier note of
   hers is held back if its time falls within a sitting, even at its first or last millisecond.
+- In a sitting that was begun in earlier data, only the candidate is sure to count as having seen
+  the exam. Its reader counts once they've fetched the questions, or if the sitting or her grants
+  are changed while it's still under way.
 
 ## What's only tested or checked
 
 - Tested: the times shown for each window, and the rest of who may use each route. That includes
   keeping outsiders from seeing her grants or a sitting, withdrawing her, or recording a failure.
   The clock is compared with a model that counts second by second, and her notes with one that
-  follows two exams. A booking is compared with a search that tries every second. Other tests crash
+  follows two exams. Who has seen an exam is compared with a model of who was in the room. A booking
+  is compared with a search that tries every second. Other tests crash
   the server, race its callers, start it on an earlier version's data, and search every route for
   leaks of her reasons, her memos, her notes and the questions.
 - Checked on every change: the quotas, and that nobody holds conflicting roles in an exam, such as

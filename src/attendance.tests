@@ -1,4 +1,5 @@
 // Whoever sits an exam, or reads in a sitting, has seen it without ever fetching the paper.
+import tasks
 import server/scenarios { Reply, move_clock, power_loss, start }
 import ./campus {
   Campus, begin_and_hand_in, enroll, enter_quiz, open_bens_campus, outcome, sections_for, sign_up,
@@ -84,6 +85,29 @@ test "whoever was his reader while he sat has seen the exam, and one from before
 
     expect outcome(people.ivan.put("{exam}/sittings/rita", `{}`)) == "409 has_seen_exam"
     expect make_her_tutor(people, "pat").status() == 200
+  })
+}
+
+test "when Ben's beginning races a change of his reader, just those who were there have seen it" {
+  with_server(() => {
+    people = open_bens_campus()
+    exam = enter_quiz(people.ivan)
+    his = enroll(people.ivan, exam, "ben")
+    expect people.ivan.put("{exam}/sittings/maya", tomorrow).status() == 201
+    calls = [
+      people.ben.new_request("POST", "{his}/begin", ""),
+      people.ada.new_request("PUT", "/students/ben/grants", `{"reader":"pat"}`),
+    ]
+
+    replies = simulate(only: [], () => tasks.map_index(2, i => calls[i].send()))
+    expect step(people.ben, his, "hand-in") == "finished"
+    expect outcome(make_her_tutor(people, "pat")) == "409 tutor_has_seen_exam"
+    expect outcome(make_her_tutor(people, "rita"))
+      == if replies[0].text_at("grants.reader") == "rita" {
+        "409 tutor_has_seen_exam"
+      } else {
+        "200"
+      }
   })
 }
 

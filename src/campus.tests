@@ -173,5 +173,9 @@ pub fn sections_for(client: TestClient, exam: Str) -> Int {
 
 // A refusal's status and code, as in "403 saw_exam", or else just the status.
 pub fn outcome(reply: Reply) -> Text {
-  if reply.status() < 400 { "{reply.status()}" } else { "{reply.status()} {reply.text_at("error")}" }
+  if reply.status() < 400 {
+    "{reply.status()}"
+  } else {
+    "{reply.status()} {reply.text_at("error")}"
+  }
 }

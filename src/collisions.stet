@@ -172,7 +172,7 @@ fn sittings_to_attend(state: State, person_id: Str) -> List<SittingKey> {
   for done, student_id in students {
     invariant every key: SittingKey {
       keys.has(key)
-        == (is_unfinished(state, key)
+        == (state.is_unfinished(key)
           and (key.1 == person_id or match state.sittings.row(key)?.stand_in {
             some(stand_in) => stand_in == person_id
             none => students[..done].has(key.1)
@@ -195,12 +195,8 @@ fn students_read_for(state: State, person_id: Str) -> List<Text> {
   state.students_assigned_to(person_id).filter(id => state.grants_of(id).reader == person_id)
 }
 
-spec fn is_unfinished(state: State, key: SittingKey) -> Bool {
-  state.sittings.row(key) is some(sitting) and not sitting.is_finished()
-}
-
 pub spec fn attends(state: State, person_id: Str, key: SittingKey) -> Bool {
-  is_unfinished(state, key)
+  state.is_unfinished(key)
     and (key.1 == person_id or windows.serves(state, key, person_id, :reader))
 }
 

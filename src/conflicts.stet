@@ -6,6 +6,11 @@ import ./windows { Role, students_served }
 
 // Whether anyone around this sitting has roles in its exam that don't go together.
 pub fn exist_in(state: State, key: SittingKey) -> Bool {
+  // A tutor who would come to see her exam, by sitting it or reading in it, is always found.
+  claim every other: SittingKey {
+    if state.has_tutor_on_duty(key, other) or state.has_tutor_on_duty(other, key) { result }
+  }
+
   (exam_id, student_id) = key
   var people = state.grants_of(student_id).helpers() + [student_id, state.exam(exam_id).instructor]
   if state.sitting(key).stand_in is some(stand_in) { people.push(stand_in) }
@@ -13,6 +18,16 @@ pub fn exist_in(state: State, key: SittingKey) -> Bool {
 }
 
 fn has_conflict(state: State, exam_id: Str, person_id: Str) -> Bool {
+  claim every key: SittingKey {
+    every other: SittingKey {
+      if key.0 == exam_id
+          and state.grants.row(key.1)?.tutor == person_id
+          and state.has_tutor_on_duty(key, other) {
+        result
+      }
+    }
+  }
+
   tutors = not students_served(state, exam_id, person_id, :tutor).is_empty()
   sits = is_on_duty(state, exam_id, person_id, :student)
   assists = state.exam(exam_id).instructor == person_id

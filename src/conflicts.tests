@@ -31,6 +31,22 @@ test "a candidate's tutor can't also set, sit or help with the exam, whichever c
   })
 }
 
+test "naming one person as her reader and her tutor while she sits is a conflict of roles" {
+  with_server(() => {
+    people = open_plain_campus()
+    hers = enroll(people.ivan, enter_short_exam(people.ivan), "maya")
+    expect step(people.maya, hers, "begin") == "working"
+    name = each("tom", "pat")
+    expect is_conflict(people.ada.put("/students/maya/grants", mayas_grants(name, "rita", name)))
+
+    // The refusal didn't count them as her reader.
+    expect people.ada.put("/students/maya/grants", mayas_grants("rita", "rita", name)).status()
+      == 200
+    tutor = if name == "tom" { people.tom } else { people.pat }
+    expect tutor.get("/students/maya/notes").status() == 200
+  })
+}
+
 test "a candidate can't be a helper in the exam, or have seen it" {
   with_server(() => {
     people = open_campus()

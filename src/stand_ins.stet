@@ -46,5 +46,6 @@ fn require_unfinished(state: State, key: SittingKey) {
 
 fn save(edit state: State, tx: Tx, key: SittingKey, take stand_in: Text?) -> Response {
   state.sittings.put(key, Sitting { ..state.sitting(key), stand_in })
+  state.record_reader(key, tx.now)
   http.json_of(200, sitting_view.of(state, access.writer_for(tx), key, tx.now))
 }

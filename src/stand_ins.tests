@@ -54,13 +54,14 @@ test "a stand-in takes over while she sits" {
     expect people.maya.put("/students/maya/shares/sam", "").status() == 204
     expect step(people.maya, hers, "begin") == "working"
     expect sections_for(people.rita, chemistry) == 1
+    expect sam.get("/students/maya/notes").status() == 200
     expect name_stand_in(people.ada, hers, "sam").status() == 200
 
     expect people.rita.post("{chemistry}/questions", "").status() == 404
     expect people.rita.post("{hers}/failures", `{}`).status() == 404
-    expect sam.get("/students/maya/notes").status() == 200 and sections_for(sam, chemistry) == 1
     refused = sam.get("/students/maya/notes")
     expect refused.status() == 403 and refused.text_at("error") == "saw_exam"
+    expect sections_for(sam, chemistry) == 1
     for (reader, exam) in [(sam, chemistry), (people.rita, physics)] {
       listed = reader.get("/students/maya/windows")
       expect listed.int_at("items.size") == 1 and "/exams/{listed.text_at("items.0.exam")}" == exam

@@ -123,8 +123,8 @@ pub type State {
   pub endings: store.Table<Text, Moment> = store.Table(),  // when it was ended
   pub leeways: store.Table<Text, Leeway> = store.Table(),
 
-  // When each person first had any of an exam's questions, by exam and person. It's private so
-  // that nothing asks it in place of `seen_at`.
+  // When each person first had any of an exam's questions or was a reader in it, by exam and
+  // person. A candidate needs no row, so this is private, and other code asks `seen_at`.
   sightings: store.Table<(Text, Text), Moment> = store.Table(),
 
   pub sittings: store.Table<SittingKey, Sitting, store.InMemory, SittingIndexes> = store.Table(),
@@ -363,7 +363,7 @@ pub State is saved_state.Stored {
 
     tutor_is_unaware = grants.all_changes(before.grants, (student, earlier, later) => {
       tutor = later?.tutor else return true
-      earlier?.tutor == tutor or not after.has_seen_unfinished_sitting(tutor, student)
+      earlier?.tutor == tutor or not before.has_seen_unfinished_sitting(tutor, student)
     })
 
     kept_tutor = tx.keeps_rule("nobody who has seen her exam becomes her tutor", tutor_is_unaware)
@@ -428,13 +428,24 @@ pub spec fn State.ended_exams_are_over(self) -> Bool {
   }
 }
 
-// No change of any kind leaves her to sit an exam that her tutor has seen, unless she already was.
+// No change of any kind leaves her to sit an exam that her tutor has seen, unless she already was,
+// or her tutor sits it or reads in it. `guard_roles` refuses whatever would give them such a role.
 spec fn State.keeps_tutors_unaware(self, before: State) -> Bool {
   every key: SittingKey {
     if before.exams.row(key.0) is not none and @has_informed_tutor(key) {
-      before.has_informed_tutor(key)
+      before.has_informed_tutor(key) or any other: SittingKey { @has_tutor_on_duty(key, other) }
     }
   }
+}
+
+// Whether her tutor is the candidate or the reader in `other`, a sitting of the same exam, while
+// neither sitting is finished.
+pub spec fn State.has_tutor_on_duty(self, key: SittingKey, other: SittingKey) -> Bool {
+  key.0 == other.0
+    and @is_unfinished(key)
+    and @is_unfinished(other)
+    and @grants.row(key.1)?.tutor is some(tutor)
+    and (other.1 == tutor or @reader_in(other) == tutor)
 }
 
 spec fn State.has_informed_tutor(self, key: SittingKey) -> Bool {
@@ -721,6 +732,10 @@ pub fn State.unfinished_sittings(self, student_id: Str) -> List<SittingKey> {
   @sittings.all_with_key(it => it.unfinished_student, student_id).keys()
 }
 
+pub spec fn State.is_unfinished(self, key: SittingKey) -> Bool {
+  @sittings.row(key) is some(sitting) and not sitting.is_finished()
+}
+
 // She has begun, and hasn't finished, whether or not her clock is running.
 spec fn State.is_under_way(self, key: SittingKey) -> Bool {
   @sittings.row(key)?.timer is some(timer) and timer.finished_at is none
@@ -775,12 +790,57 @@ pub fn State.is_over(self, exam_id: Str) -> Bool {
 }
 
 // When this person first saw any of the exam. Every rule about having seen one goes by this.
-pub fn State.seen_at(self, exam_id: Str, id: Str) -> Moment? { @sightings.get((exam_id, id)) }
+pub fn State.seen_at(self, exam_id: Str, id: Str) -> Moment? {
+  // It's the earlier of their sighting, and their own beginning of it.
+  spec sighted = @sightings.row((exam_id, id))
+  spec began = @sittings.row((exam_id, id))?.timer?.began_at
+  claim result == sighted or result == began
+  claim if sighted is some(moment) { result is some(first) and first <= moment }
+  claim if began is some(moment) { result is some(first) and first <= moment }
+
+  sighted_at = @sightings.get((exam_id, id))
+  began_at = @sittings.get((exam_id, id))?.timer?.began_at else return sighted_at
+  min(sighted_at else began_at, began_at)
+}
 
 pub fn State.has_seen(self, exam_id: Str, id: Str) -> Bool { @seen_at(exam_id, id) is not none }
 
 pub fn State.record_sighting(edit self, exam_id: Str, id: Str, now: Moment) {
   if not @sightings.has((exam_id, id)) { @sightings.insert((exam_id, id), now) }
+}
+
+// Nobody can tell who heard what, so being the reader of a sitting that's under way is a sighting.
+pub fn State.record_reader(edit self, key: SittingKey, now: Moment) {
+  timer = @sitting(key).timer else return
+  if timer.finished_at is none and @reader_in(key) is some(reader) {
+    @record_sighting(key.0, reader, now)
+  }
+}
+
+// The same for each of her sittings.
+pub fn State.record_readers(edit self, student_id: Str, now: Moment) {
+  claim identical(self, State { ..old self, sightings: @sightings })
+  claim @has_added_readers(old self, student_id)
+  claim every key: SittingKey { key.1 != student_id or @counts_reader(key) }
+
+  keys = @unfinished_sittings(student_id)
+  for done, key in keys {
+    invariant identical(self, State { ..old self, sightings: @sightings })
+    invariant @has_added_readers(old self, student_id)
+    invariant every i in 0..done { @counts_reader(keys[i]) }
+
+    @record_reader(key, now)
+  }
+}
+
+// The only change to the sightings is that some who are reading for her have a new one.
+spec fn State.has_added_readers(self, before: State, student_id: Str) -> Bool {
+  every key: (Text, Text) {
+    @sightings.row(key) == before.sightings.row(key)
+      or (before.sightings.row(key) is none
+        and @is_under_way((key.0, student_id))
+        and @reader_in((key.0, student_id)) == key.1)
+  }
 }
 
 // Whether her tutor has seen this exam, in whatever role.
@@ -827,9 +887,8 @@ fn State.exams_withdrawn_from(self, student_id: Str) -> List<Text> {
 // Whether someone other than her has seen an exam that she has yet to finish.
 pub fn State.has_seen_her_exam(self, id: Str, student_id: Str) -> Bool {
   claim result
-    == (id != student_id and any exam_id: Text {
-      @has_seen(exam_id, id) and @may_yet_sit(exam_id, student_id)
-    })
+    == (id != student_id
+      and any exam_id: Text { @has_seen(exam_id, id) and @may_yet_sit(exam_id, student_id) })
 
   id != student_id and @exams_ahead(student_id).any(exam_id => @has_seen(exam_id, id))
 }

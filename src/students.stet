@@ -71,6 +71,7 @@ fn set_grants(
 
     require_may_tutor(state, student_id, granted.tutor)
     state.grants.put(student_id, granted)
+    state.record_readers(student_id, tx.now)
     http.json_of(200, named_grants(state, student_id))
   })
 }
