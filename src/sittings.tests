@@ -1,5 +1,9 @@
 import server/scenarios
-import ./campus { appoint, enter_exam, log_in, open_campus, sections_for, step, with_server }
+import ./campus {
+  appoint, enter_exam, enter_quiz, log_in, open_bens_campus, open_campus, sections_for, step,
+  with_server,
+}
+import ./finals { at, between, book_with_memo, give_leeway }
 
 with scenarios
 
@@ -39,6 +43,27 @@ test "a sitting can be moved or withdrawn, but only by the instructor" {
 
     expect people.ivan.delete(hers).status() == 204
     expect people.maya.get("/students/maya/sittings").int_at("items.size") == 0
+  })
+}
+
+test "sending the roster again leaves her booking alone" {
+  with_server(() => {
+    people = open_bens_campus()
+    exam = enter_quiz(people.ivan, at("09:00"))
+    give_leeway(people.ivan, exam, at("08:00"), at("16:00"))
+    hers = campus.enroll(people.ivan, exam, "maya")
+    booked = book_with_memo(people.ada, hers, between(at("13:00"), at("18:00")), "Dialysis.")
+    expect booked.text_at("starts_at") == at("13:00")
+    for body in [`{}`, `{"starts_at":null}`] {
+      repeated = people.ivan.put(hers, body)
+      expect repeated.status() == 200 and repeated.text_at("starts_at") == at("13:00")
+      expect people.ada.get(hers).text_at("memo") == "Dialysis."
+    }
+
+    joined = people.ivan.put("{exam}/sittings/ben", `{}`)
+    expect joined.status() == 201 and joined.text_at("starts_at") == at("09:00")
+    expect people.ivan.put(hers, `{"starts_at":"2027-04-05T09:00:00Z"}`).text_at("starts_at")
+      == at("09:00")
   })
 }
 
