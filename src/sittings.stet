@@ -122,10 +122,22 @@ fn enroll(
     require_may_sit(state, key, managed)
     viewer.require_not_student(key)
     status: u16 = if state.sittings.has(key) { 200 } else { 201 }
-    stand_in = state.sittings.get(key)?.stand_in
-    state.sittings.put(key, Sitting { starts_at: new.starts_at else managed.starts_at, stand_in })
+    state.sittings.put(key, enrolled(state.sittings.get(key), managed, new.starts_at))
     http.json_of(status, sitting_view.of(state, viewer, key, tx.now))
   })
+}
+
+// The sitting that an enrollment leaves her with.
+fn enrolled(present: Sitting?, exam: Exam, given: StartTime?) -> Sitting {
+  // It changes nothing of hers that it didn't send.
+  claim if present is some(sitting) {
+    result == Sitting { ..sitting, starts_at: given else sitting.starts_at }
+  }
+
+  claim if present is none { result == Sitting { starts_at: given else exam.starts_at } }
+
+  starts_at = given else exam.starts_at
+  Sitting { ..(present else Sitting { starts_at }), starts_at }
 }
 
 fn withdraw(caller: SignedIn<Text>, request: Request, exam: Str, student: Str) -> Response {
