@@ -27,6 +27,7 @@
 13. Only my adviser writes or replaces my memo.
 14. While I'm enrolled and haven't finished, nobody else who has sat that exam or read in it becomes
     my tutor or reaches my notes.
+15. Enrolling me again without a start never moves me.
 
 ## Other rules
 

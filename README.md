@@ -72,7 +72,7 @@ once. `SITTING` stands for `/exams/:exam/sittings/:student`.
 | `POST`, `GET /exams`, `GET /exams/:exam` | instructor | Their exams. The registrar's list has every exam. A section's `kind` is `multiple_choice`, `written`, `calculation`, `diagram` or `practical` |
 | `POST /exams/:exam/end` | instructor | Says that nobody is left to sit it, and sets its `ended_at`. Tutors then get the questions, and enrolling gets 409 `exam_ended`. It gets 409 `not_finished` while any sitting is unfinished |
 | `PUT /exams/:exam/leeway` | instructor | `from` and `until`, the earliest and latest start that an adviser may book |
-| `PUT`, `DELETE SITTING` | instructor | Enrolls, moves or withdraws her. `starts_at` is the exam's if it's left out |
+| `PUT`, `DELETE SITTING` | instructor | Enrolls, moves or withdraws her. If `starts_at` is left out or null, she keeps her start, or gets the exam's if she's new |
 | `GET SITTING` | she, her reader and adviser, instructor | Phase, deadline, time left, stops, everyone's `windows`, `collisions`, `leeway` and grants. Only she and her adviser get its `memo`, which is null for the rest |
 | `GET /exams/:exam/sittings` | instructor | The same for each candidate |
 | `GET /students/:student/sittings` | she, her adviser | The same for each of her exams |
@@ -151,6 +151,8 @@ answer, is only tested.
   or the later of two as near. If there's such a start, it's found. Apart from the instructor and
   the registrar, only her adviser moves her, and only within the leeway. Two bookings at once rest
   on the store's making one change at a time, and are tested.
+- **Enrolling her again (15)** changes nothing in her sitting but its start, and that only if one is
+  sent.
 - **Stand-ins (11).** Only her adviser names or removes one, and not after she has finished, though
   he goes if she's withdrawn. While she has one, he is that sitting's reader in all that's said
   above. Her usual reader then can't get its questions, see it or act on it, except in another role.

@@ -239,7 +239,7 @@ fn set_up_customer(name: Str) -> Customer {
   give_leeway(instructor, exams[2], earliest, latest)
   booked = book_with_memo(adviser, sittings[2], between(earliest, latest), "{name} has dialysis.")
   expect booked.text_at("starts_at") == earliest
-  expect instructor.put(sittings[2], `{}`).status() == 200
+  expect instructor.put(sittings[2], `{"starts_at":"2027-03-01T09:00:00Z"}`).status() == 200
   stand_in = sign_up("{name}-stand-in")
   expect name_stand_in(adviser, sittings[0], "{name}-stand-in").status() == 200
   expect adviser.delete("{sittings[0]}/reader").status() == 200

@@ -103,7 +103,7 @@ fn show(caller: SignedIn<Text>, request: Request, exam: Str, student: Str) -> Si
   })
 }
 
-// With no `starts_at`, she starts when the exam does.
+// With no `starts_at`, she keeps the start that she has, or else starts when the exam does.
 data Enrollment is Json { starts_at: StartTime? = none }
 
 // Adds her to the exam, or moves her start if she's already in it.
@@ -136,8 +136,8 @@ fn enrolled(present: Sitting?, exam: Exam, given: StartTime?) -> Sitting {
 
   claim if present is none { result == Sitting { starts_at: given else exam.starts_at } }
 
-  starts_at = given else exam.starts_at
-  Sitting { ..(present else Sitting { starts_at }), starts_at }
+  sitting = present else Sitting { starts_at: exam.starts_at }
+  Sitting { ..sitting, starts_at: given else sitting.starts_at }
 }
 
 fn withdraw(caller: SignedIn<Text>, request: Request, exam: Str, student: Str) -> Response {

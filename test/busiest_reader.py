@@ -35,7 +35,7 @@ def fill_the_calendar():
 def check_booking(exams):
     assert count("ada", "/collisions") == 0
     sitting = f"{exams[0]}/sittings/{STUDENTS[7]}"
-    call("ivan", "PUT", sitting)
+    call("ivan", "PUT", sitting, {"starts_at": hour(20_000)})
     assert count("ada", "/collisions") == 2
 
     # The nearest free hour is the one that she left.
