@@ -74,6 +74,17 @@ fn move_to_free_time(edit state: State, key: SittingKey, periods: [Period], now:
     }
   }
 
+  // After an exam that she has already sat, she has all of her gap before this one starts.
+  spec gap_ticks = ((old state).grants.row(key.1)?.gap_seconds else 0) * 1_000_000
+  claim every exam_id: Text {
+    if succeeds
+        and gap_ticks > 0
+        and (old state).sittings.row((exam_id, key.1))?.timer is some(sat)
+        and sat.is_done_by(now.micros()) {
+      sat.is_done_by(state.sitting(key).starts_at.micros() - gap_ticks)
+    }
+  }
+
   // Nothing else changes, so no other collision is made.
   claim identical(state.grants, old state.grants) and identical(state.exams, old state.exams)
   claim state.sittings.differs_only_at(old state.sittings, key)

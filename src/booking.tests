@@ -176,6 +176,16 @@ data Wish {
   preparation: Brief?,
 }
 
+// These timetables have no stops, so her time runs out once its length has passed.
+fn leaves_her_gap(state: State, student_id: Str, now: Moment, start: Moment) -> Bool {
+  state.sittings.all_with_key(it => it.student, student_id).values().all(sitting => {
+    timer = sitting.timer else return true
+    runs_out = timer.began_at + timer.allowance.working
+    ended = min(timer.finished_at else runs_out, runs_out)
+    now < ended or ended + state.grants_of(student_id).gap_seconds * 1s <= start
+  })
+}
+
 fn will_do(state: State, key: SittingKey, periods: [Period], now: Moment, start: Moment) -> Bool {
   leeway = state.leeways.get(key.0) else return false
   (granted, present) = (state.grants_of(key.1), state.sitting(key))
@@ -190,6 +200,7 @@ fn will_do(state: State, key: SittingKey, periods: [Period], now: Moment, start:
     and leeway.from <= start <= leeway.until
     and periods.any(period => period.from <= start and end <= period.until)
     and collisions.of(moved, key, now).is_empty()
+    and leaves_her_gap(state, key.1, now, start)
     and not rushes_preparer
 }
 

@@ -54,6 +54,12 @@ pub spec fn Timer.is_charging(self, now: Moment) -> Bool {
   @finished_at is none and @ticks_owed(now) > 0 and not is_stopped(@stops, now.micros())
 }
 
+// Whether she had handed in, or run out of time, by this tick.
+pub spec fn Timer.is_done_by(self, tick: Int) -> Bool {
+  (@finished_at is some(end) and end.micros() <= tick)
+    or running_ticks(@stops, @began_at.micros(), tick) >= @allowance.working.micros()
+}
+
 // Nothing is counted after she has finished.
 fn Timer.counted_until(self, now: Moment) -> Moment { @finished_at else now }
 

@@ -14,7 +14,7 @@ pub type Tick = Int where 0 <= it <= 60
 pub fn time_of(tick: Tick) -> Moment { Moment.epoch() + tick * 500ms }
 
 pub data Terms { rest: Brief, gap: Brief, reader: Name? }
-pub type Progress = not_begun | begun | handed_in
+pub type Progress = not_begun | begun | handed_in | handed_in_earlier
 pub data Entry { student: Name, start: Tick, length: Brief, progress: Progress, stand_in: Name? }
 
 pub data Timetable { terms: [Terms; 3], entries: List<Entry>, tick: Tick }
@@ -48,6 +48,7 @@ pub fn Timetable.state(self) -> State {
 
     var timer = Timer(starts_at, state.timing(key).allowance)
     if entry.progress is :handed_in { timer.hand_in(@now()) }
+    if entry.progress is :handed_in_earlier { timer.hand_in(starts_at + (@now() - starts_at) / 2) }
     _ = state.sittings.update(key, sitting => { sitting.timer = timer })
   }
 
