@@ -28,6 +28,7 @@
 14. While I'm enrolled and haven't finished, nobody else who has sat that exam or read in it becomes
     my tutor or reaches my notes.
 15. Enrolling me again without a start never moves me.
+16. A booking always leaves me my gap, even after an exam that I've already sat.
 
 ## Other rules
 
@@ -86,7 +87,9 @@
   reader being needed in another sitting.
 - Between two of her own exams, each counts as lasting longer by her gap. The gap changes no clock,
   never stops her from beginning, and doesn't count where she or anyone else is needed as a reader.
-  A sitting that's missed, out of time or finished collides with nothing.
+- Her present gap also runs from when she handed in or her time ran out, whichever came first. Until
+  it's over, her other sittings that need her within it collide with that exam. A sitting that's
+  missed, out of time or finished shows no collision itself, and a missed one has no gap.
 - The leeway is the earliest and latest start that an adviser may book, both included. Replacing it
   moves nobody, and it doesn't bind a move by the instructor or the registrar.
 - A booking takes the start nearest the exam's own, and the later of two as near. It's a whole

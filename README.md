@@ -141,13 +141,14 @@ answer, is only tested.
 - **Collisions (7).** Two of her clocks never run at once. Every overlap between two of her exams,
   with her gap after each, is listed with the other exam, and no exam is named wrongly. Every
   overlap with another sitting that needs her reader is listed too. This assumes that she works as
-  soon as she can and takes all her rest, so a late start or a failure can make a new overlap. A
-  sitting that's missed, out of time or finished collides with nothing, and has no gap after it.
+  soon as she can and takes all her rest, so a late start or a failure can make a new overlap. Her gap
+  also runs from when she handed in or ran out of time, whichever came first. A sitting that's
+  missed, out of time or finished shows no collision itself, and a missed one has no gap after it.
   That no reader's overlap is listed wrongly is only tested, and so is which sittings are in an
   adviser's list.
-- **Bookings (10).** A booked start is within the leeway, which only the exam's instructor or the
+- **Bookings (10, 16).** A booked start is within the leeway, which only the exam's instructor or the
   registrar sets. At that moment it gives no student or reader a collision, and no other sitting
-  changes. Of the starts that meet every condition in NOTES.md, she gets the nearest to the exam's,
+  changes. It leaves her whole gap after every exam that she has already sat. Of the starts that meet every condition in NOTES.md, she gets the nearest to the exam's,
   or the later of two as near. If there's such a start, it's found. Apart from the instructor and
   the registrar, only her adviser moves her, and only within the leeway. Two bookings at once rest
   on the store's making one change at a time, and are tested.

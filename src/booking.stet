@@ -65,7 +65,9 @@ fn move_to_free_time(edit state: State, key: SittingKey, periods: [Period], now:
   claim every person_id: Text {
     every other: SittingKey {
       every moment: Moment {
-        if succeeds and attends(state, person_id, key) and attends(state, person_id, other) {
+        if succeeds
+            and attends(state, person_id, key)
+            and (attends(state, person_id, other) or other.1 == key.1) {
           if state.timing(key) returns _ and state.timing(other) returns _ {
             not overlap_at(state, key, other, now, moment)
           }

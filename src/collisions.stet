@@ -42,19 +42,32 @@ pub fn of(state: State, key: SittingKey, now: Moment) -> List<Collision> {
     }
   }
 
+  // A sitting in which her work has ended shows none, even while its gap lasts.
+  claim if state.timing(key).is_done(now) { result.is_empty() }
+
   needed = state.timing(key).time_needed(now, 0s) else return []
-  (hers, readers) = (her_others(state, key), her_readers_others(state, key))
+  (hers, readers) = (her_others(state, key, now), her_readers_others(state, key))
   hers.filter_map(other => collision(state, key, needed, :student, other, now))
     + readers.filter_map(other => collision(state, key, needed, :reader, other, now))
 }
 
-// The other sittings that need her.
-fn her_others(state: State, key: SittingKey) -> List<SittingKey> {
+// The other sittings that need her, or whose gap she may still be in.
+fn her_others(state: State, key: SittingKey, now: Moment) -> List<SittingKey> {
   claim every other: SittingKey {
-    result.has(other) == (other != key and attends(state, key.1, other))
+    result.has(other)
+      == (other != key
+        and (attends(state, key.1, other) or is_just_finished(state, key.1, other, now)))
   }
 
-  sittings_to_attend(state, key.1).filter(other => other != key)
+  (sittings_to_attend(state, key.1) + just_finished(state, key.1, now)).filter(
+    other => other != key
+  )
+}
+
+// Her work ended no later than she finished, so the gap is over for all her other finished
+// sittings.
+fn just_finished(state: State, student_id: Str, now: Moment) -> List<SittingKey> {
+  state.sittings_finished_since(student_id, now - state.grants_of(student_id).gap_seconds * 1s)
 }
 
 // Her reader collides wherever she does, which isn't worth saying twice.
@@ -79,7 +92,7 @@ pub fn busy_times(state: State, key: SittingKey, now: Moment) -> List<Span> {
     }
   }
 
-  others = her_others(state, key) + her_readers_others(state, key)
+  others = her_others(state, key, now) + her_readers_others(state, key)
   others.filter_map(other => busy_time(state, key, other, now))
 }
 
@@ -135,13 +148,13 @@ pub fn Finder.has_collision(edit self, state: State, key: SittingKey, now: Momen
   false
 }
 
-// The sittings that need this person when another does too.
+// The sittings that need this person when another does too, or within their gap.
 fn double_booked(state: State, person_id: Str, now: Moment) -> Set<SittingKey> {
   gap = state.grants_of(person_id).gap_seconds * 1s
-  Set.of(
-    overlapping(state, sittings_to_attend(state, person_id), now, 0s)
-      + overlapping(state, state.unfinished_sittings(person_id), now, gap)
-  )
+  own = state.unfinished_sittings(person_id) + just_finished(state, person_id, now)
+  too_close = overlapping(state, own, now, gap)
+    .filter(key => state.timing(key).time_needed(now, 0s) is not none)
+  Set.of(overlapping(state, sittings_to_attend(state, person_id), now, 0s) + too_close)
 }
 
 // Those of these sittings that overlap another of them.
@@ -200,6 +213,12 @@ pub spec fn attends(state: State, person_id: Str, key: SittingKey) -> Bool {
     and (key.1 == person_id or windows.serves(state, key, person_id, :reader))
 }
 
+spec fn is_just_finished(state: State, student_id: Str, key: SittingKey, now: Moment) -> Bool {
+  key.1 == student_id
+    and state.sittings.row(key)?.timer?.finished_at is some(end)
+    and now - gap_owed(state, key, key) <= end
+}
+
 spec fn gap_owed(state: State, key: SittingKey, other: SittingKey) -> Duration {
   granted = state.grants.row(key.1) else return 0s
   if other.1 == key.1 { granted.gap_seconds * 1s } else { 0s }
@@ -215,7 +234,8 @@ pub spec fn would_collide(
 ) -> Bool {
   any other: SittingKey {
     other != key
-      and (attends(state, key.1, other)
+      and ((other.1 == key.1 and state.sittings.row(other) is not none)
+        or attends(state, key.1, other)
         or (state.reader_in(key) is some(reader) and attends(state, reader, other)))
       and would_overlap(state, key, other, now, from, until)
   }
@@ -244,6 +264,7 @@ pub spec fn overlap_at(
   gap = gap_owed(state, key, other)
   other != key
     and state.sittings.row(other) is not none
+    and not state.timing(key).is_done(now)
     and state.timing(key).may_need(now, gap, moment)
     and state.timing(other).may_need(now, gap, moment)
 }

@@ -98,7 +98,7 @@ test "a gap doesn't count where someone is needed as a reader" {
   })
 }
 
-test "a gap never stops her from beginning, and ends with the sitting" {
+test "a gap never stops her from beginning, and a missed sitting has none" {
   with_server(() => {
     people = open_finals()
     grant(people, "ben", gap_seconds: 86_400)
@@ -111,7 +111,13 @@ test "a gap never stops her from beginning, and ends with the sitting" {
 
     skip_to("12:10:00")
     expect people.ben.get(first).text_at("phase") == ending
-    expect [first, next].all(sitting => collisions_in(people.ben, sitting).is_empty())
+    expect collisions_in(people.ben, first).is_empty()
+    expect collisions_in(people.ben, next) == match ending {
+      "out_of_time" => ["student 12:10-12:00"]
+      "finished" => ["student 12:10-09:00"]
+      else => []
+    }
+
     expect step(people.ben, next, "begin") == "working"
   })
 }

@@ -1,7 +1,7 @@
 // Her gap after an exam that she has already sat.
 import time
 import server/scenarios { Reply, move_clock }
-import ./campus { Campus, enroll, enter_quiz, open_bens_campus, step, with_server }
+import ./campus { Campus, enroll, enter_quiz, open_bens_campus, skip_to, step, with_server }
 import ./finals { between, book_in, give_leeway }
 
 with scenarios
@@ -75,5 +75,27 @@ test "her gap runs from when her time ran out, however late it's finished, and i
 
     expect people.ada.put(grants, `{"reader":"rita"}`).status() == 200
     expect people.ada.get(next).json_at("collisions") == "[]"
+  })
+}
+
+test "a sitting that she's working on collides until her gap from the last one is over" {
+  with_server(() => {
+    people = open_bens_campus()
+    expect people.ada.put("/students/maya/grants", `{"gap_seconds":3900}`).status() == 200
+    (chemistry, physics) = enter_two(people, 600)
+    (sat, next) = ("{chemistry}/sittings/maya", "{physics}/sittings/maya")
+    expect step(people.maya, sat, "begin") == "working"
+
+    // She hands in while a failure has her clock stopped, so its deadline is still ahead.
+    expect step(people.ivan, sat, "failures") == "interrupted"
+    skip_to("09:01:00")
+    gap_ends = moment_at(people.maya.post("{sat}/hand-in", ""), "finished_at") + 3_900s
+
+    skip_to("10:05:59")
+    expect moment_at(people.maya.post("{next}/begin", ""), "collisions.0.until") == gap_ends
+    expect people.ada.get("/collisions").int_at("items.size") == 1
+    skip_to("10:06:01")
+    expect people.maya.get(next).json_at("collisions") == "[]"
+    expect people.ada.get("/collisions").json_at("items") == "[]"
   })
 }

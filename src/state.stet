@@ -85,13 +85,16 @@ pub data SittingIndexes {
   exam_and_stand_in: store.Index<(Text, Text)>,
   unfinished_stand_in: store.Index<Text>,
   unfinished_without_stand_in: store.Index<Text>,  // by student
+  student_and_finish: store.Index<(Text, Moment)>,
 }
 
 pub SittingIndexes is store.Indexes<SittingKey, Sitting> {
   fn add_keys(edit self, key: SittingKey, sitting: Sitting) {
     @student.add(key.1)
     if sitting.stand_in is some(reader) { @exam_and_stand_in.add((key.0, reader)) }
-    if sitting.timer?.finished_at is none {
+    if sitting.timer?.finished_at is some(finished_at) {
+      @student_and_finish.add((key.1, finished_at))
+    } else {
       @unfinished_student.add(key.1)
       @unfinished_exam.add(key.0)
       match sitting.stand_in {
@@ -730,6 +733,27 @@ pub fn State.unfinished_sittings(self, student_id: Str) -> List<SittingKey> {
   }
 
   @sittings.all_with_key(it => it.unfinished_student, student_id).keys()
+}
+
+pub fn State.sittings_finished_since(self, student_id: Str, moment: Moment) -> List<SittingKey> {
+  claim every key: SittingKey {
+    result.has(key)
+      == (key.1 == student_id
+        and @sittings.row(key)?.timer?.finished_at is some(end)
+        and moment <= end)
+  }
+
+  hers = @sittings.all_by(it => it.student_and_finish).under(student_id)
+  found = hers.from((student_id, moment)).keys()
+  prove every key: SittingKey {
+    if key.1 == student_id
+        and @sittings.row(key)?.timer?.finished_at is some(end)
+        and moment <= end {
+      found.has(key)
+    }
+  }
+
+  found
 }
 
 pub spec fn State.is_unfinished(self, key: SittingKey) -> Bool {

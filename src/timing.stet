@@ -29,27 +29,52 @@ pub fn Timing.deadline(self, now: Moment) -> Moment {
   (if @phase(now) is :ready { now } else { @starts_at }) + @allowance.working
 }
 
-// The time that she may still need, if she takes all of her rest, and then `gap` more. It's none if
-// the sitting needs no more.
+// Her deadline, or when she handed in if that came first.
+pub fn Timing.work_ends(self, now: Moment) -> Moment {
+  claim every tick: Int {
+    if @is_done(now) and @timer is some(timer) {
+      timer.is_done_by(tick) == (result.micros() <= tick)
+    }
+  }
+
+  deadline = @deadline(now)
+  min(@timer?.finished_at else deadline, deadline)
+}
+
+// Whether she has finished or is out of time.
+pub spec fn Timing.is_done(self, now: Moment) -> Bool {
+  @timer is some(timer) and (timer.finished_at is not none or timer.ticks_owed(now) <= 0)
+}
+
+// The time that she may still need, if she takes all of her rest, and then `gap` more. Once her
+// work has ended, that's what is left of the gap. It's none if the sitting needs no more.
 pub fn Timing.time_needed(self, now: Moment, gap: Duration) -> Span? {
   claim every moment: Moment {
     (result is some(span) and span.has(moment)) == @may_need(now, gap, moment)
   }
 
+  claim if @timer?.finished_at is some(end) and end < now - gap { result is none }
+
   from = match @phase(now) {
     :scheduled => @starts_at
     :ready | :working | :resting | :interrupted => now
-    :missed | :out_of_time | :finished => return none
+    :out_of_time | :finished => return @gap_left(now, gap)
+    :missed => return none
   }
 
   Span { from, until: from + @time_left(now) + @rest_left(now) + gap }
 }
 
+fn Timing.gap_left(self, now: Moment, gap: Duration) -> Span? {
+  if gap <= 0s { return none }
+  until = @work_ends(now) + gap
+  if now < until { Span { from: now, until } } else { none }
+}
+
 pub spec fn Timing.may_need(self, now: Moment, gap: Duration, moment: Moment) -> Bool {
   if @timer is some(timer) {
-    return timer.finished_at is none
-      and timer.ticks_owed(now) > 0
-      and now <= moment < now + timer.time_left(now) + timer.rest_left(now) + gap
+    if @is_done(now) { return gap > 0s and now <= moment < @work_ends(now) + gap }
+    return now <= moment < now + timer.time_left(now) + timer.rest_left(now) + gap
   }
 
   Allowance { working, rest } = @allowance

@@ -1,7 +1,6 @@
 // When each person around a sitting may have the questions.
 import json { Json }
 import ./state { SittingKey, State }
-import ./timing { Timing }
 
 pub type Role = student | reader | preparer | tutor
 pub Role is Json
@@ -92,15 +91,10 @@ pub fn window(state: State, key: SittingKey, role: Role, now: Moment) -> Window?
   timing = state.timing(key)
   began_at = timing.timer?.began_at
   (opens_at, closes_at): (Moment?, Moment?) = match role {
-    :student | :reader => (began_at else timing.starts_at, work_ends(timing, now))
+    :student | :reader => (began_at else timing.starts_at, timing.work_ends(now))
     :preparer => (preparation_starts(state, key), began_at else timing.missed_at())
     :tutor => (state.endings.get(key.0), none)
   }
 
   Window { role, person, opens_at, closes_at, is_open: is_open(state, key, role, now) }
-}
-
-fn work_ends(timing: Timing, now: Moment) -> Moment {
-  deadline = timing.deadline(now)
-  min(timing.timer?.finished_at else deadline, deadline)
 }
