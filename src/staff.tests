@@ -1,5 +1,5 @@
 import tasks
-import server/scenarios
+import server/scenarios { Reply, TestClient, start }
 import ./campus { appoint, enroll, enter_exam, log_in, open_campus, sign_up, step, with_server }
 
 with scenarios
@@ -76,5 +76,39 @@ test "when her enrollment races its instructor's appointment as her adviser, one
 
     statuses = simulate(only: [], () => tasks.map_index(2, i => calls[i].send().status()))
     expect statuses == [204, 409] or statuses == [409, 201]
+  })
+}
+
+// ## Replacing a registrar
+
+// Starts the server again with this name in its settings.
+fn restart_with(name: Str) {
+  start(["REGISTRAR_NAME={name}", "REGISTRAR_PASSWORD={name} password"])
+}
+
+fn give(client: TestClient, name: Str, position: Position) -> Reply {
+  client.put("/people/{name}/position", "\{\"position\":\"{position}\"}")
+}
+
+test "a registrar whom another makes a member is out at once, and a restart doesn't undo it" {
+  with_server(() => {
+    (people, first) = (open_campus(), log_in("registrar"))
+    exam = enter_exam(people.ivan, "09:00:00")
+    expect give(first, "registrar", :member).status() == 204
+    expect give(first, "tom", :adviser).status() == 204 and first.get(exam).status() == 200
+
+    restart_with("second")
+    second = log_in("second")
+    expect give(second, "registrar", :member).status() == 204
+    for _ in 0..2 {
+      for former in [first, log_in("registrar")] {
+        expect give(former, "tom", :instructor).status() == 403
+        expect former.put("/students/maya/adviser", `{"adviser":"tom"}`).status() == 403
+        expect former.get(exam).status() == 404
+      }
+
+      expect second.get(exam).status() == 200
+      restart_with("registrar")
+    }
   })
 }
