@@ -112,3 +112,50 @@ test "a registrar whom another makes a member is out at once, and a restart does
     }
   })
 }
+
+type Account = registrar | second | third | ann
+type Event = give(by: Account, to: Account, position: Position) | restart(Account)
+type Events = List<Event> where it.size <= 8
+
+test "a registrar stays one exactly until another makes them a member" (events: Events) {
+  with_server(() => {
+    _ = sign_up("ann")
+    for name in ["second", "third"] { restart_with(name) }
+    clients = Account.all.map(account => log_in(account.name))
+
+    var are_registrars = Set.of([Account.registrar, :second, :third])
+    for event in events {
+      match event {
+        :give(by, to, position) => {
+          is_allowed = are_registrars.has(by)
+          expect give(clients[Int(by)], to.name, position).status()
+            == if is_allowed { 204 } else { 403 }
+          if is_allowed and by != to and position is :member { _ = are_registrars.swap_remove(to) }
+        }
+        :restart(account) => restart_with(account.name)
+      }
+
+      // Only a registrar gets as far as learning that there's no such student.
+      for account in Account.all {
+        expect clients[Int(account)].put("/students/nobody/adviser", `{"adviser":"ann"}`).status()
+          == if are_registrars.has(account) { 404 } else { 403 }
+      }
+    }
+  })
+}
+
+test "when two registrars make each other a member at once, just one is left" {
+  with_server(() => {
+    restart_with("second")
+    names = ["registrar", "second"]
+    both = names.map(name => log_in(name))
+    statuses = simulate(
+      only: [],
+      () => tasks.map_index(2, i => give(both[i], names[1 - i], :member).status()),
+    )
+    expect statuses.sorted() == [204, 403]
+    for i, client in both {
+      expect give(client, names[i], :member).status() == statuses[i]
+    }
+  })
+}
