@@ -40,6 +40,8 @@
   she's in or has finished can't become her adviser. She can't be enrolled in the exam of anyone who
   has ever been her adviser. The registrar doesn't count as her instructor for standing in.
 - The registrar may do all that an exam's instructor may, except get its questions.
+- A registrar stops being one, at once and for good, when another registrar makes them a `member`,
+  even if that's already their position. No other change of position does that.
 - The registrar is trusted. They can appoint themselves as her adviser, and then read her reasons or
   name themselves her preparer. They can also enroll a second account of their own.
 - Nobody enrolls, moves or withdraws themselves, even the registrar.

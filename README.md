@@ -55,6 +55,15 @@ as $ivan POST $exam/end                     # "ended_at" is now
 as $tom POST $exam/questions                # both sections
 ```
 
+### Replacing a registrar
+
+1. Start the server again with a `REGISTRAR_NAME` that no account has, and a `REGISTRAR_PASSWORD`.
+   That adds a second registrar.
+2. Log in as the new one, and send `PUT /people/:name/position` with `{"position":"member"}` for the
+   old one. They stop being a registrar at once, and starting with their name again doesn't undo it.
+
+Positions and advisers that the old one gave out stay as they are.
+
 ## Routes
 
 Bodies are JSON, times are RFC 3339, and people are given by name. A list takes `?limit=` and
@@ -65,7 +74,7 @@ once. `SITTING` stands for `/exams/:exam/sittings/:student`.
 |-|-|-|
 | `POST /join`, `/login`, `/logout` | anyone | `name` and `password` get a bearer `token` |
 | `GET /me` | anyone signed in | Their position, their adviser and whom they help |
-| `PUT /people/:name/position` | registrar | `position`: `instructor`, `adviser` or `member` |
+| `PUT /people/:name/position` | registrar | `position`: `instructor`, `adviser` or `member`. Another registrar who is made a `member` stops being one |
 | `PUT /students/:student/adviser` | registrar | `adviser` |
 | `PUT`, `GET /students/:student/grants` | her adviser; she may read | All of her grants, as above. `gap_seconds` is the time that she needs between her own exams |
 | `PUT`, `GET /students/:student/reasons` | her adviser; she may read | `text` |

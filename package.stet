@@ -8,3 +8,4 @@ limits src/main.stet
   may edit ($DATA or data) including $MORE_DATA
   nobody may use saved_state.Tx.skip_proof
   only src/questions may use src/access.open_paper
+  only src/staff may use members.allowed_by_app

@@ -3,7 +3,7 @@ import error
 import server/http
 import server/private_rows { Private, Reader }
 import server/saved_state { Tx }
-import ./state { Exam, Note, PaperSection, Reasons, SittingKey, State, registrar_role }
+import ./state { Exam, Note, PaperSection, Position, Reasons, SittingKey, State, registrar_role }
 import ./windows { Role, serves, students_served }
 
 // Who is asking.
@@ -24,6 +24,16 @@ pub fn writer_for(tx: Tx) -> Viewer {
 
 pub fn Viewer.require_registrar(self) {
   if not @is_registrar { fail error.forbidden("Only the registrar may do that.") }
+}
+
+// Whether giving this position stops someone from being a registrar. Nobody dismisses themselves,
+// so one is always left.
+pub fn Viewer.dismisses_registrar(self, tx: Tx, id: Str, position: Position) -> Bool {
+  @is_registrar
+    and @id != id
+    and position is :member
+    and tx.members.get(id) is some(member)
+    and member.role >= registrar_role
 }
 
 pub fn Viewer.require_instructor(self, state: State) {

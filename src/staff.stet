@@ -1,7 +1,8 @@
-// The registrar's routes, which appoint instructors and advisers.
+// The registrar's routes, which appoint instructors and advisers, and dismiss another registrar.
 import error
 import json { Json }
 import server/http { Request, Response, SignedIn }
+import server/members
 import server/verbs { Verbs }
 import ./access
 import ./state { database, Position }
@@ -15,9 +16,15 @@ data NewPosition is Json { position: Position }
 
 fn set_position(caller: SignedIn<Text>, request: Request, name: Str, new: NewPosition) -> Response {
   database.write(request, caller, (state, tx) => {
-    access.writer_for(tx).require_registrar()
+    viewer = access.writer_for(tx)
+    viewer.require_registrar()
     id = error.found(state.id_of(name))
     _ = state.people.update(id, person => { person.position = new.position })
+    if viewer.dismisses_registrar(tx, id, new.position) {
+      // The library's own permissions don't let anyone lower a peer.
+      members.set_role(edit tx, id, 0, members.allowed_by_app(), database)
+    }
+
     http.empty(204)
   })
 }

@@ -207,9 +207,10 @@ def check_data_before_attendance():
     """This store was saved by the program as it was before sitting an exam counted as seeing it.
 
     Ben has handed in, and only his reader Rita fetched the paper. Maya has yet to sit it. She shares
-    her notes with him, and he wrote in them as her tutor for a while.
+    her notes with him, and he wrote in them as her tutor for a while. A second registrar has
+    made the first a member, which then changed nothing.
     """
-    log_in("maya", "ben", "ada", "ivan")
+    log_in("maya", "ben", "ada", "ivan", "registrar", "second")
     exam = "/exams/" + call("ivan", "GET", "/exams")["items"][0]["id"]
     notes, grants, hers = "/students/maya/notes", "/students/maya/grants", exam + "/sittings/maya"
     assert call("ben", "GET", notes, status=403)["error"] == "saw_exam"
@@ -221,6 +222,10 @@ def check_data_before_attendance():
     call("maya", "POST", hers + "/hand-in")
     call("ada", "PUT", grants, {"tutor": "ben"})
     assert count("ben", notes) == 1
+
+    call("registrar", "GET", exam)
+    call("second", "PUT", "/people/registrar/position", {"position": "member"}, 204)
+    call("registrar", "GET", exam, status=404)
 
 
 if __name__ == "__main__":
