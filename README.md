@@ -10,7 +10,8 @@ the rules, and the choices made where the brief is silent.
     REGISTRAR_NAME=registrar REGISTRAR_PASSWORD='a long password' tmp/main
 
 It listens on 127.0.0.1:8080 and keeps its data in data/. `HOST`, `PORT` and `DATA` change those.
-The registrar is the first account, and appoints the staff. In another shell:
+The registrar is the first account, and appoints the staff. `REGISTRAR_PASSWORD` only sets their
+first password, and after that they change it by `POST /password`. In another shell:
 
 ```sh
 url=http://127.0.0.1:8080
@@ -73,6 +74,7 @@ once. `SITTING` stands for `/exams/:exam/sittings/:student`.
 | Route | Who | What |
 |-|-|-|
 | `POST /join`, `/login`, `/logout` | anyone | `name` and `password` get a bearer `token` |
+| `POST /password` | anyone signed in | `old_password` and `new_password` get a new `token`, and all their earlier ones then get 401. A wrong old password gets 403 `bad_password` |
 | `GET /me` | anyone signed in | Their position, their adviser and whom they help |
 | `PUT /people/:name/position` | registrar | `position`: `instructor`, `adviser` or `member`. Another registrar who is made a `member` stops being one |
 | `PUT /students/:student/adviser` | registrar | `adviser` |

@@ -1,4 +1,5 @@
 import json
+import tasks
 import server/scenarios { Reply, TestClient, anonymous, as_user, power_loss, start }
 import ./campus { outcome, sign_up, with_server }
 
@@ -40,6 +41,22 @@ test "a new password shuts out the old one and every earlier token, even after a
       expect try_login(name, first).status() == 401 and try_login(name, second).status() == 200
       power_loss()
       start([])
+    }
+  })
+}
+
+test "when she and a thief change her password at once, just one has the account afterward" {
+  with_server(() => {
+    clients = [sign_up("maya"), campus.log_in("maya")]
+    wanted = ["her new secret", "his new secret"]
+    replies = simulate(
+      only: [],
+      () => tasks.map_index(2, i => change(clients[i], "maya password", wanted[i])),
+    )
+    expect replies.count(reply => reply.status() == 200) == 1
+    for i, reply in replies {
+      expect try_login("maya", wanted[i]).status() == if reply.status() == 200 { 200 } else { 401 }
+      expect clients[i].get("/me").status() == 401
     }
   })
 }

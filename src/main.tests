@@ -3,7 +3,7 @@ import json
 import tasks
 import server/access_test { Customer }
 import server/request_search
-import server/scenarios { TestClient, anonymous, kill, move_clock, start }
+import server/scenarios { TestClient, anonymous, as_user, kill, move_clock, start }
 import server/two_worlds
 import ./campus {
   appoint, chemistry, end_exam, enroll, enter_exam, log_in, mayas_grants, open_campus, sections_for,
@@ -208,8 +208,9 @@ test "until their windows open, she and her helpers can't tell what the question
 // One student with everyone around her. She has finished one exam, is in the middle of a second and
 // has yet to begin a third.
 fn set_up_customer(name: Str) -> Customer {
+  passwords = "old_password={name}+password&new_password={name}+password"
   (student, adviser, instructor) = (
-    sign_up(name),
+    as_user(name).with_login(sign_up(name).post("/password", passwords, :form)),
     appoint("{name}-adviser", "adviser"),
     appoint("{name}-instructor", "instructor"),
   )

@@ -102,6 +102,24 @@ def check_a_sitting():
     assert len(call("tom", "POST", exam + "/questions")["sections"]) == 1
 
 
+def check_a_new_password():
+    """It's as long as signing up allows, and a restart doesn't bring back the first one."""
+    global server
+    longest = "\U0001F511" * 1_024  # 4,096 bytes
+    body = {"old_password": PASSWORD, "new_password": longest}
+    call(None, "POST", "/join", {"name": "ann", "password": longest + "!"}, 400)
+    call("registrar", "POST", "/password", dict(body, new_password=longest + "!"), 400)
+    changed = call("registrar", "POST", "/password", body)
+    server.kill()
+    server.wait()
+    server = start()
+
+    call("registrar", "GET", "/me", status=401)
+    call(None, "POST", "/login", {"name": "registrar", "password": PASSWORD}, 401)
+    call(None, "POST", "/login", {"name": "registrar", "password": longest})
+    tokens["registrar"] = changed["token"]
+
+
 def check_the_largest():
     """The longest exam, with the most stops, colliding with as many others as she may have."""
     grant(1000)
@@ -244,6 +262,7 @@ if __name__ == "__main__":
     try:
         open_campus()
         check_a_sitting()
+        check_a_new_password()
         check_the_largest()
         check_the_most_held_back()
         server.terminate()
