@@ -1,8 +1,11 @@
-import server/scenarios { power_loss, start }
+import json
+import server/scenarios { Reply, move_clock, power_loss, start }
 import ./campus {
   chemistry, end_exam, enroll, enter_exam, enter_quiz, enter_short_exam, open_campus, sections_for,
   sign_up, skip_to, step, with_server,
 }
+import ./finals { name_stand_in }
+import ./students
 
 with scenarios
 
@@ -94,6 +97,75 @@ test "a finished sitting keeps the reader and the preparer that it had, and acce
 
       power_loss()
       start([])
+    }
+  })
+}
+
+type Helper = rita | pat | tom
+type Hours = Int where 1 <= it <= 48
+data Terms { reader: Helper?, preparer: Helper?, preparation: Hours, tutor: Helper? }
+type Changes = List<Terms> where 1 <= it.size <= 3
+
+fn Terms.body(self) -> Text {
+  json.encode(students.NamedGrants {
+    reader: @reader.map(it => it.name),
+    preparer: @preparer.map(it => it.name),
+    preparation_seconds: @preparation * 3_600,
+    tutor: @tutor.map(it => it.name),
+  })
+}
+
+fn windows_in(reply: Reply) -> List<Window> { json.decode<List<Window>>(reply.json_at("windows")) }
+
+test "whatever she's granted later, a finished sitting and the lists show the helpers that it had" (
+  first: Terms,
+  stand_in: Helper?,
+  has_diagrams: Bool,
+  is_closed: Bool,
+  changes: Changes,
+) {
+  with_server(() => {
+    people = open_campus()
+    grants = "/students/maya/grants"
+    expect people.ada.put(grants, Terms { ..first, tutor: none }.body()).status() == 200
+    exam = if has_diagrams { enter_short_exam(people.ivan) } else { enter_quiz(people.ivan) }
+    hers = enroll(people.ivan, exam, "maya")
+    expect step(people.maya, hers, "begin") == "working"
+    if stand_in is some(it) {
+      expect name_stand_in(people.ada, hers, it.name).status() == 200
+    }
+
+    if is_closed { move_clock(1h) }
+    (client, name) = if is_closed { (people.ivan, "close") } else { (people.maya, "hand-in") }
+    at_finish = windows_in(client.post("{hers}/{name}", ""))
+    helpers = [stand_in else first.reader, if has_diagrams { first.preparer } else { none }]
+    expect at_finish[1..].map(it => it.person) == helpers.filter_map(it => it).map(it => "{it}")
+
+    for terms in changes {
+      expect people.ada.put(grants, terms.body()).status() == 200
+      var expected = copy at_finish
+      if terms.tutor is some(tutor) {
+        expected.push(Window {
+          role: :tutor,
+          person: tutor.name,
+          opens_at: none,
+          closes_at: none,
+          is_open: false,
+        })
+      }
+
+      expect windows_in(people.maya.get(hers)) == expected
+      for helper in Helper.all {
+        listed = [people.rita, people.pat, people.tom][Int(helper)].get("/students/maya/windows")
+        own = expected.filter(it => it.person == helper.name)
+        if not [terms.reader, terms.preparer, terms.tutor].has(helper) {
+          expect listed.status() == 404
+        } else if own.is_empty() {
+          expect listed.json_at("items") == "[]"
+        } else {
+          expect listed.json_at("items.0.windows") == json.encode(own)
+        }
+      }
     }
   })
 }
