@@ -56,6 +56,9 @@
 - A stand-in counts as her helper, in `GET /me`, her list of windows and the quota, until she has
   finished that sitting. He can still see it afterward, and it stays in his list of her windows for
   as long as he helps her in some other way.
+- A finished sitting keeps showing the reader's and preparer's windows that it had when she
+  finished, and so do the lists of windows. Who may see it, its `grants` and her tutor's window
+  follow her present grants.
 - Until everyone enrolled has finished, a candidate's tutor can't also be the exam's instructor, a
   candidate, a reader or a diagram preparer. Whichever enrollment, grant or change of stand-in would
   do that is refused.

@@ -169,6 +169,9 @@ answer, is only tested.
   he goes if she's withdrawn. While she has one, he is that sitting's reader in all that's said
   above. Her usual reader then can't get its questions, see it or act on it, except in another role.
   That it's left out of the usual reader's list of windows is only tested.
+- **Finished sittings.** A sitting is saved with the reader and preparer that it has as she finishes,
+  and never changes afterward. No later grants change their windows, or add one. That those are the
+  windows that it had at that moment, and that the lists go by them, is only tested.
 - **Memos (5, 12, 13).** A memo never changes which start she's booked for, or whether there is one.
   A refused booking changes nothing. One that succeeds saves the memo as it was sent, for that
   sitting alone. An empty memo removes the old one, and sending none keeps it. Only her adviser
@@ -194,6 +197,7 @@ these proofs are about.
 - In a sitting that was begun in earlier data, only the candidate is sure to count as having seen
   the exam. Its reader counts once they've fetched the questions, or if the sitting or her grants
   are changed while it's still under way.
+- A sitting that finished in earlier data has no record of its helpers, so it shows her present ones.
 
 ## What's only tested or checked
 

@@ -115,7 +115,8 @@ fn require_no_other_clock(state: State, key: SittingKey, now: Moment) {
 
 fn save(edit state: State, edit tx: Tx, key: SittingKey, take timer: Timer) -> Response {
   tx.allow_when_full()  // A clock that couldn't be stopped would cost her time.
-  state.sittings.put(key, Sitting { ..state.sitting(key), timer })
+  final_helpers = timer.finished_at.map(_ => state.helpers_in(key))
+  state.sittings.put(key, Sitting { ..state.sitting(key), timer, final_helpers })
   state.record_reader(key, tx.now)
   http.json_of(200, sitting_view.of(state, access.writer_for(tx), key, tx.now))
 }

@@ -86,7 +86,7 @@ fn list_windows(
     student_id = access.student_to_help(state, viewer, student)
     rows = state.sittings.all_with_key(it => it.student, student_id)
     paging.of(rows.page(wanted.from, wanted.limit, (key, _) => {
-      own = windows.roles_of(state, key, viewer.id)
+      own = windows.shown_roles(state, key, viewer.id)
         .filter_map(role => windows.window(state, key, role, now))
       if own.is_empty() { return none }
       ExamWindows { exam: key.0, title: state.exam(key.0).title, windows: own }

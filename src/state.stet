@@ -4,7 +4,7 @@ import server/private_rows { Private }
 import server/saved_state { Tx }
 import server/store
 import ./conflicts
-import ./grants { Grants }
+import ./grants { Grants, PreparationSeconds }
 import ./sections { Kind, Section }
 import ./stops { StopKind }
 import ./timer { Allowance, Timer }
@@ -69,8 +69,17 @@ pub data PaperSection { kind: Kind, questions: List<LongText> }
 pub type SittingKey = (Text, Text)
 
 // One student's entitlement to sit one exam. `stand_in` is the account id of whoever reads for her
-// in it, in place of her usual reader.
-pub data Sitting { starts_at: StartTime, timer: Timer? = none, stand_in: Text? = none }
+// in it, in place of her usual reader. `final_helpers` are those that she had when she finished.
+// It's only a record, which lets nobody in, and older sittings don't have it.
+pub data Sitting {
+  starts_at: StartTime,
+  timer: Timer? = none,
+  stand_in: Text? = none,
+  final_helpers: Helpers? = none,
+} where final_helpers is none or timer?.finished_at is not none
+
+// The helpers are account ids.
+pub data Helpers { reader: Text?, preparer: Text?, preparation_seconds: PreparationSeconds }
 
 pub fn Sitting.is_finished(self) -> Bool { @timer is some(timer) and timer.finished_at is not none }
 
@@ -268,6 +277,16 @@ pub State is saved_state.Stored {
     kept_stand_in =
       tx.keeps_rule("only her adviser changes her stand-in, until she finishes", named_by_adviser)
     proved require kept_stand_in
+
+    record_is_final = sittings.all_changes(before.sittings, (key, earlier, later) => {
+      if earlier is some(sitting) and sitting.is_finished() { return later == earlier }
+      changed = later else return true
+      not changed.is_finished() or changed.final_helpers == before.helpers_in(key)
+    })
+
+    kept_record =
+      tx.keeps_rule("a sitting finishes with its helpers, and then stays as it is", record_is_final)
+    proved require kept_record
 
     memo_by_adviser = memos.all_changes(before.memos, (key, _, later) => {
       if later is none and not sittings.has(key) { return true }
@@ -724,6 +743,12 @@ pub fn State.reader_in(self, key: SittingKey) -> Text? {
   }
 
   @sittings.get(key)?.stand_in else @grants_of(key.1).reader
+}
+
+// These go by her present grants, even if she has finished.
+pub fn State.helpers_in(self, key: SittingKey) -> Helpers {
+  Grants { preparer, preparation_seconds, .. } = @grants_of(key.1)
+  Helpers { reader: @reader_in(key), preparer, preparation_seconds }
 }
 
 pub fn State.unfinished_sittings(self, student_id: Str) -> List<SittingKey> {

@@ -1,6 +1,7 @@
 // When each person around a sitting may have the questions.
 import json { Json }
-import ./state { SittingKey, State }
+import ./grants { Grants }
+import ./state { Helpers, SittingKey, State }
 
 pub type Role = student | reader | preparer | tutor
 pub Role is Json
@@ -20,10 +21,6 @@ pub fn holder(state: State, key: SittingKey, role: Role) -> Text? {
     :preparer => if has_diagrams(state, exam_id) { granted.preparer } else { none }
     :tutor => granted.tutor
   }
-}
-
-pub fn roles_of(state: State, key: SittingKey, person_id: Str) -> List<Role> {
-  Role.all.filter(role => holder(state, key, role) == person_id)
 }
 
 fn has_diagrams(state: State, exam_id: Str) -> Bool {
@@ -76,25 +73,65 @@ pub fn is_open(state: State, key: SittingKey, role: Role, now: Moment) -> Bool {
   timing = state.timing(key)
   match role {
     :student | :reader => timing.phase(now) is :working
-    :preparer => preparation_starts(state, key) <= now and timing.phase(now) is :scheduled | :ready
+    :preparer => preparation_starts(state, key, state.helpers_in(key)) <= now
+      and timing.phase(now) is :scheduled | :ready
     :tutor => state.endings.has(key.0)
   }
 }
 
-fn preparation_starts(state: State, key: SittingKey) -> Moment {
-  state.sitting(key).starts_at - state.grants_of(key.1).preparation_seconds * 1s
+fn preparation_starts(state: State, key: SittingKey, helpers: Helpers) -> Moment {
+  state.sitting(key).starts_at - helpers.preparation_seconds * 1s
 }
 
-// Returns none if nobody has this role in the sitting.
+// ## What's shown
+// A finished sitting shows the helpers that it had then, so none of this decides anyone's access.
+
+fn shown_helpers(state: State, key: SittingKey) -> Helpers {
+  state.sitting(key).final_helpers else state.helpers_in(key)
+}
+
+fn shown_holder(state: State, key: SittingKey, role: Role) -> Text? {
+  match role {
+    :student | :tutor => holder(state, key, role)
+    :reader => shown_helpers(state, key).reader
+    :preparer => if has_diagrams(state, key.0) { shown_helpers(state, key).preparer } else { none }
+  }
+}
+
+pub fn shown_roles(state: State, key: SittingKey, person_id: Str) -> List<Role> {
+  Role.all.filter(role => shown_holder(state, key, role) == person_id)
+}
+
+// Returns none if the sitting shows nobody in this role.
 pub fn window(state: State, key: SittingKey, role: Role, now: Moment) -> Window? {
-  person = state.name_of(try holder(state, key, role))
+  person = state.name_of(try shown_holder(state, key, role))
   timing = state.timing(key)
   began_at = timing.timer?.began_at
   (opens_at, closes_at): (Moment?, Moment?) = match role {
     :student | :reader => (began_at else timing.starts_at, timing.work_ends(now))
-    :preparer => (preparation_starts(state, key), began_at else timing.missed_at())
+    :preparer =>
+      (preparation_starts(state, key, shown_helpers(state, key)), began_at else timing.missed_at())
     :tutor => (state.endings.get(key.0), none)
   }
 
   Window { role, person, opens_at, closes_at, is_open: is_open(state, key, role, now) }
+}
+
+// Once she has finished, neither new grants nor the passing of time changes any window but her
+// tutor's. Nothing calls this.
+pub fn finished_windows_stay(
+  edit state: State,
+  key: SittingKey,
+  role: Role,
+  granted: Grants,
+  now: Moment,
+  later: Moment,
+) -> Bool {
+  claim result
+
+  sitting = state.sitting(key)
+  if role is :tutor or not sitting.is_finished() or sitting.final_helpers is none { return true }
+  shown = window(state, key, role, now)
+  state.grants.put(key.1, granted)
+  window(state, key, role, later) == shown
 }
