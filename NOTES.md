@@ -1,12 +1,5 @@
 # Notes
 
-## Open questions
-
-- Should anyone but her and her adviser see a memo? The ticket says that the sitting shows it, but
-  a memo such as "Dialysis in the morning" is a reason, and her instructors see the sitting too. So
-  rule 5 wins, and it's shown only to those who may read her reasons. That leaves out her reader and
-  the registrar as well, whom the ticket doesn't name.
-
 ## Rules that must always hold
 
 1. I get my full working time, to the second. Breaks and recorded failures don't count against it.
@@ -60,8 +53,9 @@
   finished, and so do the lists of windows. Who may see it, its `grants` and her tutor's window
   follow her present grants.
 - Until everyone enrolled has finished, a candidate's tutor can't also be the exam's instructor, a
-  candidate, a reader or a diagram preparer. Whichever enrollment, grant or change of stand-in would
-  do that is refused.
+  candidate, a reader or a diagram preparer. Sitting, reading and preparing conflict with tutoring
+  only until that sitting is finished. Whichever enrollment, grant or change of stand-in would make
+  a conflict is refused.
 - A former helper may become her tutor, unless they've seen an exam that she's enrolled in and
   hasn't finished. That gets `tutor_has_seen_exam`, even if the roles would conflict too. Keeping
   the tutor that she has is never refused for this.
@@ -109,8 +103,9 @@
 - A memo belongs to one sitting. It stays through a move, a stand-in, a change of grants or of
   adviser, and after she has finished. It goes if she's withdrawn.
 - A memo counts as one of her reasons, so only she and her present adviser see it. To everyone else
-  `memo` is null, whether or not there's one. That includes an adviser in older data who has set an
-  exam of hers, though they can still write it.
+  `memo` is null, whether or not there's one. That includes her instructors, her reader and the
+  registrar. It also includes an adviser in older data who has set an exam of hers, though they can
+  still write it.
 - Someone is entitled to sit an exam once they're enrolled, and students can be enrolled until its
   instructor or the registrar ends it. That can be before its start, or with nobody enrolled, and
   it's final. A saved exam that a tutor had before there was such a step ended at that moment.
