@@ -159,6 +159,12 @@ def check_the_most_held_back():
     for exam in under_way:
         call("maya", "POST", exam + "/sittings/maya/begin")
         call("rita", "POST", exam + "/sittings/maya/failures")
+
+    # A new reader sees all of them at once.
+    tokens["sam"] = call(None, "POST", "/join", {"name": "sam", "password": PASSWORD}, 201)["token"]
+    call("ada", "PUT", "/students/maya/grants", {"reader": "sam", "tutor": "tom"})
+    refused = call("ada", "PUT", "/students/maya/grants", {"tutor": "sam"}, 409)
+    assert refused["error"] == "tutor_has_seen_exam"
     for _ in range(10_000 - 200):
         call("maya", "POST", "/students/maya/notes", {"text": "n"}, 201)
 
@@ -168,6 +174,27 @@ def check_the_most_held_back():
         call("maya", "POST", exam + "/sittings/maya/hand-in")
         call("ivan", "POST", exam + "/end")
     assert count("tom", "/students/maya/notes") == 10_000
+
+
+def check_the_most_gaps():
+    """The longest gap runs from all 202 exams that she has sat, and she has 200 more ahead."""
+    call("ada", "PUT", "/students/maya/grants", {"gap_seconds": 86400, "reader": "tom"})
+    sat = every_item("ada", "/students/maya/sittings")
+    readers = [sitting["windows"][1]["person"] for sitting in sat]
+    assert readers == ["rita"] * 2 + ["sam"] * 200
+
+    ahead = [enter_exam(3600) for _ in range(200)]
+    listed = every_item("ada", "/collisions")
+    assert [len(sitting["collisions"]) for sitting in listed] == [202 + 199] * 200
+
+    for _, hers in ahead[1:]:
+        call("ivan", "PUT", hers, {"starts_at": "8000-01-01T00:00:00Z"})
+    exam, hers = ahead[0]
+    any_time = {"from": "2000-01-01T00:00:00Z", "until": "8000-01-01T00:00:00Z"}
+    call("ivan", "PUT", exam + "/leeway", any_time)
+    booked = call("ada", "POST", hers + "/book", {"periods": [any_time]})
+    gap_ends = max(moment(sitting["finished_at"]) for sitting in sat) + timedelta(days=1)
+    assert timedelta(0) <= moment(booked["starts_at"]) - gap_ends < timedelta(seconds=1)
 
 
 def start_on_older_data(name):
@@ -265,6 +292,7 @@ if __name__ == "__main__":
         check_a_new_password()
         check_the_largest()
         check_the_most_held_back()
+        check_the_most_gaps()
         server.terminate()
         assert server.wait(10) == 0, "the server didn't stop cleanly"
     finally:
