@@ -125,10 +125,10 @@ answer, is only tested.
   whatever other role they have, and then gets them all. Only its instructor or the registrar ends
   it, and they can exactly when everyone enrolled has finished. After that nobody can be enrolled,
   no sitting reopens, and the moment that it ended never changes. She can't be enrolled in an exam
-  that she or her tutor has already seen. While she's enrolled and hasn't finished, nobody who
-  has seen it becomes her tutor, and her tutor doesn't come to see it except by sitting it or
-  reading in it. Giving her tutor either role is refused by a check on every change. No other tutor
-  is refused for having seen an exam.
+  that she or her tutor has already seen. While she's enrolled and hasn't finished, nobody who has
+  seen it becomes her tutor, and her tutor doesn't come to see it except by sitting it or reading in
+  it. Giving her tutor either role is refused by a check on every change. No other tutor is refused
+  for having seen an exam.
 - **Everyone else (3)** gets the questions exactly within their window. The exam's instructor gets
   every section, for as long as they're an instructor. So do a candidate and her reader while her
   clock runs. Her preparer gets just the diagram sections, from the granted time until she begins or
@@ -152,26 +152,27 @@ answer, is only tested.
 - **Collisions (7).** Two of her clocks never run at once. Every overlap between two of her exams,
   with her gap after each, is listed with the other exam, and no exam is named wrongly. Every
   overlap with another sitting that needs her reader is listed too. This assumes that she works as
-  soon as she can and takes all her rest, so a late start or a failure can make a new overlap. Her gap
-  also runs from when she handed in or ran out of time, whichever came first. A sitting that's
+  soon as she can and takes all her rest, so a late start or a failure can make a new overlap. Her
+  gap also runs from when she handed in or ran out of time, whichever came first. A sitting that's
   missed, out of time or finished shows no collision itself, and a missed one has no gap after it.
   That no reader's overlap is listed wrongly is only tested, and so is which sittings are in an
   adviser's list.
-- **Bookings (10, 16).** A booked start is within the leeway, which only the exam's instructor or the
-  registrar sets. At that moment it gives no student or reader a collision, and no other sitting
-  changes. It leaves her whole gap after every exam that she has already sat. Of the starts that meet every condition in NOTES.md, she gets the nearest to the exam's,
-  or the later of two as near. If there's such a start, it's found. Apart from the instructor and
-  the registrar, only her adviser moves her, and only within the leeway. Two bookings at once rest
-  on the store's making one change at a time, and are tested.
+- **Bookings (10, 16).** A booked start is within the leeway, which only the exam's instructor or
+  the registrar sets. At that moment it gives no student or reader a collision, and no other sitting
+  changes. It leaves her whole gap after every exam that she has already sat. Of the starts that
+  meet every condition in NOTES.md, she gets the nearest to the exam's, or the later of two as near.
+  If there's such a start, it's found. Apart from the instructor and the registrar, only her adviser
+  moves her, and only within the leeway. Two bookings at once rest on the store's making one change
+  at a time, and are tested.
 - **Enrolling her again (15)** changes nothing in her sitting but its start, and that only if one is
   sent.
 - **Stand-ins (11).** Only her adviser names or removes one, and not after she has finished, though
   he goes if she's withdrawn. While she has one, he is that sitting's reader in all that's said
   above. Her usual reader then can't get its questions, see it or act on it, except in another role.
   That it's left out of the usual reader's list of windows is only tested.
-- **Finished sittings.** A sitting is saved with the reader and preparer that it has as she finishes,
-  and never changes afterward. No later grants change their windows, or add one. That those are the
-  windows that it had at that moment, and that the lists go by them, is only tested.
+- **Finished sittings.** A sitting is saved with the reader and preparer that it has as she
+  finishes, and never changes afterward. No later grants change their windows, or add one. That
+  those are the windows that it had at that moment, and that the lists go by them, is only tested.
 - **Memos (5, 12, 13).** A memo never changes which start she's booked for, or whether there is one.
   A refused booking changes nothing. One that succeeds saves the memo as it was sent, for that
   sitting alone. An empty memo removes the old one, and sending none keeps it. Only her adviser
@@ -195,19 +196,20 @@ these proofs are about.
   or former advisers, and may have a candidate whose tutor had seen the exam. An earlier note of
   hers is held back if its time falls within a sitting, even at its first or last millisecond.
 - In a sitting that was begun in earlier data, only the candidate is sure to count as having seen
-  the exam. Its reader counts once they've fetched the questions, or if the sitting or her grants
-  are changed while it's still under way.
-- A sitting that finished in earlier data has no record of its helpers, so it shows her present ones.
+  the exam. Someone who read in it before the upgrade may not, unless they fetched the questions.
+- A sitting that finished in earlier data has no record of its helpers, so it shows her present
+  ones.
 
 ## What's only tested or checked
 
 - Tested: the times shown for each window, and the rest of who may use each route. That includes
   keeping outsiders from seeing her grants or a sitting, withdrawing her, or recording a failure.
-  The clock is compared with a model that counts second by second, and her notes with one that
-  follows two exams. Who has seen an exam is compared with a model of who was in the room. A booking
-  is compared with a search that tries every second. Other tests crash
-  the server, race its callers, start it on an earlier version's data, and search every route for
-  leaks of her reasons, her memos, her notes and the questions.
+  Changing a password is only tested, and who stays a registrar is compared with a model. The clock
+  is compared with a model that counts second by second, and her notes with one that follows two
+  exams. Who has seen an exam is compared with a model of who was in the room. A booking is compared
+  with a search that tries every second. Other tests crash the server, race its callers, start it on
+  an earlier version's data, and search every route for leaks of her reasons, her memos, her notes
+  and the questions.
 - Checked on every change: the quotas, and that nobody holds conflicting roles in an exam, such as
   tutoring one candidate and reading for another. Sitting, reading and preparing count only until
   that sitting is finished. These checks can refuse a request that the claims above allow, such as

@@ -251,8 +251,8 @@ def check_data_before_endings():
 def check_data_before_attendance():
     """This store was saved by the program as it was before sitting an exam counted as seeing it.
 
-    Ben has handed in, and only his reader Rita fetched the paper. Maya has yet to sit it. She shares
-    her notes with him, and he wrote in them as her tutor for a while. A second registrar has
+    Ben has handed in, and only his reader Rita fetched the paper. Maya has yet to sit it. She
+    shares her notes with him, and he wrote in them as her tutor for a while. A second registrar has
     made the first a member, which then changed nothing.
     """
     log_in("maya", "ben", "ada", "ivan", "registrar", "second")
