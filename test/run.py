@@ -63,11 +63,15 @@ def grant(percent):
     call("ada", "PUT", "/students/maya/grants", dict(grants, reader="rita", tutor="tom"))
 
 
+def now():
+    """The server's time is in whole milliseconds, so a finer start could still be ahead of it."""
+    return datetime.now(timezone.utc).isoformat(timespec="milliseconds")
+
+
 def enter_exam(seconds, section_count=1, question="Explain a buffer."):
     """Enters an exam that starts now, enrolls Maya, and returns the paths of both."""
     section = {"kind": "written", "seconds": seconds, "questions": [question]}
-    starts_at = datetime.now(timezone.utc).isoformat()
-    body = {"title": "Chemistry", "starts_at": starts_at, "sections": [section] * section_count}
+    body = {"title": "Chemistry", "starts_at": now(), "sections": [section] * section_count}
     exam = "/exams/" + call("ivan", "POST", "/exams", body, 201)["id"]
     call("ivan", "PUT", exam + "/sittings/maya", status=201)
     return exam, exam + "/sittings/maya"
@@ -262,7 +266,7 @@ def check_data_before_attendance():
     assert call("ada", "PUT", grants, {"tutor": "ben"}, 409)["error"] == "tutor_has_seen_exam"
     assert count("maya", notes) == 0
 
-    call("ivan", "PUT", hers, {"starts_at": datetime.now(timezone.utc).isoformat()})
+    call("ivan", "PUT", hers, {"starts_at": now()})
     call("maya", "POST", hers + "/begin")
     call("maya", "POST", hers + "/hand-in")
     call("ada", "PUT", grants, {"tutor": "ben"})
