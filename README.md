@@ -209,7 +209,7 @@ these proofs are about.
   exams. Who has seen an exam is compared with a model of who was in the room. A booking is compared
   with a search that tries every second. Other tests crash the server, race its callers, start it on
   an earlier version's data, and search every route for leaks of her reasons, her memos, her notes
-  and the questions.
+  and the questions. That search leaves out `POST /password`, which reads none of those.
 - Checked on every change: the quotas, and that nobody holds conflicting roles in an exam, such as
   tutoring one candidate and reading for another. Sitting, reading and preparing count only until
   that sitting is finished. These checks can refuse a request that the claims above allow, such as
