@@ -121,7 +121,7 @@ answer, is only tested.
   sitting, change the time that it began with, or start a break. While she has time left, nobody
   else can end a break or the sitting. But staff can end a failure, and her clock then runs even if
   she isn't there.
-- **Her tutor (2, 8, 14).** A candidate's tutor is sent the questions only once the exam has ended,
+- **Her tutor (2, 4).** A candidate's tutor is sent the questions only once the exam has ended,
   whatever other role they have, and then gets them all. Only its instructor or the registrar ends
   it, and they can exactly when everyone enrolled has finished. After that nobody can be enrolled,
   no sitting reopens, and the moment that it ended never changes. She can't be enrolled in an exam
@@ -134,13 +134,13 @@ answer, is only tested.
   clock runs. Her preparer gets just the diagram sections, from the granted time until she begins or
   has missed the sitting. Nobody enrolls themselves or moves their own start. That the paper is
   saved as it was entered is only tested.
-- **Who has seen an exam (14).** Setting it, getting any of its questions or beginning it counts as
+- **Who has seen an exam (4).** Setting it, getting any of its questions or beginning it counts as
   seeing it. So does being a sitting's reader at any moment from its beginning until it's finished.
   That's never forgotten. That nobody else is counted is only tested.
-- **Her notes (4, 14).** If she has an adviser, she and her tutor can read and write her notes, and
+- **Her notes (4).** If she has an adviser, she and her tutor can read and write her notes, and
   those she shares them with can read them. Anyone but her who has seen an exam of hers is shut out
   until she has finished it. If she's withdrawn, they're shut out until it has ended.
-- **Notes that are held back (4, 9).** A note has its true author and time, and never changes. One
+- **Notes that are held back (4, 8).** A note has its true author and time, and never changes. One
   that she writes between beginning a sitting and finishing it is hidden from everyone else until
   that exam has ended. One that someone else wrote after seeing an exam is hidden from everyone
   while she has yet to finish that exam. No other note is held back, not even one that she writes
@@ -157,23 +157,23 @@ answer, is only tested.
   missed, out of time or finished shows no collision itself, and a missed one has no gap after it.
   That no reader's overlap is listed wrongly is only tested, and so is which sittings are in an
   adviser's list.
-- **Bookings (10, 16).** A booked start is within the leeway, which only the exam's instructor or
+- **Bookings (9).** A booked start is within the leeway, which only the exam's instructor or
   the registrar sets. At that moment it gives no student or reader a collision, and no other sitting
   changes. It leaves her whole gap after every exam that she has already sat. Of the starts that
-  meet every condition in NOTES.md, she gets the nearest to the exam's, or the later of two as near.
+  meet every condition above and in NOTES.md, she gets the nearest to the exam's, or the later of two as near.
   If there's such a start, it's found. Apart from the instructor and the registrar, only her adviser
   moves her, and only within the leeway. Two bookings at once rest on the store's making one change
   at a time, and are tested.
-- **Enrolling her again (15)** changes nothing in her sitting but its start, and that only if one is
+- **Enrolling her again (11)** changes nothing in her sitting but its start, and that only if one is
   sent.
-- **Stand-ins (11).** Only her adviser names or removes one, and not after she has finished, though
+- **Stand-ins (6, 10).** Only her adviser names or removes one, and not after she has finished, though
   he goes if she's withdrawn. While she has one, he is that sitting's reader in all that's said
   above. Her usual reader then can't get its questions, see it or act on it, except in another role.
   That it's left out of the usual reader's list of windows is only tested.
 - **Finished sittings.** A sitting is saved with the reader and preparer that it has as she
   finishes, and never changes afterward. No later grants change their windows, or add one. That
   those are the windows that it had at that moment, and that the lists go by them, is only tested.
-- **Memos (5, 12, 13).** A memo never changes which start she's booked for, or whether there is one.
+- **Memos (5, 6, 9).** A memo never changes which start she's booked for, or whether there is one.
   A refused booking changes nothing. One that succeeds saves the memo as it was sent, for that
   sitting alone. An empty memo removes the old one, and sending none keeps it. Only her adviser
   changes a memo, except that it goes when she's withdrawn. A sitting shows it to those who may read
@@ -190,11 +190,12 @@ these proofs are about.
 - They don't cover the machine's clock being set back, or how long a reply takes.
 - They go by accounts, so they don't keep out a person who has two.
 - Staff are trusted. An adviser can name themselves her reader or preparer, and get those questions.
-  The registrar can appoint themselves her adviser. An instructor can end an exam before the whole
-  class is enrolled.
+  The registrar can appoint themselves her adviser, and then read her reasons, or can enroll a
+  second account of their own. An instructor can end an exam before the whole class is enrolled.
 - The rules cover changes made since they were added. Earlier data has no record of past withdrawals
   or former advisers, and may have a candidate whose tutor had seen the exam. An earlier note of
   hers is held back if its time falls within a sitting, even at its first or last millisecond.
+- In earlier data, an exam whose questions a tutor had already had counts as ended at that moment.
 - In a sitting that was begun in earlier data, only the candidate is sure to count as having seen
   the exam. Someone who read in it before the upgrade may not, unless they fetched the questions.
 - A sitting that finished in earlier data has no record of its helpers, so it shows her present
