@@ -4,6 +4,7 @@ import ./campus {
   enter_short_exam, log_in, open_campus, with_server,
 }
 import ./finals { at, between, enter_final, give_leeway, open_finals }
+import ./sample_exams { exam_of, section }
 
 with scenarios
 
@@ -39,6 +40,33 @@ test "an exam needs sections that have a known kind, a length and questions" {
     expect ivan.post("/exams", `{"title":"a","starts_at":"2027-03-01T10:00:00Z","sections":[]}`)
         .status()
       == 400
+  })
+}
+
+// An exam that has one section, of this many questions that each have this many bytes.
+fn exam_with_questions(count: Size, bytes: Size) -> Text {
+  questions = List.filled_by(count, _ => "q".repeat(bytes))
+  exam_of([sample_exams.Section { ..section(:written), questions }])
+}
+
+test "an exam's title, sections, questions and whole size each have a limit" {
+  with_server(() => {
+    (ivan, longest_title) = (appoint("ivan", "instructor"), "é".repeat(100))
+    for (body, status) in [
+      (exam_of([section(:written)], title: longest_title), 201),
+      (exam_of([section(:written)], title: longest_title + "e"), 400),
+      (exam_of([section(:written)], title: "   "), 400),
+      (exam_with_questions(1_000, 1), 201),
+      (exam_with_questions(1_001, 1), 400),
+      (exam_of(List.filled(101, section(:written))), 400),
+      (exam_with_questions(1, 20_001), 400),
+      (exam_with_questions(52, 20_000), 201),
+      (exam_with_questions(53, 20_000), 413),
+    ] {
+      expect ivan.post("/exams", body).status() == status
+    }
+
+    expect ivan.get("/exams").int_at("items.size") == 3
   })
 }
 

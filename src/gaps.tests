@@ -78,6 +78,38 @@ test "her gap runs from when her time ran out, however late it's finished, and i
   })
 }
 
+// The paths of the exams in her adviser's list of collisions.
+fn colliding_exams(people: Campus) -> List<Text> {
+  listed = people.ada.get("/collisions")
+  List.filled_by(listed.int_at("items.size"), i => "/exams/{listed.text_at("items.{i}.exam")}")
+}
+
+test "a failure that's recorded late reopens her work, so her gap runs from when she hands in" {
+  with_server(() => {
+    people = open_bens_campus()
+    expect people.ada.put("/students/maya/grants", `{"gap_seconds":7200}`).status() == 200
+    (chemistry, physics) = enter_two(people, 2)
+    sat = "{chemistry}/sittings/maya"
+    begun = people.maya.post("{sat}/begin", "")
+    move_clock(3s)
+    expect colliding_exams(people) == [physics]
+
+    began_at = moment_at(begun, "began_at")
+    told = people.ivan.post("{sat}/failures", between("{began_at}", "{began_at + 1s}"))
+    expect told.text_at("phase") == "interrupted" and told.int_at("seconds_left") == 1
+    expect told.int_at("stops.size") == 2
+    expect told.text_at("stops.0.kind") == "waiting" and told.text_at("stops.1.kind") == "failure"
+    expect told.text_at("stops.0.from") == begun.text_at("deadline")
+    expect told.json_at("stops.0.until") == "null"
+    expect colliding_exams(people) == [chemistry, physics]
+
+    gap_ends = moment_at(people.maya.post("{sat}/hand-in", ""), "finished_at") + 2h
+    next = people.ada.get("{physics}/sittings/maya")
+    expect people.ada.get("/collisions").json_at("items") == "[{next.body}]"
+    expect_collision(next, chemistry, gap_ends)
+  })
+}
+
 test "a sitting that she's working on collides until her gap from the last one is over" {
   with_server(() => {
     people = open_bens_campus()

@@ -32,6 +32,39 @@ test "she and her tutor write her notes, and those she shares them with read the
   })
 }
 
+test "her notes come 50 to a page, unless she asks for another size from 1 to 200" {
+  with_server(() => {
+    people = open_campus()
+    written = List.filled_by(51, i => "{i + 1}")
+    for text in written { write_note(people.maya, text) }
+
+    expect texts_for(people.maya) == written[..50]
+    last = people.maya.get("{notes}?from={people.maya.get(notes).text_at("next")}")
+    expect last.int_at("items.size") == 1 and last.text_at("items.0.text") == "51"
+    expect last.json_at("next") == "null"
+    for limit in [0, 201] {
+      expect people.maya.get("{notes}?limit={limit}").status() == 400
+    }
+  })
+}
+
+test "sharing again or stopping a share that she never made changes nothing, and only she sees it" {
+  with_server(() => {
+    (people, shares) = (open_campus(), "/students/maya/shares")
+    expect people.maya.put("{shares}/pat", "").status() == 204
+    since = people.maya.get(shares).text_at("items.0.since")
+    move_clock(1s)
+    expect people.maya.put("{shares}/pat", "").status() == 204
+    expect people.maya.delete("{shares}/rita").status() == 204
+    expect people.maya.put("{shares}/nobody", "").status() == 404
+
+    listed = people.maya.get(shares)
+    expect listed.int_at("items.size") == 1 and listed.text_at("items.0.name") == "pat"
+    expect listed.text_at("items.0.since") == since
+    for other in [people.pat, people.tom, people.ada] { expect other.get(shares).status() == 404 }
+  })
+}
+
 test "whoever has seen her exam is out of her notes until she finishes" {
   with_server(() => {
     people = open_campus()

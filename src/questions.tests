@@ -4,6 +4,7 @@ import ./campus {
   begin_and_hand_in, end_exam, enter_short_exam, open_plain_campus, enroll, enter_exam, log_in,
   mayas_grants, open_campus, sections_for, skip_to, step, with_server,
 }
+import ./sample_exams { enter, exam_of, section }
 
 with scenarios
 
@@ -50,6 +51,24 @@ test "her preparer has just the diagrams, from a day ahead until she begins" {
     move_clock(24h)
     expect step(people.maya, hers, "begin") == "working"
     expect sections_for(people.pat, exam) == 0
+  })
+}
+
+test "her preparer is out once she has missed the sitting, and back in when it's moved" {
+  with_server(() => {
+    people = open_campus()
+    granted = `{"preparer":"pat","preparation_seconds":600}`
+    expect people.ada.put("/students/maya/grants", granted).status() == 200
+    an_hour_ago = "2027-03-01T08:00:00Z"
+    exam = enter(people.ivan, exam_of([section(:written), section(:diagram)], an_hour_ago))
+    hers = enroll(people.ivan, exam, "maya")
+    expect sections_for(people.pat, exam) == 0
+
+    repeated = people.ivan.put(hers, `{}`)
+    expect repeated.status() == 200 and repeated.text_at("phase") == "missed"
+    expect people.ivan.put(hers, `{"starts_at":"2027-03-01T09:05:00Z"}`).status() == 200
+    expect people.pat.post("{exam}/questions", "").json_at("sections")
+      == `[{"kind":"diagram","questions":["Name this benzene ring."]}]`
   })
 }
 

@@ -27,6 +27,25 @@ test "the registrar gives a student an adviser, who isn't herself" {
   })
 }
 
+test "her adviser has no access while they're just a member, and has it all back afterward" {
+  with_server(() => {
+    (people, registrar) = (open_campus(), log_in("registrar"))
+    hers = enroll(people.ivan, enter_exam(people.ivan, "10:00:00"), "maya")
+    reasons = "/students/maya/reasons"
+    expect [people.maya, people.ada].all(client => client.get(reasons).status() == 404)
+    expect people.ada.put(reasons, `{"text":"Blind."}`).status() == 204
+
+    paths = ["/students/maya/grants", reasons, hers, "/collisions"]
+    expect give(registrar, "ada", :member).status() == 204
+    expect paths.map(path => people.ada.get(path).status()) == [404, 404, 404, 403]
+    expect people.maya.get("/me").text_at("adviser") == "ada"
+    expect people.maya.get("/students/maya/notes").status() == 200
+
+    expect give(registrar, "ada", :adviser).status() == 204
+    expect paths.all(path => people.ada.get(path).status() == 200)
+  })
+}
+
 const to_adviser = `{"position":"adviser"}`
 
 test "whoever set an exam of hers can't become her adviser, before she sits it or after" {

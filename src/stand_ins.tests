@@ -1,6 +1,8 @@
 import tasks
 import server/scenarios { TestClient, kill, move_clock, start }
-import ./campus { appoint, enroll, log_in, sections_for, sign_up, step, with_server }
+import ./campus {
+  appoint, enroll, enter_short_exam, log_in, open_campus, sections_for, sign_up, step, with_server,
+}
 import ./finals { at, collisions_in, enter_final, grant, name_stand_in, open_finals }
 
 with scenarios
@@ -80,6 +82,27 @@ test "a stand-in takes over while she sits" {
     expect people.rita.get(hers).status() == 404
     expect sam.get("/me").json_at("helps") == "[]"
     expect sam.get("/students/maya/windows").status() == 404
+  })
+}
+
+test "a usual reader who also prepares her diagrams keeps just that role beside a stand-in" {
+  with_server(() => {
+    (people, sam) = (open_campus(), sign_up("sam"))
+    granted = `{"reader":"rita","preparer":"rita","preparation_seconds":600}`
+    expect people.ada.put("/students/maya/grants", granted).status() == 200
+    exam = enter_short_exam(people.ivan)
+    hers = enroll(people.ivan, exam, "maya")
+    expect name_stand_in(people.ada, hers, "sam").status() == 200
+
+    expect people.rita.get(hers).status() == 404
+    expect people.rita.post("{exam}/questions", "").json_at("sections")
+      == `[{"kind":"diagram","questions":["Name this benzene ring."]}]`
+    listed = people.rita.get("/students/maya/windows")
+    expect listed.int_at("items.size") == 1 and listed.int_at("items.0.windows.size") == 1
+    expect listed.text_at("items.0.windows.0.role") == "preparer"
+
+    expect step(people.maya, hers, "begin") == "working"
+    expect sections_for(people.rita, exam) == 0 and sections_for(sam, exam) == 2
   })
 }
 
