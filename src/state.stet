@@ -162,258 +162,34 @@ pub State is saved_state.Stored {
   keeps_members = true
 
   fn rules(before: State, after: State, edit tx: Tx) {
-    // A new table won't compile until it's listed here.
+    // A new table won't compile until it's listed here, so that nobody forgets to give it rules.
     State {
-      people,
-      former_advisers,
-      grants,
-      reasons,
-      exams,
-      papers,
-      endings,
-      leeways,
-      sightings,
-      sittings,
-      memos,
-      withdrawals,
-      notes,
-      shares,
+      people: _,
+      former_advisers: _,
+      grants: _,
+      reasons: _,
+      exams: _,
+      papers: _,
+      endings: _,
+      leeways: _,
+      sightings: _,
+      sittings: _,
+      memos: _,
+      withdrawals: _,
+      notes: _,
+      shares: _,
     } = after
 
-    nobody_removed = people.all_changes(before.people, (_, _, person) => person is not none)
-    kept_nobody_removed = tx.keeps_rule("nobody is removed", nobody_removed)
-    proved require kept_nobody_removed
-
-    is_just_joining = people.all_changes(before.people, (_, earlier, later) => {
-      earlier is none
-        and later is some(person)
-        and person.position is :member
-        and person.adviser is none
-    })
-
-    kept_appointments = tx.keeps_rule(
-      "only the registrar gives out positions and advisers",
-      tx.role >= registrar_role or is_just_joining,
-    )
-    proved require kept_appointments
-
-    only_her_adviser = grants.all_changes(
-      before.grants,
-      (student, _, _) => before.advises(tx.user_id, student),
-    )
-      and reasons.all_changes(before.reasons, (student, _, row) => {
-        before.advises(tx.user_id, student) and (row is none or row?.owner == student)
-      })
-
-    kept_only_her_adviser =
-      tx.keeps_rule("only her adviser changes her grants and their reasons", only_her_adviser)
-    proved require kept_only_her_adviser
-
-    advisers_stay = people.all_changes(before.people, (student, earlier, _) => {
-      after.has_advised(earlier?.adviser else return true, student)
-    })
-      and former_advisers.all_changes(
-        before.former_advisers,
-        ((student, adviser), _, later) => later is not none
-          and before.has_advised(adviser, student),
-      )
-    kept_advisers = tx.keeps_rule("who has advised her is never forgotten", advisers_stay)
-    proved require kept_advisers
-
-    staff_are_apart = people.all_changes(before.people, (student, earlier, later) => {
-      adviser = later?.adviser else return true
-      earlier?.adviser == adviser or not after.has_set_her_exam(adviser, student)
-    })
-      and sittings.all_changes(before.sittings, ((exam, student), earlier, _) => {
-        earlier is not none
-          or (exams.get(exam) is some(row) and not after.has_advised(row.instructor, student))
-      })
-
-    kept_staff_apart =
-      tx.keeps_rule("nobody is ever both her adviser and her instructor", staff_are_apart)
-    proved require kept_staff_apart
-
-    exams_are_fixed = exams.all_old_rows(before.exams, _ => false)
-      and papers.all_old_rows(before.papers, _ => false)
-    kept_exams_are_fixed = tx.keeps_rule("an exam isn't changed once it's entered", exams_are_fixed)
-    proved require kept_exams_are_fixed
-
-    setter_has_seen = exams.all_changes(before.exams, (id, _, later) => {
-      later?.instructor == tx.user_id and sightings.has((id, tx.user_id))
-    })
-
-    kept_setter = tx.keeps_rule("whoever enters an exam is recorded as seeing it", setter_has_seen)
-    proved require kept_setter
-
-    has_paper = exams.all_changes(before.exams, (id, _, _) => papers.get(id)?.owner == id)
-    kept_paper = tx.keeps_rule("an exam is entered with its paper", has_paper)
-    proved require kept_paper
-
-    set_by_another = sittings.all_changes(before.sittings, ((_, student), earlier, later) => {
-      tx.user_id != student or earlier?.starts_at == later?.starts_at
-    })
-
-    kept_schedule = tx.keeps_rule("nobody enrolls, moves or withdraws themselves", set_by_another)
-    proved require kept_schedule
-
-    within_leeway = sittings.all_changes(before.sittings, ((exam, student), earlier, later) => {
-      start = later?.starts_at else return true
-      is_by_staff = tx.role >= registrar_role or exams.get(exam)?.instructor == tx.user_id
-      if earlier is none or earlier?.starts_at == start or is_by_staff { return true }
-      before.advises(tx.user_id, student)
-        and leeways.get(exam) is some(leeway)
-        and leeway.from <= start <= leeway.until
-    })
-
-    kept_booking = tx.keeps_rule("her adviser moves her only within the leeway", within_leeway)
-    proved require kept_booking
-
-    named_by_adviser = sittings.all_changes(before.sittings, ((_, student), earlier, later) => {
-      changed = later else return true
-      changed.stand_in == earlier?.stand_in
-        or (before.advises(tx.user_id, student) and not changed.is_finished())
-    })
-
-    kept_stand_in =
-      tx.keeps_rule("only her adviser changes her stand-in, until she finishes", named_by_adviser)
-    proved require kept_stand_in
-
-    record_is_final = sittings.all_changes(before.sittings, (key, earlier, later) => {
-      if earlier is some(sitting) and sitting.is_finished() { return later == earlier }
-      changed = later else return true
-      not changed.is_finished() or changed.final_helpers == before.helpers_in(key)
-    })
-
-    kept_record =
-      tx.keeps_rule("a sitting finishes with its helpers, and then stays as it is", record_is_final)
-    proved require kept_record
-
-    memo_by_adviser = memos.all_changes(before.memos, (key, _, later) => {
-      if later is none and not sittings.has(key) { return true }
-      before.advises(tx.user_id, key.1) and (later is none or later?.owner == key.1)
-    })
-
-    kept_memo = tx.keeps_rule("only her adviser changes a sitting's memo", memo_by_adviser)
-    proved require kept_memo
-
-    no_stray_memo = memos.all_changes(
-      before.memos,
-      (key, _, later) => later is none or sittings.has(key),
-    )
-      and sittings.all_changes(
-        before.sittings,
-        (key, _, later) => later is not none or not memos.has(key),
-      )
-
-    kept_no_stray_memo = tx.keeps_rule("no memo is kept without its sitting", no_stray_memo)
-    proved require kept_no_stray_memo
-
-    time_is_kept = sittings.all_changes(before.sittings, ((_, student), earlier, later) => {
-      keeps_her_time(earlier?.timer, later?.timer, tx.user_id == student, tx.now)
-    })
-
-    kept_time = tx.keeps_rule("nobody else starts her clock or cuts her time short", time_is_kept)
-    proved require kept_time
-
-    stops_stay = sittings.all_changes(before.sittings, ((_, student), earlier, later) => {
-      begun = earlier?.timer else return true
-      later?.timer is some(changed) and changed.keeps_stops_of(begun, tx.user_id == student, tx.now)
-    })
-
-    kept_stops = tx.keeps_rule("her breaks and failures stay as they were recorded", stops_stay)
-    proved require kept_stops
-
-    breaks_fit = sittings.all_changes(before.sittings, (_, earlier, later) => {
-      timer = later?.timer else return true
-      earlier?.timer == timer or timer.break_fits_rest(tx.now)
-    })
-
-    kept_breaks = tx.keeps_rule("her break lasts for just the rest that she has left", breaks_fit)
-    proved require kept_breaks
-
-    starts_in_full = sittings.all_changes(before.sittings, (key, earlier, later) => {
-      timer = later?.timer else return true
-      earlier?.timer is not none or timer == Timer(tx.now, before.granted_allowance(key))
-    })
-
-    kept_start = tx.keeps_rule("her clock starts now, with all that she's granted", starts_in_full)
-    proved require kept_start
-
-    one_at_a_time = sittings.all_changes(before.sittings, (key, earlier, later) => {
-      timer = later?.timer else return true
-      if earlier?.timer is some(begun) and begun.can_run(tx.now) { return true }
-      not timer.can_run(tx.now) or not after.has_other_clock(key, tx.now)
-    })
-
-    kept_one_clock = tx.keeps_rule("two of her clocks never run at once", one_at_a_time)
-    proved require kept_one_clock
-
-    ending_is_final = endings.all_changes(
-      before.endings,
-      (exam, earlier, _) => earlier is none and after.is_over(exam),
-    )
-      and sittings.all_changes(
-        before.sittings,
-        ((exam, _), earlier, _) => earlier is not none or not endings.has(exam),
-      )
-    kept_ending = tx.keeps_rule("nobody is left to sit an exam that has ended", ending_is_final)
-    proved require kept_ending
-
-    ended_by_staff = endings.all_changes(before.endings, (exam_id, _, _) => {
-      before.exams.get(exam_id) is some(exam)
-        and (tx.role >= registrar_role or before.teaches(tx.user_id, exam))
-    })
-
-    kept_ender = tx.keeps_rule("only its instructor or the registrar ends an exam", ended_by_staff)
-    proved require kept_ender
-
-    given_by_staff = leeways.all_changes(before.leeways, (exam_id, _, _) => {
-      before.exams.get(exam_id) is some(exam)
-        and (tx.role >= registrar_role or before.teaches(tx.user_id, exam))
-    })
-
-    kept_leeway = tx.keeps_rule("only its instructor or the registrar gives leeway", given_by_staff)
-    proved require kept_leeway
-
-    enrolled_unseen = sittings.all_changes(before.sittings, (key, earlier, _) => {
-      earlier is not none or not (after.has_seen(key.0, key.1) or after.tutor_has_seen(key))
-    })
-
-    kept_unseen =
-      tx.keeps_rule("nobody is enrolled in an exam that she or her tutor has seen", enrolled_unseen)
-    proved require kept_unseen
-
-    tutor_is_unaware = grants.all_changes(before.grants, (student, earlier, later) => {
-      tutor = later?.tutor else return true
-      earlier?.tutor == tutor or not before.has_seen_unfinished_sitting(tutor, student)
-    })
-
-    kept_tutor = tx.keeps_rule("nobody who has seen her exam becomes her tutor", tutor_is_unaware)
-    proved require kept_tutor
-
-    sightings_stay = sightings.all_old_rows(before.sightings, _ => false)
-    kept_sightings = tx.keeps_rule("who has seen an exam is never forgotten", sightings_stay)
-    proved require kept_sightings
-
-    withdrawals_stay = withdrawals.all_old_rows(before.withdrawals, _ => false)
-      and sittings.all_changes(
-        before.sittings,
-        ((exam, student), _, later) => later is not none or withdrawals.has((student, exam)),
-      )
-    kept_withdrawals = tx.keeps_rule("a withdrawal is never forgotten", withdrawals_stay)
-    proved require kept_withdrawals
-
-    no_hints = notes.all_changes(
-      before.notes,
-      ((student, _), _, _) => not before.has_seen_her_exam(tx.user_id, student),
-    )
-    kept_no_hints = tx.keeps_rule("nobody who has seen her exam writes in her notes", no_hints)
-    proved require kept_no_hints
-
-    only_she_shares =
-      shares.all_changes(before.shares, ((student, _), _, _) => student == tx.user_id)
-    kept_only_she_shares = tx.keeps_rule("only she shares her notes", only_she_shares)
-    proved require kept_only_she_shares
+    // No route can break these, which is proved, and they're also checked on every change.
+    guard_people(before, after, edit tx)
+    guard_grants(before, after, edit tx)
+    guard_memos(before, after, edit tx)
+    guard_exams(before, after, edit tx)
+    guard_sittings(before, after, edit tx)
+    guard_clocks(before, after, edit tx)
+    guard_sightings(before, after, edit tx)
+    guard_tutors(before, after, edit tx)
+    guard_notes(before, after, edit tx)
 
     // The rules above look only at what changed. These say what they add up to.
     if not tx.skips_proof {
@@ -430,6 +206,282 @@ pub State is saved_state.Stored {
     guard_roles(before, after, edit tx)
     guard_quotas(before, after, edit tx)
   }
+}
+
+// Accounts, positions and advisers.
+fn guard_people(before: State, after: State, edit tx: Tx) {
+  State { people, former_advisers, exams, sittings, .. } = after
+  nobody_removed = people.all_changes(before.people, (_, _, person) => person is not none)
+  kept_nobody_removed = tx.keeps_rule("nobody is removed", nobody_removed)
+  proved require kept_nobody_removed
+
+  is_just_joining = people.all_changes(before.people, (_, earlier, later) => {
+    earlier is none
+      and later is some(person)
+      and person.position is :member
+      and person.adviser is none
+  })
+
+  kept_appointments = tx.keeps_rule(
+    "only the registrar gives out positions and advisers",
+    tx.role >= registrar_role or is_just_joining,
+  )
+  proved require kept_appointments
+
+  advisers_stay = people.all_changes(before.people, (student, earlier, _) => {
+    after.has_advised(earlier?.adviser else return true, student)
+  })
+    and former_advisers.all_changes(
+      before.former_advisers,
+      ((student, adviser), _, later) => later is not none and before.has_advised(adviser, student),
+    )
+  kept_advisers = tx.keeps_rule("who has advised her is never forgotten", advisers_stay)
+  proved require kept_advisers
+
+  staff_are_apart = people.all_changes(before.people, (student, earlier, later) => {
+    adviser = later?.adviser else return true
+    earlier?.adviser == adviser or not after.has_set_her_exam(adviser, student)
+  })
+    and sittings.all_changes(before.sittings, ((exam, student), earlier, _) => {
+      earlier is not none
+        or (exams.get(exam) is some(row) and not after.has_advised(row.instructor, student))
+    })
+
+  kept_staff_apart =
+    tx.keeps_rule("nobody is ever both her adviser and her instructor", staff_are_apart)
+  proved require kept_staff_apart
+}
+
+// Her grants, their reasons and her stand-ins.
+fn guard_grants(before: State, after: State, edit tx: Tx) {
+  State { grants, reasons, sittings, .. } = after
+  only_her_adviser = grants.all_changes(
+    before.grants,
+    (student, _, _) => before.advises(tx.user_id, student),
+  )
+    and reasons.all_changes(before.reasons, (student, _, row) => {
+      before.advises(tx.user_id, student) and (row is none or row?.owner == student)
+    })
+
+  kept_only_her_adviser =
+    tx.keeps_rule("only her adviser changes her grants and their reasons", only_her_adviser)
+  proved require kept_only_her_adviser
+
+  named_by_adviser = sittings.all_changes(before.sittings, ((_, student), earlier, later) => {
+    changed = later else return true
+    changed.stand_in == earlier?.stand_in
+      or (before.advises(tx.user_id, student) and not changed.is_finished())
+  })
+
+  kept_stand_in =
+    tx.keeps_rule("only her adviser changes her stand-in, until she finishes", named_by_adviser)
+  proved require kept_stand_in
+}
+
+// The memos that her adviser keeps with a booking.
+fn guard_memos(before: State, after: State, edit tx: Tx) {
+  State { sittings, memos, .. } = after
+  memo_by_adviser = memos.all_changes(before.memos, (key, _, later) => {
+    if later is none and not sittings.has(key) { return true }
+    before.advises(tx.user_id, key.1) and (later is none or later?.owner == key.1)
+  })
+
+  kept_memo = tx.keeps_rule("only her adviser changes a sitting's memo", memo_by_adviser)
+  proved require kept_memo
+
+  no_stray_memo = memos.all_changes(
+    before.memos,
+    (key, _, later) => later is none or sittings.has(key),
+  )
+    and sittings.all_changes(
+      before.sittings,
+      (key, _, later) => later is not none or not memos.has(key),
+    )
+
+  kept_no_stray_memo = tx.keeps_rule("no memo is kept without its sitting", no_stray_memo)
+  proved require kept_no_stray_memo
+}
+
+// Entering an exam, giving it leeway and ending it.
+fn guard_exams(before: State, after: State, edit tx: Tx) {
+  State { exams, papers, endings, leeways, sittings, .. } = after
+  exams_are_fixed =
+    exams.all_old_rows(before.exams, _ => false) and papers.all_old_rows(before.papers, _ => false)
+  kept_exams_are_fixed = tx.keeps_rule("an exam isn't changed once it's entered", exams_are_fixed)
+  proved require kept_exams_are_fixed
+
+  has_paper = exams.all_changes(before.exams, (id, _, _) => papers.get(id)?.owner == id)
+  kept_paper = tx.keeps_rule("an exam is entered with its paper", has_paper)
+  proved require kept_paper
+
+  given_by_staff = leeways.all_changes(before.leeways, (id, _, _) => before.is_by_manager(tx, id))
+  kept_leeway = tx.keeps_rule("only its instructor or the registrar gives leeway", given_by_staff)
+  proved require kept_leeway
+
+  ended_by_staff = endings.all_changes(before.endings, (id, _, _) => before.is_by_manager(tx, id))
+  kept_ender = tx.keeps_rule("only its instructor or the registrar ends an exam", ended_by_staff)
+  proved require kept_ender
+
+  ending_is_final = endings.all_changes(
+    before.endings,
+    (exam, earlier, _) => earlier is none and after.is_over(exam),
+  )
+    and sittings.all_changes(
+      before.sittings,
+      ((exam, _), earlier, _) => earlier is not none or not endings.has(exam),
+    )
+  kept_ending = tx.keeps_rule("nobody is left to sit an exam that has ended", ending_is_final)
+  proved require kept_ending
+}
+
+// Whether this change is made for the exam's instructor or the registrar.
+fn State.is_by_manager(self, tx: Tx, exam_id: Str) -> Bool {
+  @exams.get(exam_id) is some(exam) and (tx.role >= registrar_role or @teaches(tx.user_id, exam))
+}
+
+// Enrolling, moving, withdrawing and finishing.
+fn guard_sittings(before: State, after: State, edit tx: Tx) {
+  State { exams, leeways, sittings, withdrawals, .. } = after
+  set_by_another = sittings.all_changes(before.sittings, ((_, student), earlier, later) => {
+    tx.user_id != student or earlier?.starts_at == later?.starts_at
+  })
+
+  kept_schedule = tx.keeps_rule("nobody enrolls, moves or withdraws themselves", set_by_another)
+  proved require kept_schedule
+
+  within_leeway = sittings.all_changes(before.sittings, ((exam, student), earlier, later) => {
+    start = later?.starts_at else return true
+    is_by_staff = tx.role >= registrar_role or exams.get(exam)?.instructor == tx.user_id
+    if earlier is none or earlier?.starts_at == start or is_by_staff { return true }
+    before.advises(tx.user_id, student)
+      and leeways.get(exam) is some(leeway)
+      and leeway.from <= start <= leeway.until
+  })
+
+  kept_booking = tx.keeps_rule("her adviser moves her only within the leeway", within_leeway)
+  proved require kept_booking
+
+  withdrawals_stay = withdrawals.all_old_rows(before.withdrawals, _ => false)
+    and sittings.all_changes(
+      before.sittings,
+      ((exam, student), _, later) => later is not none or withdrawals.has((student, exam)),
+    )
+  kept_withdrawals = tx.keeps_rule("a withdrawal is never forgotten", withdrawals_stay)
+  proved require kept_withdrawals
+
+  record_is_final = sittings.all_changes(before.sittings, (key, earlier, later) => {
+    if earlier is some(sitting) and sitting.is_finished() { return later == earlier }
+    changed = later else return true
+    not changed.is_finished() or changed.final_helpers == before.helpers_in(key)
+  })
+
+  kept_record =
+    tx.keeps_rule("a sitting finishes with its helpers, and then stays as it is", record_is_final)
+  proved require kept_record
+}
+
+// Her working time, her breaks and her failures.
+fn guard_clocks(before: State, after: State, edit tx: Tx) {
+  State { sittings, .. } = after
+  starts_in_full = sittings.all_changes(before.sittings, (key, earlier, later) => {
+    timer = later?.timer else return true
+    earlier?.timer is not none or timer == Timer(tx.now, before.granted_allowance(key))
+  })
+
+  kept_start = tx.keeps_rule("her clock starts now, with all that she's granted", starts_in_full)
+  proved require kept_start
+
+  time_is_kept = sittings.all_changes(before.sittings, ((_, student), earlier, later) => {
+    keeps_her_time(earlier?.timer, later?.timer, tx.user_id == student, tx.now)
+  })
+
+  kept_time = tx.keeps_rule("nobody else starts her clock or cuts her time short", time_is_kept)
+  proved require kept_time
+
+  stops_stay = sittings.all_changes(before.sittings, ((_, student), earlier, later) => {
+    begun = earlier?.timer else return true
+    later?.timer is some(changed) and changed.keeps_stops_of(begun, tx.user_id == student, tx.now)
+  })
+
+  kept_stops = tx.keeps_rule("her breaks and failures stay as they were recorded", stops_stay)
+  proved require kept_stops
+
+  breaks_fit = sittings.all_changes(before.sittings, (_, earlier, later) => {
+    timer = later?.timer else return true
+    earlier?.timer == timer or timer.break_fits_rest(tx.now)
+  })
+
+  kept_breaks = tx.keeps_rule("her break lasts for just the rest that she has left", breaks_fit)
+  proved require kept_breaks
+
+  one_at_a_time = sittings.all_changes(before.sittings, (key, earlier, later) => {
+    timer = later?.timer else return true
+    if earlier?.timer is some(begun) and begun.can_run(tx.now) { return true }
+    not timer.can_run(tx.now) or not after.has_other_clock(key, tx.now)
+  })
+
+  kept_one_clock = tx.keeps_rule("two of her clocks never run at once", one_at_a_time)
+  proved require kept_one_clock
+}
+
+// Whether a change may take a sitting's timer from `earlier` to `later`.
+fn keeps_her_time(earlier: Timer?, later: Timer?, is_by_her: Bool, now: Moment) -> Bool {
+  begun = earlier else return later is none or is_by_her
+  changed = later else return false
+  if begun.finished_at is not none { return changed == begun }
+  changed.began_at == begun.began_at
+    and changed.allowance == begun.allowance
+    and (is_by_her or changed.finished_at is none or begun.time_left(now) == 0s)
+}
+
+// The record of who has seen an exam.
+fn guard_sightings(before: State, after: State, edit tx: Tx) {
+  State { exams, sightings, .. } = after
+  setter_has_seen = exams.all_changes(before.exams, (id, _, later) => {
+    later?.instructor == tx.user_id and sightings.has((id, tx.user_id))
+  })
+
+  kept_setter = tx.keeps_rule("whoever enters an exam is recorded as seeing it", setter_has_seen)
+  proved require kept_setter
+
+  sightings_stay = sightings.all_old_rows(before.sightings, _ => false)
+  kept_sightings = tx.keeps_rule("who has seen an exam is never forgotten", sightings_stay)
+  proved require kept_sightings
+}
+
+// Her tutor hasn't seen an exam that she has yet to sit.
+fn guard_tutors(before: State, after: State, edit tx: Tx) {
+  State { grants, sittings, .. } = after
+  enrolled_unseen = sittings.all_changes(before.sittings, (key, earlier, _) => {
+    earlier is not none or not (after.has_seen(key.0, key.1) or after.tutor_has_seen(key))
+  })
+
+  kept_unseen =
+    tx.keeps_rule("nobody is enrolled in an exam that she or her tutor has seen", enrolled_unseen)
+  proved require kept_unseen
+
+  tutor_is_unaware = grants.all_changes(before.grants, (student, earlier, later) => {
+    tutor = later?.tutor else return true
+    earlier?.tutor == tutor or not before.has_seen_unfinished_sitting(tutor, student)
+  })
+
+  kept_tutor = tx.keeps_rule("nobody who has seen her exam becomes her tutor", tutor_is_unaware)
+  proved require kept_tutor
+}
+
+// Who writes and shares her notes.
+fn guard_notes(before: State, after: State, edit tx: Tx) {
+  State { notes, shares, .. } = after
+  no_hints = notes.all_changes(
+    before.notes,
+    ((student, _), _, _) => not before.has_seen_her_exam(tx.user_id, student),
+  )
+  kept_no_hints = tx.keeps_rule("nobody who has seen her exam writes in her notes", no_hints)
+  proved require kept_no_hints
+
+  only_she_shares = shares.all_changes(before.shares, ((student, _), _, _) => student == tx.user_id)
+  kept_only_she_shares = tx.keeps_rule("only she shares her notes", only_she_shares)
+  proved require kept_only_she_shares
 }
 
 // Nobody who has ever been her adviser, and so could read her reasons, set an exam that she's in.
@@ -643,16 +695,6 @@ fn guard_quotas(before: State, after: State, edit tx: Tx) {
 fn failures_by(timer: Timer?, id: Str) -> Int {
   begun = timer else return 0
   begun.stops.count(stop => stop.kind is :failure and stop.recorded_by == id)
-}
-
-// Whether a change may take a sitting's timer from `earlier` to `later`.
-fn keeps_her_time(earlier: Timer?, later: Timer?, is_by_her: Bool, now: Moment) -> Bool {
-  begun = earlier else return later is none or is_by_her
-  changed = later else return false
-  if begun.finished_at is not none { return changed == begun }
-  changed.began_at == begun.began_at
-    and changed.allowance == begun.allowance
-    and (is_by_her or changed.finished_at is none or begun.time_left(now) == 0s)
 }
 
 pub fn State.person(self, id: Str) -> Person {
