@@ -180,8 +180,8 @@ answer, is only tested.
   her reasons, and to anyone else looks the same with or without one. That her adviser's other
   routes leave a memo alone is only tested.
 
-No code outside src/state.stet can reach her reasons or memos, except through the two functions that
-these proofs are about.
+No code outside src/state.stet and its parts in src/state/ can reach her reasons or memos, except
+through the two functions that these proofs are about.
 
 ### Where the proofs stop
 

@@ -10,60 +10,9 @@ import ./stops { StopKind }
 import ./timer { Allowance, Timer }
 import ./timing { Timing }
 
-// The account role of whoever runs the service for the school.
-pub const registrar_role = 1
-
-// Nobody is both an instructor and an adviser. Students and helpers need no position.
-pub type Position = member | instructor | adviser
-pub Position is Json
-
-pub data Person { name: Text, position: Position = :member, adviser: Text? = none }
-
-pub data PersonIndexes { name: store.Index<Text> }
-
-pub PersonIndexes is store.Indexes<Text, Person> {
-  fn add_keys(edit self, _id: Text, person: Person) { @name.add_unique(person.name) }
-}
-
-pub data GrantsIndexes { helper: store.Index<Text> }
-
-pub GrantsIndexes is store.Indexes<Text, Grants> {
-  fn add_keys(edit self, _student_id: Text, granted: Grants) {
-    if granted.reader is some(reader) { @helper.add(reader) }
-    if granted.preparer is some(preparer) { @helper.add(preparer) }
-    if granted.tutor is some(tutor) { @helper.add(tutor) }
-  }
-}
+part state/people, state/grants, state/reasons, state/exams, state/quotas
 
 pub type LongText = Text where 1 <= it.size <= 20_000
-
-// Why a student has her grants.
-pub data Reasons { text: LongText }
-
-pub type Title = Text where not it.is_blank() and it.size <= 200
-
-// The bounds leave room for every window and deadline to be written with a year of four digits.
-pub type StartTime = Moment
-  where 0 <= it.seconds() < 221_845_392_000, "must be in the years 1970 to 8999"
-
-pub data Exam { instructor: Text, title: Title, starts_at: StartTime, sections: List<Section> }
-  where not sections.is_empty()
-
-pub data ExamIndexes { instructor: store.Index<Text> }
-
-pub ExamIndexes is store.Indexes<Text, Exam> {
-  fn add_keys(edit self, _id: Text, exam: Exam) { @instructor.add(exam.instructor) }
-}
-
-// The earliest and the latest start that an adviser may book in an exam.
-pub data Leeway { from: StartTime, until: StartTime }
-  where from <= until, "can't have an `until` before its `from`"
-
-pub Leeway is Json
-
-// An exam's questions.
-pub data Paper { sections: List<PaperSection> }
-pub data PaperSection { kind: Kind, questions: List<LongText> }
 
 // The ids of an exam and of a student.
 pub type SittingKey = (Text, Text)
@@ -78,14 +27,7 @@ pub data Sitting {
   final_helpers: Helpers? = none,
 } where final_helpers is none or timer?.finished_at is not none
 
-// The helpers are account ids.
-pub data Helpers { reader: Text?, preparer: Text?, preparation_seconds: PreparationSeconds }
-
 pub fn Sitting.is_finished(self) -> Bool { @timer is some(timer) and timer.finished_at is not none }
-
-// Her adviser's note of why a sitting was booked when it was. It may well give one of her reasons.
-pub data Memo { text: MemoText } where not text.is_empty()
-pub type MemoText = Text where it.size <= 500
 
 pub data SittingIndexes {
   student: store.Index<Text>,
@@ -206,137 +148,6 @@ pub State is saved_state.Stored {
     guard_roles(before, after, edit tx)
     guard_quotas(before, after, edit tx)
   }
-}
-
-// Accounts, positions and advisers.
-fn guard_people(before: State, after: State, edit tx: Tx) {
-  State { people, former_advisers, exams, sittings, .. } = after
-  nobody_removed = people.all_changes(before.people, (_, _, person) => person is not none)
-  kept_nobody_removed = tx.keeps_rule("nobody is removed", nobody_removed)
-  proved require kept_nobody_removed
-
-  is_just_joining = people.all_changes(before.people, (_, earlier, later) => {
-    earlier is none
-      and later is some(person)
-      and person.position is :member
-      and person.adviser is none
-  })
-
-  kept_appointments = tx.keeps_rule(
-    "only the registrar gives out positions and advisers",
-    tx.role >= registrar_role or is_just_joining,
-  )
-  proved require kept_appointments
-
-  advisers_stay = people.all_changes(before.people, (student, earlier, _) => {
-    after.has_advised(earlier?.adviser else return true, student)
-  })
-    and former_advisers.all_changes(
-      before.former_advisers,
-      ((student, adviser), _, later) => later is not none and before.has_advised(adviser, student),
-    )
-  kept_advisers = tx.keeps_rule("who has advised her is never forgotten", advisers_stay)
-  proved require kept_advisers
-
-  staff_are_apart = people.all_changes(before.people, (student, earlier, later) => {
-    adviser = later?.adviser else return true
-    earlier?.adviser == adviser or not after.has_set_her_exam(adviser, student)
-  })
-    and sittings.all_changes(before.sittings, ((exam, student), earlier, _) => {
-      earlier is not none
-        or (exams.get(exam) is some(row) and not after.has_advised(row.instructor, student))
-    })
-
-  kept_staff_apart =
-    tx.keeps_rule("nobody is ever both her adviser and her instructor", staff_are_apart)
-  proved require kept_staff_apart
-}
-
-// Her grants, their reasons and her stand-ins.
-fn guard_grants(before: State, after: State, edit tx: Tx) {
-  State { grants, reasons, sittings, .. } = after
-  only_her_adviser = grants.all_changes(
-    before.grants,
-    (student, _, _) => before.advises(tx.user_id, student),
-  )
-    and reasons.all_changes(before.reasons, (student, _, row) => {
-      before.advises(tx.user_id, student) and (row is none or row?.owner == student)
-    })
-
-  kept_only_her_adviser =
-    tx.keeps_rule("only her adviser changes her grants and their reasons", only_her_adviser)
-  proved require kept_only_her_adviser
-
-  named_by_adviser = sittings.all_changes(before.sittings, ((_, student), earlier, later) => {
-    changed = later else return true
-    changed.stand_in == earlier?.stand_in
-      or (before.advises(tx.user_id, student) and not changed.is_finished())
-  })
-
-  kept_stand_in =
-    tx.keeps_rule("only her adviser changes her stand-in, until she finishes", named_by_adviser)
-  proved require kept_stand_in
-}
-
-// The memos that her adviser keeps with a booking.
-fn guard_memos(before: State, after: State, edit tx: Tx) {
-  State { sittings, memos, .. } = after
-  memo_by_adviser = memos.all_changes(before.memos, (key, _, later) => {
-    if later is none and not sittings.has(key) { return true }
-    before.advises(tx.user_id, key.1) and (later is none or later?.owner == key.1)
-  })
-
-  kept_memo = tx.keeps_rule("only her adviser changes a sitting's memo", memo_by_adviser)
-  proved require kept_memo
-
-  no_stray_memo = memos.all_changes(
-    before.memos,
-    (key, _, later) => later is none or sittings.has(key),
-  )
-    and sittings.all_changes(
-      before.sittings,
-      (key, _, later) => later is not none or not memos.has(key),
-    )
-
-  kept_no_stray_memo = tx.keeps_rule("no memo is kept without its sitting", no_stray_memo)
-  proved require kept_no_stray_memo
-}
-
-// Entering an exam, giving it leeway and ending it.
-fn guard_exams(before: State, after: State, edit tx: Tx) {
-  State { exams, papers, endings, leeways, sittings, .. } = after
-  exams_are_fixed =
-    exams.all_old_rows(before.exams, _ => false) and papers.all_old_rows(before.papers, _ => false)
-  kept_exams_are_fixed = tx.keeps_rule("an exam isn't changed once it's entered", exams_are_fixed)
-  proved require kept_exams_are_fixed
-
-  has_paper = exams.all_changes(before.exams, (id, _, _) => papers.get(id)?.owner == id)
-  kept_paper = tx.keeps_rule("an exam is entered with its paper", has_paper)
-  proved require kept_paper
-
-  given_by_staff = leeways.all_changes(before.leeways, (id, _, _) => before.is_by_manager(tx, id))
-  kept_leeway = tx.keeps_rule("only its instructor or the registrar gives leeway", given_by_staff)
-  proved require kept_leeway
-
-  ended_by_staff = endings.all_changes(before.endings, (id, _, _) => before.is_by_manager(tx, id))
-  kept_ender = tx.keeps_rule("only its instructor or the registrar ends an exam", ended_by_staff)
-  proved require kept_ender
-
-  ending_is_final = endings.all_changes(
-    before.endings,
-    (exam, earlier, _) => earlier is none and after.is_over(exam),
-  )
-    and sittings.all_changes(
-      before.sittings,
-      ((exam, _), earlier, _) => earlier is not none or not endings.has(exam),
-    )
-  kept_ending = tx.keeps_rule("nobody is left to sit an exam that has ended", ending_is_final)
-  proved require kept_ending
-}
-
-// Whether this change is made for the exam's instructor or the registrar.
-fn State.is_by_manager(self, tx: Tx, exam_id: Str) -> Bool {
-  @exams.get(exam_id) is some(exam) and (tx.role >= registrar_role or @teaches(tx.user_id, exam))
 }
 
 // Enrolling, moving, withdrawing and finishing.
@@ -484,24 +295,6 @@ fn guard_notes(before: State, after: State, edit tx: Tx) {
   proved require kept_only_she_shares
 }
 
-// Nobody who has ever been her adviser, and so could read her reasons, set an exam that she's in.
-spec fn State.staff_are_apart(self) -> Bool {
-  every key: SittingKey {
-    if @sittings.row(key) is not none {
-      @exams.row(key.0) is some(exam)
-        and @people.row(key.1)?.adviser != exam.instructor
-        and @former_advisers.row((key.1, exam.instructor)) is none
-    }
-  }
-}
-
-// Everyone who is enrolled in an exam that has ended has finished it.
-pub spec fn State.ended_exams_are_over(self) -> Bool {
-  every key: SittingKey {
-    if @endings.row(key.0) is not none and @sittings.row(key) is some(it) { it.is_finished() }
-  }
-}
-
 // No change of any kind leaves her to sit an exam that her tutor has seen, unless she already was,
 // or her tutor sits it or reads in it. `guard_roles` refuses whatever would give them such a role.
 spec fn State.keeps_tutors_unaware(self, before: State) -> Bool {
@@ -629,168 +422,8 @@ fn guard_roles(before: State, after: State, edit tx: Tx) {
   )
 }
 
-fn guard_quotas(before: State, after: State, edit tx: Tx) {
-  State { grants, sittings, notes, .. } = after
-  roster_fits =
-    sittings.all_changes(before.sittings, ((exam, _), _, _) => sittings.count_under(exam) <= 5_000)
-  tx.guard_rule(
-    "the quota of students",
-    roster_fits,
-    message: "An exam has at most 5,000 students.",
-  )
-
-  calendar_fits = sittings.all_changes(before.sittings, ((_, student), _, _) => {
-    sittings.count_by(it => it.unfinished_student, student) <= 200
-  })
-
-  tx.guard_rule(
-    "the quota of sittings",
-    calendar_fits,
-    message: "A student has at most 200 unfinished sittings.",
-  )
-
-  helpers_fit = grants.all_changes(before.grants, (_, _, later) => {
-    granted = later else return true
-    granted.helpers().all(helper => after.students_helped_by(helper).size <= 200)
-  })
-    and sittings.all_changes(before.sittings, (_, earlier, later) => {
-      stand_in = later?.stand_in else return true
-      earlier?.stand_in == stand_in or after.students_helped_by(stand_in).size <= 200
-    })
-
-  tx.guard_rule(
-    "the quota of students helped",
-    helpers_fit,
-    message: "A person helps at most 200 students.",
-  )
-
-  notes_fit =
-    notes.all_changes(before.notes, ((student, _), _, _) => notes.count_under(student) <= 10_000)
-  tx.guard_rule("the quota of notes", notes_fit, message: "A student has at most 10,000 notes.")
-
-  // Each kind has its own quota, so that her breaks can't crowd out a failure.
-  stops_fit = sittings.all_changes(before.sittings, (_, _, later) => {
-    timer = later?.timer else return true
-    StopKind.all.all(kind => timer.stops.count(stop => stop.kind == kind) <= 200)
-  })
-
-  tx.guard_rule(
-    "the quota of stops",
-    stops_fit,
-    message: "A sitting has at most 200 breaks and 200 failures.",
-  )
-
-  // A saved sitting may have more from one person, so this only refuses another.
-  share_fits = sittings.all_changes(before.sittings, (_, earlier, later) => {
-    failures_by(later?.timer, tx.user_id) <= max(failures_by(earlier?.timer, tx.user_id), 100)
-  })
-
-  tx.guard_rule(
-    "the quota of one person's failures",
-    share_fits,
-    message: "One person records at most 100 of a sitting's failures.",
-  )
-}
-
-fn failures_by(timer: Timer?, id: Str) -> Int {
-  begun = timer else return 0
-  begun.stops.count(stop => stop.kind is :failure and stop.recorded_by == id)
-}
-
-pub fn State.person(self, id: Str) -> Person {
-  @people.get(id) else panic("every account has a person, and nobody is removed")
-}
-
-pub fn State.name_of(self, id: Str) -> Text { @person(id).name }
-
-pub fn State.id_of(self, name: Str) -> Text? {
-  claim match result {
-    some(id) => @people.row(id)?.name == name
-    none => every id: Text { @people.row(id)?.name != name }
-  }
-
-  @people.find(it => it.name, name)?.0
-}
-
-pub fn State.holds(self, id: Str, position: Position) -> Bool {
-  @people.get(id) is some(person) and person.position == position
-}
-
-pub fn State.advises(self, id: Str, student_id: Str) -> Bool {
-  // The rules and the routes both call this, so only this claim would notice a mistake in it.
-  claim result == (@people.row(student_id)?.adviser == id and @people.row(id)?.position == :adviser)
-
-  @people.get(student_id)?.adviser == id and @holds(id, :adviser)
-}
-
-// These are the only ways to the reasons from outside this module.
-pub fn State.stored_reasons(self, student_id: Str) -> Private<Reasons>? { @reasons.get(student_id) }
-
-pub fn State.set_reasons(edit self, student_id: Str, take reasons: Reasons) {
-  @reasons.put(student_id, Private(student_id, reasons))
-}
-
-// These are the only ways to the memos from outside this module.
-pub fn State.stored_memo(self, key: SittingKey) -> Private<Memo>? { @memos.get(key) }
-
-pub spec fn State.memo_text(self, key: SittingKey) -> Text? {
-  stored = try @memos.row(key)
-  stored.read(private_rows.read_as(key.1))?.text
-}
-
-// An empty text removes the memo.
-pub fn State.set_memo(edit self, key: SittingKey, take text: MemoText) {
-  if text.is_empty() { return @remove_memo(key) }
-  @memos.put(key, Private(key.1, Memo { text }))
-}
-
-pub fn State.remove_memo(edit self, key: SittingKey) { @memos.remove(key) }
-
-// Whether this person is her adviser, or ever was.
-pub fn State.has_advised(self, id: Str, student_id: Str) -> Bool {
-  claim result
-    == (@people.row(student_id)?.adviser == id
-      or @former_advisers.row((student_id, id)) is not none)
-
-  @people.get(student_id)?.adviser == id or @former_advisers.has((student_id, id))
-}
-
-// Whether this person entered an exam that she's enrolled in or has finished, whatever their
-// position is now.
-pub fn State.has_set_her_exam(self, id: Str, student_id: Str) -> Bool {
-  claim result == any exam_id: Text {
-    @sittings.row((exam_id, student_id)) is not none and @exams.row(exam_id)?.instructor == id
-  }
-
-  @exams
-    .all_with_key(it => it.instructor, id)
-    .keys()
-    .any(exam_id => @sittings.has((exam_id, student_id)))
-}
-
-// A student who has no row sits exams on the ordinary terms.
-pub fn State.grants_of(self, student_id: Str) -> Grants { @grants.get(student_id) else Grants {} }
-
-pub fn State.exam(self, id: Str) -> Exam { @exams.get(id) else panic("an exam is never removed") }
-
 pub fn State.sitting(self, key: SittingKey) -> Sitting {
   @sittings.get(key) else panic("the key was found in this state")
-}
-
-pub fn State.reader_in(self, key: SittingKey) -> Text? {
-  // While she has a stand-in, her grants count for nothing.
-  claim result == match @sittings.row(key)?.stand_in {
-    some(stand_in) => some(stand_in)
-    none => @grants.row(key.1)?.reader
-  }
-
-  @sittings.get(key)?.stand_in else @grants_of(key.1).reader
-}
-
-// These go by her present grants, even if she has finished.
-pub fn State.helpers_in(self, key: SittingKey) -> Helpers {
-  Grants { preparer, preparation_seconds, .. } = @grants_of(key.1)
-  Helpers { reader: @reader_in(key), preparer, preparation_seconds }
 }
 
 pub fn State.unfinished_sittings(self, student_id: Str) -> List<SittingKey> {
@@ -869,15 +502,6 @@ pub fn State.has_other_clock(self, key: SittingKey, now: Moment) -> Bool {
 
   @unfinished_sittings(key.1)
     .any(other => other != key and @sitting(other).timer is some(timer) and timer.can_run(now))
-}
-
-// Whether everyone who is enrolled has finished. More may be enrolled until the exam has ended.
-pub fn State.is_over(self, exam_id: Str) -> Bool {
-  claim result == every student_id: Text {
-    if @sittings.row((exam_id, student_id)) is some(sitting) { sitting.is_finished() }
-  }
-
-  @sittings.count_by(it => it.unfinished_exam, exam_id) == 0
 }
 
 // When this person first saw any of the exam. Every rule about having seen one goes by this.
@@ -984,27 +608,6 @@ pub fn State.has_seen_her_exam(self, id: Str, student_id: Str) -> Bool {
   id != student_id and @exams_ahead(student_id).any(exam_id => @has_seen(exam_id, id))
 }
 
-// The students whose grants name this person as their reader, preparer or tutor.
-pub fn State.students_assigned_to(self, id: Str) -> List<Text> {
-  claim every student_id: Text {
-    result.has(student_id)
-      == (@grants.row(student_id) is some(granted)
-        and (granted.reader == id or granted.preparer == id or granted.tutor == id))
-  }
-
-  @grants.all_with_key(it => it.helper, id).keys()
-}
-
-// The unfinished sittings in which this person is the stand-in.
-pub fn State.stand_in_duties(self, id: Str) -> List<SittingKey> {
-  @sittings.all_with_key(it => it.unfinished_stand_in, id).keys()
-}
-
-// The students of both kinds, each just once.
-pub fn State.students_helped_by(self, id: Str) -> List<Text> {
-  Set.of(@students_assigned_to(id) + @stand_in_duties(id).map(key => key.1)).keys()
-}
-
 pub fn State.timing(self, key: SittingKey) -> Timing {
   claim @sittings.row(key) is some(sitting)
     and result.starts_at == sitting.starts_at
@@ -1035,8 +638,4 @@ pub spec fn State.is_granted(self, key: SittingKey, allowance: Allowance) -> Boo
     and allowance.working.micros()
       == grants.seconds_owed(exam.sections, granted.extra_time) * 1_000_000
     and allowance.rest.micros() == granted.rest_seconds * 1_000_000
-}
-
-pub fn State.teaches(self, id: Str, exam: Exam) -> Bool {
-  exam.instructor == id and @holds(id, :instructor)
 }
