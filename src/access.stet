@@ -73,13 +73,8 @@ pub fn student_to_advise(state: State, viewer: Viewer, name: Str) -> Text {
 // The same as `student_to_view`, but for her and her helpers.
 pub fn student_to_help(state: State, viewer: Viewer, name: Str) -> Text {
   student_id = error.found(state.id_of(name))
-  if viewer.id != student_id and not viewer.helps(state, student_id) { fail error.not_found() }
+  if viewer.id != student_id and not state.helps(viewer.id, student_id) { fail error.not_found() }
   student_id
-}
-
-fn Viewer.helps(self, state: State, student_id: Str) -> Bool {
-  state.grants_of(student_id).helpers().has(@id)
-    or state.unfinished_sittings(student_id).any(key => state.sitting(key).stand_in == @id)
 }
 
 // `State.rules` refuses an adviser who has set her exam, but one may have been saved before it did.

@@ -5,7 +5,7 @@ import server/http { Request, Response, SignedIn }
 import server/saved_state { Tx }
 import server/verbs { Verbs }
 import ./access
-import ./sitting_view
+import ./sittings
 import ./state { database, Sitting, SittingKey, State }
 import ./timer { Timer, wrong_phase }
 
@@ -21,7 +21,7 @@ pub fn add_routes(edit router: http.Router<Text>) {
 fn begin(caller: SignedIn<Text>, request: Request, exam: Str, student: Str) -> Response {
   database.write(request, caller, (state, tx) => {
     key = access.sitting_for(state, access.writer_for(tx), exam, student, :sit)
-    save(edit state, edit tx, key, new_timer(state, key, tx.now))
+    save_timer(edit state, edit tx, key, new_timer(state, key, tx.now))
   })
 }
 
@@ -47,7 +47,7 @@ fn take_break(caller: SignedIn<Text>, request: Request, exam: Str, student: Str)
     key = access.sitting_for(state, access.writer_for(tx), exam, student, :sit)
     var timer = timer_of(state, key, tx.now)
     timer.take_break(tx.user_id, tx.now)
-    save(edit state, edit tx, key, timer)
+    save_timer(edit state, edit tx, key, timer)
   })
 }
 
@@ -65,7 +65,7 @@ fn record_failure(
     key = access.sitting_for(state, access.writer_for(tx), exam, student, :record_failure)
     var timer = timer_of(state, key, tx.now)
     timer.record_failure(tx.user_id, failure.from else tx.now, failure.until, tx.now)
-    save(edit state, edit tx, key, timer)
+    save_timer(edit state, edit tx, key, timer)
   })
 }
 
@@ -79,7 +79,7 @@ fn resume(caller: SignedIn<Text>, request: Request, exam: Str, student: Str) -> 
     if timer.phase(tx.now) is :resting { viewer.require_student(key) }
     if viewer.is_student(key) { timer.resume(tx.now) } else { timer.end_failure(tx.now) }
     require_no_other_clock(state, key, tx.now)
-    save(edit state, edit tx, key, timer)
+    save_timer(edit state, edit tx, key, timer)
   })
 }
 
@@ -88,7 +88,7 @@ fn hand_in(caller: SignedIn<Text>, request: Request, exam: Str, student: Str) ->
     key = access.sitting_for(state, access.writer_for(tx), exam, student, :sit)
     var timer = timer_of(state, key, tx.now)
     timer.hand_in(tx.now)
-    save(edit state, edit tx, key, timer)
+    save_timer(edit state, edit tx, key, timer)
   })
 }
 
@@ -97,7 +97,7 @@ fn close(caller: SignedIn<Text>, request: Request, exam: Str, student: Str) -> R
     key = access.sitting_for(state, access.writer_for(tx), exam, student, :close)
     var timer = timer_of(state, key, tx.now)
     timer.close(tx.now)
-    save(edit state, edit tx, key, timer)
+    save_timer(edit state, edit tx, key, timer)
   })
 }
 
@@ -113,10 +113,8 @@ fn require_no_other_clock(state: State, key: SittingKey, now: Moment) {
   }
 }
 
-fn save(edit state: State, edit tx: Tx, key: SittingKey, take timer: Timer) -> Response {
+fn save_timer(edit state: State, edit tx: Tx, key: SittingKey, take timer: Timer) -> Response {
   tx.allow_when_full()  // A clock that couldn't be stopped would cost her time.
-  final_helpers = timer.finished_at.map(_ => state.helpers_in(key))
-  state.sittings.put(key, Sitting { ..state.sitting(key), timer, final_helpers })
-  state.record_reader(key, tx.now)
-  http.json_of(200, sitting_view.of(state, access.writer_for(tx), key, tx.now))
+  final_assistants = timer.finished_at.map(_ => state.assistants_in(key))
+  sittings.save(edit state, tx, key, Sitting { ..state.sitting(key), timer, final_assistants })
 }

@@ -12,8 +12,7 @@ pub fn exist_in(state: State, key: SittingKey) -> Bool {
   }
 
   (exam_id, student_id) = key
-  var people = state.grants_of(student_id).helpers() + [student_id, state.exam(exam_id).instructor]
-  if state.sitting(key).stand_in is some(stand_in) { people.push(stand_in) }
+  people = state.helpers_in(key) + [student_id, state.exam(exam_id).instructor]
   not state.is_over(exam_id) and people.any(person_id => has_conflict(state, exam_id, person_id))
 }
 

@@ -30,6 +30,7 @@ pub data Grants {
   tutor: Text? = none,
 }
 
+// Her helpers also include any stand-ins, which `State.helps` and the lookups beside it add.
 pub fn Grants.helpers(self) -> List<Text> {
   [@reader, @preparer, @tutor].filter_map(helper => helper)
 }

@@ -2,6 +2,7 @@
 import error
 import json { Json }
 import server/http { Request, Response, SignedIn }
+import server/saved_state { Tx }
 import server/verbs { Verbs }
 import ./access
 import ./collisions
@@ -150,6 +151,14 @@ fn withdraw(caller: SignedIn<Text>, request: Request, exam: Str, student: Str) -
     if not state.withdrawals.has(withdrawal) { state.withdrawals.insert(withdrawal, tx.now) }
     http.empty(204)
   })
+}
+
+// Saves a change to her clock or her stand-in, and replies with the sitting. Either may leave
+// someone reading in a sitting that's under way, and they have then seen the exam.
+pub fn save(edit state: State, tx: Tx, key: SittingKey, take sitting: Sitting) -> Response {
+  state.sittings.put(key, sitting)
+  state.record_reader(key, tx.now)
+  http.json_of(200, sitting_view.of(state, access.writer_for(tx), key, tx.now))
 }
 
 pub fn require_not_begun(state: State, key: SittingKey) {

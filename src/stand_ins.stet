@@ -2,10 +2,9 @@
 import error
 import json { Json }
 import server/http { Request, Response, SignedIn }
-import server/saved_state { Tx }
 import server/verbs { Verbs }
 import ./access
-import ./sitting_view
+import ./sittings
 import ./state { database, Sitting, SittingKey, State }
 import ./timer { wrong_phase }
 
@@ -28,7 +27,7 @@ fn set_reader(
     require_unfinished(state, key)
     reader_id = error.check_field("reader", state.id_of(new.reader), "has no account")
     error.check(reader_id != key.1, "She can't be her own helper.")
-    save(edit state, tx, key, reader_id)
+    sittings.save(edit state, tx, key, Sitting { ..state.sitting(key), stand_in: reader_id })
   })
 }
 
@@ -36,16 +35,10 @@ fn clear_reader(caller: SignedIn<Text>, request: Request, exam: Str, student: St
   database.write(request, caller, (state, tx) => {
     key = access.sitting_for(state, access.writer_for(tx), exam, student, :arrange)
     require_unfinished(state, key)
-    save(edit state, tx, key, none)
+    sittings.save(edit state, tx, key, Sitting { ..state.sitting(key), stand_in: none })
   })
 }
 
 fn require_unfinished(state: State, key: SittingKey) {
   if state.sitting(key).is_finished() { fail wrong_phase(:finished) }
-}
-
-fn save(edit state: State, tx: Tx, key: SittingKey, take stand_in: Text?) -> Response {
-  state.sittings.put(key, Sitting { ..state.sitting(key), stand_in })
-  state.record_reader(key, tx.now)
-  http.json_of(200, sitting_view.of(state, access.writer_for(tx), key, tx.now))
 }

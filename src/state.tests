@@ -109,8 +109,8 @@ test "an exam has at most 5,000 students" {
 
 fn set_timer(edit state: State, student: Str, take timer: Timer?) {
   key: SittingKey = ("exam", student)
-  final_helpers = timer?.finished_at.map(_ => state.helpers_in(key))
-  state.sittings.put(key, Sitting { starts_at: Moment.epoch(), timer, final_helpers })
+  final_assistants = timer?.finished_at.map(_ => state.assistants_in(key))
+  state.sittings.put(key, Sitting { starts_at: Moment.epoch(), timer, final_assistants })
 }
 
 fn begun(working: Duration = 1h) -> Timer { Timer(Moment.epoch(), Allowance { working, rest: 0s }) }
@@ -165,19 +165,19 @@ test "only her adviser changes her stand-in, until she finishes" {
   }
 }
 
-test "a sitting finishes with its helpers, and then stays as it is" {
+test "a sitting finishes with its assistants, and then stays as it is" {
   key: SittingKey = ("exam", "maya")
   var before = sample()
   before.grants.put("maya", Grants { reader: "rita", preparer: "pat", preparation_seconds: 60 })
-  hers = Helpers { reader: "rita", preparer: "pat", preparation_seconds: 60 }
-  final_helpers = each(some(hers), some(Helpers { ..hers, reader: "sam" }), none)
-  finished = Sitting { ..before.sitting(key), timer: handed_in(), final_helpers }
+  hers = Assistants { reader: "rita", preparer: "pat", preparation_seconds: 60 }
+  final_assistants = each(some(hers), some(Assistants { ..hers, reader: "sam" }), none)
+  finished = Sitting { ..before.sitting(key), timer: handed_in(), final_assistants }
   expect is_allowed_in(before, "maya", state => state.sittings.put(key, finished))
-    == (final_helpers == hers)
+    == (final_assistants == hers)
 
   set_timer(edit before, "maya", handed_in())
   expect is_allowed_in(before, "ada", state => state.sittings.put(key, finished))
-    == (final_helpers == hers)
+    == (final_assistants == hers)
   moved = Sitting { ..before.sitting(key), starts_at: Moment.epoch() + 1h }
   expect not is_allowed_in(before, "ivan", state => state.sittings.put(key, moved))
 }

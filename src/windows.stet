@@ -1,7 +1,7 @@
 // When each person around a sitting may have the questions.
 import json { Json }
 import ./grants { Grants }
-import ./state { Helpers, SittingKey, State }
+import ./state { Assistants, SittingKey, State }
 
 pub type Role = student | reader | preparer | tutor
 pub Role is Json
@@ -73,28 +73,33 @@ pub fn is_open(state: State, key: SittingKey, role: Role, now: Moment) -> Bool {
   timing = state.timing(key)
   match role {
     :student | :reader => timing.phase(now) is :working
-    :preparer => preparation_starts(state, key, state.helpers_in(key)) <= now
+    :preparer => preparation_starts(state, key, state.assistants_in(key)) <= now
       and timing.phase(now) is :scheduled | :ready
     :tutor => state.endings.has(key.0)
   }
 }
 
-fn preparation_starts(state: State, key: SittingKey, helpers: Helpers) -> Moment {
-  state.sitting(key).starts_at - helpers.preparation_seconds * 1s
+fn preparation_starts(state: State, key: SittingKey, assistants: Assistants) -> Moment {
+  state.sitting(key).starts_at - assistants.preparation_seconds * 1s
 }
 
 // ## What's shown
-// A finished sitting shows the helpers that it had then, so none of this decides anyone's access.
+// A finished sitting shows the assistants that it had then, so none of this decides anyone's
+// access.
 
-fn shown_helpers(state: State, key: SittingKey) -> Helpers {
-  state.sitting(key).final_helpers else state.helpers_in(key)
+fn shown_assistants(state: State, key: SittingKey) -> Assistants {
+  state.sitting(key).final_assistants else state.assistants_in(key)
 }
 
 fn shown_holder(state: State, key: SittingKey, role: Role) -> Text? {
   match role {
     :student | :tutor => holder(state, key, role)
-    :reader => shown_helpers(state, key).reader
-    :preparer => if has_diagrams(state, key.0) { shown_helpers(state, key).preparer } else { none }
+    :reader => shown_assistants(state, key).reader
+    :preparer => if has_diagrams(state, key.0) {
+      shown_assistants(state, key).preparer
+    } else {
+      none
+    }
   }
 }
 
@@ -109,8 +114,10 @@ pub fn window(state: State, key: SittingKey, role: Role, now: Moment) -> Window?
   began_at = timing.timer?.began_at
   (opens_at, closes_at): (Moment?, Moment?) = match role {
     :student | :reader => (began_at else timing.starts_at, timing.work_ends(now))
-    :preparer =>
-      (preparation_starts(state, key, shown_helpers(state, key)), began_at else timing.missed_at())
+    :preparer => (
+      preparation_starts(state, key, shown_assistants(state, key)),
+      began_at else timing.missed_at(),
+    )
     :tutor => (state.endings.get(key.0), none)
   }
 
@@ -130,7 +137,7 @@ pub fn finished_windows_stay(
   claim result
 
   sitting = state.sitting(key)
-  if role is :tutor or not sitting.is_finished() or sitting.final_helpers is none { return true }
+  if role is :tutor or not sitting.is_finished() or sitting.final_assistants is none { return true }
   shown = window(state, key, role, now)
   state.grants.put(key.1, granted)
   window(state, key, role, later) == shown

@@ -11,11 +11,14 @@ pub GrantsIndexes is store.Indexes<Text, Grants> {
   }
 }
 
-// The helpers are account ids.
-pub data Helpers { reader: Text?, preparer: Text?, preparation_seconds: PreparationSeconds }
-
 // A student who has no row sits exams on the ordinary terms.
 pub fn State.grants_of(self, student_id: Str) -> Grants { @grants.get(student_id) else Grants {} }
+
+// ## Who assists in a sitting
+
+// Those who assist in one sitting, by account id. The reader may be a stand-in. Her tutor is one of
+// her helpers too, but has no part in a sitting.
+pub data Assistants { reader: Text?, preparer: Text?, preparation_seconds: PreparationSeconds }
 
 pub fn State.reader_in(self, key: SittingKey) -> Text? {
   // While she has a stand-in, her grants count for nothing.
@@ -28,17 +31,48 @@ pub fn State.reader_in(self, key: SittingKey) -> Text? {
 }
 
 // These go by her present grants, even if she has finished.
-pub fn State.helpers_in(self, key: SittingKey) -> Helpers {
+pub fn State.assistants_in(self, key: SittingKey) -> Assistants {
   Grants { preparer, preparation_seconds, .. } = @grants_of(key.1)
-  Helpers { reader: @reader_in(key), preparer, preparation_seconds }
+  Assistants { reader: @reader_in(key), preparer, preparation_seconds }
+}
+
+// ## Who helps her
+// `is_helper` says who counts. These look that up by student, by helper and by sitting.
+
+pub fn State.helps(self, id: Str, student_id: Str) -> Bool {
+  claim result == @is_helper(id, student_id)
+
+  @grants_of(student_id).helpers().has(id)
+    or @unfinished_sittings(student_id).any(key => @sitting(key).stand_in == id)
+}
+
+// Each student is listed just once.
+pub fn State.students_helped_by(self, id: Str) -> List<Text> {
+  claim every student_id: Text { result.has(student_id) == @is_helper(id, student_id) }
+
+  duties = @stand_in_duties(id)
+  stood_in_for = duties.map(key => key.1)
+  prove every key in duties { @is_helper(id, key.1) }
+  prove every student_id in stood_in_for { @is_helper(id, student_id) }
+  Set.of(@students_assigned_to(id) + stood_in_for).keys()
+}
+
+// Her helpers, without the stand-ins of her other sittings. This one's counts even if she has
+// finished it.
+pub fn State.helpers_in(self, key: SittingKey) -> List<Text> {
+  claim every id: Text {
+    result.has(id) == (@is_named_in_grants(id, key.1) or @stands_in(id, key))
+  }
+
+  var helpers = @grants_of(key.1).helpers()
+  if @sitting(key).stand_in is some(stand_in) { helpers.push(stand_in) }
+  helpers
 }
 
 // The students whose grants name this person as their reader, preparer or tutor.
 pub fn State.students_assigned_to(self, id: Str) -> List<Text> {
   claim every student_id: Text {
-    result.has(student_id)
-      == (@grants.row(student_id) is some(granted)
-        and (granted.reader == id or granted.preparer == id or granted.tutor == id))
+    result.has(student_id) == @is_named_in_grants(id, student_id)
   }
 
   @grants.all_with_key(it => it.helper, id).keys()
@@ -47,11 +81,6 @@ pub fn State.students_assigned_to(self, id: Str) -> List<Text> {
 // The unfinished sittings in which this person is the stand-in.
 pub fn State.stand_in_duties(self, id: Str) -> List<SittingKey> {
   @sittings.all_with_key(it => it.unfinished_stand_in, id).keys()
-}
-
-// The students of both kinds, each just once.
-pub fn State.students_helped_by(self, id: Str) -> List<Text> {
-  Set.of(@students_assigned_to(id) + @stand_in_duties(id).map(key => key.1)).keys()
 }
 
 // ## Rules
@@ -79,4 +108,22 @@ fn guard_grants(before: State, after: State, edit tx: Tx) {
   kept_stand_in =
     tx.keeps_rule("only her adviser changes her stand-in, until she finishes", named_by_adviser)
   proved require kept_stand_in
+}
+
+// ## What the claims mean
+
+// Her helpers are those whom her grants name, and the stand-in of each of her unfinished sittings.
+spec fn State.is_helper(self, id: Str, student_id: Str) -> Bool {
+  @is_named_in_grants(id, student_id) or any key: SittingKey {
+    key.1 == student_id and @is_unfinished(key) and @stands_in(id, key)
+  }
+}
+
+spec fn State.is_named_in_grants(self, id: Str, student_id: Str) -> Bool {
+  @grants.row(student_id) is some(granted)
+    and (granted.reader == id or granted.preparer == id or granted.tutor == id)
+}
+
+spec fn State.stands_in(self, id: Str, key: SittingKey) -> Bool {
+  @sittings.row(key)?.stand_in == id
 }

@@ -5,14 +5,16 @@ part of state
 pub type SittingKey = (Text, Text)
 
 // One student's entitlement to sit one exam. `stand_in` is the account id of whoever reads for her
-// in it, in place of her usual reader. `final_helpers` are those that she had when she finished.
-// It's only a record, which lets nobody in, and older sittings don't have it.
+// in it, in place of her usual reader. `final_assistants` are those that she had when she
+// finished. It's only a record, which lets nobody in, and older sittings don't have it.
 pub data Sitting {
   starts_at: StartTime,
   timer: Timer? = none,
   stand_in: Text? = none,
-  final_helpers: Helpers? = none,
-} where final_helpers is none or timer?.finished_at is not none
+  final_assistants: Assistants? = none,
+} where final_assistants is none or timer?.finished_at is not none
+
+pub Sitting is store.Row { final_assistants as "final_helpers" }
 
 pub fn Sitting.is_finished(self) -> Bool { @timer is some(timer) and timer.finished_at is not none }
 
@@ -134,11 +136,13 @@ fn guard_sittings(before: State, after: State, edit tx: Tx) {
   record_is_final = sittings.all_changes(before.sittings, (key, earlier, later) => {
     if earlier is some(sitting) and sitting.is_finished() { return later == earlier }
     changed = later else return true
-    not changed.is_finished() or changed.final_helpers == before.helpers_in(key)
+    not changed.is_finished() or changed.final_assistants == before.assistants_in(key)
   })
 
-  kept_record =
-    tx.keeps_rule("a sitting finishes with its helpers, and then stays as it is", record_is_final)
+  kept_record = tx.keeps_rule(
+    "a sitting finishes with its assistants, and then stays as it is",
+    record_is_final,
+  )
   proved require kept_record
 }
 
