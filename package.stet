@@ -9,3 +9,5 @@ limits src/main.stet
   nobody may use saved_state.Tx.skip_proof
   only src/questions may use src/access.open_paper
   only src/staff may use members.allowed_by_app
+  // What a window shows may be out of date, so it must never decide access.
+  only src/sittings, src/sitting_view may use src/windows.stet

@@ -3,8 +3,8 @@ import error
 import server/http
 import server/private_rows { Private, Reader }
 import server/saved_state { Tx }
+import ./roles { Role, serves, students_served }
 import ./state { Exam, Note, PaperSection, Position, Reasons, SittingKey, State, registrar_role }
-import ./windows { Role, serves, students_served }
 
 // Who is asking.
 pub check Viewer { pub readonly id: Text, is_registrar: Bool }
@@ -323,7 +323,7 @@ fn Viewer.is_let_in(self, state: State, exam_id: Str, role: Role, now: Moment) -
   claim if role is :preparer { result == is_preparing(state, exam_id, @id, now) }
 
   students_served(state, exam_id, @id, role)
-    .any(student_id => windows.is_open(state, (exam_id, student_id), role, now))
+    .any(student_id => roles.is_open(state, (exam_id, student_id), role, now))
 }
 
 fn outside_window() -> error.Error {

@@ -6,10 +6,10 @@ import server/verbs { Verbs }
 import ./access
 import ./collisions { attends, overlap_at }
 import ./free_time { Run }
+import ./roles
 import ./sitting_view
 import ./sittings
 import ./state { database, Leeway, MemoText, Sitting, SittingKey, State }
-import ./windows
 
 pub fn add_routes(edit router: http.Router<Text>) {
   router.write("POST /exams/:exam/sittings/:student/book", book)
@@ -162,7 +162,7 @@ fn best_start(
 
 // A start is later than now, and is only brought forward if her preparer still has all their time.
 fn earliest_start(state: State, key: SittingKey, now: Moment) -> Moment {
-  if windows.holder(state, key, :preparer) is none { return now + 1us }
+  if roles.holder(state, key, :preparer) is none { return now + 1us }
   prepared_at = now + state.grants_of(key.1).preparation_seconds * 1s
   max(now + 1us, min(prepared_at, state.sitting(key).starts_at))
 }
@@ -223,6 +223,6 @@ spec fn may_start_at(
 spec fn leaves_time_to_prepare(state: State, key: SittingKey, ticks: Int) -> Bool {
   granted = state.grants.row(key.1) else return true
   preparer = granted.preparer else return true
-  not windows.serves(state, key, preparer, :preparer)
+  not roles.serves(state, key, preparer, :preparer)
     or ticks >= granted.preparation_seconds * 1_000_000
 }

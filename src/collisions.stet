@@ -1,8 +1,8 @@
 // Finds where a lengthened sitting needs the student, or her reader, in two places at once.
 import json { Json }
+import ./roles { Role }
 import ./state { SittingKey, State }
 import ./timing { Span }
-import ./windows { Role }
 
 // `from` and `until` are the overlap. `exam` is the other exam if it's her own, and none if her
 // reader is needed in someone else's.
@@ -139,7 +139,7 @@ pub fn Finder.new() -> Finder { Finder {} }
 
 pub fn Finder.has_collision(edit self, state: State, key: SittingKey, now: Moment) -> Bool {
   for role in [Role.student, :reader] {
-    person_id = windows.holder(state, key, role) else continue
+    person_id = roles.holder(state, key, role) else continue
     if @by_person.get_or_insert_by(person_id, () => double_booked(state, person_id, now)).has(key) {
       return true
     }
@@ -209,8 +209,7 @@ fn students_read_for(state: State, person_id: Str) -> List<Text> {
 }
 
 pub spec fn attends(state: State, person_id: Str, key: SittingKey) -> Bool {
-  state.is_unfinished(key)
-    and (key.1 == person_id or windows.serves(state, key, person_id, :reader))
+  state.is_unfinished(key) and (key.1 == person_id or roles.serves(state, key, person_id, :reader))
 }
 
 spec fn is_just_finished(state: State, student_id: Str, key: SittingKey, now: Moment) -> Bool {

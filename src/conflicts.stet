@@ -1,8 +1,8 @@
 // Roles that one person can't hold together in an exam that isn't over. access.stet would shut out
 // a tutor who had another role, so refusing these ahead of time is what makes sure that no
 // candidate is left without her questions or her reader on the day.
+import ./roles { Role, students_served }
 import ./state { SittingKey, State }
-import ./windows { Role, students_served }
 
 // Whether anyone around this sitting has roles in its exam that don't go together.
 pub fn exist_in(state: State, key: SittingKey) -> Bool {

@@ -3,11 +3,12 @@
 import json { Json }
 import ./access { Viewer }
 import ./collisions { Collision }
+import ./roles { Role }
 import ./state { Leeway, SittingKey, State }
 import ./stops { Stop, StopKind }
 import ./students { NamedGrants }
 import ./timer { Phase }
-import ./windows { Role, Window }
+import ./windows { Window }
 
 pub data SittingView {
   exam: Text,
