@@ -45,29 +45,18 @@ pub fn of(state: State, key: SittingKey, now: Moment) -> List<Collision> {
   // A sitting in which her work has ended shows none, even while its gap lasts.
   claim if state.timing(key).is_done(now) { result.is_empty() }
 
-  needed = state.timing(key).time_needed(now, 0s) else return []
+  work = state.timing(key).work_ahead(now) else return []
   (hers, readers) = (her_others(state, key, now), her_readers_others(state, key))
-  hers.filter_map(other => collision(state, key, needed, :student, other, now))
-    + readers.filter_map(other => collision(state, key, needed, :reader, other, now))
+  hers.filter_map(other => collision(state, key, work, :student, other, now))
+    + readers.filter_map(other => collision(state, key, work, :reader, other, now))
 }
 
-// The other sittings that need her, or whose gap she may still be in.
 fn her_others(state: State, key: SittingKey, now: Moment) -> List<SittingKey> {
   claim every other: SittingKey {
-    result.has(other)
-      == (other != key
-        and (attends(state, key.1, other) or is_just_finished(state, key.1, other, now)))
+    result.has(other) == (other != key and is_commitment(state, key.1, other, now))
   }
 
-  (sittings_to_attend(state, key.1) + just_finished(state, key.1, now)).filter(
-    other => other != key
-  )
-}
-
-// Her work ended no later than she finished, so the gap is over for all her other finished
-// sittings.
-fn just_finished(state: State, student_id: Str, now: Moment) -> List<SittingKey> {
-  state.sittings_finished_since(student_id, now - state.grants_of(student_id).gap_seconds * 1s)
+  commitments(state, key.1, now).filter(other => other != key)
 }
 
 // Her reader collides wherever she does, which isn't worth saying twice.
@@ -108,28 +97,36 @@ fn busy_time(state: State, key: SittingKey, other: SittingKey, now: Moment) -> S
   }
 
   gap = gap_between(state, key, other)
-  needed = try state.timing(other).time_needed(now, gap)
+  needed = try state.timing(other).work_and_gap_ahead(now, gap)
   Span { ..needed, from: needed.from - gap }
 }
 
 fn collision(
   state: State,
   key: SittingKey,
-  needed: Span,
+  work: Span,
   role: Role,
   other: SittingKey,
   now: Moment,
 ) -> Collision? {
   gap = gap_between(state, key, other)
-  theirs = try state.timing(other).time_needed(now, gap)
-  Span { from, until } = try Span { ..needed, until: needed.until + gap }.overlap(theirs)
+  theirs = try state.timing(other).work_and_gap_ahead(now, gap)
+  Span { from, until } = try work.longer_by(gap).overlap(theirs)
   Collision { role, exam: if other.1 == key.1 { other.0 } else { none }, from, until }
+}
+
+// ## Her gap
+
+fn gap_of(state: State, student_id: Str) -> Duration {
+  state.grants_of(student_id).gap_seconds * 1s
 }
 
 // Her gap only counts between two of her own exams.
 fn gap_between(state: State, key: SittingKey, other: SittingKey) -> Duration {
-  if other.1 == key.1 { state.grants_of(key.1).gap_seconds * 1s } else { 0s }
+  if other.1 == key.1 { gap_of(state, key.1) } else { 0s }
 }
+
+// ## An adviser's list
 
 // Says which sittings have a collision, in one state and at one moment. Asking `of` about each
 // would compare every pair of a reader's sittings, so this sorts each person's just once.
@@ -150,19 +147,23 @@ pub fn Finder.has_collision(edit self, state: State, key: SittingKey, now: Momen
 
 // The sittings that need this person when another does too, or within their gap.
 fn double_booked(state: State, person_id: Str, now: Moment) -> Set<SittingKey> {
-  gap = state.grants_of(person_id).gap_seconds * 1s
-  own = state.unfinished_sittings(person_id) + just_finished(state, person_id, now)
-  too_close = overlapping(state, own, now, gap)
-    .filter(key => state.timing(key).time_needed(now, 0s) is not none)
-  Set.of(overlapping(state, sittings_to_attend(state, person_id), now, 0s) + too_close)
+  (keys, gap) = (commitments(state, person_id, now), gap_of(state, person_id))
+  at_once = overlapping(keys, now, key => state.timing(key).work_ahead(now))
+  own = keys.filter(key => key.1 == person_id)
+  too_close = overlapping(own, now, key => state.timing(key).work_and_gap_ahead(now, gap))
+
+  // An exam that they have already sat makes others collide, but shows no collision itself.
+  Set.of(at_once + too_close.filter(key => state.timing(key).work_ahead(now) is not none))
 }
 
 // Those of these sittings that overlap another of them.
-fn overlapping(state: State, keys: [SittingKey], now: Moment, gap: Duration) -> List<SittingKey> {
+fn overlapping(
+  keys: [SittingKey],
+  now: Moment,
+  span_of: fn(SittingKey) -> Span?,
+) -> List<SittingKey> {
   var needs = List<(SittingKey, Span)>()
-  for key in keys {
-    needs.push((key, state.timing(key).time_needed(now, gap) else continue))
-  }
+  for key in keys { needs.push((key, span_of(key) else continue)) }
 
   needs.sort_by(((_, span)) => span.from)
 
@@ -174,6 +175,18 @@ fn overlapping(state: State, keys: [SittingKey], now: Moment, gap: Duration) -> 
   }
 
   found
+}
+
+// ## Where someone is needed
+
+// The sittings that may still take up this person's time: those that they have to attend, and those
+// of their own whose gap may not be over. Work ends no later than a sitting is finished, so the gap
+// is over for any that was finished earlier.
+fn commitments(state: State, person_id: Str, now: Moment) -> List<SittingKey> {
+  claim every key: SittingKey { result.has(key) == is_commitment(state, person_id, key, now) }
+
+  just_finished = state.sittings_finished_since(person_id, now - gap_of(state, person_id))
+  sittings_to_attend(state, person_id) + just_finished
 }
 
 // The unfinished sittings in which this person is the student or the reader.
@@ -208,19 +221,27 @@ fn students_read_for(state: State, person_id: Str) -> List<Text> {
   state.students_assigned_to(person_id).filter(id => state.grants_of(id).reader == person_id)
 }
 
+// ## What the claims mean
+// These are written apart from the code above, so that one slip can't change both.
+
 pub spec fn attends(state: State, person_id: Str, key: SittingKey) -> Bool {
   state.is_unfinished(key) and (key.1 == person_id or roles.serves(state, key, person_id, :reader))
 }
 
-spec fn is_just_finished(state: State, student_id: Str, key: SittingKey, now: Moment) -> Bool {
-  key.1 == student_id
+spec fn is_commitment(state: State, person_id: Str, key: SittingKey, now: Moment) -> Bool {
+  is_just_finished = key.1 == person_id
     and state.sittings.row(key)?.timer?.finished_at is some(end)
-    and now - gap_owed(state, key, key) <= end
+    and now - gap_granted(state, person_id) <= end
+  attends(state, person_id, key) or is_just_finished
+}
+
+spec fn gap_granted(state: State, student_id: Str) -> Duration {
+  granted = state.grants.row(student_id) else return 0s
+  granted.gap_seconds * 1s
 }
 
 spec fn gap_owed(state: State, key: SittingKey, other: SittingKey) -> Duration {
-  granted = state.grants.row(key.1) else return 0s
-  if other.1 == key.1 { granted.gap_seconds * 1s } else { 0s }
+  if other.1 == key.1 { gap_granted(state, key.1) } else { 0s }
 }
 
 // Whether this sitting would have a collision if her work and rest lay between these two ticks.
@@ -249,7 +270,7 @@ spec fn would_overlap(
   until: Int,
 ) -> Bool {
   gap = gap_owed(state, key, other)
-  needed = state.timing(other).time_needed(now, gap) else return false
+  needed = state.timing(other).work_and_gap_ahead(now, gap) else return false
   needed.from.micros() < until + gap.micros() and from < needed.until.micros()
 }
 

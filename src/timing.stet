@@ -46,29 +46,34 @@ pub spec fn Timing.is_done(self, now: Moment) -> Bool {
   @timer is some(timer) and (timer.finished_at is not none or timer.ticks_owed(now) <= 0)
 }
 
-// The time that she may still need, if she takes all of her rest, and then `gap` more. Once her
-// work has ended, that's what is left of the gap. It's none if the sitting needs no more.
-pub fn Timing.time_needed(self, now: Moment, gap: Duration) -> Span? {
+// The time that she may still work for, if she takes all of her rest. It's none if she has missed
+// the sitting, or her work in it has ended.
+pub fn Timing.work_ahead(self, now: Moment) -> Span? {
+  claim every moment: Moment {
+    (result is some(span) and span.has(moment)) == @may_need(now, 0s, moment)
+  }
+
+  from = match @phase(now) {
+    :scheduled => @starts_at
+    :ready | :working | :resting | :interrupted => now
+    :missed | :out_of_time | :finished => return none
+  }
+
+  Span { from, until: from + @time_left(now) + @rest_left(now) }
+}
+
+// What's still to come of her work and of the gap after it. A missed sitting has no gap.
+pub fn Timing.work_and_gap_ahead(self, now: Moment, gap: Duration) -> Span? {
   claim every moment: Moment {
     (result is some(span) and span.has(moment)) == @may_need(now, gap, moment)
   }
 
   claim if @timer?.finished_at is some(end) and end < now - gap { result is none }
 
-  from = match @phase(now) {
-    :scheduled => @starts_at
-    :ready | :working | :resting | :interrupted => now
-    :out_of_time | :finished => return @gap_left(now, gap)
-    :missed => return none
-  }
-
-  Span { from, until: from + @time_left(now) + @rest_left(now) + gap }
-}
-
-fn Timing.gap_left(self, now: Moment, gap: Duration) -> Span? {
-  if gap <= 0s { return none }
-  until = @work_ends(now) + gap
-  if now < until { Span { from: now, until } } else { none }
+  if @work_ahead(now) is some(work) { return work.longer_by(gap) }
+  if @timer is none or gap <= 0s { return none }
+  gap_ends = @work_ends(now) + gap
+  if now < gap_ends { Span { from: now, until: gap_ends } } else { none }
 }
 
 pub spec fn Timing.may_need(self, now: Moment, gap: Duration, moment: Moment) -> Bool {
@@ -86,6 +91,8 @@ pub spec fn Timing.may_need(self, now: Moment, gap: Duration, moment: Moment) ->
 pub data Span { from: Moment, until: Moment }
 
 pub spec fn Span.has(self, moment: Moment) -> Bool { @from <= moment < @until }
+
+pub fn Span.longer_by(self, extra: Duration) -> Span { Span { ..self, until: @until + extra } }
 
 pub fn Span.overlap(self, other: Span) -> Span? {
   claim every moment: Moment {
