@@ -252,7 +252,7 @@ pub fn open_paper(
   claim if succeeds and is_tutor { (old state).endings.row(exam_id) is not none }
 
   // By then every candidate has finished. `State.rules` proves that every change keeps it so.
-  claim if succeeds and is_tutor and (old state).ended_exams_are_over() {
+  claim if succeeds and is_tutor and (old state).ended_exams_have_nobody_left() {
     every student_id: Text {
       if state.sittings.row((exam_id, student_id)) is some(sitting) { sitting.is_finished() }
     }
@@ -299,7 +299,7 @@ fn Viewer.share_of(self, state: State, exam_id: Str, now: Moment) -> Share {
 
   // This comes first, so that no other role can let a tutor in early.
   if @has(state, exam_id, :tutor) {
-    if state.endings.has(exam_id) { return :everything }
+    if state.exam_has_ended(exam_id) { return :everything }
     fail outside_window()
   }
 
@@ -412,7 +412,9 @@ spec fn may_hint(state: State, student_id: Str, note: Note) -> Bool {
 }
 
 pub fn open_notebook(state: State, viewer: Viewer, name: Str) -> Notebook {
-  claim if succeeds { not state.has_seen_her_exam(viewer.id, result.reader.owner) }
+  claim if succeeds {
+    not state.has_seen_enrolled_or_withdrawn_exam(viewer.id, result.reader.owner)
+  }
 
   // No classmate who has begun an exam gets in before she has finished it.
   claim every exam_id: Text {
@@ -443,7 +445,7 @@ pub fn open_notebook(state: State, viewer: Viewer, name: Str) -> Notebook {
     fail error.not_found()
   }
 
-  if state.has_seen_her_exam(viewer.id, student_id) {
+  if state.has_seen_enrolled_or_withdrawn_exam(viewer.id, student_id) {
     fail error.forbidden("You have seen an exam that she hasn't finished.", code: "saw_exam")
   }
 
@@ -486,7 +488,7 @@ fn advised_student(state: State, name: Str) -> Text {
 
 spec fn is_open_to(state: State, student_id: Str, person_id: Str) -> Bool {
   state.people.row(student_id)?.adviser is not none
-    and not state.has_seen_her_exam(person_id, student_id)
+    and not state.has_seen_enrolled_or_withdrawn_exam(person_id, student_id)
 }
 
 spec fn is_writer(state: State, student_id: Str, person_id: Str) -> Bool {

@@ -11,6 +11,8 @@ import ./sitting_view
 import ./sittings
 import ./state { database, Leeway, MemoText, Sitting, SittingKey, State }
 
+part proofs/booking
+
 pub fn add_routes(edit router: http.Router<Text>) {
   router.write("POST /exams/:exam/sittings/:student/book", book)
 }
@@ -82,8 +84,8 @@ fn move_to_free_time(edit state: State, key: SittingKey, periods: [Period], now:
     if succeeds
         and gap_ticks > 0
         and (old state).sittings.row((exam_id, key.1))?.timer is some(sat)
-        and sat.is_done_by(now.micros()) {
-      sat.is_done_by(state.sitting(key).starts_at.micros() - gap_ticks)
+        and sat.work_ended_by(now.micros()) {
+      sat.work_ended_by(state.sitting(key).starts_at.micros() - gap_ticks)
     }
   }
 
@@ -168,31 +170,6 @@ fn earliest_start(state: State, key: SittingKey, now: Moment) -> Moment {
 }
 
 fn first_second_from(moment: Moment) -> Int { moment.micros().ceil_div(1_000_000) }
-
-// Whatever memo the sitting has, and whatever memo is sent, she gets the same start as without one,
-// or is refused either way. Nothing calls this.
-pub fn memo_changes_no_start(
-  edit state: State,
-  key: SittingKey,
-  periods: Periods,
-  now: Moment,
-  saved: MemoText,
-  sent: MemoText?,
-) -> Bool fails nothing {
-  claim result
-
-  var with_memo = copy state
-
-  // allow(lost-edit): the copy is only there to be compared
-  with_memo.set_memo(key, saved)
-  booked_start(edit with_memo, key, Booking { periods, memo: sent }, now)
-    == booked_start(edit state, key, Booking { periods }, now)
-}
-
-fn booked_start(edit state: State, key: SittingKey, booking: Booking, now: Moment) -> Moment? {
-  carry_out(edit state, key, booking, now) catch _ { return none }
-  state.sittings.get(key)?.starts_at
-}
 
 // ## What the claims mean
 

@@ -43,7 +43,7 @@ pub fn of(state: State, key: SittingKey, now: Moment) -> List<Collision> {
   }
 
   // A sitting in which her work has ended shows none, even while its gap lasts.
-  claim if state.timing(key).is_done(now) { result.is_empty() }
+  claim if state.timing(key).work_has_ended(now) { result.is_empty() }
 
   work = state.timing(key).work_ahead(now) else return []
   (hers, readers) = (her_others(state, key, now), her_readers_others(state, key))
@@ -284,7 +284,7 @@ pub spec fn overlap_at(
   gap = gap_owed(state, key, other)
   other != key
     and state.sittings.row(other) is not none
-    and not state.timing(key).is_done(now)
+    and not state.timing(key).work_has_ended(now)
     and state.timing(key).may_need(now, gap, moment)
     and state.timing(other).may_need(now, gap, moment)
 }

@@ -1,6 +1,6 @@
-// Roles that one person can't hold together in an exam that isn't over. access.stet would shut out
-// a tutor who had another role, so refusing these ahead of time is what makes sure that no
-// candidate is left without her questions or her reader on the day.
+// Roles that one person can't hold together in an exam until everyone has finished. access.stet
+// would shut out a tutor who had another role, so refusing these ahead of time is what makes sure
+// that no candidate is left without her questions or her reader on the day.
 import ./roles { Role, students_served }
 import ./state { SittingKey, State }
 
@@ -13,7 +13,8 @@ pub fn exist_in(state: State, key: SittingKey) -> Bool {
 
   (exam_id, student_id) = key
   people = state.helpers_in(key) + [student_id, state.exam(exam_id).instructor]
-  not state.is_over(exam_id) and people.any(person_id => has_conflict(state, exam_id, person_id))
+  not state.everyone_has_finished(exam_id)
+    and people.any(person_id => has_conflict(state, exam_id, person_id))
 }
 
 fn has_conflict(state: State, exam_id: Str, person_id: Str) -> Bool {

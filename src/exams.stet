@@ -109,7 +109,7 @@ fn end(caller: SignedIn<Text>, request: Request, exam: Str) -> Response {
 }
 
 fn record_ending(edit state: State, exam_id: Str, now: Moment) {
-  claim succeeds == (old state).is_over(exam_id)
+  claim succeeds == (old state).everyone_has_finished(exam_id)
   claim if succeeds {
     state.endings.row(exam_id) == ((old state).endings.row(exam_id) else now)
   }
@@ -119,9 +119,9 @@ fn record_ending(edit state: State, exam_id: Str, now: Moment) {
     every student_id: Text { not state.may_yet_sit(exam_id, student_id) }
   }
 
-  if not state.is_over(exam_id) {
+  if not state.everyone_has_finished(exam_id) {
     fail error.conflict("Someone who is enrolled has yet to finish.", code: "not_finished")
   }
 
-  if not state.endings.has(exam_id) { state.endings.insert(exam_id, now) }
+  if not state.exam_has_ended(exam_id) { state.endings.insert(exam_id, now) }
 }

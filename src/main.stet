@@ -16,7 +16,7 @@ import ./booking
 import ./clock
 import ./exams
 import ./notes
-import ./privacy
+import ./proofs/privacy
 import ./questions
 import ./sittings
 import ./staff

@@ -60,7 +60,7 @@ pub fn is_open(state: State, key: SittingKey, role: Role, now: Moment) -> Bool {
     :student | :reader => timing.phase(now) is :working
     :preparer => preparation_starts(state, key, state.assistants_in(key)) <= now
       and timing.phase(now) is :scheduled | :ready
-    :tutor => state.endings.has(key.0)
+    :tutor => state.exam_has_ended(key.0)
   }
 }
 

@@ -145,10 +145,7 @@ fn withdraw(caller: SignedIn<Text>, request: Request, exam: Str, student: Str) -
   database.write(request, caller, (state, tx) => {
     key = access.sitting_for(state, access.writer_for(tx), exam, student, :withdraw)
     require_not_begun(state, key)
-    state.sittings.remove(key)
-    state.remove_memo(key)
-    withdrawal: (Text, Text) = (key.1, key.0)
-    if not state.withdrawals.has(withdrawal) { state.withdrawals.insert(withdrawal, tx.now) }
+    state.withdraw(key, tx.now)
     http.empty(204)
   })
 }
@@ -174,7 +171,7 @@ fn require_may_sit(state: State, key: SittingKey, exam: Exam) {
       or (state.sittings.row(key) is none
         and (state.tutor_has_seen(key) or state.has_advised(exam.instructor, key.1))))
 
-  if state.endings.has(key.0) {
+  if state.exam_has_ended(key.0) {
     fail error.conflict("The exam has ended.", code: "exam_ended")
   }
 

@@ -5,7 +5,7 @@ import server/http { Request, Response, SignedIn }
 import server/members
 import server/verbs { Verbs }
 import ./access
-import ./state { database, Position }
+import ./state { database, ordinary_role, Position }
 
 pub fn add_routes(edit router: http.Router<Text>) {
   router.write("PUT /people/:name/position", set_position)
@@ -22,7 +22,7 @@ fn set_position(caller: SignedIn<Text>, request: Request, name: Str, new: NewPos
     _ = state.people.update(id, person => { person.position = new.position })
     if viewer.dismisses_registrar(tx, id, new.position) {
       // The library's own permissions don't let anyone lower a peer.
-      members.set_role(edit tx, id, 0, members.allowed_by_app(), database)
+      members.set_role(edit tx, id, ordinary_role, members.allowed_by_app(), database)
     }
 
     http.empty(204)

@@ -40,8 +40,8 @@ pub type State {
   pub sittings: store.Table<SittingKey, Sitting, store.InMemory, SittingIndexes> = store.Table(),
   memos: store.Table<SittingKey, Private<Memo>> = store.Table(),  // each owned by its student
 
-  // When she was first withdrawn from an exam, by student and exam. It stays if she comes back.
-  pub withdrawals: store.Table<(Text, Text), Moment> = store.Table(),
+  // When she was first withdrawn from an exam. It stays if she comes back.
+  withdrawals: store.Table<WithdrawalKey, Moment> = store.Table(),
 
   // By student, and then by the note's id or by the person who may read her notes.
   pub notes: store.Table<(Text, Text), Private<Note>> = store.Table(),
@@ -93,8 +93,11 @@ pub State is saved_state.Stored {
     if not tx.skips_proof {
       proved require if before.staff_are_apart() { after.staff_are_apart() }
       proved require if before.clocks_are_apart(tx.now) { after.clocks_are_apart(tx.now) }
-      proved require if before.ended_exams_are_over() { after.ended_exams_are_over() }
-      proved require if before.ended_exams_are_over() { after.keeps_tutors_unaware(before) }
+      proved require if before.ended_exams_have_nobody_left() {
+        after.ended_exams_have_nobody_left()
+      }
+
+      proved require if before.ended_exams_have_nobody_left() { after.keeps_tutors_unaware(before) }
       proved require after.keeps_attendance(before)
       proved require after.keeps_notes_shut(before)
       proved require after.keeps_notes_true(before, tx.user_id, tx.now)
@@ -108,5 +111,5 @@ pub State is saved_state.Stored {
 
 pub proof fn all_hold_at_first(now: Moment) {
   claim State {}.staff_are_apart() and State {}.clocks_are_apart(now)
-  claim State {}.ended_exams_are_over()
+  claim State {}.ended_exams_have_nobody_left()
 }

@@ -28,7 +28,7 @@ fn is_allowed(user_id: Str, make_edit: fn(edit State)) -> Bool {
 }
 
 fn is_allowed_in(before: State, user_id: Str, make_edit: fn(edit State)) -> Bool {
-  role = if user_id == "registrar" { registrar_role } else { 0 }
+  role = if user_id == "registrar" { registrar_role } else { ordinary_role }
   var after = copy before, tx = saved_state.fake_tx(user_id, Moment.epoch(), role)
   make_edit(edit after)
   saved_state.run_rules(before, after, edit tx)

@@ -81,11 +81,11 @@ fn require_may_tutor(state: State, student_id: Str, named: Text?) {
   claim fails
     == (named is some(id)
       and state.grants.row(student_id)?.tutor != id
-      and state.has_seen_unfinished_sitting(id, student_id))
+      and state.has_seen_enrolled_exam(id, student_id))
 
   tutor = named else return
   if state.grants_of(student_id).tutor == tutor { return }
-  if state.has_seen_unfinished_sitting(tutor, student_id) {
+  if state.has_seen_enrolled_exam(tutor, student_id) {
     fail error.conflict(
       "That tutor has seen an exam that she hasn't finished.",
       code: "tutor_has_seen_exam",

@@ -55,7 +55,7 @@ pub spec fn Timer.is_charging(self, now: Moment) -> Bool {
 }
 
 // Whether she had handed in, or run out of time, by this tick.
-pub spec fn Timer.is_done_by(self, tick: Int) -> Bool {
+pub spec fn Timer.work_ended_by(self, tick: Int) -> Bool {
   (@finished_at is some(end) and end.micros() <= tick)
     or running_ticks(@stops, @began_at.micros(), tick) >= @allowance.working.micros()
 }

@@ -32,8 +32,8 @@ pub fn Timing.deadline(self, now: Moment) -> Moment {
 // Her deadline, or when she handed in if that came first.
 pub fn Timing.work_ends(self, now: Moment) -> Moment {
   claim every tick: Int {
-    if @is_done(now) and @timer is some(timer) {
-      timer.is_done_by(tick) == (result.micros() <= tick)
+    if @work_has_ended(now) and @timer is some(timer) {
+      timer.work_ended_by(tick) == (result.micros() <= tick)
     }
   }
 
@@ -41,8 +41,9 @@ pub fn Timing.work_ends(self, now: Moment) -> Moment {
   min(@timer?.finished_at else deadline, deadline)
 }
 
-// Whether she has finished or is out of time.
-pub spec fn Timing.is_done(self, now: Moment) -> Bool {
+// Whether she has finished or is out of time. A late failure can still give her more time if she
+// hasn't finished.
+pub spec fn Timing.work_has_ended(self, now: Moment) -> Bool {
   @timer is some(timer) and (timer.finished_at is not none or timer.ticks_owed(now) <= 0)
 }
 
@@ -78,7 +79,7 @@ pub fn Timing.work_and_gap_ahead(self, now: Moment, gap: Duration) -> Span? {
 
 pub spec fn Timing.may_need(self, now: Moment, gap: Duration, moment: Moment) -> Bool {
   if @timer is some(timer) {
-    if @is_done(now) { return gap > 0s and now <= moment < @work_ends(now) + gap }
+    if @work_has_ended(now) { return gap > 0s and now <= moment < @work_ends(now) + gap }
     return now <= moment < now + timer.time_left(now) + timer.rest_left(now) + gap
   }
 

@@ -5,6 +5,8 @@ import ./grants { Grants }
 import ./roles { Role }
 import ./state { Assistants, SittingKey, State }
 
+part proofs/windows
+
 // The times are for people to plan by, and move with her clock. A break or a failure shuts a window
 // between them, so only `is_open` decides anything.
 pub data Window { role: Role, person: Text, opens_at: Moment?, closes_at: Moment?, is_open: Bool }
@@ -43,23 +45,4 @@ pub fn window(state: State, key: SittingKey, role: Role, now: Moment) -> Window?
   }
 
   Window { role, person, opens_at, closes_at, is_open: roles.is_open(state, key, role, now) }
-}
-
-// Once she has finished, neither new grants nor the passing of time changes any window but her
-// tutor's. Nothing calls this.
-pub fn finished_windows_stay(
-  edit state: State,
-  key: SittingKey,
-  role: Role,
-  granted: Grants,
-  now: Moment,
-  later: Moment,
-) -> Bool {
-  claim result
-
-  sitting = state.sitting(key)
-  if role is :tutor or not sitting.is_finished() or sitting.final_assistants is none { return true }
-  shown = window(state, key, role, now)
-  state.grants.put(key.1, granted)
-  window(state, key, role, later) == shown
 }

@@ -33,13 +33,16 @@ pub fn State.teaches(self, id: Str, exam: Exam) -> Bool {
 }
 
 // Whether everyone who is enrolled has finished. More may be enrolled until the exam has ended.
-pub fn State.is_over(self, exam_id: Str) -> Bool {
+pub fn State.everyone_has_finished(self, exam_id: Str) -> Bool {
   claim result == every student_id: Text {
     if @sittings.row((exam_id, student_id)) is some(sitting) { sitting.is_finished() }
   }
 
   @sittings.count_by(it => it.unfinished_exam, exam_id) == 0
 }
+
+// Whether its instructor or the registrar has said that nobody is left to sit it.
+pub fn State.exam_has_ended(self, exam_id: Str) -> Bool { @endings.has(exam_id) }
 
 // ## Rules
 
@@ -64,11 +67,11 @@ fn guard_exams(before: State, after: State, edit tx: Tx) {
 
   ending_is_final = endings.all_changes(
     before.endings,
-    (exam, earlier, _) => earlier is none and after.is_over(exam),
+    (exam, earlier, _) => earlier is none and after.everyone_has_finished(exam),
   )
     and sittings.all_changes(
       before.sittings,
-      ((exam, _), earlier, _) => earlier is not none or not endings.has(exam),
+      ((exam, _), earlier, _) => earlier is not none or not after.exam_has_ended(exam),
     )
   kept_ending = tx.keeps_rule("nobody is left to sit an exam that has ended", ending_is_final)
   proved require kept_ending
@@ -82,7 +85,7 @@ fn State.is_by_manager(self, tx: Tx, exam_id: Str) -> Bool {
 // ## What the claims mean
 
 // Everyone who is enrolled in an exam that has ended has finished it.
-pub spec fn State.ended_exams_are_over(self) -> Bool {
+pub spec fn State.ended_exams_have_nobody_left(self) -> Bool {
   every key: SittingKey {
     if @endings.row(key.0) is not none and @sittings.row(key) is some(it) { it.is_finished() }
   }

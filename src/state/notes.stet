@@ -11,11 +11,11 @@ pub fn State.awaits_ending(self, student_id: Str, note: Note) -> Bool {
     @endings.row(exam_id) is none and @was_written_during((exam_id, student_id), note)
   }
 
-  if note.during is some(exam_ids) { return exam_ids.any(exam_id => not @endings.has(exam_id)) }
+  if note.during is some(exam_ids) { return exam_ids.any(exam_id => not @exam_has_ended(exam_id)) }
 
   // An older note goes by its time, and a tie counts as during.
   @sittings.all_with_key(it => it.student, student_id).keys().any(key => {
-    not @endings.has(key.0)
+    not @exam_has_ended(key.0)
       and @sitting(key).timer is some(timer)
       and timer.began_at <= note.written_at <= (timer.finished_at else note.written_at)
   })
@@ -27,7 +27,7 @@ fn guard_notes(before: State, after: State, edit tx: Tx) {
   State { notes, shares, .. } = after
   no_hints = notes.all_changes(
     before.notes,
-    ((student, _), _, _) => not before.has_seen_her_exam(tx.user_id, student),
+    ((student, _), _, _) => not before.has_seen_enrolled_or_withdrawn_exam(tx.user_id, student),
   )
   kept_no_hints = tx.keeps_rule("nobody who has seen her exam writes in her notes", no_hints)
   proved require kept_no_hints

@@ -1,7 +1,9 @@
 // People, their positions, and who advises whom.
 part of state
 
-// The account role of whoever runs the service for the school.
+// An account's role is the library's, and is apart from its position. A registrar runs the service
+// for the school, and everyone else has the ordinary role.
+pub const ordinary_role = 0
 pub const registrar_role = 1
 
 // Nobody is both an instructor and an adviser. Students and helpers need no position.

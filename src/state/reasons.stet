@@ -24,7 +24,7 @@ pub fn State.set_memo(edit self, key: SittingKey, take text: MemoText) {
   @memos.put(key, Private(key.1, Memo { text }))
 }
 
-pub fn State.remove_memo(edit self, key: SittingKey) { @memos.remove(key) }
+fn State.remove_memo(edit self, key: SittingKey) { @memos.remove(key) }
 
 // ## Rules
 // The rule on her reasons is in `guard_grants`, since it covers her grants too.

@@ -17,8 +17,9 @@ pub fn State.seen_at(self, exam_id: Str, id: Str) -> Moment? {
 
 pub fn State.has_seen(self, exam_id: Str, id: Str) -> Bool { @seen_at(exam_id, id) is not none }
 
-// Whether this person has seen an exam that she's enrolled in and hasn't finished.
-pub fn State.has_seen_unfinished_sitting(self, id: Str, student_id: Str) -> Bool {
+// Whether this person has seen an exam that she's enrolled in and hasn't finished. That stops them
+// from becoming her tutor.
+pub fn State.has_seen_enrolled_exam(self, id: Str, student_id: Str) -> Bool {
   claim result == any exam_id: Text {
     @sittings.row((exam_id, student_id)) is some(sitting)
       and not sitting.is_finished()
@@ -28,8 +29,9 @@ pub fn State.has_seen_unfinished_sitting(self, id: Str, student_id: Str) -> Bool
   @unfinished_sittings(student_id).any(key => @has_seen(key.0, id))
 }
 
-// Whether someone other than her has seen an exam that she has yet to finish.
-pub fn State.has_seen_her_exam(self, id: Str, student_id: Str) -> Bool {
+// The same for anyone but her, and it also counts an exam that she was withdrawn from, until it has
+// ended. That shuts them out of her notes.
+pub fn State.has_seen_enrolled_or_withdrawn_exam(self, id: Str, student_id: Str) -> Bool {
   claim result
     == (id != student_id
       and any exam_id: Text { @has_seen(exam_id, id) and @may_yet_sit(exam_id, student_id) })

@@ -4,6 +4,10 @@ part of state
 // The ids of an exam and of a student.
 pub type SittingKey = (Text, Text)
 
+// The ids of a student and of an exam. It's the reverse of a SittingKey, so that a student's
+// withdrawals lie together in their table.
+type WithdrawalKey = (Text, Text)
+
 // One student's entitlement to sit one exam. `stand_in` is the account id of whoever reads for her
 // in it, in place of her usual reader. `final_assistants` are those that she had when she
 // finished. It's only a record, which lets nobody in, and older sittings don't have it.
@@ -16,6 +20,7 @@ pub data Sitting {
 
 pub Sitting is store.Row { final_assistants as "final_helpers" }
 
+// Whether she has handed in, or the instructor has closed it. Running out of time isn't enough.
 pub fn Sitting.is_finished(self) -> Bool { @timer is some(timer) and timer.finished_at is not none }
 
 pub data SittingIndexes {
@@ -86,12 +91,13 @@ pub fn State.exams_under_way(self, student_id: Str) -> List<Text> {
   unfinished.filter(exam_id => @sittings.get((exam_id, student_id))?.timer is not none)
 }
 
-// The exams that she has yet to finish.
+// The exams that she has yet to finish, including any that she was withdrawn from and could still
+// come back to.
 pub fn State.exams_ahead(self, student_id: Str) -> List<Text> {
   claim every exam_id: Text { result.has(exam_id) == @may_yet_sit(exam_id, student_id) }
 
   @unfinished_sittings(student_id).map(key => key.0) + @exams_withdrawn_from(student_id)
-    .filter(id => not @sittings.has((id, student_id)) and not @endings.has(id))
+    .filter(id => not @sittings.has((id, student_id)) and not @exam_has_ended(id))
 }
 
 fn State.exams_withdrawn_from(self, student_id: Str) -> List<Text> {
@@ -100,6 +106,15 @@ fn State.exams_withdrawn_from(self, student_id: Str) -> List<Text> {
   }
 
   @withdrawals.all().under(student_id).keys().map(key => key.1)
+}
+
+// Removes her sitting and its memo, and remembers that she was once enrolled.
+pub fn State.withdraw(edit self, key: SittingKey, now: Moment) {
+  @sittings.remove(key)
+  @remove_memo(key)
+  (exam_id, student_id) = key
+  withdrawal: WithdrawalKey = (student_id, exam_id)
+  if not @withdrawals.has(withdrawal) { @withdrawals.insert(withdrawal, now) }
 }
 
 // ## Rules

@@ -22,7 +22,7 @@ fn guard_tutors(before: State, after: State, edit tx: Tx) {
 
   tutor_is_unaware = grants.all_changes(before.grants, (student, earlier, later) => {
     tutor = later?.tutor else return true
-    earlier?.tutor == tutor or not before.has_seen_unfinished_sitting(tutor, student)
+    earlier?.tutor == tutor or not before.has_seen_enrolled_exam(tutor, student)
   })
 
   kept_tutor = tx.keeps_rule("nobody who has seen her exam becomes her tutor", tutor_is_unaware)

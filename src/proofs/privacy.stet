@@ -1,9 +1,9 @@
 // Proves that an outsider is told nothing of her reasons or her memos, not even whether she has
 // any. Nothing calls this. No other function can reach them, as claims in main.stet say.
 import error
-import ./access { Viewer }
-import ./sitting_view
-import ./state { MemoText, Reasons, SittingKey, State }
+import ../access { Viewer }
+import ../sitting_view
+import ../state { MemoText, Reasons, SittingKey, State }
 
 type Outcome = replied(Reasons) | refused(error.Error)
 
