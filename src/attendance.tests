@@ -2,10 +2,11 @@
 import tasks
 import server/scenarios { Reply, move_clock, power_loss, start }
 import ./campus {
-  Campus, begin_and_hand_in, enroll, enter_quiz, open_bens_campus, outcome, sections_for, sign_up,
-  step, with_server,
+  begin_and_hand_in, Campus, enroll, open_campus_with, outcome, sections_for, sign_up, step,
+  with_server,
 }
 import ./finals { name_stand_in }
+import ./sample_exams { enter_quiz }
 
 with scenarios
 
@@ -25,7 +26,7 @@ fn sit_with_a_reader(people: Campus, exam: Str) {
 
 test "a classmate who had the paper read to him can't tutor her or read her notes until she sits" {
   with_server(() => {
-    people = open_bens_campus()
+    people = open_campus_with(ben: `{"reader":"rita"}`)
     exam = enter_quiz(people.ivan)
     hers = "{exam}/sittings/maya"
     expect people.ivan.put(hers, tomorrow).status() == 201
@@ -48,7 +49,7 @@ test "a classmate who had the paper read to him can't tutor her or read her note
 
 test "her tutor sits the exam first, so she can't be enrolled and his hint is held back" {
   with_server(() => {
-    people = open_bens_campus()
+    people = open_campus_with(ben: `{"reader":"rita"}`)
     exam = enter_quiz(people.ivan)
     expect make_her_tutor(people, "ben").status() == 200
     sit_with_a_reader(people, exam)
@@ -68,7 +69,7 @@ test "her tutor sits the exam first, so she can't be enrolled and his hint is he
 
 test "whoever was his reader while he sat has seen the exam, and one from before then hasn't" {
   with_server(() => {
-    (people, _) = (open_bens_campus(), sign_up("sam"))
+    (people, _) = (open_campus_with(ben: `{"reader":"rita"}`), sign_up("sam"))
     exam = enter_quiz(people.ivan)
     his = enroll(people.ivan, exam, "ben")
     expect people.ivan.put("{exam}/sittings/maya", tomorrow).status() == 201
@@ -90,7 +91,7 @@ test "whoever was his reader while he sat has seen the exam, and one from before
 
 test "when Ben's beginning races a change of his reader, just those who were there have seen it" {
   with_server(() => {
-    people = open_bens_campus()
+    people = open_campus_with(ben: `{"reader":"rita"}`)
     exam = enter_quiz(people.ivan)
     his = enroll(people.ivan, exam, "ben")
     expect people.ivan.put("{exam}/sittings/maya", tomorrow).status() == 201
@@ -146,7 +147,7 @@ test "just those who were in the room are kept from her notes, her tutoring and 
   events: Events,
 ) {
   with_server(() => {
-    (people, sam) = (open_bens_campus(), sign_up("sam"))
+    (people, sam) = (open_campus_with(ben: `{"reader":"rita"}`), sign_up("sam"))
     clients = [("ben", people.ben), ("rita", people.rita), ("pat", people.pat), ("sam", sam)]
     exam = enter_quiz(people.ivan)
     his = enroll(people.ivan, exam, "ben")

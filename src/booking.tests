@@ -2,10 +2,11 @@ import tasks
 import server/scenarios { move_clock }
 import ./campus { appoint, enroll, log_in, skip_to, step, with_server }
 import ./finals {
-  at, between, book_in, booking_of, collisions_in, enter_final, give_leeway, grant, name_stand_in,
-  open_finals,
+  at, between, book_in, booking_of, collisions_in, give_leeway, grant, name_stand_in,
+  open_campus_sharing_a_reader,
 }
 import ./grants { Grants }
+import ./sample_exams { enter, enter_final, exam_of, section }
 import ./state { Exam }
 import ./timetables { Brief, Entry, Tick, time_of, Timetable }
 
@@ -15,7 +16,7 @@ fn whole_day() -> Text { between(at("00:00"), next_midnight) }
 
 test "a booking needs leeway, and one period that holds her work and rest" with scenarios {
   with_server(() => {
-    people = open_finals()
+    people = open_campus_sharing_a_reader()
     grant(people, "maya", rest_seconds: 1_800, gap_seconds: 1_800)
     first = enroll(people.ivan, enter_final(people.ivan, at("09:00")), "maya")
     physics = enter_final(people.ivan, at("12:00"))
@@ -36,7 +37,7 @@ test "a booking needs leeway, and one period that holds her work and rest" with 
 
 test "only her adviser books, with 1 to 100 periods that each have a length" with scenarios {
   with_server(() => {
-    people = open_finals()
+    people = open_campus_sharing_a_reader()
     exam = enter_final(people.ivan, at("09:00"))
     hers = enroll(people.ivan, exam, "maya")
     give_leeway(people.ivan, exam, at("10:00"), at("13:00"))
@@ -67,7 +68,7 @@ test "only her adviser books, with 1 to 100 periods that each have a length" wit
 
 test "a booking takes the start nearest the exam's, and the later of two as near" with scenarios {
   with_server(() => {
-    people = open_finals()
+    people = open_campus_sharing_a_reader()
     grant(people, "ben", gap_seconds: 1_800)
     exam = enter_final(people.ivan, at("09:00"))
     (hers, his) = (enroll(people.ivan, exam, "maya"), enroll(people.ivan, exam, "ben"))
@@ -86,7 +87,7 @@ test "a booking takes the start nearest the exam's, and the later of two as near
 
 test "a sitting that has begun can't be booked, with or without leeway" with scenarios {
   with_server(() => {
-    people = open_finals()
+    people = open_campus_sharing_a_reader()
     exam = enter_final(people.ivan, "2027-03-01T09:00:00Z")
     hers = enroll(people.ivan, exam, "maya")
     if each(false, true) { give_leeway(people.ivan, exam, at("00:00"), next_midnight) }
@@ -99,13 +100,11 @@ test "a sitting that has begun can't be booked, with or without leeway" with sce
 
 test "a start is only brought forward if her preparer still has all their time" with scenarios {
   with_server(() => {
-    people = open_finals()
+    people = open_campus_sharing_a_reader()
     granted = `{"extra_time":{"written":50},"rest_seconds":1800,"reader":"rita","tutor":"tom",`
       + `"preparer":"pat","preparation_seconds":259200}`
     expect people.ada.put("/students/maya/grants", granted).status() == 200
-    paper = `{"title":"Optics","starts_at":"2027-03-11T09:00:00Z","sections":[`
-      + `{"kind":"diagram","seconds":3600,"questions":["Trace this ray."]}]}`
-    exam = "/exams/{people.ivan.post("/exams", paper).text_at("id")}"
+    exam = enter(people.ivan, exam_of([section(:diagram, 3_600)], "2027-03-11T09:00:00Z"))
     hers = enroll(people.ivan, exam, "maya")
     give_leeway(people.ivan, exam, "2027-03-01T09:00:00.000Z", "2027-03-11T09:00:00.000Z")
 
@@ -130,7 +129,7 @@ test "a start is only brought forward if her preparer still has all their time" 
 
 test "a missed sitting is booked for the next whole second, with all her time" with scenarios {
   with_server(() => {
-    people = open_finals()
+    people = open_campus_sharing_a_reader()
     (yesterday, tomorrow) = ("2027-02-28T09:00:00.000Z", "2027-03-02T09:00:00.000Z")
     exam = enter_final(people.ivan, yesterday)
     hers = enroll(people.ivan, exam, "maya")
@@ -147,7 +146,7 @@ test "a missed sitting is booked for the next whole second, with all her time" w
 
 test "when two bookings race for a reader's one free time, just one gets it" with scenarios {
   with_server(() => {
-    people = open_finals()
+    people = open_campus_sharing_a_reader()
     exam = enter_final(people.ivan, at("09:00"))
     both = ["maya", "ben"].map(student => enroll(people.ivan, exam, student))
     for sitting in both {

@@ -24,8 +24,8 @@ pub fn appoint(name: Str, position: Str) -> TestClient {
   client
 }
 
-// Maya is the student, Ada her adviser and Ivan an instructor. Rita reads for her, Pat prepares her
-// diagrams and Tom tutors her. Ben is a classmate who has no grants.
+// Maya and Ben are students, Ada advises them both, and Ivan is an instructor. Rita, Pat and Tom
+// are the usual choices for a reader, a preparer and a tutor.
 pub data Campus {
   maya: TestClient,
   ada: TestClient,
@@ -36,7 +36,11 @@ pub data Campus {
   ben: TestClient,
 }
 
-pub fn open_campus() -> Campus {
+// Maya has all of `mayas_grants`, and Ben has none.
+pub fn open_campus() -> Campus { open_campus_with(maya: mayas_grants()) }
+
+// Each student has just the grants that are given here, if any.
+pub fn open_campus_with(maya: Str? = none, ben: Str? = none) -> Campus {
   people = Campus {
     maya: sign_up("maya"),
     ada: appoint("ada", "adviser"),
@@ -47,27 +51,12 @@ pub fn open_campus() -> Campus {
     ben: sign_up("ben"),
   }
 
-  for student in ["maya", "ben"] {
-    expect log_in("registrar").put("/students/{student}/adviser", `{"adviser":"ada"}`).status()
-      == 204
+  for (student, grants) in [("maya", maya), ("ben", ben)] {
+    file = "/students/{student}"
+    expect log_in("registrar").put("{file}/adviser", `{"adviser":"ada"}`).status() == 204
+    if grants is some(body) { expect people.ada.put("{file}/grants", body).status() == 200 }
   }
 
-  expect people.ada.put("/students/maya/grants", mayas_grants()).status() == 200
-  people
-}
-
-// The same, but Maya has nothing except Tom as her tutor.
-pub fn open_plain_campus() -> Campus {
-  people = open_campus()
-  expect people.ada.put("/students/maya/grants", `{"tutor":"tom"}`).status() == 200
-  people
-}
-
-// The same, but Maya has no grants at all, and Rita reads for Ben.
-pub fn open_bens_campus() -> Campus {
-  people = open_campus()
-  expect people.ada.put("/students/maya/grants", `{}`).status() == 200
-  expect people.ada.put("/students/ben/grants", `{"reader":"rita"}`).status() == 200
   people
 }
 
@@ -85,48 +74,6 @@ pub fn mayas_grants(reader: Str = "rita", preparer: Str = "pat", tutor: Str = "t
     .finish()
 }
 
-// An exam of one hour, at this time on the day that a scene begins. Maya's grants make it 85
-// minutes.
-pub fn chemistry(time: Str) -> Text {
-  `{"title":"Chemistry","starts_at":"2027-03-01T`
-    + time
-    + `Z","sections":[`
-    + `{"kind":"multiple_choice","seconds":1200,"questions":["Which gas is noble?"]},`
-    + `{"kind":"written","seconds":1800,"questions":["Explain a buffer."]},`
-    + `{"kind":"diagram","seconds":600,"questions":["Name this benzene ring."]}]}`
-}
-
-// Returns the new exam's path.
-pub fn enter_exam(instructor: TestClient, time: Str) -> Text {
-  "/exams/{instructor.post("/exams", chemistry(time)).text_at("id")}"
-}
-
-// Returns the path of a new exam that has a written and a diagram section, of ten minutes each. By
-// default it starts as the scene does.
-pub fn enter_short_exam(instructor: TestClient, day: Str = "2027-03-01") -> Text {
-  body = `{"title":"Chemistry","starts_at":"`
-    + day
-    + `T09:00:00Z","sections":[`
-    + `{"kind":"written","seconds":600,"questions":["Explain a buffer."]},`
-    + `{"kind":"diagram","seconds":600,"questions":["Name this benzene ring."]}]}`
-  "/exams/{instructor.post("/exams", body).text_at("id")}"
-}
-
-// Returns the path of a new exam that has one written section. By default it starts as the scene
-// does.
-pub fn enter_quiz(
-  instructor: TestClient,
-  starts_at: Str = "2027-03-01T09:00:00Z",
-  seconds: Int = 600,
-) -> Text {
-  body = `{"title":"Quiz","starts_at":"`
-    + starts_at
-    + `","sections":[{"kind":"written","seconds":`
-    + "{seconds}"
-    + `,"questions":["Explain a buffer."]}]}`
-  "/exams/{instructor.post("/exams", body).text_at("id")}"
-}
-
 // Returns the new sitting's path.
 pub fn enroll(instructor: TestClient, exam: Str, student: Str) -> Text {
   path = "{exam}/sittings/{student}"
@@ -137,6 +84,10 @@ pub fn enroll(instructor: TestClient, exam: Str, student: Str) -> Text {
 // Returns this time on the day that a scene begins.
 pub fn today_at(clock_time: Str) -> Moment {
   time.parse("2027-03-01T{clock_time}Z") else panic("it isn't a time")
+}
+
+pub fn moment_at(reply: Reply, path: Str) -> Moment {
+  time.parse(reply.text_at(path)) else panic("it isn't a time")
 }
 
 // The clock only moves by whole milliseconds, so this rounds up rather than stop just short.

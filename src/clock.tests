@@ -1,15 +1,9 @@
 import tasks
-import time
-import server/scenarios { Reply, move_clock, power_loss, start }
-import ./campus {
-  enroll, enter_exam, enter_short_exam, open_campus, skip_to, step, today_at, with_server,
-}
+import server/scenarios { move_clock, power_loss, start }
+import ./campus { enroll, moment_at, open_campus, skip_to, step, today_at, with_server }
+import ./sample_exams { enter_exam, enter_short_exam }
 
 with scenarios
-
-fn time_at(reply: Reply, path: Str) -> Moment {
-  time.parse(reply.text_at(path)) else panic("it isn't a time")
-}
 
 test "her deadline moves by exactly her breaks and failures, even across a power loss" {
   with_server(() => {
@@ -30,10 +24,11 @@ test "her deadline moves by exactly her breaks and failures, even across a power
     expect step(people.ivan, hers, "resume") == "working"
 
     sitting = people.maya.get(hers)
-    rested = time_at(sitting, "stops.0.until") - time_at(sitting, "stops.0.from")
-    failed = time_at(sitting, "stops.1.until") - today_at("10:48:00")
-    expect time_at(sitting, "deadline") == time_at(sitting, "began_at") + 5_100s + rested + failed
-    expect time_at(sitting, "deadline").round_down(1s) == today_at("11:44:00")
+    rested = moment_at(sitting, "stops.0.until") - moment_at(sitting, "stops.0.from")
+    failed = moment_at(sitting, "stops.1.until") - today_at("10:48:00")
+    expect moment_at(sitting, "deadline")
+      == moment_at(sitting, "began_at") + 5_100s + rested + failed
+    expect moment_at(sitting, "deadline").round_down(1s) == today_at("11:44:00")
     expect sitting.int_at("rest_seconds_left") == 900
       and sitting.text_at("stops.1.recorded_by") == "rita"
 

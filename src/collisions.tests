@@ -1,6 +1,7 @@
 import server/scenarios
-import ./campus { appoint, enroll, enter_exam, log_in, open_campus, skip_to, step, with_server }
-import ./finals { at, collisions_in, enter_final, grant, open_finals }
+import ./campus { appoint, enroll, log_in, open_campus, skip_to, step, with_server }
+import ./finals { at, collisions_in, grant, open_campus_sharing_a_reader }
+import ./sample_exams { enter_exam, enter_final }
 import ./timetables { Entry, Name, Terms, Timetable }
 
 with scenarios
@@ -62,7 +63,7 @@ test "a reader who is needed elsewhere is a collision, which doesn't say where" 
 
 test "a gap makes exams that are back to back collide, and moves no deadline" {
   with_server(() => {
-    people = open_finals()
+    people = open_campus_sharing_a_reader()
     exams = [at("09:00"), at("12:00")].map(start => enter_final(people.ivan, start))
     his = exams.map(exam => enroll(people.ivan, exam, "ben"))
     expect his.all(sitting => collisions_in(people.ada, sitting).is_empty())
@@ -89,7 +90,7 @@ test "a gap makes exams that are back to back collide, and moves no deadline" {
 
 test "a gap doesn't count where someone is needed as a reader" {
   with_server(() => {
-    people = open_finals()
+    people = open_campus_sharing_a_reader()
     grant(people, "maya", gap_seconds: 86_400, reader: each("rita", "ben"))
     grant(people, "ben", gap_seconds: 86_400)
     his = enroll(people.ivan, enter_final(people.ivan, at("09:00")), "ben")
@@ -100,7 +101,7 @@ test "a gap doesn't count where someone is needed as a reader" {
 
 test "a gap never stops her from beginning, and a missed sitting has none" {
   with_server(() => {
-    people = open_finals()
+    people = open_campus_sharing_a_reader()
     grant(people, "ben", gap_seconds: 86_400)
     first = enroll(people.ivan, enter_final(people.ivan, "2027-03-01T09:00:00Z"), "ben")
     next = enroll(people.ivan, enter_final(people.ivan, "2027-03-01T12:10:00Z"), "ben")
@@ -124,7 +125,8 @@ test "a gap never stops her from beginning, and a missed sitting has none" {
 
 test "an adviser's list comes in pages, and has just the collisions of their own students" {
   with_server(() => {
-    (people, other, registrar) = (open_finals(), appoint("other", "adviser"), log_in("registrar"))
+    (people, other, registrar) =
+      (open_campus_sharing_a_reader(), appoint("other", "adviser"), log_in("registrar"))
     exam = enter_final(people.ivan, at("09:00"))
     _ = enroll(people.ivan, enter_final(people.ivan, at("18:00")), "maya")
     for student in ["maya", "ben"] { _ = enroll(people.ivan, exam, student) }

@@ -1,9 +1,10 @@
 import tasks
 import server/scenarios { Reply }
 import ./campus {
-  begin_and_hand_in, end_exam, enter_short_exam, open_plain_campus, enroll, enter_exam,
-  mayas_grants, open_campus, sections_for, step, with_server,
+  begin_and_hand_in, end_exam, enroll, mayas_grants, open_campus, open_campus_with, sections_for,
+  step, with_server,
 }
+import ./sample_exams { enter_exam, enter_short_exam }
 
 with scenarios
 
@@ -33,7 +34,7 @@ test "a candidate's tutor can't also set, sit or help with the exam, whichever c
 
 test "naming one person as her reader and her tutor while she sits is a conflict of roles" {
   with_server(() => {
-    people = open_plain_campus()
+    people = open_campus_with(maya: `{"tutor":"tom"}`)
     hers = enroll(people.ivan, enter_short_exam(people.ivan), "maya")
     expect step(people.maya, hers, "begin") == "working"
     name = each("tom", "pat")
@@ -98,7 +99,7 @@ test "she can't be enrolled while her tutor is someone who has had the questions
 
 test "her tutor can't be made the preparer, fetch the diagrams and become her tutor again" {
   with_server(() => {
-    people = open_plain_campus()
+    people = open_campus_with(maya: `{"tutor":"tom"}`)
     exam = enter_short_exam(people.ivan)
     hers = enroll(people.ivan, exam, "maya")
     grants = "/students/maya/grants"
@@ -138,7 +139,7 @@ test "when his fetch of the diagrams races his appointment as her tutor, just on
 
 test "the rule on roles lasts until everyone has finished, and no role then lets a tutor in" {
   with_server(() => {
-    people = open_plain_campus()
+    people = open_campus_with(maya: `{"tutor":"tom"}`)
     exam = enter_short_exam(people.ivan)
     (hers, his) = (enroll(people.ivan, exam, "maya"), enroll(people.ivan, exam, "ben"))
     begin_and_hand_in(people.maya, hers)

@@ -1,10 +1,10 @@
 import server/scenarios { kill, start }
 import ./campus {
-  appoint, begin_and_hand_in, chemistry, end_exam, enroll, open_plain_campus, skip_to, enter_exam,
-  enter_short_exam, log_in, open_campus, with_server,
+  appoint, begin_and_hand_in, end_exam, enroll, log_in, open_campus, open_campus_with, skip_to,
+  with_server,
 }
-import ./finals { at, between, enter_final, give_leeway, open_finals }
-import ./sample_exams { exam_of, section }
+import ./finals { at, between, give_leeway, open_campus_sharing_a_reader }
+import ./sample_exams { chemistry, enter_exam, enter_final, enter_short_exam, exam_of, section }
 
 with scenarios
 
@@ -37,9 +37,7 @@ test "an exam needs sections that have a known kind, a length and questions" {
       expect ivan.post("/exams", chemistry("10:00:00").replace(good, bad)).status() == 400
     }
 
-    expect ivan.post("/exams", `{"title":"a","starts_at":"2027-03-01T10:00:00Z","sections":[]}`)
-        .status()
-      == 400
+    expect ivan.post("/exams", exam_of([])).status() == 400
   })
 }
 
@@ -73,7 +71,7 @@ test "an exam's title, sections, questions and whole size each have a limit" {
 test "an exam can be ended before its start, with nobody enrolled" {
   with_server(() => {
     ivan = appoint("ivan", "instructor")
-    exam = enter_short_exam(ivan, day: "2027-03-02")
+    exam = enter_short_exam(ivan, "2027-03-02T09:00:00Z")
     expect ivan.get(exam).json_at("ended_at") == "null"
     ended_at = end_exam(ivan, exam)
     expect ended_at.starts_with("2027-03-01T09:00")
@@ -84,7 +82,7 @@ test "an exam can be ended before its start, with nobody enrolled" {
 
 test "the registrar finds and ends an exam, and ending it again changes nothing" {
   with_server(() => {
-    people = open_plain_campus()
+    people = open_campus_with(maya: `{"tutor":"tom"}`)
     (other, registrar) = (appoint("other", "instructor"), log_in("registrar"))
     exam = enter_short_exam(people.ivan)
     begin_and_hand_in(people.maya, enroll(people.ivan, exam, "maya"))
@@ -124,7 +122,7 @@ test "the registrar lists every instructor's exams, and can end one whose instru
 
 test "its instructor or the registrar gives an exam leeway, which moves and binds neither" {
   with_server(() => {
-    people = open_finals()
+    people = open_campus_sharing_a_reader()
     exam = enter_final(people.ivan, at("12:00"))
     hers = enroll(people.ivan, exam, "maya")
     expect [exam, hers].all(path => people.ivan.get(path).json_at("leeway") == "null")

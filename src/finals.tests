@@ -1,12 +1,12 @@
 // Helpers for the scenes of a finals week, in which an adviser clears collisions.
 import json
 import server/scenarios { Reply, TestClient }
-import ./campus { Campus, open_campus }
+import ./campus { Campus, open_campus_with }
 
 // Maya and Ben have time and a half for writing, and Rita reads for both. Maya also has half an
-// hour of rest, and Tom as her tutor.
-pub fn open_finals() -> Campus {
-  people = open_campus()
+// hour of rest, and Tom as her tutor. So a final takes her three and a half hours, and him three.
+pub fn open_campus_sharing_a_reader() -> Campus {
+  people = open_campus_with()
   grant(people, "maya", rest_seconds: 1_800)
   grant(people, "ben")
   people
@@ -31,15 +31,6 @@ pub fn grant(
 
 // This time on a day in the month after a scene begins, as a reply shows it.
 pub fn at(clock_time: Str) -> Text { "2027-04-05T{clock_time}:00.000Z" }
-
-// Returns the path of a new exam that has one written section of two hours. Maya needs three and a
-// half hours for it, and Ben three.
-pub fn enter_final(instructor: TestClient, starts_at: Str) -> Text {
-  body = `{"title":"Final","starts_at":"`
-    + starts_at
-    + `","sections":[{"kind":"written","seconds":7200,"questions":["Explain a buffer."]}]}`
-  "/exams/{instructor.post("/exams", body).text_at("id")}"
-}
 
 // A sitting's collisions, each as "reader 09:00-12:00".
 pub fn collisions_in(client: TestClient, sitting: Str) -> List<Text> {

@@ -1,17 +1,14 @@
 // Her gap after an exam that she has already sat.
 import time
 import server/scenarios { Reply, move_clock }
-import ./campus { Campus, enroll, enter_quiz, open_bens_campus, skip_to, step, with_server }
+import ./campus { Campus, enroll, moment_at, open_campus_with, skip_to, step, with_server }
 import ./finals { between, book_in, give_leeway }
+import ./sample_exams { enter_quiz }
 
 with scenarios
 
 const today = "2027-03-01T09:00:00.000Z"
 const tomorrow = "2027-03-02T09:00:00.000Z"
-
-fn moment_at(reply: Reply, path: Str) -> Moment {
-  time.parse(reply.text_at(path)) else panic("it isn't a time")
-}
 
 // Returns the paths of an exam that starts now and one that starts in an hour. Maya is in both.
 fn enter_two(people: Campus, first_seconds: Int) -> (Text, Text) {
@@ -33,8 +30,7 @@ fn expect_collision(sitting: Reply, exam: Str, until: Moment) {
 
 test "her gap runs from when she hands in, and a booking leaves it" {
   with_server(() => {
-    people = open_bens_campus()
-    expect people.ada.put("/students/maya/grants", `{"gap_seconds":7200}`).status() == 200
+    people = open_campus_with(maya: `{"gap_seconds":7200}`, ben: `{"reader":"rita"}`)
     (chemistry, physics) = enter_two(people, 600)
     (sat, next) = ("{chemistry}/sittings/maya", "{physics}/sittings/maya")
     expect step(people.maya, sat, "begin") == "working"
@@ -55,7 +51,7 @@ test "her gap runs from when she hands in, and a booking leaves it" {
 
 test "her gap runs from when her time ran out, however late it's finished, and isn't her reader's" {
   with_server(() => {
-    people = open_bens_campus()
+    people = open_campus_with(ben: `{"reader":"rita"}`)
     grants = "/students/maya/grants"
     expect people.ada.put(grants, `{"gap_seconds":7200,"reader":"rita"}`).status() == 200
     (chemistry, physics) = enter_two(people, 2)
@@ -86,8 +82,7 @@ fn colliding_exams(people: Campus) -> List<Text> {
 
 test "a failure that's recorded late reopens her work, so her gap runs from when she hands in" {
   with_server(() => {
-    people = open_bens_campus()
-    expect people.ada.put("/students/maya/grants", `{"gap_seconds":7200}`).status() == 200
+    people = open_campus_with(maya: `{"gap_seconds":7200}`, ben: `{"reader":"rita"}`)
     (chemistry, physics) = enter_two(people, 2)
     sat = "{chemistry}/sittings/maya"
     begun = people.maya.post("{sat}/begin", "")
@@ -112,8 +107,7 @@ test "a failure that's recorded late reopens her work, so her gap runs from when
 
 test "a sitting that she's working on collides until her gap from the last one is over" {
   with_server(() => {
-    people = open_bens_campus()
-    expect people.ada.put("/students/maya/grants", `{"gap_seconds":3900}`).status() == 200
+    people = open_campus_with(maya: `{"gap_seconds":3900}`, ben: `{"reader":"rita"}`)
     (chemistry, physics) = enter_two(people, 600)
     (sat, next) = ("{chemistry}/sittings/maya", "{physics}/sittings/maya")
     expect step(people.maya, sat, "begin") == "working"

@@ -6,10 +6,11 @@ import server/request_search
 import server/scenarios { TestClient, anonymous, as_user, kill, move_clock, start }
 import server/two_worlds
 import ./campus {
-  appoint, chemistry, end_exam, enroll, enter_exam, log_in, mayas_grants, open_campus, sections_for,
-  sign_up, skip_to, step, with_server,
+  appoint, end_exam, enroll, log_in, mayas_grants, open_campus, sections_for, sign_up, skip_to,
+  step, with_server,
 }
 import ./finals { between, book_with_memo, give_leeway, name_stand_in }
+import ./sample_exams { chemistry_sections, enter, enter_exam, exam_of, section }
 
 with scenarios
 
@@ -69,8 +70,8 @@ test "whatever fails, a break and a failure that are sent together are each reco
 
 // She sits an exam of a few seconds until its time runs out, and the instructor closes it.
 fn sit_out_a_quiz(instructor: TestClient, student: TestClient, name: Str) {
-  quiz = chemistry("09:00:00").replace("1200", "1").replace("1800", "1").replace("600", "1")
-  hers = enroll(instructor, "/exams/{instructor.post("/exams", quiz).text_at("id")}", name)
+  quiz = exam_of([section(:multiple_choice, 1), section(:written, 1), section(:diagram, 1)])
+  hers = enroll(instructor, enter(instructor, quiz), name)
   expect step(student, hers, "begin") == "working"
   move_clock(5s)
   expect step(instructor, hers, "close") == "finished"
@@ -179,7 +180,7 @@ test "until their windows open, she and her helpers can't tell what the question
     sit_out_a_quiz(people.ivan, people.maya, "maya")
     another = enroll(people.ivan, enter_exam(people.ivan, "09:00:00"), "maya")
     expect step(people.maya, another, "begin") == "working"
-    paper = chemistry("09:00:00").replace("2027", "2028")
+    paper = exam_of(chemistry_sections(), "2028-03-01T09:00:00Z")
     entered = worlds.secretly_either(
       owner: people.ivan,
       outsiders: [people.maya, people.rita, people.pat, people.tom],
@@ -230,10 +231,7 @@ fn set_up_customer(name: Str) -> Customer {
   }
 
   sit_out_a_quiz(instructor, student, name)
-  exams = [0, 1, 2].map(_ => {
-    "/exams/{instructor.post("/exams", chemistry("09:00:00").replace("Chemistry", name)).text_at("id")}"
-  })
-
+  exams = [0, 1, 2].map(_ => enter(instructor, exam_of(chemistry_sections(), title: name)))
   expect instructor.delete(enroll(instructor, exams[2], name)).status() == 204
   sittings = exams.map(exam => enroll(instructor, exam, name))
   (earliest, latest) = ("2027-03-08T09:00:00.000Z", "2027-03-09T09:00:00.000Z")

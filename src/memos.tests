@@ -3,9 +3,8 @@ import json
 import tasks
 import server/scenarios { Reply, TestClient, kill, move_clock, start }
 import ./campus { appoint, Campus, enroll, log_in, open_campus, sign_up, with_server }
-import ./finals {
-  at, between, book_in, book_with_memo, enter_final, give_leeway, grant, name_stand_in,
-}
+import ./finals { at, between, book_in, book_with_memo, give_leeway, grant, name_stand_in }
+import ./sample_exams { enter_final }
 
 with scenarios
 

@@ -1,8 +1,9 @@
 import server/scenarios { TestClient, move_clock, power_loss, start }
 import ./campus {
-  Campus, begin_and_hand_in, end_exam, enter_short_exam, open_plain_campus, enroll, enter_exam,
-  mayas_grants, open_campus, sections_for, skip_to, step, with_server,
+  begin_and_hand_in, Campus, end_exam, enroll, mayas_grants, open_campus, open_campus_with,
+  sections_for, skip_to, step, with_server,
 }
+import ./sample_exams { enter_exam, enter_short_exam }
 
 with scenarios
 
@@ -155,7 +156,7 @@ test "an exam that she was withdrawn from shuts her notes until she can't be enr
 
 test "ending an exam that she dropped opens her notes, though no tutor has fetched the paper" {
   with_server(() => {
-    people = open_plain_campus()
+    people = open_campus_with(maya: `{"tutor":"tom"}`)
     exam = enter_short_exam(people.ivan)
     expect people.ivan.delete(enroll(people.ivan, exam, "maya")).status() == 204
     expect people.ada.put("/students/ben/grants", `{"reader":"tom"}`).status() == 200
@@ -209,7 +210,7 @@ fn texts_for(client: TestClient) -> List<Text> {
 
 test "what she writes during a sitting is hers alone until the exam has ended" {
   with_server(() => {
-    people = open_plain_campus()
+    people = open_campus_with(maya: `{"tutor":"tom"}`)
     exam = enter_short_exam(people.ivan)
     (hers, his) = (enroll(people.ivan, exam, "maya"), enroll(people.ivan, exam, "ben"))
     expect people.maya.put("/students/maya/shares/ben", "").status() == 204
@@ -233,7 +234,7 @@ test "what she writes during a sitting is hers alone until the exam has ended" {
 
 test "just what she writes during a sitting is held back, even if the clock is set back" {
   with_server(() => {
-    people = open_plain_campus()
+    people = open_campus_with(maya: `{"tutor":"tom"}`)
     hers = enroll(people.ivan, enter_exam(people.ivan, "09:00:00"), "maya")
     skip_to("09:30:00")
 
@@ -280,7 +281,7 @@ fn advance(people: Campus, exam: Str, stage: Stage, other: Stage) -> Stage {
 
 test "others see all her notes but those from a sitting whose exam hasn't ended" (events: Events) {
   with_server(() => {
-    people = open_plain_campus()
+    people = open_campus_with(maya: `{"tutor":"tom"}`)
     expect people.maya.put("/students/maya/shares/ben", "").status() == 204
     exams = [0, 1].map(_ => enter_short_exam(people.ivan))
     for exam in exams { _ = enroll(people.ivan, exam, "maya") }
@@ -313,7 +314,7 @@ test "others see all her notes but those from a sitting whose exam hasn't ended"
 
 test "pages of her notes don't show that any is held back" {
   with_server(() => {
-    people = open_plain_campus()
+    people = open_campus_with(maya: `{"tutor":"tom"}`)
     hers = enroll(people.ivan, enter_short_exam(people.ivan), "maya")
     expect step(people.maya, hers, "begin") == "working"
     for text in ["one", "two"] {

@@ -1,10 +1,10 @@
 import tasks
 import server/scenarios { move_clock }
 import ./campus {
-  begin_and_hand_in, end_exam, enter_short_exam, open_plain_campus, enroll, enter_exam, log_in,
-  mayas_grants, open_campus, sections_for, skip_to, step, with_server,
+  begin_and_hand_in, end_exam, enroll, log_in, mayas_grants, open_campus, open_campus_with,
+  sections_for, skip_to, step, with_server,
 }
-import ./sample_exams { enter, exam_of, section }
+import ./sample_exams { enter_exam, enter_short_exam }
 
 with scenarios
 
@@ -60,7 +60,7 @@ test "her preparer is out once she has missed the sitting, and back in when it's
     granted = `{"preparer":"pat","preparation_seconds":600}`
     expect people.ada.put("/students/maya/grants", granted).status() == 200
     an_hour_ago = "2027-03-01T08:00:00Z"
-    exam = enter(people.ivan, exam_of([section(:written), section(:diagram)], an_hour_ago))
+    exam = enter_short_exam(people.ivan, an_hour_ago)
     hers = enroll(people.ivan, exam, "maya")
     expect sections_for(people.pat, exam) == 0
 
@@ -103,8 +103,8 @@ test "her tutor waits for everyone: those out of time, and those who never came"
 
 test "when she sits before the class is enrolled, her tutor waits until the exam is ended" {
   with_server(() => {
-    people = open_plain_campus()
-    exam = enter_short_exam(people.ivan, day: "2027-03-02")
+    people = open_campus_with(maya: `{"tutor":"tom"}`)
+    exam = enter_short_exam(people.ivan, "2027-03-02T09:00:00Z")
     (hers, his) = ("{exam}/sittings/maya", "{exam}/sittings/ben")
     expect people.ivan.put(hers, `{"starts_at":"2027-03-01T09:00:00Z"}`).status() == 201
     begin_and_hand_in(people.maya, hers)

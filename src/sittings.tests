@@ -1,9 +1,7 @@
 import server/scenarios
-import ./campus {
-  appoint, enter_exam, enter_quiz, log_in, open_bens_campus, open_campus, sections_for, step,
-  with_server,
-}
+import ./campus { appoint, log_in, open_campus, open_campus_with, sections_for, step, with_server }
 import ./finals { at, between, book_with_memo, give_leeway }
+import ./sample_exams { enter_exam, enter_quiz }
 
 with scenarios
 
@@ -48,7 +46,7 @@ test "a sitting can be moved or withdrawn, but only by the instructor" {
 
 test "sending the roster again leaves her booking alone" {
   with_server(() => {
-    people = open_bens_campus()
+    people = open_campus_with(ben: `{"reader":"rita"}`)
     exam = enter_quiz(people.ivan, at("09:00"))
     give_leeway(people.ivan, exam, at("08:00"), at("16:00"))
     hers = campus.enroll(people.ivan, exam, "maya")

@@ -1,6 +1,7 @@
 import tasks
 import server/scenarios { Reply, TestClient, start }
-import ./campus { appoint, enroll, enter_exam, log_in, open_campus, sign_up, step, with_server }
+import ./campus { appoint, enroll, log_in, open_campus, sign_up, step, with_server }
+import ./sample_exams { enter_exam }
 
 with scenarios
 

@@ -1,9 +1,8 @@
 import tasks
 import server/scenarios { TestClient, kill, move_clock, start }
-import ./campus {
-  appoint, enroll, enter_short_exam, log_in, open_campus, sections_for, sign_up, step, with_server,
-}
-import ./finals { at, collisions_in, enter_final, grant, name_stand_in, open_finals }
+import ./campus { appoint, enroll, log_in, open_campus, sections_for, sign_up, step, with_server }
+import ./finals { at, collisions_in, grant, name_stand_in, open_campus_sharing_a_reader }
+import ./sample_exams { enter_final, enter_short_exam }
 
 with scenarios
 
@@ -18,7 +17,7 @@ fn reader_of(client: TestClient, sitting: Str) -> Text {
 
 test "a stand-in clears a reader's collision, and goes when she's withdrawn" {
   with_server(() => {
-    (people, sam) = (open_finals(), sign_up("sam"))
+    (people, sam) = (open_campus_sharing_a_reader(), sign_up("sam"))
     exam = enter_final(people.ivan, at("09:00"))
     (hers, his) = (enroll(people.ivan, exam, "maya"), enroll(people.ivan, exam, "ben"))
     expect [hers, his].all(it => collisions_in(people.ada, it) == ["reader 09:00-12:00"])
@@ -48,7 +47,7 @@ test "a stand-in clears a reader's collision, and goes when she's withdrawn" {
 
 test "a stand-in takes over while she sits" {
   with_server(() => {
-    (people, sam) = (open_finals(), sign_up("sam"))
+    (people, sam) = (open_campus_sharing_a_reader(), sign_up("sam"))
     chemistry = enter_final(people.ivan, at_once)
     hers = enroll(people.ivan, chemistry, "maya")
     physics = enter_final(people.ivan, at("12:00"))
@@ -108,7 +107,7 @@ test "a usual reader who also prepares her diagrams keeps just that role beside 
 
 test "a change of reader during a break or a failure leaves her clock alone" {
   with_server(() => {
-    people = open_finals()
+    people = open_campus_sharing_a_reader()
     exam = enter_final(people.ivan, at_once)
     hers = enroll(people.ivan, exam, "maya")
     for name in ["begin", "break"] { _ = step(people.maya, hers, name) }
@@ -125,7 +124,7 @@ test "a change of reader during a break or a failure leaves her clock alone" {
 
 test "only her adviser names or removes a stand-in, who stays through a move or new grants" {
   with_server(() => {
-    (people, sam) = (open_finals(), sign_up("sam"))
+    (people, sam) = (open_campus_sharing_a_reader(), sign_up("sam"))
     hers = enroll(people.ivan, enter_final(people.ivan, at("09:00")), "maya")
     expect people.ada.delete("{hers}/reader").text_at("windows.1.person") == "rita"
     expect name_stand_in(people.ada, hers, "sam").status() == 200
@@ -149,7 +148,7 @@ test "only her adviser names or removes a stand-in, who stays through a move or 
 
 test "someone who helps her in several ways has her once among their students" {
   with_server(() => {
-    people = open_finals()
+    people = open_campus_sharing_a_reader()
     for start_time in [at("09:00"), at("15:00")] {
       hers = enroll(people.ivan, enter_final(people.ivan, start_time), "maya")
       expect name_stand_in(people.ada, hers, "rita").status() == 200
@@ -162,7 +161,7 @@ test "someone who helps her in several ways has her once among their students" {
 
 test "a stand-in collides with his other sittings, as a reader or a student" {
   with_server(() => {
-    people = open_finals()
+    people = open_campus_sharing_a_reader()
     grant(people, "ben", reader: "pat")
     hers = enroll(people.ivan, enter_final(people.ivan, at("09:00")), "maya")
     his = enroll(people.ivan, enter_final(people.ivan, at("11:00")), "ben")
@@ -176,7 +175,7 @@ test "a stand-in collides with his other sittings, as a reader or a student" {
 
 test "roles conflict for a stand-in, and for her usual reader only once he's removed" {
   with_server(() => {
-    (people, _) = (open_finals(), sign_up("sam"))
+    (people, _) = (open_campus_sharing_a_reader(), sign_up("sam"))
     exam = enter_final(people.ivan, at("09:00"))
     his = enroll(people.ivan, exam, "ben")
     expect name_stand_in(people.ada, his, "sam").status() == 200
@@ -194,7 +193,7 @@ test "roles conflict for a stand-in, and for her usual reader only once he's rem
 
 test "when naming a stand-in races his enrollment and her move, he gets just one role" {
   with_server(() => {
-    people = open_finals()
+    people = open_campus_sharing_a_reader()
     exam = enter_final(people.ivan, at("09:00"))
     hers = enroll(people.ivan, exam, "maya")
     calls = [

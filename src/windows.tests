@@ -1,10 +1,8 @@
 import json
 import server/scenarios { Reply, move_clock, power_loss, start }
-import ./campus {
-  chemistry, end_exam, enroll, enter_exam, enter_quiz, enter_short_exam, open_campus, sections_for,
-  sign_up, skip_to, step, with_server,
-}
+import ./campus { end_exam, enroll, open_campus, sections_for, sign_up, skip_to, step, with_server }
 import ./finals { name_stand_in }
+import ./sample_exams { enter, enter_exam, enter_quiz, enter_short_exam, exam_of, section }
 import ./students
 
 with scenarios
@@ -52,9 +50,8 @@ test "each person is told their own window, and it moves with her clock" {
 test "her preparer has no window for an exam without diagrams" {
   with_server(() => {
     people = open_campus()
-    id = people.ivan.post("/exams", chemistry("10:00:00").replace("diagram", "practical"))
-      .text_at("id")
-    _ = enroll(people.ivan, "/exams/{id}", "maya")
+    paper = exam_of([section(:multiple_choice), section(:written), section(:practical)])
+    _ = enroll(people.ivan, enter(people.ivan, paper), "maya")
     expect people.pat.get("/students/maya/windows").int_at("items.size") == 0
   })
 }
