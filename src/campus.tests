@@ -118,7 +118,7 @@ pub fn end_exam(manager: TestClient, exam: Str) -> Text {
 pub fn sections_for(client: TestClient, exam: Str) -> Int {
   reply = client.post("{exam}/questions", "")
   if reply.status() == 200 { return reply.int_at("sections.size") }
-  expect reply.status() == 403 and reply.text_at("error") == "outside_window"
+  expect outcome(reply) == "403 outside_window"
   0
 }
 

@@ -1,8 +1,8 @@
 import tasks
 import server/scenarios { Reply }
 import ./campus {
-  begin_and_hand_in, end_exam, enroll, mayas_grants, open_campus, open_campus_with, sections_for,
-  step, with_server,
+  begin_and_hand_in, end_exam, enroll, mayas_grants, open_campus, open_campus_with, outcome,
+  sections_for, step, with_server,
 }
 import ./sample_exams { enter_exam, enter_short_exam }
 
@@ -15,8 +15,8 @@ test "a candidate's tutor can't also set, sit or help with the exam, whichever c
     people = open_campus()
     exam = enter_exam(people.ivan, "10:00:00")
     _ = enroll(people.ivan, exam, "maya")
-    expect people.ada.put("/students/maya/grants", mayas_grants(tutor: "ivan")).text_at("error")
-      == "tutor_has_seen_exam"
+    expect outcome(people.ada.put("/students/maya/grants", mayas_grants(tutor: "ivan")))
+      == "409 tutor_has_seen_exam"
     for tutor in ["rita", "pat"] {
       expect is_conflict(people.ada.put("/students/maya/grants", mayas_grants(tutor: tutor)))
     }
@@ -54,11 +54,11 @@ test "a candidate can't be a helper in the exam, or have seen it" {
     exam = enter_exam(people.ivan, "10:00:00")
     _ = enroll(people.ivan, exam, "maya")
     expect is_conflict(people.ivan.put("{exam}/sittings/rita", `{}`))
-    expect people.ivan.put("{exam}/sittings/ivan", `{}`).text_at("error") == "has_seen_exam"
+    expect outcome(people.ivan.put("{exam}/sittings/ivan", `{}`)) == "409 has_seen_exam"
 
     expect sections_for(people.pat, exam) == 1
     expect people.ada.put("/students/maya/grants", mayas_grants(preparer: "rita")).status() == 200
-    expect people.ivan.put("{exam}/sittings/pat", `{}`).text_at("error") == "has_seen_exam"
+    expect outcome(people.ivan.put("{exam}/sittings/pat", `{}`)) == "409 has_seen_exam"
   })
 }
 
@@ -88,7 +88,7 @@ test "she can't be enrolled while her tutor is someone who has had the questions
     his = enroll(people.ivan, exam, "ben")
     expect step(people.ben, his, "begin") == "working" and sections_for(people.tom, exam) == 3
     expect step(people.ben, his, "hand-in") == "finished"
-    expect people.ivan.put("{exam}/sittings/maya", `{}`).text_at("error") == "tutor_has_seen_exam"
+    expect outcome(people.ivan.put("{exam}/sittings/maya", `{}`)) == "409 tutor_has_seen_exam"
 
     // It doesn't stop anyone else, or her once she has another tutor.
     _ = enroll(people.ivan, exam, "ada")
@@ -107,8 +107,7 @@ test "her tutor can't be made the preparer, fetch the diagrams and become her tu
     expect sections_for(people.tom, exam) == 1
 
     tom_tutors = `{"tutor":"tom","rest_seconds":300}`
-    refused = people.ada.put(grants, tom_tutors)
-    expect refused.status() == 409 and refused.text_at("error") == "tutor_has_seen_exam"
+    expect outcome(people.ada.put(grants, tom_tutors)) == "409 tutor_has_seen_exam"
     kept = people.ada.get(grants)
     expect kept.text_at("preparer") == "tom" and kept.json_at("tutor") == "null"
     expect kept.int_at("rest_seconds") == 0

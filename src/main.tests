@@ -68,7 +68,17 @@ test "whatever fails, a break and a failure that are sent together are each reco
   })
 }
 
-// She sits an exam of a few seconds until its time runs out, and the instructor closes it.
+// ## Searches that try every route
+// A search copies the requests that worked in its scene, and may not reach a route that has none.
+// So each scene takes steps that have nothing to do with its secret, such as these two.
+
+// Shows the search a withdrawal, and returns the path of the sitting that she has afterward.
+fn enroll_after_a_withdrawal(instructor: TestClient, exam: Str, name: Str) -> Text {
+  expect instructor.delete(enroll(instructor, exam, name)).status() == 204
+  enroll(instructor, exam, name)
+}
+
+// Shows the search how to close a sitting, which only works once her time has run out.
 fn sit_out_a_quiz(instructor: TestClient, student: TestClient, name: Str) {
   quiz = exam_of([section(:multiple_choice, 1), section(:written, 1), section(:diagram, 1)])
   hers = enroll(instructor, enter(instructor, quiz), name)
@@ -84,8 +94,7 @@ test "nobody but her and her adviser can tell what her reasons are" {
   two_worlds.run(with_server, worlds => {
     people = open_campus()
     exam = enter_exam(people.ivan, "09:00:00")
-    expect people.ivan.delete(enroll(people.ivan, exam, "maya")).status() == 204
-    hers = enroll(people.ivan, exam, "maya")
+    hers = enroll_after_a_withdrawal(people.ivan, exam, "maya")
     sit_out_a_quiz(people.ivan, people.maya, "maya")
     expect step(people.maya, hers, "begin") == "working"
     _ = worlds.secretly(
@@ -102,8 +111,7 @@ test "nobody but her and her adviser can tell that a booking has a memo" {
     people = open_campus()
     sit_out_a_quiz(people.ivan, people.maya, "maya")
     exam = enter_exam(people.ivan, "09:00:00")
-    expect people.ivan.delete(enroll(people.ivan, exam, "maya")).status() == 204
-    hers = enroll(people.ivan, exam, "maya")
+    hers = enroll_after_a_withdrawal(people.ivan, exam, "maya")
     (from, until) = ("2027-03-01T09:05:00.000Z", "2027-03-01T18:00:00.000Z")
     give_leeway(people.ivan, exam, from, until)
     _ = worlds.secretly_either(
@@ -137,6 +145,8 @@ test "nobody who has seen her exam can tell what's in her notes" {
     exam = enter_exam(people.ivan, "09:00:00")
     hers = enroll(people.ivan, exam, "maya")
     expect sections_for(people.pat, exam) == 1
+
+    // This shows the search a withdrawal too, and Pat has to stay out through it.
     expect people.ivan.delete(hers).status() == 204
     _ = enroll(people.ivan, exam, "maya")
     sit_out_a_quiz(people.ivan, people.maya, "maya")
@@ -156,8 +166,7 @@ test "her tutor can't tell what she wrote during a sitting, once she has handed 
     people = open_campus()
     sit_out_a_quiz(people.ivan, people.maya, "maya")
     exam = enter_exam(people.ivan, "09:00:00")
-    expect people.ivan.delete(enroll(people.ivan, exam, "maya")).status() == 204
-    hers = enroll(people.ivan, exam, "maya")
+    hers = enroll_after_a_withdrawal(people.ivan, exam, "maya")
     expect step(people.maya, hers, "begin") == "working"
     _ = worlds.secretly_either(
       owner: people.maya,
@@ -232,8 +241,12 @@ fn set_up_customer(name: Str) -> Customer {
 
   sit_out_a_quiz(instructor, student, name)
   exams = [0, 1, 2].map(_ => enter(instructor, exam_of(chemistry_sections(), title: name)))
-  expect instructor.delete(enroll(instructor, exams[2], name)).status() == 204
-  sittings = exams.map(exam => enroll(instructor, exam, name))
+  sittings = [
+    enroll(instructor, exams[0], name),
+    enroll(instructor, exams[1], name),
+    enroll_after_a_withdrawal(instructor, exams[2], name),
+  ]
+
   (earliest, latest) = ("2027-03-08T09:00:00.000Z", "2027-03-09T09:00:00.000Z")
   give_leeway(instructor, exams[2], earliest, latest)
   booked = book_with_memo(adviser, sittings[2], between(earliest, latest), "{name} has dialysis.")

@@ -2,7 +2,7 @@
 import json
 import tasks
 import server/scenarios { Reply, TestClient, kill, move_clock, start }
-import ./campus { appoint, Campus, enroll, log_in, open_campus, sign_up, with_server }
+import ./campus { appoint, Campus, enroll, log_in, open_campus, outcome, sign_up, with_server }
 import ./finals { at, between, book_in, book_with_memo, give_leeway, grant, name_stand_in }
 import ./sample_exams { enter_final }
 
@@ -76,8 +76,8 @@ test "a memo has at most 500 bytes, and a refused booking changes nothing" {
   with_server(() => {
     people = open_campus()
     (hers, later, longest) = (book_maya(people), afternoon("14:00"), "é".repeat(250))
-    refused = book_with_memo(people.ada, hers, between(at("13:00"), at("15:00")), "Other")
-    expect refused.status() == 409 and refused.text_at("error") == "no_free_time"
+    expect outcome(book_with_memo(people.ada, hers, between(at("13:00"), at("15:00")), "Other"))
+      == "409 no_free_time"
     for extra in ["é", "e"] {
       expect book_with_memo(people.ada, hers, later, longest + extra).status() == 400
     }
@@ -170,8 +170,7 @@ test "a memo stays after she has finished, and can't be replaced then" {
       expect people.maya.post("{hers}/{name}", "").text_at("memo") == clinic
     }
 
-    refused = book_with_memo(people.ada, hers, period, "Other")
-    expect refused.status() == 409 and refused.text_at("error") == "already_begun"
+    expect outcome(book_with_memo(people.ada, hers, period, "Other")) == "409 already_begun"
     expect people.ada.get(hers).text_at("memo") == clinic
   })
 }

@@ -1,6 +1,6 @@
 import server/scenarios { TestClient, move_clock, power_loss, start }
 import ./campus {
-  begin_and_hand_in, Campus, end_exam, enroll, mayas_grants, open_campus, open_campus_with,
+  begin_and_hand_in, Campus, end_exam, enroll, mayas_grants, open_campus, open_campus_with, outcome,
   sections_for, skip_to, step, with_server,
 }
 import ./sample_exams { enter_exam, enter_short_exam }
@@ -77,7 +77,7 @@ test "whoever has seen her exam is out of her notes until she finishes" {
     hers = enroll(people.ivan, exam, "maya")
     expect people.ivan.put("{exam}/sittings/ben", `{"starts_at":"2027-03-01T09:00:00Z"}`).status()
       == 201
-    expect people.ivan.get(notes).text_at("error") == "saw_exam"
+    expect outcome(people.ivan.get(notes)) == "403 saw_exam"
 
     // Being allowed to look isn't the same as having looked.
     expect people.pat.get(notes).status() == 200
@@ -118,7 +118,7 @@ test "a preparer who has seen her exam stays out, even if she's withdrawn and en
     expect people.pat.get(notes).status() == 403 and people.pat.post(notes, note).status() == 403
 
     // Her adviser has to take Pat off before she can be enrolled.
-    expect people.ivan.put(hers, `{}`).text_at("error") == "tutor_has_seen_exam"
+    expect outcome(people.ivan.put(hers, `{}`)) == "409 tutor_has_seen_exam"
     expect people.ada.put("/students/maya/grants", `{}`).status() == 200
     _ = enroll(people.ivan, exam, "maya")
     expect people.ada.put("/students/maya/grants", pat_tutors).status() == 409
@@ -128,8 +128,7 @@ test "a preparer who has seen her exam stays out, even if she's withdrawn and en
     expect people.tom.get(notes).status() == 404
 
     skip_to("09:30:00")
-    expect step(people.maya, hers, "begin") == "working"
-      and step(people.maya, hers, "hand-in") == "finished"
+    begin_and_hand_in(people.maya, hers)
     expect people.ada.put("/students/maya/grants", pat_tutors).status() == 200
     expect people.pat.post(notes, note).status() == 201
   })
@@ -144,9 +143,8 @@ test "an exam that she was withdrawn from shuts her notes until she can't be enr
     (hers, his) = (enroll(people.ivan, exam, "maya"), enroll(people.ivan, exam, "ben"))
     expect sections_for(people.pat, exam) == 1
     expect people.ivan.delete(hers).status() == 204
-    expect step(people.ben, his, "begin") == "working"
-      and step(people.ben, his, "hand-in") == "finished"
-    expect people.pat.get(notes).text_at("error") == "saw_exam"
+    begin_and_hand_in(people.ben, his)
+    expect outcome(people.pat.get(notes)) == "403 saw_exam"
 
     _ = end_exam(people.ivan, exam)
     expect sections_for(people.tom, exam) == 3
@@ -163,8 +161,7 @@ test "ending an exam that she dropped opens her notes, though no tutor has fetch
     his = enroll(people.ivan, exam, "ben")
     expect step(people.ben, his, "begin") == "working" and sections_for(people.tom, exam) == 2
     expect step(people.ben, his, "hand-in") == "finished"
-    shut = people.tom.get(notes)
-    expect shut.status() == 403 and shut.text_at("error") == "saw_exam"
+    expect outcome(people.tom.get(notes)) == "403 saw_exam"
 
     _ = end_exam(people.ivan, exam)
     expect people.tom.get(notes).status() == 200 and people.tom.post(notes, note).status() == 201

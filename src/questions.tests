@@ -1,7 +1,7 @@
 import tasks
 import server/scenarios { move_clock }
 import ./campus {
-  begin_and_hand_in, end_exam, enroll, log_in, mayas_grants, open_campus, open_campus_with,
+  begin_and_hand_in, end_exam, enroll, log_in, mayas_grants, open_campus, open_campus_with, outcome,
   sections_for, skip_to, step, with_server,
 }
 import ./sample_exams { enter_exam, enter_short_exam }
@@ -97,7 +97,7 @@ test "her tutor waits for everyone: those out of time, and those who never came"
     expect people.ivan.delete(absent).status() == 204
     _ = end_exam(people.ivan, exam)
     expect sections_for(people.tom, exam) == 3
-    expect people.ivan.put(absent, `{}`).text_at("error") == "exam_ended"
+    expect outcome(people.ivan.put(absent, `{}`)) == "409 exam_ended"
   })
 }
 
@@ -114,8 +114,7 @@ test "when she sits before the class is enrolled, her tutor waits until the exam
     expect shut.json_at("items.0.windows.0.is_open") == "false"
 
     _ = enroll(people.ivan, exam, "ben")
-    too_soon = people.ivan.post("{exam}/end", "")
-    expect too_soon.status() == 409 and too_soon.text_at("error") == "not_finished"
+    expect outcome(people.ivan.post("{exam}/end", "")) == "409 not_finished"
     expect people.ivan.delete(his).status() == 204
     skip_to("09:30:00")
     ended_at = end_exam(people.ivan, exam)
@@ -125,8 +124,7 @@ test "when she sits before the class is enrolled, her tutor waits until the exam
     opened = people.tom.get("/students/maya/windows")
     expect opened.text_at("items.0.windows.0.opens_at") == ended_at
     expect opened.json_at("items.0.windows.0.is_open") == "true"
-    too_late = people.ivan.put(his, `{}`)
-    expect too_late.status() == 409 and too_late.text_at("error") == "exam_ended"
+    expect outcome(people.ivan.put(his, `{}`)) == "409 exam_ended"
   })
 }
 
@@ -135,8 +133,7 @@ test "when a late enrollment races the ending and her tutor, he gets the paper o
     people = open_campus()
     exam = enter_exam(people.ivan, "09:00:00")
     hers = enroll(people.ivan, exam, "maya")
-    expect step(people.maya, hers, "begin") == "working"
-      and step(people.maya, hers, "hand-in") == "finished"
+    begin_and_hand_in(people.maya, hers)
     calls = [
       log_in("registrar").new_request("POST", "{exam}/end", ""),
       people.ivan.new_request("PUT", "{exam}/sittings/ben", `{}`),

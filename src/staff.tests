@@ -1,6 +1,8 @@
 import tasks
 import server/scenarios { Reply, TestClient, start }
-import ./campus { appoint, enroll, log_in, open_campus, sign_up, step, with_server }
+import ./campus {
+  appoint, begin_and_hand_in, enroll, log_in, open_campus, outcome, sign_up, with_server,
+}
 import ./sample_exams { enter_exam }
 
 with scenarios
@@ -54,14 +56,10 @@ test "whoever set an exam of hers can't become her adviser, before she sits it o
     (people, registrar) = (open_campus(), log_in("registrar"))
     expect people.ada.put("/students/maya/reasons", `{"text":"Blind."}`).status() == 204
     hers = enroll(people.ivan, enter_exam(people.ivan, "09:00:00"), "maya")
-    if each(false, true) {
-      expect step(people.maya, hers, "begin") == "working"
-        and step(people.maya, hers, "hand-in") == "finished"
-    }
-
+    if each(false, true) { begin_and_hand_in(people.maya, hers) }
     expect registrar.put("/people/ivan/position", to_adviser).status() == 204
-    expect registrar.put("/students/maya/adviser", `{"adviser":"ivan"}`).text_at("error")
-      == "set_her_exam"
+    expect outcome(registrar.put("/students/maya/adviser", `{"adviser":"ivan"}`))
+      == "409 set_her_exam"
     expect people.ivan.get("/students/maya/reasons").status() == 404
     expect registrar.put("/students/ben/adviser", `{"adviser":"ivan"}`).status() == 204
   })
@@ -74,12 +72,12 @@ test "she can't be enrolled in the exam of someone who is her adviser, or ever w
     expect people.ivan.delete(enroll(people.ivan, exam, "maya")).status() == 204
     expect registrar.put("/people/ivan/position", to_adviser).status() == 204
     expect registrar.put("/students/maya/adviser", `{"adviser":"ivan"}`).status() == 204
-    expect registrar.put("{exam}/sittings/maya", `{}`).text_at("error") == "was_her_adviser"
+    expect outcome(registrar.put("{exam}/sittings/maya", `{}`)) == "409 was_her_adviser"
 
     expect registrar.put("/students/maya/adviser", `{"adviser":"ada"}`).status() == 204
     expect registrar.put("/people/ivan/position", `{"position":"instructor"}`).status() == 204
     later = enter_exam(people.ivan, "15:00:00")
-    expect people.ivan.put("{later}/sittings/maya", `{}`).text_at("error") == "was_her_adviser"
+    expect outcome(people.ivan.put("{later}/sittings/maya", `{}`)) == "409 was_her_adviser"
     _ = enroll(people.ivan, later, "ben")
   })
 }

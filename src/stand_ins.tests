@@ -1,6 +1,8 @@
 import tasks
 import server/scenarios { TestClient, kill, move_clock, start }
-import ./campus { appoint, enroll, log_in, open_campus, sections_for, sign_up, step, with_server }
+import ./campus {
+  appoint, enroll, log_in, open_campus, outcome, sections_for, sign_up, step, with_server,
+}
 import ./finals { at, collisions_in, grant, name_stand_in, open_campus_sharing_a_reader }
 import ./sample_exams { enter_final, enter_short_exam }
 
@@ -60,8 +62,7 @@ test "a stand-in takes over while she sits" {
 
     expect people.rita.post("{chemistry}/questions", "").status() == 404
     expect people.rita.post("{hers}/failures", `{}`).status() == 404
-    refused = sam.get("/students/maya/notes")
-    expect refused.status() == 403 and refused.text_at("error") == "saw_exam"
+    expect outcome(sam.get("/students/maya/notes")) == "403 saw_exam"
     expect sections_for(sam, chemistry) == 1
     for (reader, exam) in [(sam, chemistry), (people.rita, physics)] {
       listed = reader.get("/students/maya/windows")
@@ -74,7 +75,7 @@ test "a stand-in takes over while she sits" {
     expect step(people.maya, hers, "hand-in") == "finished"
     expect sam.get("/students/maya/notes").status() == 200
     for reply in [people.ada.delete("{hers}/reader"), name_stand_in(people.ada, hers, "pat")] {
-      expect reply.status() == 409 and reply.text_at("error") == "finished"
+      expect outcome(reply) == "409 finished"
     }
 
     expect reader_of(sam, hers) == "sam" and sections_for(sam, chemistry) == 0
