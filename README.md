@@ -126,9 +126,9 @@ answer, is only tested.
   it, and they can exactly when everyone enrolled has finished. After that nobody can be enrolled,
   no sitting reopens, and the moment that it ended never changes. She can't be enrolled in an exam
   that she or her tutor has already seen. While she's enrolled and hasn't finished, nobody who has
-  seen it becomes her tutor, and her tutor doesn't come to see it except by sitting it or reading in
-  it. Giving her tutor either role is refused by a check on every change. No other tutor is refused
-  for having seen an exam.
+  seen it becomes her tutor, and her tutor doesn't come to see it in any way. That rests on the
+  check on roles, which is proved to refuse every change that would have her tutor sit it or read in
+  it. No other tutor is refused for having seen an exam.
 - **Everyone else (3)** gets the questions exactly within their window. The exam's instructor gets
   every section, for as long as they're an instructor. So do a candidate and her reader while her
   clock runs. Her preparer gets just the diagram sections, from the granted time until she begins or

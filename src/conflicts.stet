@@ -17,6 +17,19 @@ pub fn exist_in(state: State, key: SittingKey) -> Bool {
     and people.any(person_id => has_conflict(state, exam_id, person_id))
 }
 
+// The same for any of her sittings.
+pub fn exist_for(state: State, student_id: Str) -> Bool {
+  claim every key: SittingKey {
+    every other: SittingKey {
+      if state.has_tutor_on_duty(key, other) and (key.1 == student_id or other.1 == student_id) {
+        result
+      }
+    }
+  }
+
+  state.sittings.all_with_key(it => it.student, student_id).keys().any(key => exist_in(state, key))
+}
+
 fn has_conflict(state: State, exam_id: Str, person_id: Str) -> Bool {
   claim every key: SittingKey {
     every other: SittingKey {

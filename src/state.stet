@@ -97,19 +97,36 @@ pub State is saved_state.Stored {
         after.ended_exams_have_nobody_left()
       }
 
-      proved require if before.ended_exams_have_nobody_left() { after.keeps_tutors_unaware(before) }
+      proved require if before.ended_exams_have_nobody_left() {
+        after.informs_only_tutors_on_duty(before)
+      }
+
       proved require after.keeps_attendance(before)
       proved require after.keeps_notes_shut(before)
       proved require after.keeps_notes_true(before, tx.user_id, tx.now)
     }
 
     // An honest request may break these, so they have a message and aren't proved.
-    guard_roles(before, after, edit tx)
+    roles_are_apart = guard_roles(before, after, edit tx)
     guard_quotas(before, after, edit tx)
+
+    // No change that passes the check on roles puts her tutor on duty, so by
+    // `informs_only_tutors_on_duty`, none lets them see her exam.
+    if not tx.skips_proof {
+      proved require if roles_are_apart and before.tutors_are_off_duty() {
+        after.tutors_are_off_duty()
+      }
+
+      proved require if roles_are_apart
+          and before.tutors_are_off_duty()
+          and before.ended_exams_have_nobody_left() {
+        after.keeps_tutors_unaware(before)
+      }
+    }
   }
 }
 
 pub proof fn all_hold_at_first(now: Moment) {
   claim State {}.staff_are_apart() and State {}.clocks_are_apart(now)
-  claim State {}.ended_exams_have_nobody_left()
+  claim State {}.ended_exams_have_nobody_left() and State {}.tutors_are_off_duty()
 }

@@ -437,6 +437,68 @@ test "nobody who has seen her exam becomes her tutor, though one who is may stay
     == (tutor == "tom" or is_finished or is_kept)
 }
 
+// The sample, in which Tom tutors Maya and Ada also advises Cy.
+fn with_tutor() -> State {
+  var state = sample()
+  state.people.put("cy", Person { name: "cy", adviser: "ada" })
+  state.grants.put("maya", Grants { tutor: "tom" })
+  state
+}
+
+test "no enrollment makes her tutor a candidate or a reader in her exam" {
+  helper = each("tom", "rita")
+  var before = with_tutor()
+  expect is_allowed_in(before, "ivan", state => set_timer(edit state, helper, none))
+    == (helper == "rita")
+
+  before.grants.put("cy", Grants { reader: helper })
+  expect is_allowed_in(before, "ivan", state => set_timer(edit state, "cy", none))
+    == (helper == "rita")
+
+  // Nor can she be enrolled once he has either role.
+  var without_her = sample()
+  without_her.grants.put("di", Grants { tutor: "tom" })
+  if each(false, true) {
+    set_timer(edit without_her, helper, none)
+  } else {
+    without_her.grants.put("maya", Grants { reader: helper })
+  }
+
+  expect is_allowed_in(without_her, "ivan", state => set_timer(edit state, "di", none))
+    == (helper == "rita")
+}
+
+test "no grant makes her tutor a reader in her exam, or a candidate or a reader her tutor" {
+  var before = with_tutor()
+  before.grants.put("cy", Grants { reader: "rita" })
+  set_timer(edit before, "cy", none)
+  for (student, granted, is_fine) in [
+    ("maya", Grants { tutor: "tom", reader: "tom" }, false),
+    ("maya", Grants { tutor: "tom", reader: "sam" }, true),
+    ("cy", Grants { reader: "tom" }, false),
+    ("cy", Grants { reader: "sam" }, true),
+    ("maya", Grants { tutor: "cy" }, false),
+    ("maya", Grants { tutor: "rita" }, false),
+    ("maya", Grants { tutor: "sam" }, true),
+  ] {
+    expect is_allowed_in(before, "ada", state => state.grants.put(student, granted)) == is_fine
+  }
+}
+
+test "neither naming nor removing a stand-in makes her tutor a reader in her exam" {
+  (student, helper) = (each("maya", "cy"), each("tom", "rita"))
+  key: SittingKey = ("exam", student)
+  var before = with_tutor()
+  set_timer(edit before, "cy", none)
+  usual = before.sitting(key)
+  named = Sitting { ..usual, stand_in: helper }
+  expect is_allowed_in(before, "ada", state => state.sittings.put(key, named)) == (helper == "rita")
+
+  before.sittings.put(key, Sitting { ..usual, stand_in: "sam" })
+  before.grants.put(student, Grants { ..before.grants_of(student), reader: helper })
+  expect is_allowed_in(before, "ada", state => state.sittings.put(key, usual)) == (helper == "rita")
+}
+
 test "who has seen an exam is never forgotten" {
   expect not is_allowed("pat", state => state.sightings.remove(("exam", "pat")))
 }
