@@ -29,8 +29,7 @@ These are the ones that neither SPEC.md nor README.md gives.
 
 - Anyone can sign up under any free name, so staff have to know that an account is the right
   person's before they name it. Names are matched exactly. Accounts can't be renamed or deleted.
-- The registrar may do all that an exam's instructor may, except get its questions. That doesn't
-  make them her instructor, so they can still be her adviser.
+- Acting for an instructor doesn't make the registrar hers, so they can still be her adviser.
 - Making another registrar a `member` dismisses them even if that's already their position. No other
   change of position does.
 
