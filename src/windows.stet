@@ -18,11 +18,11 @@ fn shown_assistants(state: State, key: SittingKey) -> Assistants {
 
 // It's whoever has the role now, unless the sitting has a record of who had it.
 fn shown_holder(state: State, key: SittingKey, role: Role) -> Text? {
-  recorded = state.sitting(key).final_assistants else return roles.holder(state, key, role)
   match role {
-    :reader => recorded.reader
-    :preparer => roles.preparer_if_needed(state, key.0, recorded.preparer)
-    :student | :tutor => roles.holder(state, key, role)
+    :reader if state.sitting(key).final_assistants is some(recorded) => recorded.reader
+    :preparer if state.sitting(key).final_assistants is some(recorded) =>
+      roles.preparer_if_needed(state, key.0, recorded.preparer)
+    else => roles.holder(state, key, role)
   }
 }
 
